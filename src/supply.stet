@@ -1,0 +1,18 @@
+// Something that the troupe uses up at every show.
+import ../share/units { Unit }
+
+// A form shows the message that follows each `where`.
+pub type SupplyName = Text
+  where not it.is_blank() and it.char_count() <= 60, "Enter a name of up to 60 characters."
+
+pub type PerShow = Int where 1 <= it <= 100_000, "Enter a whole number from 1 to 100,000."
+
+// What a manager says about it.
+pub data SupplyDetails {
+  name: SupplyName,
+  unit: Unit = :piece,
+  per_show: PerShow,
+  keeper_ids: List<Text> = [],  // The people who look after it.
+}
+
+pub data Supply { details: SupplyDetails }
