@@ -10,3 +10,6 @@
 .sign-in-again > .row { order: -1 }
 .sign-in-again::backdrop { background: var(--background) }
 fieldset[name=code] { display: contents }
+
+.editor { max-width: 44rem }
+.tight { --gap: 0.375rem }

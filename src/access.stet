@@ -15,6 +15,10 @@ pub fn State.remove_name(edit self, id: Str) { @names.remove(id) }
 // By id, in the order that they were added.
 pub fn State.all_supplies(self, _user: User) -> Map<Text, Supply> { @supplies.all().to_map() }
 
+pub fn State.supply(self, _user: User, id: Str) -> Supply {
+  @supplies.get(id) else fail calls.not_found("That supply is no longer on the list.")
+}
+
 pub fn check_may_edit_supplies(rank: Int) {
   if not roles.is_manager(rank) {
     fail calls.forbidden("Only a tour manager can change the list of supplies.")
@@ -24,4 +28,9 @@ pub fn check_may_edit_supplies(rank: Int) {
 pub fn State.put_supply(edit self, tx: Tx, id: Str, supply: Supply) {
   check_may_edit_supplies(tx.role)
   @supplies.put(id, supply)
+}
+
+pub fn State.remove_supply(edit self, tx: Tx, id: Str) {
+  check_may_edit_supplies(tx.role)
+  @supplies.remove(id)
 }

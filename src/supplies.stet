@@ -1,5 +1,5 @@
 // The list of supplies, which a manager keeps.
-import calls
+import calls { Edit, Seen }
 import fields
 import unicode
 import server/backend { Tx, User }
@@ -10,7 +10,7 @@ import ./supply { Supply, SupplyDetails }
 // Every stop has a line for each supply, so this bounds the work of planning the tour.
 const max_supplies = 60
 
-pub data ListedSupply { key id: Text, name: Text, unit: Unit, per_show: Int }
+pub data ListedSupply { key id: Text, name: Text, unit: Unit, per_show: Int, keepers: List<Text> }
 
 pub ListedSupply is fields.Fields
 
@@ -20,7 +20,13 @@ export query list(user: User, db: State) -> List<ListedSupply> {
     name: saved.details.name,
     unit: saved.details.unit,
     per_show: saved.details.per_show,
+    keepers: saved.details.keeper_ids.map(keeper_id => db.name_of(user, keeper_id)),
   })
+}
+
+export query to_edit(user: User, db: State, id: Text) -> SupplyDetails {
+  state.check_may_edit_supplies(user.role)
+  db.supply(user, id).details
 }
 
 export mutation add(user: User, edit db: State, edit tx: Tx, details: SupplyDetails) -> Text {
@@ -31,8 +37,54 @@ export mutation add(user: User, edit db: State, edit tx: Tx, details: SupplyDeta
 
   id = tx.new_id()
   check_name_is_free(user, db, id, details.name)
+  check_keepers(tx, details.keeper_ids)
   db.put_supply(tx, id, Supply { details })
   id
+}
+
+export mutation update(
+  user: User,
+  edit db: State,
+  edit tx: Tx,
+  id: Text,
+  change: Edit<SupplyDetails>,
+) -> SupplyDetails {
+  state.check_may_edit_supplies(tx.role)
+  var saved = db.supply(user, id)
+  saved.details = change.over(saved.details)
+  check_name_is_free(user, db, id, saved.details.name)
+  check_keepers(tx, saved.details.keeper_ids)
+  db.put_supply(tx, id, saved)
+  saved.details
+}
+
+export mutation remove(
+  user: User,
+  edit db: State,
+  edit tx: Tx,
+  id: Text,
+  seen: Seen<SupplyDetails>,
+) {
+  state.check_may_edit_supplies(tx.role)
+  seen.check_unchanged(db.supply(user, id).details)
+  db.remove_supply(tx, id)
+}
+
+// Takes someone who has left off their supplies, so that the list shows which need a new keeper.
+pub fn release_keeper(user: User, edit db: State, tx: Tx, keeper_id: Str) {
+  for id, saved in db.all_supplies(user) {
+    if not saved.details.keeper_ids.has(keeper_id) { continue }
+    var released = copy saved
+    released.details.keeper_ids.retain(other => other != keeper_id)
+    db.put_supply(tx, id, released)
+  }
+}
+
+fn check_keepers(tx: Tx, keeper_ids: [Text]) {
+  if Set.of(keeper_ids).size < keeper_ids.size { fail calls.invalid("Choose each person once.") }
+  if not keeper_ids.all(id => tx.members.get(id)?.disabled == false) {
+    fail calls.invalid("Someone you chose is no longer in the troupe.")
+  }
 }
 
 fn check_name_is_free(user: User, db: State, id: Str, name: Str) {

@@ -1,7 +1,8 @@
-import test_tabs { css }
+import test_tabs { css, role }
 import server/scenarios { anonymous }
 import ./account { joined, signed_in }
 import ./main { play }
+import ./people { invited }
 
 test "a manager adds supplies, and the crew see them" with scenarios, test_tabs {
   play(() => {
@@ -16,7 +17,7 @@ test "a manager adds supplies, and the crew see them" with scenarios, test_tabs 
     tab.type("Used at each show", "2")
     tab.click("Add to the list")
     crew.reload()
-    expect crew.texts(css("tbody td")) == ["Gaffer tape", "2 rolls"]
+    expect crew.texts(css("tbody td")) == ["Gaffer tape", "2 rolls", "Nobody yet"]
   })
 }
 
@@ -35,5 +36,52 @@ test "crew can't add a supply, and a visitor can't see any" with scenarios {
         .send(Server.supplies.add(SupplyDetails { name: "Tape", per_show: 2 })) fails e
       and e.message == "Only a tour manager can change the list of supplies."
     expect anonymous().send(Server.supplies.list()) fails e and e.kind is :signed_out
+  })
+}
+
+test "a manager says who looks after a supply, and later removes it" with scenarios, test_tabs {
+  play(() => {
+    (manager, _, _) = (signed_in("manager"), joined("ann"), joined("bo"))
+    id = manager.send(Server.supplies.add(SupplyDetails { name: "Tape", per_show: 2 }))
+    tab = manager.open_tab("/supplies/{id}/edit")
+    tab.type("Looked after by", "b")
+    tab.click(role(:option, "bo"))
+    tab.click("Save")
+    expect manager.send(Server.supplies.list())[0].keepers == ["bo"]
+
+    tab.visit("/supplies/{id}/edit")
+    tab.click("Remove this supply")
+    tab.click("Remove")
+    expect tab.is_visible("There are no supplies yet.")
+  })
+}
+
+test "an edit or a removal from a screen that's out of date is refused" with scenarios {
+  play(() => {
+    (manager, seen) = (signed_in("manager"), SupplyDetails { name: "Tape", per_show: 2 })
+    id = manager.send(Server.supplies.add(seen))
+    _ = manager.send(Server.supplies.update(id, Edit.of(seen, SupplyDetails {
+      ..seen,
+      per_show: 3,
+    })))
+
+    renaming = Server.supplies.update(id, Edit.of(seen, SupplyDetails { ..seen, name: "Glue" }))
+    expect manager.send(renaming) fails e and e.code == "changed_elsewhere"
+    expect manager.send(Server.supplies.remove(id, Seen.of(seen))) fails e
+      and e.code == "changed_elsewhere"
+  })
+}
+
+test "someone who has left no longer looks after anything" with scenarios {
+  play(() => {
+    (manager, (_, ann_id), (_, bo_id)) = (signed_in("manager"), invited("ann"), invited("bo"))
+    tape = SupplyDetails { name: "Tape", per_show: 2, keeper_ids: [copy ann_id, bo_id] }
+    _ = manager.send(Server.supplies.add(tape))
+    manager.send(Server.people.set_disabled(ann_id, true))
+    expect manager.send(Server.supplies.list())[0].keepers == ["bo"]
+
+    glue = SupplyDetails { name: "Glue", per_show: 1, keeper_ids: [each(ann_id, "nobody")] }
+    expect manager.send(Server.supplies.add(glue)) fails e
+      and e.message == "Someone you chose is no longer in the troupe."
   })
 }

@@ -4,11 +4,16 @@ import ../../src/account
 import ../../src/supplies
 import ./layout { Shell }
 import ./supply_forms
+import ./words { keepers_text }
 
 view SuppliesScreen() at "/" in Shell {
   live listed = await Server.supplies.list()
   live is_manager = await Server.account.is_manager()
-  live columns = [data_table.column("name", "Supply"), data_table.column("per_show", "Each show")]
+  live columns = [
+    data_table.column("name", "Supply"),
+    data_table.column("per_show", "Each show"),
+    data_table.column("keepers", "Looked after by", has_data: false),
+  ]
   live table = data_table.table(@listed, supply => supply.id, @columns, is_paged: false)
 
   <title>"Supplies"</title>
@@ -22,7 +27,14 @@ view SuppliesScreen() at "/" in Shell {
     view cell(supply, field) {
       match field {
         "per_show" => "{supply.unit.amount(supply.per_show)}"
-        else => "{supply.name}"
+        "keepers" => "{keepers_text(supply.keepers)}"
+        else => {
+          if @is_manager {
+            <a href="/supplies/{supply.id}/edit">{supply.name}</a>
+          } else {
+            "{supply.name}"
+          }
+        }
       }
     }
   </data_table.Table>
