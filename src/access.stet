@@ -33,4 +33,25 @@ pub fn State.put_supply(edit self, tx: Tx, id: Str, supply: Supply) {
 pub fn State.remove_supply(edit self, tx: Tx, id: Str) {
   check_may_edit_supplies(tx.role)
   @supplies.remove(id)
+  @route.forget_supply(id)
+}
+
+// ## The route
+
+pub fn State.current_route(self, _user: User) -> Route { @route }
+
+fn check_may_edit_route(rank: Int) {
+  if not roles.is_manager(rank) {
+    fail calls.forbidden("Only a tour manager can change the route.")
+  }
+}
+
+pub fn State.route_to_edit(self, user: User) -> Route {
+  check_may_edit_route(user.role)
+  @route
+}
+
+pub fn State.set_route(edit self, tx: Tx, route: Route) {
+  check_may_edit_route(tx.role)
+  @route = route
 }

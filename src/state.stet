@@ -9,6 +9,7 @@ import server/saved_state { Tx }
 import server/store
 import ./roles
 import ./roles { Role }
+import ./route { Route }
 import ./supply { Supply }
 
 pub type UserName = Text
@@ -17,6 +18,7 @@ pub type UserName = Text
 pub type State {
   names: store.Table<Text, UserName> = store.Table(),   // by user id
   supplies: store.Table<Text, Supply> = store.Table(),  // by id
+  route: Route = Route {},
 }
 
 pub State is store.Tables
@@ -40,7 +42,7 @@ pub State is saved_state.Stored {
   // This runs after every change, whichever mutation made it. If a rule is broken, nothing is
   // saved.
   fn rules(before: State, after: State, edit tx: Tx) {
-    State { names, supplies } = after
+    State { names, supplies, route } = after
     is_manager = roles.is_manager(tx.role)
 
     only_own_name = names.all_changes(before.names, (id, _, _) => id == tx.user_id)
@@ -49,5 +51,9 @@ pub State is saved_state.Stored {
     same_supplies = supplies.all_changes(before.supplies, (_, was, now) => was == now)
     kept_supplies = tx.keeps_rule("only a manager changes a supply", is_manager or same_supplies)
     proved require kept_supplies
+
+    kept_route =
+      tx.keeps_rule("only a manager changes the route", is_manager or route == before.route)
+    proved require kept_route
   }
 }

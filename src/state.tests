@@ -1,5 +1,6 @@
 // These tests break each rule in `State.rules` on purpose. The mutations never do, so nothing else
 // would notice if a rule were weakened or removed.
+import ./route { Stop, StopDetails }
 import ./supply
 
 // Ann looks after the tape, Bo is crew too, and Max is the manager.
@@ -32,4 +33,10 @@ test "only a manager changes a supply" {
   expect is_allowed("max", db => db.supplies.put(id, tape_kept_by("bo")))
   expect not is_allowed(each("ann", "bo"), db => db.supplies.put(id, tape_kept_by("bo")))
   expect not is_allowed("ann", db => db.supplies.remove("tape"))
+}
+
+test "only a manager changes the route" {
+  stop = Stop { id: "1", details: StopDetails { town: "Boulia" } }
+  expect is_allowed("max", db => db.route.stops.push(stop))
+  expect not is_allowed(each("ann", ""), db => db.route.stops.push(stop))
 }
