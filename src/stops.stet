@@ -1,7 +1,7 @@
 // The route, which everyone reads and a manager keeps.
 import calls { Edit, Seen }
 import server/backend { Tx, User }
-import ./route { StopDetails }
+import ./route { Show, StopDetails }
 import ./state { State }
 
 pub data ListedStop { key id: Text, details: StopDetails, supply_names: List<Text> }
@@ -17,6 +17,11 @@ export query list(user: User, db: State) -> List<ListedStop> {
 
 export query to_edit(user: User, db: State, id: Text) -> StopDetails {
   db.route_to_edit(user).stop(id).details
+}
+
+// A new stop's first show is suggested from this.
+export query last_show(user: User, db: State) -> Show? {
+  db.route_to_edit(user).stops.flat_map(stop => stop.details.shows).last()
 }
 
 export mutation add(user: User, edit db: State, edit tx: Tx, details: StopDetails) -> Text {

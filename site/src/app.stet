@@ -5,6 +5,7 @@ import ./layout { Layout }
 import ./account_screen
 import ./people_screen
 import ./reset_screens
+import ./route_screen
 import ./sign_in { SignInForm }
 import ./supplies_screen
 
