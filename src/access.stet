@@ -15,7 +15,9 @@ pub fn State.remove_name(edit self, id: Str) { @names.remove(id) }
 // By id, in the order that they were added.
 pub fn State.all_supplies(self, _user: User) -> Map<Text, Supply> { @supplies.all().to_map() }
 
-pub fn State.supply(self, _user: User, id: Str) -> Supply {
+pub fn State.supply(self, _user: User, id: Str) -> Supply { @find_supply(id) }
+
+fn State.find_supply(self, id: Str) -> Supply {
   @supplies.get(id) else fail calls.not_found("That supply is no longer on the list.")
 }
 
@@ -25,15 +27,65 @@ pub fn check_may_edit_supplies(rank: Int) {
   }
 }
 
-pub fn State.put_supply(edit self, tx: Tx, id: Str, supply: Supply) {
+pub fn State.put_supply(edit self, tx: Tx, id: Str, details: SupplyDetails) {
   check_may_edit_supplies(tx.role)
-  @supplies.put(id, supply)
+  @supplies.put(id, Supply { details, stock: @stock_of(id) })
 }
 
 pub fn State.remove_supply(edit self, tx: Tx, id: Str) {
   check_may_edit_supplies(tx.role)
   @supplies.remove(id)
+  for key in @history.all().under(id).keys() { @history.remove(key) }
   @route.forget_supply(id)
+}
+
+// ## Counts and purchases
+
+// The lists ask this too, so the page offers only what the server would allow.
+pub fn may_record(user_id: Str, rank: Int, saved: Supply) -> Bool {
+  roles.is_manager(rank) or saved.details.keeper_ids.has(user_id)
+}
+
+fn check_may_record(user_id: Str, rank: Int, saved: Supply) {
+  if not may_record(user_id, rank, saved) {
+    fail calls.forbidden(
+      "Only a tour manager, or someone who looks after {saved.details.name}, can record that."
+    )
+  }
+}
+
+pub fn State.supply_to_record(self, user: User, id: Str) -> Supply {
+  saved = @find_supply(id)
+  check_may_record(user.id, user.role, saved)
+  saved
+}
+
+// A supply's history after the given version, by number, oldest first.
+pub fn State.entries_after(self, _user: User, id: Str, version: Int) -> Map<Int, Entry> {
+  var entries = Map<Int, Entry>()
+  for row in @history.all().under(id).after((id, version)) { entries[row.key().1] = row.value() }
+  entries
+}
+
+// This is the only way to change what's aboard.
+pub fn State.record(edit self, tx: Tx, id: Str, change: Change) {
+  saved = @find_supply(id)
+  check_may_record(tx.user_id, tx.role, saved)
+  if not saved.stock.accepts(change) { fail calls.invalid("That count is out of date.") }
+
+  stock = saved.stock.after(change, tx.now)
+  town = @route.stops.first()?.details.town
+  entry = Entry {
+    change,
+    was: saved.stock.aboard,
+    now: stock.aboard,
+    by_id: tx.user_id,
+    at: tx.now,
+    town,
+  }
+
+  @history.insert((id, stock.version), entry)
+  @supplies.put(id, Supply { ..saved, stock })
 }
 
 // ## The route

@@ -10,14 +10,16 @@ import server/store
 import ./roles
 import ./roles { Role }
 import ./route { Route }
-import ./supply { Supply }
+import ./stock { Change, Entry, Stock }
+import ./supply { Supply, SupplyDetails }
 
 pub type UserName = Text
   where not it.is_blank() and it.char_count() <= 100, "Enter a name of up to 100 characters."
 
 pub type State {
-  names: store.Table<Text, UserName> = store.Table(),   // by user id
-  supplies: store.Table<Text, Supply> = store.Table(),  // by id
+  names: store.Table<Text, UserName> = store.Table(),        // by user id
+  supplies: store.Table<Text, Supply> = store.Table(),       // by id
+  history: store.Table<(Text, Int), Entry> = store.Table(),  // by supply id and version
   route: Route = Route {},
 }
 
@@ -42,18 +44,64 @@ pub State is saved_state.Stored {
   // This runs after every change, whichever mutation made it. If a rule is broken, nothing is
   // saved.
   fn rules(before: State, after: State, edit tx: Tx) {
-    State { names, supplies, route } = after
+    State { names, supplies, history, route } = after
     is_manager = roles.is_manager(tx.role)
 
     only_own_name = names.all_changes(before.names, (id, _, _) => id == tx.user_id)
     tx.guard_rule("only a manager sets someone else's name", is_manager or only_own_name)
 
-    same_supplies = supplies.all_changes(before.supplies, (_, was, now) => was == now)
+    same_supplies =
+      supplies.all_changes(before.supplies, (_, was, now) => was?.details == now?.details)
     kept_supplies = tx.keeps_rule("only a manager changes a supply", is_manager or same_supplies)
     proved require kept_supplies
 
     kept_route =
       tx.keeps_rule("only a manager changes the route", is_manager or route == before.route)
     proved require kept_route
+
+    is_recorded = supplies.all_changes(before.supplies, (id, _, now) => {
+      now is not some(supply) or follows_history(before, after, id, supply.stock)
+    })
+
+    kept_recorded =
+      tx.keeps_rule("what's aboard changes only as a new line of its history says", is_recorded)
+    proved require kept_recorded
+
+    is_fixed = history.all_changes(before.history, (key, was, now) => {
+      was is none or (now is none and not supplies.has(key.0))
+    })
+
+    kept_fixed = tx.keeps_rule("a supply's history is never rewritten", is_fixed)
+    proved require kept_fixed
+
+    by_keeper = history.all_changes(before.history, (key, _, now) => {
+      entry = now else return true
+      is_keeper = before.supplies.get(key.0)?.details.keeper_ids.has(tx.user_id) == true
+      entry.by_id == tx.user_id and (is_manager or is_keeper)
+    })
+
+    kept_keepers =
+      tx.keeps_rule("crew record only their own supplies, in their own name", by_keeper)
+    proved require kept_keepers
+
+    is_fresh = history.all_changes(before.history, (key, _, now) => {
+      now?.change is not some(:count(count)) or count.seen_version == before.stock_of(key.0).version
+    })
+
+    kept_fresh =
+      tx.keeps_rule("a count is refused if anything was recorded after its screen opened", is_fresh)
+    proved require kept_fresh
   }
+}
+
+// A supply that isn't on the list yet has nothing aboard.
+fn State.stock_of(self, id: Str) -> Stock { @supplies.get(id)?.stock else Stock {} }
+
+fn follows_history(before: State, after: State, id: Str, stock: Stock) -> Bool {
+  earlier = before.stock_of(id)
+  if stock == earlier { return true }
+  entry = after.history.get((id, stock.version)) else return false
+  not before.history.has((id, stock.version))
+    and stock == earlier.after(entry.change, entry.at)
+    and (entry.was, entry.now) == (earlier.aboard, stock.aboard)
 }

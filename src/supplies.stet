@@ -10,18 +10,42 @@ import ./supply { Supply, SupplyDetails }
 // Every stop has a line for each supply, so this bounds the work of planning the tour.
 const max_supplies = 60
 
-pub data ListedSupply { key id: Text, name: Text, unit: Unit, per_show: Int, keepers: List<Text> }
+pub data ListedSupply {
+  key id: Text,
+  name: Text,
+  unit: Unit,
+  per_show: Int,
+  keepers: List<Text>,
+  aboard: Int,
+  version: Int,
+  counted_at: Moment?,
+  is_mine: Bool,
+  may_record: Bool,
+}
 
 pub ListedSupply is fields.Fields
 
-export query list(user: User, db: State) -> List<ListedSupply> {
-  db.all_supplies(user).map((id, saved) => ListedSupply {
+pub fn listed(user: User, db: State, id: Str, saved: Supply) -> ListedSupply {
+  ListedSupply {
     id,
     name: saved.details.name,
     unit: saved.details.unit,
     per_show: saved.details.per_show,
     keepers: saved.details.keeper_ids.map(keeper_id => db.name_of(user, keeper_id)),
-  })
+    aboard: saved.stock.aboard,
+    version: saved.stock.version,
+    counted_at: saved.stock.counted_at,
+    is_mine: saved.details.keeper_ids.has(user.id),
+    may_record: state.may_record(user.id, user.role, saved),
+  }
+}
+
+export query list(user: User, db: State) -> List<ListedSupply> {
+  db.all_supplies(user).map((id, saved) => listed(user, db, id, saved))
+}
+
+export query one(user: User, db: State, id: Text) -> ListedSupply {
+  listed(user, db, id, db.supply(user, id))
 }
 
 export query to_edit(user: User, db: State, id: Text) -> SupplyDetails {
@@ -38,7 +62,7 @@ export mutation add(user: User, edit db: State, edit tx: Tx, details: SupplyDeta
   id = tx.new_id()
   check_name_is_free(user, db, id, details.name)
   check_keepers(tx, details.keeper_ids)
-  db.put_supply(tx, id, Supply { details })
+  db.put_supply(tx, id, details)
   id
 }
 
@@ -50,12 +74,19 @@ export mutation update(
   change: Edit<SupplyDetails>,
 ) -> SupplyDetails {
   state.check_may_edit_supplies(tx.role)
-  var saved = db.supply(user, id)
-  saved.details = change.over(saved.details)
-  check_name_is_free(user, db, id, saved.details.name)
-  check_keepers(tx, saved.details.keeper_ids)
-  db.put_supply(tx, id, saved)
-  saved.details
+  saved = db.supply(user, id)
+  details = change.over(saved.details)
+  if details.unit != saved.details.unit and saved.stock.version > 0 {
+    fail calls.invalid(
+      "Its history is in {saved.details.unit.many}. To use another unit, add it as a new supply.",
+      field: "unit",
+    )
+  }
+
+  check_name_is_free(user, db, id, details.name)
+  check_keepers(tx, details.keeper_ids)
+  db.put_supply(tx, id, details)
+  details
 }
 
 export mutation remove(
@@ -74,9 +105,8 @@ export mutation remove(
 pub fn release_keeper(user: User, edit db: State, tx: Tx, keeper_id: Str) {
   for id, saved in db.all_supplies(user) {
     if not saved.details.keeper_ids.has(keeper_id) { continue }
-    var released = copy saved
-    released.details.keeper_ids.retain(other => other != keeper_id)
-    db.put_supply(tx, id, released)
+    keeper_ids = saved.details.keeper_ids.filter(other => other != keeper_id)
+    db.put_supply(tx, id, SupplyDetails { ..saved.details, keeper_ids })
   }
 }
 

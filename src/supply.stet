@@ -1,5 +1,6 @@
 // Something that the troupe uses up at every show.
 import ../share/units { Unit }
+import ./stock { Stock }
 
 // A form shows the message that follows each `where`.
 pub type SupplyName = Text
@@ -15,4 +16,4 @@ pub data SupplyDetails {
   keeper_ids: List<Text> = [],  // The people who look after it.
 }
 
-pub data Supply { details: SupplyDetails }
+pub data Supply { details: SupplyDetails, stock: Stock = Stock {} }

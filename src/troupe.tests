@@ -7,11 +7,13 @@
 //     Boulia         1            sold                          sold
 //     Winton         2                              sold
 //
-// Ann looks after the batteries, Bo the tape, and nobody the makeup.
+// Ann looks after the batteries, Bo the tape, and nobody the makeup. Aboard are 20 batteries, 7
+// rolls of tape and 4 tubs of makeup.
 import time
 import server/scenarios { TestClient }
 import ./account { signed_in }
 import ./people { invited }
+import ./records
 import ./route { Show, StopDetails }
 import ./stops
 import ./supplies
@@ -54,7 +56,11 @@ pub fn on_tour() -> Troupe {
   )
   add_stop(manager, "Boulia", [batteries, makeup], [show("Camel show", 9, 19)])
   add_stop(manager, "Winton", [tape], [show("Open air", 11, 19), show("Last night", 12, 19)])
-  Troupe { manager, ann, bo, batteries, tape, makeup }
+  tour = Troupe { manager, ann, bo, batteries, tape, makeup }
+  tour.count("Batteries", 20)
+  tour.count("Tape", 7)
+  tour.count("Makeup", 4)
+  tour
 }
 
 fn add_supply(manager: TestClient, details: SupplyDetails) -> Text {
@@ -81,4 +87,15 @@ pub fn Troupe.stop(self, town: Str) -> stops.ListedStop {
 
 pub fn Troupe.towns(self) -> List<Text> {
   @ann.send(Server.stops.list()).map(stop => stop.details.town)
+}
+
+pub fn Troupe.supply(self, name: Str) -> supplies.ListedSupply {
+  listed = @ann.send(Server.supplies.list())
+  listed.first_where(supply => supply.name == name) else panic("that isn't on the list")
+}
+
+// The manager counts it, on a screen that has just opened.
+pub fn Troupe.count(self, name: Str, amount: Int) {
+  opened = @supply(name)
+  @manager.send(Server.records.count(opened.id, opened.version, amount))
 }

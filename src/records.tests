@@ -1,0 +1,123 @@
+import calls { Edit }
+import tasks
+import server/scenarios { anonymous, kill, start }
+import ./main { play }
+import ./supplies
+import ./supply { SupplyDetails }
+import ./troupe { on_tour }
+
+with scenarios
+
+test "a count replaces what's aboard, and a purchase adds to it" {
+  play(() => {
+    tour = on_tour()
+    tour.ann.send(Server.records.buy(tour.batteries, 12))
+    expect tour.supply("Batteries").aboard == 32
+    tour.count("Batteries", 0)
+    history = tour.bo.send(Server.records.history(tour.batteries))
+    expect history.map(line => (line.what, line.difference, line.aboard, line.by)) == [
+      ("Counted", -32, 0, "Tour manager"), ("Bought", 12, 32, "Ann"),
+      ("Counted", 20, 20, "Tour manager"),
+    ]
+  })
+}
+
+test "a count is refused if a purchase was saved after its screen opened, even across a restart" {
+  play(() => {
+    tour = on_tour()
+    opened = tour.supply("Batteries").version
+    tour.manager.send(Server.records.buy(tour.batteries, 12))
+    if each(false, true) {
+      kill()
+      start([])
+    }
+
+    expect tour.ann.send(Server.records.count(tour.batteries, opened, 19)) fails e
+      and e.message
+        == "Your count wasn't saved. Tour manager bought 12 pieces after you opened this screen. Please count again."
+    expect tour.supply("Batteries").aboard == 32
+    tour.ann.send(Server.records.count(tour.batteries, tour.supply("Batteries").version, 31))
+    expect tour.supply("Batteries").aboard == 31
+  })
+}
+
+test "a count isn't spoiled by a purchase of something else" {
+  play(() => {
+    tour = on_tour()
+    opened = tour.supply("Batteries").version
+    tour.bo.send(Server.records.buy(tour.tape, 3))
+    tour.ann.send(Server.records.count(tour.batteries, opened, 19))
+  })
+}
+
+test "a made-up version doesn't get a count through" {
+  play(() => {
+    tour = on_tour()
+    version = each(Int.min_value(), -1, 0, 2, Int.max_value())
+    expect tour.ann.send(Server.records.count(tour.batteries, version, 19)) fails e
+      and e.code == "stale_count"
+  })
+}
+
+test "when a count races two purchases, neither purchase is lost" {
+  play(() => {
+    tour = on_tour()
+    counting = Server.records.count(tour.batteries, tour.supply("Batteries").version, 100)
+    simulate(only: [], () => {
+      replies = tasks.map_index(3, i => match i {
+        0 => tour.ann.post_call(Server.records.buy(tour.batteries, 1))
+        1 => tour.ann.post_call(counting)
+        else => tour.manager.post_call(Server.records.buy(tour.batteries, 2))
+      })
+
+      expect tour.supply("Batteries").aboard == if replies[1].status() < 300 { 103 } else { 23 }
+    })
+  })
+}
+
+test "a purchase is saved once, even if the server crashes or its disk fails" {
+  play(() => {
+    tour = on_tour()
+    same_call = tour.ann.with_header("idempotency-key", "first-purchase")
+    _ = simulate(() => same_call.post_call(Server.records.buy(tour.batteries, 12)))
+    same_call.send(Server.records.buy(tour.batteries, 12))
+    expect tour.supply("Batteries").aboard == 32
+  })
+}
+
+test "crew record only the supplies that they look after" {
+  play(() => {
+    tour = on_tour()
+    tour.ann.send(Server.records.buy(tour.batteries, 12))
+    refusal = "Only a tour manager, or someone who looks after Batteries, can record that."
+    expect tour.bo.send(Server.records.buy(tour.batteries, 1)) fails e and e.message == refusal
+    expect tour.bo.send(Server.records.count(tour.batteries, 2, 1)) fails e and e.message == refusal
+    expect tour.bo.send(Server.records.take_back(tour.batteries, 2)) fails e
+      and e.message == refusal
+    expect tour.bo.send(Server.records.buy(tour.makeup, 1)) fails e and e.kind is :forbidden
+    expect anonymous().send(Server.records.history(tour.batteries)) fails e
+      and e.kind is :signed_out
+  })
+}
+
+test "a purchase can be taken back once, and only while it's the latest entry" {
+  play(() => {
+    tour = on_tour()
+    for amount in [12, 240] { tour.ann.send(Server.records.buy(tour.batteries, amount)) }
+    expect tour.ann.send(Server.records.take_back(tour.batteries, 2)) fails e and e.kind is :invalid
+    tour.ann.send(Server.records.take_back(tour.batteries, 3))
+    expect tour.ann.send(Server.records.take_back(tour.batteries, each(3, 4))) fails e
+      and e.kind is :invalid
+    expect tour.supply("Batteries").aboard == 32
+  })
+}
+
+test "a supply's unit can't change under its history" {
+  play(() => {
+    tour = on_tour()
+    seen = tour.manager.send(Server.supplies.to_edit(tour.tape))
+    in_meters = Edit.of(seen, SupplyDetails { ..seen, unit: :meter })
+    expect tour.manager.send(Server.supplies.update(tour.tape, in_meters)) fails e
+      and e.message.starts_with("Its history is in rolls")
+  })
+}
