@@ -84,6 +84,14 @@ pub State is saved_state.Stored {
       tx.keeps_rule("crew record only their own supplies, in their own name", by_keeper)
     proved require kept_keepers
 
+    // With the next rule, this means that no purchase can come between a count and its screen.
+    is_numbered = history.all_changes(before.history, (key, _, now) => {
+      now is none or before.stock_of(key.0).version < key.1 == after.stock_of(key.0).version
+    })
+
+    kept_numbered = tx.keeps_rule("every new line of history raises the version", is_numbered)
+    proved require kept_numbered
+
     is_fresh = history.all_changes(before.history, (key, _, now) => {
       now?.change is not some(:count(count)) or count.seen_version == before.stock_of(key.0).version
     })

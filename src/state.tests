@@ -88,6 +88,14 @@ test "crew record only their own supplies, in their own name" {
   expect not is_allowed("bo", db => force_entry(edit db, "bo", :purchase(1)))
 }
 
+test "every new line of history raises the version" {
+  expect not is_allowed("ann", db => {
+    saved = db.find_supply("tape")
+    force_entry(edit db, "ann", :purchase(1))
+    db.supplies.put("tape", saved)
+  })
+}
+
 test "a count is refused if anything was recorded after its screen opened" {
   seen_version = each(0, 1, 2)
   count = Change.count(Count { amount: 3, seen_version })

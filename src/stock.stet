@@ -38,20 +38,3 @@ pub fn Stock.after(self, change: Change, at: Moment) -> Stock {
 
   next
 }
-
-// A screen opens on `opened`. A purchase is saved at some later point, and `latest` is the stock at
-// any time after that, since versions only go up.
-pub proof fn purchase_spoils_count(
-  opened: Stock,
-  later: Stock,
-  latest: Stock,
-  amount: Bought,
-  at: Moment,
-  count: Count,
-) {
-  claim if count.seen_version == opened.version
-      and opened.version <= later.version
-      and later.after(:purchase(amount), at).version <= latest.version {
-    not latest.accepts(:count(count))
-  }
-}
