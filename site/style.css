@@ -31,3 +31,9 @@ fieldset[name=code] { display: contents }
   .show-fields { grid-template-columns: minmax(0, 1fr) minmax(0, 1fr) auto; margin-block-end: 0.5rem }
   .show-fields > :first-child { grid-column: 1 / -1 }
 }
+
+/* Counts and purchases */
+.record-buttons { flex-wrap: nowrap }
+.recording { width: 26rem }
+.amount input { height: 3rem; font-size: 1.5rem; font-weight: 600 }
+.take-back { margin-inline-start: 0.75rem }

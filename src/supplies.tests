@@ -17,7 +17,8 @@ test "a manager adds supplies, and the crew see them" with scenarios, test_tabs 
     tab.type("Used at each show", "2")
     tab.click("Add to the list")
     crew.reload()
-    expect crew.texts(css("tbody td")) == ["Gaffer tape", "2 rolls", "Nobody yet"]
+    expect crew.texts(css("tbody td"))
+      == ["Gaffer tape", "0 rolls", "2 rolls", "Nobody yet", "Never", ""]
   })
 }
 

@@ -1,9 +1,11 @@
 // Every supply that the troupe carries.
 import extra/data_table
 import ../../src/account
-import ../../src/supplies
+import ../../src/supplies { ListedSupply }
 import ./layout { Shell }
+import ./recording { RecordButtons, RecordDialog, Recording }
 import ./supply_forms
+import ./supply_screen
 import ./words { keepers_text }
 
 view SuppliesScreen() at "/" in Shell {
@@ -11,14 +13,22 @@ view SuppliesScreen() at "/" in Shell {
   live is_manager = await Server.account.is_manager()
   live columns = [
     data_table.column("name", "Supply"),
+    data_table.column("aboard", "Aboard"),
     data_table.column("per_show", "Each show"),
     data_table.column("keepers", "Looked after by", has_data: false),
+    data_table.column("counted_at", "Last counted"),
+    data_table.column("record", "Record", has_data: false),
   ]
+
   live table = data_table.table(@listed, supply => supply.id, @columns, is_paged: false)
+  var recording: Recording? = none
 
   <title>"Supplies"</title>
   <header>
-    <h1>"Supplies"</h1>
+    <hgroup>
+      <h1>"Supplies"</h1>
+      <p>"What's aboard, and who looks after it."</p>
+    </hgroup>
     if @is_manager {
       <a class="button primary" href="/supplies/new">"Add a supply"</a>
     }
@@ -26,16 +36,14 @@ view SuppliesScreen() at "/" in Shell {
   <data_table.Table table={@table} label="Supplies" empty="There are no supplies yet.">
     view cell(supply, field) {
       match field {
+        "name" => <a href="/supplies/{supply.id}">{supply.name}</a>
+        "aboard" => "{supply.unit.amount(supply.aboard)}"
         "per_show" => "{supply.unit.amount(supply.per_show)}"
         "keepers" => "{keepers_text(supply.keepers)}"
-        else => {
-          if @is_manager {
-            <a href="/supplies/{supply.id}/edit">{supply.name}</a>
-          } else {
-            "{supply.name}"
-          }
-        }
+        "counted_at" => <supply_screen.LastCounted supply={supply}/>
+        else => <RecordButtons supply={supply} recording={edit @recording}/>
       }
     }
   </data_table.Table>
+  <RecordDialog recording={edit @recording}/>
 }

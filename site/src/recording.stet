@@ -1,0 +1,140 @@
+// The buttons and dialogs for a count or a purchase. A dialog belongs to its screen and not to a
+// row, so that it stays open if someone else's change moves the row.
+import icons { Icon }
+import widgets/dialog
+import widgets/toasts
+import ../../src/records
+import ../../src/stock { Bought, Counted }
+import ../../src/supplies { ListedSupply }
+
+pub type RecordKind = count | purchase
+
+// `supply` is as it was when the dialog opened, and doesn't follow later changes.
+pub data Recording { kind: RecordKind, supply: ListedSupply, suggested: Int? = none }
+
+pub view RecordButtons(supply: ListedSupply, to_buy: Int = 0, edit recording: Recording?) {
+  if supply.may_record {
+    <div class="row tight record-buttons">
+      <button
+        aria-label="Count {supply.name}"
+        on.click={@recording = Recording { kind: :count, supply }}
+      >
+        <Icon name={icons.clipboard_list}/>
+        "Count"
+      </button>
+      <button
+        aria-label="Bought {supply.name}"
+        on.click={@recording = Recording {
+          kind: :purchase,
+          supply,
+          suggested: if to_buy > 0 { to_buy } else { none },
+        }}
+      >
+        <Icon name={icons.shopping_basket}/>
+        "Bought"
+      </button>
+    </div>
+  }
+}
+
+pub view RecordDialog(edit recording: Recording?) {
+  if @recording is some(opened) {
+    <dialog.Dialog aria-label={opened.supply.name} class="recording" on.close={@recording = none}>
+      match opened.kind {
+        :count => {
+          <CountForm
+            key={opened.supply.version}
+            supply={opened.supply}
+            on.restart={@recording = Recording { kind: :count, supply: value }}
+            on.close={@recording = none}
+          />
+        }
+        :purchase => <PurchaseForm
+          supply={opened.supply}
+          suggested={opened.suggested}
+          on.close={@recording = none}
+        />
+      }
+    </dialog.Dialog>
+  }
+}
+
+// The amount isn't stored on the device, since a reload would put an old count on a new screen.
+view CountForm(supply: ListedSupply, on.restart: ListedSupply, on.close) {
+  live news = Server.records.news_since(supply.id, supply.version)
+  live is_stale = (@news else "") != "" and Server.records.count.pending.is_empty()
+
+  fn save(amount: Counted) {
+    await Server.records.count(supply.id, supply.version, amount)
+    toasts.show("{supply.name}: counted {supply.unit.amount(amount)}.", kind: :success)
+    await on.close()
+  }
+
+  <form data-never-store="" on.submit={await save(form)}>
+    <h2>"Count {supply.name}"</h2>
+    <AmountField label="How many are aboard?" supply={supply} suggested={none}/>
+    if @is_stale {
+      <p class="alert warning" role="alert">"{@news else ""} Your count may be out of date."</p>
+    }
+    <footer>
+      if @is_stale {
+        <button
+          type="button"
+          class="primary"
+          on.click={
+            latest = await Server.supplies.one(supply.id)
+            await on.restart(latest)
+          }
+        >
+          "Count again"
+        </button>
+      } else {
+        <button class="primary">"Save the count"</button>
+      }
+      <button type="button" on.click={on.close()}>"Cancel"</button>
+    </footer>
+  </form>
+}
+
+view PurchaseForm(supply: ListedSupply, suggested: Int?, on.close) {
+  live news = Server.records.news_since(supply.id, supply.version)
+
+  fn save(amount: Bought) {
+    await Server.records.buy(supply.id, amount)
+    toasts.show("{supply.name}: added {supply.unit.amount(amount)}.", kind: :success)
+    await on.close()
+  }
+
+  <form data-never-store="" on.submit={await save(form)}>
+    <h2>"Bought {supply.name}"</h2>
+    <AmountField label="How many did you buy?" supply={supply} suggested={suggested}/>
+    if (@news else "") != "" and Server.records.buy.pending.is_empty() {
+      <p class="alert warning" role="alert">
+        "{@news else ""} Check that yours isn't already included."
+      </p>
+    }
+    <footer>
+      <button class="primary">"Save the purchase"</button>
+      <button type="button" on.click={on.close()}>"Cancel"</button>
+    </footer>
+  </form>
+}
+
+view AmountField(label: Str, supply: ListedSupply, suggested: Int?) {
+  <div class="stack tight">
+    <label for="amount">{label}</label>
+    <div class="input amount">
+      <input
+        id="amount"
+        name="amount"
+        inputmode="numeric"
+        autocomplete="off"
+        value={suggested}
+        required
+        autofocus
+      />
+      <span>{supply.unit.many}</span>
+    </div>
+    <small class="muted">"The list has {supply.unit.amount(supply.aboard)} aboard."</small>
+  </div>
+}
