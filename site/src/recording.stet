@@ -70,6 +70,7 @@ view CountForm(supply: ListedSupply, on.restart: ListedSupply, on.close) {
     await on.close()
   }
 
+  // allow(unchecked-edit): the field starts blank, and the server checks the version.
   <form data-never-store="" on.submit={await save(form)}>
     <h2>"Count {supply.name}"</h2>
     <AmountField label="How many are aboard?" supply={supply} suggested={none}/>
@@ -105,6 +106,7 @@ view PurchaseForm(supply: ListedSupply, suggested: Int?, on.close) {
     await on.close()
   }
 
+  // allow(unchecked-edit): the amount is only a suggestion, and replaces nothing.
   <form data-never-store="" on.submit={await save(form)}>
     <h2>"Bought {supply.name}"</h2>
     <AmountField label="How many did you buy?" supply={supply} suggested={suggested}/>
