@@ -1,0 +1,103 @@
+// The arithmetic of the tour, for one supply at a time. A stop is known here by its position.
+import ./supply { PerShow }
+
+// A stop, as it concerns one supply. `shows` is how many are still to be played there.
+pub data Leg { shows: Size, sells: Bool }
+
+// `aboard` is what the troupe arrives with, if it has bought what it was told to at earlier stops.
+pub data Visit { aboard: Size, to_buy: Size }
+
+// `show` counts from 0 among those that are still to be played at the stop.
+pub data ShowPosition { stop: Size, show: Size }
+
+// The first stop from `from` on that sells the supply, or `legs.size` if none does.
+pub fn first_source(legs: [Leg], from: Size) -> Size {
+  require from <= legs.size
+  claim from <= result <= legs.size
+  claim result == legs.size or legs[result].sells
+  claim every at in from..result { not legs[at].sells }
+
+  for at in from..legs.size {
+    if legs[at].sells { return at }
+  }
+
+  legs.size
+}
+
+// The shows that supplies have to last for from this stop: its own, and all those before the next
+// stop that sells the supply.
+pub fn shows_to_cover(legs: [Leg], at: Size) -> Size {
+  require at < legs.size
+  claim result == shows_in(legs[at..first_source(legs, at + 1)])
+
+  legs[at..first_source(legs, at + 1)].sum(leg => leg.shows)
+}
+
+spec fn shows_in(legs: [Leg]) -> Int { legs.sum(leg => leg.shows) }
+
+// What to buy at each stop, starting with `aboard` at the first.
+pub fn visits(legs: [Leg], per_show: PerShow, aboard: Size) -> List<Visit> {
+  claim result.size == legs.size
+
+  // The amount to buy covers every show before the next stop that sells the supply, less what's
+  // aboard, and is never negative.
+  claim every at, visit in result {
+    spec needed = per_show * shows_to_cover(legs, at)
+    visit.to_buy == if legs[at].sells { max(0, needed - visit.aboard) } else { 0 }
+  }
+
+  // What's aboard is carried from each stop to the next, less what its shows use.
+  claim result.is_empty() or result[0].aboard == aboard
+  claim every at in 1..result.size {
+    result[at].aboard == max(0, spare(result[at - 1], legs[at - 1], per_show))
+  }
+
+  // Once the troupe has reached a town that sells the supply, no show goes without it.
+  claim every at in first_source(legs, 0)..legs.size { spare(result[at], legs[at], per_show) >= 0 }
+
+  var planned = List<Visit>(), left: Size = aboard
+  for at, leg in legs {
+    // After the first source, what's left always lasts until the next one.
+    invariant if first_source(legs, 0) < at {
+      left >= per_show * shows_in(legs[at..first_source(legs, at)])
+    }
+
+    invariant planned.size == at
+    invariant every done in first_source(legs, 0)..at {
+      spare(planned[done], legs[done], per_show) >= 0
+    }
+
+    prove if not leg.sells { first_source(legs, at) == first_source(legs, at + 1) }
+    to_buy = if leg.sells { max(0, per_show * shows_to_cover(legs, at) - left) } else { 0 }
+    planned.push(Visit { aboard: left, to_buy })
+    left = max(0, left + to_buy - per_show * leg.shows)
+  }
+
+  planned
+}
+
+// What's left after a stop's shows. It's negative if they're short.
+spec fn spare(visit: Visit, leg: Leg, per_show: Int) -> Int {
+  visit.aboard + visit.to_buy - per_show * leg.shows
+}
+
+// The first show that `aboard` isn't enough for, if nothing is bought from the stop `from` on.
+pub fn run_out(legs: [Leg], from: Size, per_show: PerShow, aboard: Size) -> ShowPosition? {
+  require from <= legs.size
+  claim if result is some(found) {
+    spec earlier = shows_in(legs[from..found.stop]) + found.show
+    from <= found.stop < legs.size
+      and found.show < legs[found.stop].shows
+      and per_show * earlier <= aboard < per_show * (earlier + 1)
+  } else {
+    per_show * shows_in(legs[from..]) <= aboard
+  }
+
+  var covered: Size = aboard / per_show
+  for stop in from..legs.size {
+    if covered < legs[stop].shows { return ShowPosition { stop, show: covered } }
+    covered -= legs[stop].shows
+  }
+
+  none
+}

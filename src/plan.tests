@@ -1,0 +1,60 @@
+fn town(shows: Size) -> Leg { Leg { shows, sells: true } }
+fn bush(shows: Size) -> Leg { Leg { shows, sells: false } }
+
+fn amounts(legs: [Leg], per_show: PerShow, aboard: Size) -> List<Int> {
+  visits(legs, per_show, aboard).map(visit => Int(visit.to_buy))
+}
+
+test "a purchase covers this stop's shows and the dry ones, but not the next source's" {
+  expect amounts([town(2), bush(1), bush(3), town(1), bush(2)], 8, 20) == [28, 0, 0, 24, 0]
+}
+
+test "a surplus is carried on, and a shortfall isn't" {
+  expect amounts([town(1), town(2), town(1)], 5, 12) == [0, 3, 5]
+  expect amounts([bush(4), town(1)], 5, 3) == [0, 5]
+}
+
+test "a stop with no shows is still a place to buy" {
+  expect amounts([town(1), town(0), bush(2), town(0)], 3, 0) == [3, 6, 0, 0]
+  expect amounts([], 3, 0).is_empty()
+}
+
+test "exactly enough doesn't run out, and one less does at the last show" {
+  legs = [town(2), bush(0), bush(2)]
+  expect run_out(legs, 0, 5, 20) is none
+  expect run_out(legs, 0, 5, 19) == ShowPosition { stop: 2, show: 1 }
+  expect run_out(legs, 1, 5, 4) == ShowPosition { stop: 2, show: 0 }
+}
+
+type Few = Int where 0 <= it <= 4
+
+// Plays the tour one show at a time, and returns whether any show from `from` on goes short.
+fn goes_short(legs: [Leg], from: Int, per_show: Int, aboard: Int, purchases: [Int]) -> Bool {
+  var left = aboard
+  for at, leg in legs {
+    left += purchases[at]
+    for _ in 0..leg.shows {
+      if left < per_show and at >= from { return true }
+      left = max(0, left - per_show)
+    }
+  }
+
+  false
+}
+
+test "the lists are enough, and buying one less anywhere isn't" (
+  stops: List<(Few, Bool)>,
+  extra: Few,
+  aboard: u8,
+) {
+  (legs, per_show) = (stops.map(((shows, sells)) => Leg { shows, sells }), extra + 1)
+  purchases = amounts(legs, per_show, aboard)
+  from = legs.find_where(leg => leg.sells) else legs.size
+  expect not goes_short(legs, from, per_show, aboard, purchases)
+  for at, amount in purchases {
+    if amount == 0 { continue }
+    var fewer = copy purchases
+    fewer[at] -= 1
+    expect goes_short(legs[..first_source(legs, at + 1)], at, per_show, aboard, fewer)
+  }
+}
