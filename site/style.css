@@ -3,6 +3,18 @@
 /* The build works out the page's colors from this one. `stet doc PAGE-PARTS.look` has the other settings, and the classes. */
 @palette { color: #b4451f; gray: warm }
 
+:root {
+  --font-size: 15px;
+  --font-heading: "Rockwell", "Roboto Slab", "Bookman Old Style", Georgia, serif;
+
+  /* These are the colors of outback road signs, which are the same by day and by night. */
+  --sign-yellow: #f6c445;
+  --sign-red: #b3261e;
+  --sign-green: #1f6b46;
+  --sign-ink: #2a1c0e;
+  --road: light-dark(#d9b48f, #6b4d36);
+}
+
 .sign-in { width: 100%; max-width: 24rem; margin-inline: auto }
 .signed-out { visibility: hidden }
 .sign-in-again { width: 26rem; border: 0; background: none; box-shadow: none }
@@ -37,3 +49,52 @@ fieldset[name=code] { display: contents }
 .recording { width: 26rem }
 .amount input { height: 3rem; font-size: 1.5rem; font-weight: 600 }
 .take-back { margin-inline-start: 0.75rem }
+
+/* The strip of stops above a shopping list */
+.strip { display: flex; flex-wrap: nowrap; gap: 0; overflow-x: auto; padding-block-end: 0.25rem }
+.strip a { position: relative; display: flex; flex: 1 0 7rem; flex-direction: column; align-items: center; padding: 0.5rem 0.25rem; border-radius: var(--radius); color: inherit; text-align: center; text-decoration: none }
+.strip a:hover, .strip a[aria-current] { background: var(--muted) }
+.strip a::before { content: ""; position: absolute; inset: 1.3125rem 0 auto; height: 0.375rem; background: var(--road) }
+.strip a:first-child::before { inset-inline-start: 50% }
+.strip a:last-child::before { inset-inline-end: 50% }
+.strip b { font-weight: 600; overflow-wrap: anywhere }
+.pin { position: relative; display: grid; place-items: center; width: 1.25rem; height: 1.25rem; margin-block: 0.375rem 0.625rem; border: 3px solid var(--road); border-radius: 50%; background: var(--background) }
+.pin.buy { border-color: var(--sign-ink); background: var(--sign-yellow) }
+.pin.short { border-color: var(--sign-red) }
+.strip a:first-child .pin { width: 2rem; height: 2rem; margin-block: 0 0.25rem; border: 0; background: var(--primary); color: var(--primary-foreground) }
+
+/* A shopping list */
+.stop-columns { display: grid; grid-template-columns: minmax(0, 1fr) 20rem; gap: 2rem; align-items: start }
+.lists { --gap: 2rem }
+.lists > div { --gap: 0.625rem }
+.lines { margin: 0; padding: 0; border: 1px solid var(--border); border-radius: var(--radius); background: var(--card); list-style: none }
+.lines > li { display: grid; grid-template-columns: auto minmax(0, 1fr) auto; gap: 0.5rem 1rem; align-items: center; padding: 0.875rem 1rem }
+.lines > li + li { border-top: 1px solid var(--border) }
+.lines h3 { overflow-wrap: anywhere }
+.lines h3 a { color: inherit; text-decoration: none }
+.lines h3 a:hover { text-decoration: underline }
+.lines p { margin: 0 }
+.working { color: var(--muted-foreground) }
+.runs-out b { font-weight: 600 }
+.figure { min-width: 5rem; padding: 0.5rem; border-radius: 0.5rem; outline: 1.5px solid; outline-offset: -4px; line-height: 1.1; text-align: center }
+.figure b { display: block; font-size: 1.75rem }
+.figure small { color: inherit }
+.lines-buy .figure { background: var(--sign-yellow); color: var(--sign-ink) }
+.lines-short .figure { background: var(--sign-red); color: white }
+.lines-enough .figure { background: var(--sign-green); color: white }
+.lines-enough .figure b { font-size: 1.125rem }
+.stop-note { white-space: pre-line; overflow-wrap: anywhere }
+.welcome { padding-block: 4rem }
+
+@media (width < 60rem) {
+  .stop-columns { grid-template-columns: minmax(0, 1fr) }
+}
+
+@media (width < 40rem) {
+  .lines > li { grid-template-columns: auto minmax(0, 1fr); align-items: start }
+  .lines .record-buttons { grid-column: 2 }
+}
+
+@media print {
+  .record-buttons { display: none }
+}

@@ -6,6 +6,7 @@ import ./account_mail
 import ./people
 import ./records
 import ./reset
+import ./shopping
 import ./state { database }
 import ./stops
 import ./supplies
@@ -23,6 +24,7 @@ pub fn add(edit router: backend.Router) {
   people.add_routes(edit router)
   records.add_routes(edit router)
   reset.add_routes(edit router)
+  shopping.add_routes(edit router)
   stops.add_routes(edit router)
   supplies.add_routes(edit router)
   backend.add_sign_out(edit router, database)

@@ -4,6 +4,8 @@ import fields
 import unicode
 import server/backend { Tx, User }
 import ../share/units { Unit }
+import ./forecast { TownShow }
+import ./route { Route }
 import ./state { State }
 import ./supply { Supply, SupplyDetails }
 
@@ -19,13 +21,14 @@ pub data ListedSupply {
   aboard: Int,
   version: Int,
   counted_at: Moment?,
+  runs_out: TownShow?,  // if nothing more is bought
   is_mine: Bool,
   may_record: Bool,
 }
 
 pub ListedSupply is fields.Fields
 
-pub fn listed(user: User, db: State, id: Str, saved: Supply) -> ListedSupply {
+pub fn listed(user: User, db: State, route: Route, id: Str, saved: Supply) -> ListedSupply {
   ListedSupply {
     id,
     name: saved.details.name,
@@ -35,17 +38,19 @@ pub fn listed(user: User, db: State, id: Str, saved: Supply) -> ListedSupply {
     aboard: saved.stock.aboard,
     version: saved.stock.version,
     counted_at: saved.stock.counted_at,
+    runs_out: forecast.runs_out(route, id, saved),
     is_mine: saved.details.keeper_ids.has(user.id),
     may_record: state.may_record(user.id, user.role, saved),
   }
 }
 
 export query list(user: User, db: State) -> List<ListedSupply> {
-  db.all_supplies(user).map((id, saved) => listed(user, db, id, saved))
+  route = db.current_route(user)
+  db.all_supplies(user).map((id, saved) => listed(user, db, route, id, saved))
 }
 
 export query one(user: User, db: State, id: Text) -> ListedSupply {
-  listed(user, db, id, db.supply(user, id))
+  listed(user, db, db.current_route(user), id, db.supply(user, id))
 }
 
 export query to_edit(user: User, db: State, id: Text) -> SupplyDetails {

@@ -6,7 +6,7 @@ import ./people { invited }
 
 test "a manager adds supplies, and the crew see them" with scenarios, test_tabs {
   play(() => {
-    (tab, crew) = (signed_in("manager").open_tab("/"), joined("ann").open_tab("/"))
+    (tab, crew) = (signed_in("manager").open_tab("/supplies"), joined("ann").open_tab("/supplies"))
     expect crew.is_visible("There are no supplies yet.") and not crew.is_visible("Add a supply")
     tab.click("Add a supply")
     tab.type("Name", "Gaffer tape")
@@ -18,7 +18,7 @@ test "a manager adds supplies, and the crew see them" with scenarios, test_tabs 
     tab.click("Add to the list")
     crew.reload()
     expect crew.texts(css("tbody td"))
-      == ["Gaffer tape", "0 rolls", "2 rolls", "Nobody yet", "Never", ""]
+      == ["Gaffer tape", "0 rolls", "2 rolls", "Lasts the tour", "Nobody yet", "Never", ""]
   })
 }
 

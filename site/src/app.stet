@@ -6,6 +6,7 @@ import ./account_screen
 import ./people_screen
 import ./reset_screens
 import ./route_screen
+import ./shopping_screen
 import ./sign_in { SignInForm }
 import ./supplies_screen
 

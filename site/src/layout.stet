@@ -38,7 +38,12 @@ pub view Shell(children: view()) in Layout {
     <header>
       <a class="brand" href="/"><Icon name={icons.signpost}/>"Enough to Reach Town"</a>
       <nav aria-label="Main">
-        <a href="/" aria-current={current_in([""])}><Icon name={icons.package}/>"Supplies"</a>
+        <a href="/" aria-current={current_in(["", "stops"])}>
+          <Icon name={icons.shopping_basket}/>"To buy"
+        </a>
+        <a href="/supplies" aria-current={current_in(["supplies"])}>
+          <Icon name={icons.package}/>"Supplies"
+        </a>
         <a href="/route" aria-current={current_in(["route"])}><Icon name={icons.route}/>"Route"</a>
         if @is_manager {
           <a href="/people" aria-current={current_in(["people"])}>

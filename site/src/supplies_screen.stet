@@ -6,15 +6,16 @@ import ./layout { Shell }
 import ./recording { RecordButtons, RecordDialog, Recording }
 import ./supply_forms
 import ./supply_screen
-import ./words { keepers_text }
+import ./words { keepers_text, show_text }
 
-view SuppliesScreen() at "/" in Shell {
+view SuppliesScreen() at "/supplies" in Shell {
   live listed = await Server.supplies.list()
   live is_manager = await Server.account.is_manager()
   live columns = [
     data_table.column("name", "Supply"),
     data_table.column("aboard", "Aboard"),
     data_table.column("per_show", "Each show"),
+    data_table.column("lasts", "Runs out at, unless bought", cell_class: "wrap", has_data: false),
     data_table.column("keepers", "Looked after by", has_data: false),
     data_table.column("counted_at", "Last counted"),
     data_table.column("record", "Record", has_data: false),
@@ -39,6 +40,13 @@ view SuppliesScreen() at "/" in Shell {
         "name" => <a href="/supplies/{supply.id}">{supply.name}</a>
         "aboard" => "{supply.unit.amount(supply.aboard)}"
         "per_show" => "{supply.unit.amount(supply.per_show)}"
+        "lasts" => {
+          if supply.runs_out is some(show) {
+            "{show_text(show)}"
+          } else {
+            <span class="status success">"Lasts the tour"</span>
+          }
+        }
         "keepers" => "{keepers_text(supply.keepers)}"
         "counted_at" => <supply_screen.LastCounted supply={supply}/>
         else => <RecordButtons supply={supply} recording={edit @recording}/>

@@ -24,13 +24,13 @@ view NewSupply() at "/supplies/new" in Shell {
     on.submit={
       _ = await Server.supplies.add(form)
       form.reset()
-      router.push("/")
+      router.push("/supplies")
     }
   >
     <SupplyFields supply={edit @draft} everyone={@everyone}/>
     <footer>
       <button class="primary">"Add to the list"</button>
-      <button type="button" on.click={router.push("/")}>"Cancel"</button>
+      <button type="button" on.click={router.push("/supplies")}>"Cancel"</button>
     </footer>
   </form>
 }
@@ -50,7 +50,7 @@ view EditSupply(id: Text) at "/supplies/{id}/edit" in Shell {
       is_destructive: true,
     ) {
       await Server.supplies.remove(id, @decision.seen)
-      router.replace("/")
+      router.replace("/supplies")
     }
   }
 
@@ -62,13 +62,13 @@ view EditSupply(id: Text) at "/supplies/{id}/edit" in Shell {
     key={id}
     on.submit={
       await Server.supplies.update(id, form)
-      router.push("/")
+      router.push("/supplies")
     }
   >
     <SupplyFields supply={edit @draft} everyone={@everyone}/>
     <footer>
       <button class="primary">"Save"</button>
-      <button type="button" on.click={router.push("/")}>"Cancel"</button>
+      <button type="button" on.click={router.push("/supplies")}>"Cancel"</button>
       <button type="button" class="ghost danger end" on.click={await remove()}>
         "Remove this supply"
       </button>

@@ -1,5 +1,6 @@
 // Phrases that several screens use.
 import locale
+import ../../src/forecast { TownShow }
 import ../../src/route { Show }
 
 pub fn keepers_text(names: [Text]) -> Text {
@@ -15,4 +16,14 @@ pub fn dates_text(shows: [Show]) -> Text {
   )
   count = shows.size.with_noun("show", "shows")
   if from == to { "{count}, {from}" } else { "{count}, {from} to {to}" }
+}
+
+// As in "Sat Mar 6, 8:00 PM".
+pub fn when_text(show: Show) -> Text {
+  day = "{locale.date(show.date, :short_weekday)} {locale.date(show.date, :month_and_day)}"
+  "{day}, {locale.time(show.starts)}"
+}
+
+pub fn show_text(named: TownShow) -> Text {
+  "{named.show.title} in {named.town}, {when_text(named.show)}"
 }

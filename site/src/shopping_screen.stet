@@ -1,0 +1,97 @@
+// The shopping list for a stop. The first screen has the one for where the troupe is.
+import icons { Icon }
+import ../../src/account
+import ../../src/shopping { ShoppingList, Waypoint }
+import ./layout { Shell }
+import ./recording { RecordDialog, Recording }
+import ./shopping_lines { Lines }
+import ./words { dates_text, when_text }
+
+view HereScreen() at "/" in Shell {
+  live found = await Server.shopping.here()
+  live is_manager = await Server.account.is_manager()
+
+  if @found is some(list) { <StopList list={list}/> } else { <NoStops is_manager={@is_manager}/> }
+}
+
+view StopScreen(id: Text) at "/stops/{id}" in Shell {
+  live list = await Server.shopping.at_stop(id)
+
+  <StopList list={@list}/>
+}
+
+view StopList(list: ShoppingList) {
+  live details = list.stop.details
+  var recording: Recording? = none
+
+  <title>"{@details.town}: what to buy"</title>
+  <RoadStrip waypoints={list.waypoints} shown_id={list.stop.id}/>
+  <header>
+    <hgroup>
+      <h1>{@details.town}</h1>
+      <p>
+        if list.is_here {
+          "The troupe is here. {dates_text(@details.shows)}."
+        } else {
+          "{dates_text(@details.shows)}. This assumes that the earlier stops' lists are bought."
+        }
+      </p>
+    </hgroup>
+  </header>
+  <div class="stop-columns">
+    <div class="stack lists">
+      <Lines list={list} recording={edit @recording}/>
+    </div>
+    <aside class="stack">
+      if not @details.note.is_blank() {
+        <p class="alert stop-note"><Icon name={icons.store}/>{@details.note}</p>
+      }
+      <div class="card stack playbill">
+        <h2>"Shows"</h2>
+        <ul class="list">
+          for show in @details.shows {
+            <li><div>{show.title}<small>{when_text(show)}</small></div></li>
+          }
+        </ul>
+        if @details.shows.is_empty() { <p class="muted">"The troupe is only passing through."</p> }
+      </div>
+    </aside>
+  </div>
+  <RecordDialog recording={edit @recording}/>
+}
+
+view RoadStrip(waypoints: [Waypoint], shown_id: Str) {
+  <nav class="strip" aria-label="Stops ahead">
+    for at, waypoint in waypoints {
+      <a
+        href={if at == 0 { "/" } else { "/stops/{waypoint.id}" }}
+        aria-current={if waypoint.id == shown_id { "page" }}
+      >
+        <span class="pin" class.buy={waypoint.to_buy > 0} class.short={waypoint.short > 0}>
+          if at == 0 { <Icon name={icons.truck}/> }
+        </span>
+        <b>{waypoint.town}</b>
+        if waypoint.to_buy > 0 { <small>"{waypoint.to_buy} to buy"</small> }
+        if waypoint.short > 0 { <small class="danger">"{waypoint.short} short"</small> }
+      </a>
+    }
+  </nav>
+}
+
+view NoStops(is_manager: Bool) {
+  <div class="empty welcome">
+    <Icon name={icons.signpost}/>
+    <h1>"There are no stops ahead"</h1>
+    if is_manager {
+      <p>
+        "List the supplies that every show uses. Then enter the stops in order, with their shows and what can be bought there."
+      </p>
+      <div class="row">
+        <a class="button primary" href="/supplies/new">"Add a supply"</a>
+        <a class="button" href="/route/new">"Add a stop"</a>
+      </div>
+    } else {
+      <p>"Once a tour manager has entered the route, this will say what to buy in each town."</p>
+    }
+  </div>
+}

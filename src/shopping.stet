@@ -1,0 +1,43 @@
+// The shopping list for each stop.
+import server/backend { User }
+import ./forecast { Outlook }
+import ./route { Stop }
+import ./state { State }
+import ./supplies { ListedSupply }
+
+pub data Line { supply: ListedSupply, outlook: Outlook }
+
+// A stop in the strip that leads to the other lists. It counts supplies.
+pub data Waypoint { key id: Text, town: Text, to_buy: Int = 0, short: Int = 0 }
+
+pub data ShoppingList { stop: Stop, is_here: Bool, lines: List<Line>, waypoints: List<Waypoint> }
+
+// The list for where the troupe is, or none if there are no stops ahead.
+export query here(user: User, db: State) -> ShoppingList? {
+  route = db.current_route(user)
+  stop = try route.stops.first()
+  at_stop(user, db, stop.id)
+}
+
+export query at_stop(user: User, db: State, id: Text) -> ShoppingList {
+  route = db.current_route(user)
+  position = route.position(id)
+  var lines = List<Line>()
+  var waypoints = route.stops.map(stop => Waypoint { id: stop.id, town: stop.details.town })
+  for supply_id, saved in db.all_supplies(user) {
+    outlooks = forecast.outlooks(route, supply_id, saved)
+    lines.push(Line {
+      supply: supplies.listed(user, db, route, supply_id, saved),
+      outlook: outlooks[position],
+    })
+
+    for at, outlook in outlooks {
+      if outlook.verdict is :buy { waypoints[at].to_buy += 1 }
+      if outlook.verdict is :short { waypoints[at].short += 1 }
+    }
+  }
+
+  // Each person's own supplies come first.
+  lines.sort_by(line => not line.supply.is_mine)
+  ShoppingList { stop: route.stops[position], is_here: position == 0, lines, waypoints }
+}
