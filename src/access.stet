@@ -71,6 +71,7 @@ pub fn State.entries_after(self, _user: User, id: Str, version: Int) -> Map<Int,
 pub fn State.record(edit self, tx: Tx, id: Str, change: Change) {
   saved = @find_supply(id)
   check_may_record(tx.user_id, tx.role, saved)
+  if change.is_about_a_show() { check_may_edit_route(tx.role) }
   if not saved.stock.accepts(change) { fail calls.invalid("That count is out of date.") }
 
   stock = saved.stock.after(change, tx.now)
@@ -106,4 +107,22 @@ pub fn State.route_to_edit(self, user: User) -> Route {
 pub fn State.set_route(edit self, tx: Tx, route: Route) {
   check_may_edit_route(tx.role)
   @route = route
+}
+
+// The stops that the troupe has left, the latest first.
+pub fn State.stops_behind(self, _user: User, limit: Size) -> List<Stop> {
+  @visited.all().reversed().limit(limit).values()
+}
+
+pub fn State.add_visited(edit self, tx: Tx, stop: Stop) {
+  check_may_edit_route(tx.role)
+  @visited.insert(@visited.size(), stop)
+}
+
+pub fn State.take_last_visited(edit self, tx: Tx) -> Stop {
+  check_may_edit_route(tx.role)
+  number = @visited.size() - 1
+  stop = @visited.get(number) else fail calls.invalid("The troupe hasn't left any stop yet.")
+  @visited.remove(number)
+  stop
 }

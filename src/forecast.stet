@@ -56,10 +56,10 @@ table verdict_for(is_sold: Bool, has_enough: Bool) -> Verdict {
 }
 
 fn legs_of(route: Route, id: Str) -> List<Leg> {
-  route.stops.map(stop => Leg { shows: stop.details.shows.size, sells: stop.details.sells.has(id) })
+  route.stops.map(stop => Leg { shows: stop.unplayed().size, sells: stop.details.sells.has(id) })
 }
 
 fn named(route: Route, position: ShowPosition) -> TownShow {
   stop = route.stops[position.stop]
-  TownShow { town: stop.details.town, show: stop.details.shows[position.show] }
+  TownShow { town: stop.details.town, show: stop.unplayed()[position.show] }
 }

@@ -44,6 +44,8 @@ fn heading(change: Change) -> Text {
     :count(_) => "Counted"
     :purchase(_) => "Bought"
     :purchase_undone(_) => "Purchase taken back"
+    :show(played) => "Played {played.title}"
+    :show_undone(undone) => "{undone.title} wasn't played after all"
   }
 }
 
@@ -60,6 +62,8 @@ export query news_since(user: User, db: State, id: Text, seen_version: Int) -> T
     :count(count) => "{name} counted {unit.amount(count.amount)} after you opened this screen."
     :purchase(amount) => "{name} bought {unit.amount(amount)} after you opened this screen."
     :purchase_undone(_) => "{name} took back a purchase after you opened this screen."
+    :show(played) => "{played.title} was marked as played after you opened this screen."
+    :show_undone(undone) => "{undone.title} was unmarked after you opened this screen."
   }
 }
 

@@ -20,9 +20,14 @@ pub type Shows = List<Show> where it.size <= 40, "A stop can have up to 40 shows
 // What a manager says about a stop. `sells` has the ids of supplies.
 pub data StopDetails { town: Town, note: StopNote = "", sells: List<Text> = [], shows: Shows = [] }
 
-pub data Stop { id: Text, details: StopDetails }
+pub data ShowKey { stop_id: Text, show_id: Int }
 
-// The troupe is at the first stop.
+// `played` has the ids of shows.
+pub data Stop { id: Text, details: StopDetails, played: List<Int> = [] }
+
+pub fn Stop.unplayed(self) -> List<Show> { @details.shows.filter(show => not @played.has(show.id)) }
+
+// The troupe is at the first stop, which is the only one that may have had shows played.
 pub data Route { stops: List<Stop> = [] }
 
 pub fn Route.position(self, id: Str) -> Size {
@@ -44,11 +49,18 @@ pub fn Route.add(edit self, id: Str, details: StopDetails) {
 
 pub fn Route.update(edit self, id: Str, details: StopDetails) {
   at = @position(id)
+  for show in @stops[at].details.shows {
+    if @stops[at].played.has(show.id) and not details.shows.any(kept => kept.id == show.id) {
+      fail calls.invalid("{show.title} has been played, so it can't be removed.")
+    }
+  }
+
   @stops[at].details = with_shows_in_order(details)
 }
 
 pub fn Route.remove(edit self, id: Str) {
   at = @position(id)
+  if at == 0 { @check_can_change_first() }
   _ = @stops.remove(at)
 }
 
@@ -59,12 +71,62 @@ pub fn Route.move(edit self, id: Str, before_id: Str?) {
 
   from = @position(id)
   before = if before_id is some(other) { @position(other) } else { @stops.size }
+  to = if before > from { before - 1 } else { before }
+  if (from == 0) != (to == 0) { @check_can_change_first() }
   stop = @stops.remove(from)
-  @stops.insert(if before > from { before - 1 } else { before }, stop)
+  @stops.insert(to, stop)
+}
+
+fn Route.check_can_change_first(self) {
+  if @stops.first() is some(here) and not here.played.is_empty() {
+    fail calls.invalid(
+      "The troupe has played in {here.details.town}, so that stays first until it drives on."
+    )
+  }
 }
 
 pub fn Route.forget_supply(edit self, supply_id: Str) {
   for edit stop in @stops { stop.details.sells.retain(other => other != supply_id) }
+}
+
+// ## Progress
+
+fn Route.check_is_here(self, id: Str) {
+  if @stops.first()?.id != id { fail calls.invalid("The troupe isn't at that stop.") }
+}
+
+pub fn Route.mark_played(edit self, key: ShowKey) -> Show {
+  @check_is_here(key.stop_id)
+  show = @stops[0].unplayed().first_where(it => it.id == key.show_id)
+    else fail calls.invalid("That show has already been marked as played, or has been removed.")
+  @stops[0].played.push(show.id)
+  show
+}
+
+pub fn Route.mark_unplayed(edit self, key: ShowKey) {
+  @check_is_here(key.stop_id)
+  if not @stops[0].played.has(key.show_id) {
+    fail calls.invalid("That show isn't marked as played.")
+  }
+
+  @stops[0].played.retain(id => id != key.show_id)
+}
+
+// A show that was left unmarked would leave too much aboard on paper.
+pub fn Route.leave(edit self, id: Str) -> Stop {
+  @check_is_here(id)
+  if @stops[0].unplayed().first() is some(show) {
+    fail calls.invalid(
+      "{show.title} hasn't been marked as played. If it was canceled, remove it from the stop."
+    )
+  }
+
+  @stops.remove(0)
+}
+
+pub fn Route.return_to(edit self, previous: Stop) {
+  @check_can_change_first()
+  @stops.insert(0, previous)
 }
 
 fn with_shows_in_order(take details: StopDetails) -> StopDetails {

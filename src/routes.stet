@@ -4,6 +4,7 @@ import server/http
 import ./account
 import ./account_mail
 import ./people
+import ./progress
 import ./records
 import ./reset
 import ./shopping
@@ -22,6 +23,7 @@ pub fn config() -> http.Config {
 pub fn add(edit router: backend.Router) {
   account.add_routes(edit router)
   people.add_routes(edit router)
+  progress.add_routes(edit router)
   records.add_routes(edit router)
   reset.add_routes(edit router)
   shopping.add_routes(edit router)

@@ -1,7 +1,7 @@
 // The shopping list for each stop.
 import server/backend { User }
 import ./forecast { Outlook }
-import ./route { Stop }
+import ./route { StopDetails }
 import ./state { State }
 import ./supplies { ListedSupply }
 
@@ -10,7 +10,13 @@ pub data Line { supply: ListedSupply, outlook: Outlook }
 // A stop in the strip that leads to the other lists. It counts supplies.
 pub data Waypoint { key id: Text, town: Text, to_buy: Int = 0, short: Int = 0 }
 
-pub data ShoppingList { stop: Stop, is_here: Bool, lines: List<Line>, waypoints: List<Waypoint> }
+pub data ShoppingList {
+  stop_id: Text,
+  details: StopDetails,
+  is_here: Bool,
+  lines: List<Line>,
+  waypoints: List<Waypoint>,
+}
 
 // The list for where the troupe is, or none if there are no stops ahead.
 export query here(user: User, db: State) -> ShoppingList? {
@@ -39,5 +45,11 @@ export query at_stop(user: User, db: State, id: Text) -> ShoppingList {
 
   // Each person's own supplies come first.
   lines.sort_by(line => not line.supply.is_mine)
-  ShoppingList { stop: route.stops[position], is_here: position == 0, lines, waypoints }
+  ShoppingList {
+    stop_id: id,
+    details: route.stops[position].details,
+    is_here: position == 0,
+    lines,
+    waypoints,
+  }
 }

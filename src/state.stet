@@ -9,7 +9,7 @@ import server/saved_state { Tx }
 import server/store
 import ./roles
 import ./roles { Role }
-import ./route { Route }
+import ./route { Route, Stop }
 import ./stock { Change, Entry, Stock }
 import ./supply { Supply, SupplyDetails }
 
@@ -21,6 +21,7 @@ pub type State {
   supplies: store.Table<Text, Supply> = store.Table(),       // by id
   history: store.Table<(Text, Int), Entry> = store.Table(),  // by supply id and version
   route: Route = Route {},
+  visited: store.Table<Int, Stop> = store.Table(),  // the stops behind, numbered from 0
 }
 
 pub State is store.Tables
@@ -44,7 +45,7 @@ pub State is saved_state.Stored {
   // This runs after every change, whichever mutation made it. If a rule is broken, nothing is
   // saved.
   fn rules(before: State, after: State, edit tx: Tx) {
-    State { names, supplies, history, route } = after
+    State { names, supplies, history, route, visited } = after
     is_manager = roles.is_manager(tx.role)
 
     only_own_name = names.all_changes(before.names, (id, _, _) => id == tx.user_id)
@@ -55,8 +56,8 @@ pub State is saved_state.Stored {
     kept_supplies = tx.keeps_rule("only a manager changes a supply", is_manager or same_supplies)
     proved require kept_supplies
 
-    kept_route =
-      tx.keeps_rule("only a manager changes the route", is_manager or route == before.route)
+    same_route = route == before.route and visited.all_changes(before.visited, (_, _, _) => false)
+    kept_route = tx.keeps_rule("only a manager changes the route", is_manager or same_route)
     proved require kept_route
 
     is_recorded = supplies.all_changes(before.supplies, (id, _, now) => {
@@ -77,7 +78,8 @@ pub State is saved_state.Stored {
     by_keeper = history.all_changes(before.history, (key, _, now) => {
       entry = now else return true
       is_keeper = before.supplies.get(key.0)?.details.keeper_ids.has(tx.user_id) == true
-      entry.by_id == tx.user_id and (is_manager or is_keeper)
+      entry.by_id == tx.user_id
+        and (is_manager or (is_keeper and not entry.change.is_about_a_show()))
     })
 
     kept_keepers =

@@ -1,7 +1,7 @@
 // These tests break each rule in `State.rules` on purpose. The mutations never do, so nothing else
 // would notice if a rule were weakened or removed.
-import ./route { Stop, StopDetails }
-import ./stock { Count }
+import ./route { ShowKey, StopDetails }
+import ./stock { Count, ShowUse }
 
 // Ann looks after the tape and has bought some. Bo is crew too, and Max is the manager.
 fn sample_state() -> State {
@@ -56,6 +56,7 @@ test "only a manager changes the route" {
   stop = Stop { id: "1", details: StopDetails { town: "Boulia" } }
   expect is_allowed("max", db => db.route.stops.push(stop))
   expect not is_allowed(each("ann", ""), db => db.route.stops.push(stop))
+  expect not is_allowed("ann", db => db.visited.put(0, stop))
 }
 
 test "what's aboard changes only as a new line of its history says" {
@@ -86,6 +87,9 @@ test "crew record only their own supplies, in their own name" {
   expect is_allowed(id, db => force_entry(edit db, id, :purchase(1)))
   expect not is_allowed(id, db => force_entry(edit db, "bo", :purchase(1)))
   expect not is_allowed("bo", db => force_entry(edit db, "bo", :purchase(1)))
+
+  played = ShowUse { show: ShowKey { stop_id: "1", show_id: 1 }, title: "Matinee", amount: 2 }
+  expect is_allowed(id, db => force_entry(edit db, id, :show(played))) == (id == "max")
 }
 
 test "every new line of history raises the version" {

@@ -1,4 +1,5 @@
 // How much of a supply is aboard, and the changes that its history records.
+import ./route { ShowKey }
 
 pub type Counted = Int where 0 <= it <= 1_000_000, "Enter a whole number from 0 to 1,000,000."
 pub type Bought = Int where 1 <= it <= 1_000_000, "Enter a whole number from 1 to 1,000,000."
@@ -6,13 +7,26 @@ pub type Bought = Int where 1 <= it <= 1_000_000, "Enter a whole number from 1 t
 // `seen_version` is the stock's version when the count's screen opened.
 pub data Count { amount: Counted, seen_version: Int }
 
-pub type Change = count(Count) | purchase(Bought) | purchase_undone(Bought)
+pub data ShowUse { show: ShowKey, title: Text, amount: Size }
+
+pub type Change =
+  | count(Count)
+  | purchase(Bought)
+  | purchase_undone(Bought)
+  | show(ShowUse)
+  | show_undone(ShowUse)
+
+pub fn Change.is_about_a_show(self) -> Bool { self is :show(_) | :show_undone(_) }
 
 // One line of a supply's history. `town` is where the troupe was, if it had a route.
 pub data Entry { change: Change, was: Size, now: Size, by_id: Text, at: Moment, town: Text? }
 
-// `version` is how many changes there have been, and so is the number of the latest entry.
-pub data Stock { aboard: Size = 0, version: Size = 0, counted_at: Moment? = none }
+pub data Stock {
+  aboard: Size = 0,
+  version: Size = 0,  // How many changes there have been, and so the number of the latest entry.
+  counted_at: Moment? = none,
+  used: List<ShowUse> = [],  // What each show has taken since that count, in case it's undone.
+}
 
 // A count replaces what's aboard, so it would wipe out any change that its counter hadn't seen.
 pub fn Stock.accepts(self, change: Change) -> Bool {
@@ -25,15 +39,26 @@ pub fn Stock.after(self, change: Change, at: Moment) -> Stock {
   claim result.version == @version + 1
   claim if change is :count(count) { result.aboard == count.amount }
   claim if change is :purchase(amount) { result.aboard == @aboard + amount }
+  claim if change is :show(wanted) { result.aboard == max(0, @aboard - wanted.amount) }
 
   var next = Stock { ..self, version: @version + 1 }
   match change {
     :count(count) => {
       next.aboard = count.amount
       next.counted_at = at
+      next.used.clear()
     }
     :purchase(amount) => next.aboard += amount
     :purchase_undone(amount) => next.aboard = max(0, @aboard - amount)
+    :show(wanted) => {
+      amount = min(wanted.amount, @aboard)
+      next.aboard -= amount
+      next.used.push(ShowUse { ..wanted, amount })
+    }
+    :show_undone(taken) => {
+      next.aboard += taken.amount
+      next.used.retain(other => other.show != taken.show)
+    }
   }
 
   next

@@ -13,8 +13,9 @@ import time
 import server/scenarios { TestClient }
 import ./account { signed_in }
 import ./people { invited }
+import ./progress
 import ./records
-import ./route { Show, StopDetails }
+import ./route { Show, ShowKey, StopDetails }
 import ./stops
 import ./supplies
 import ./supply { SupplyDetails }
@@ -98,4 +99,22 @@ pub fn Troupe.supply(self, name: Str) -> supplies.ListedSupply {
 pub fn Troupe.count(self, name: Str, amount: Int) {
   opened = @supply(name)
   @manager.send(Server.records.count(opened.id, opened.version, amount))
+}
+
+// Batteries, tape and makeup.
+pub fn Troupe.aboard(self) -> List<Int> {
+  @ann.send(Server.supplies.list()).map(supply => supply.aboard)
+}
+
+pub fn Troupe.show_key(self, title: Str) -> ShowKey {
+  for stop in @ann.send(Server.stops.list()) {
+    found = stop.details.shows.first_where(it => it.title == title) else continue
+    return ShowKey { stop_id: stop.id, show_id: found.id }
+  }
+
+  panic("that show isn't on the route")
+}
+
+pub fn Troupe.play_show(self, title: Str) {
+  @manager.send(Server.progress.mark_played(@show_key(title)))
 }

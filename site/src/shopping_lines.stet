@@ -15,11 +15,11 @@ pub view Lines(list: ShoppingList, edit recording: Recording?) {
     lines = list.lines.filter(line => line.outlook.verdict == verdict)
     if lines.is_empty() and verdict is not :buy { continue }
     <div class="stack lines-{verdict.name}">
-      <h2>{heading(verdict, list.stop.details.town)}</h2>
+      <h2>{heading(verdict, list.details.town)}</h2>
       if lines.is_empty() {
         <p class="muted">
-          if list.stop.details.sells.is_empty() {
-            "{list.stop.details.town} sells none of the troupe's supplies."
+          if list.details.sells.is_empty() {
+            "{list.details.town} sells none of the troupe's supplies."
           } else {
             "There's nothing to buy here."
           }

@@ -21,11 +21,11 @@ view StopScreen(id: Text) at "/stops/{id}" in Shell {
 }
 
 view StopList(list: ShoppingList) {
-  live details = list.stop.details
+  live details = list.details
   var recording: Recording? = none
 
   <title>"{@details.town}: what to buy"</title>
-  <RoadStrip waypoints={list.waypoints} shown_id={list.stop.id}/>
+  <RoadStrip waypoints={list.waypoints} shown_id={list.stop_id}/>
   <header>
     <hgroup>
       <h1>{@details.town}</h1>

@@ -1,0 +1,51 @@
+// How far the troupe has got. Only a manager moves this on, and dates never do, since shows get
+// postponed and roads get closed.
+import calls
+import server/backend { Tx, User }
+import ./route { Show, ShowKey }
+import ./state { State }
+import ./stock { ShowUse }
+
+// Takes one show's worth of every supply off what's aboard.
+export mutation mark_played(user: User, edit db: State, edit tx: Tx, show: ShowKey) {
+  var route = db.route_to_edit(user)
+  title = route.mark_played(show).title
+  db.set_route(tx, route)
+  for id, saved in db.all_supplies(user) {
+    db.record(tx, id, :show(ShowUse { show, title, amount: saved.details.per_show }))
+  }
+}
+
+// Puts back what the show took, unless a supply has been counted since.
+export mutation mark_unplayed(user: User, edit db: State, edit tx: Tx, show: ShowKey) {
+  var route = db.route_to_edit(user)
+  route.mark_unplayed(show)
+  db.set_route(tx, route)
+  for id, saved in db.all_supplies(user) {
+    taken = saved.stock.used.first_where(it => it.show == show) else continue
+    db.record(tx, id, :show_undone(taken))
+  }
+}
+
+// The ids are the ones that the manager was shown, so two presses can't skip a town.
+export mutation drive_on(user: User, edit db: State, edit tx: Tx, from_id: Text, to_id: Text?) {
+  var route = db.route_to_edit(user)
+  left = route.leave(from_id)
+  if route.stops.first()?.id != to_id {
+    fail calls.invalid("The next stop has changed. Check the route, and try again.")
+  }
+
+  db.add_visited(tx, left)
+  db.set_route(tx, route)
+}
+
+export mutation go_back(user: User, edit db: State, edit tx: Tx, to_id: Text) {
+  var route = db.route_to_edit(user)
+  previous = db.take_last_visited(tx)
+  if previous.id != to_id {
+    fail calls.invalid("That's no longer the last stop that the troupe left.")
+  }
+
+  route.return_to(previous)
+  db.set_route(tx, route)
+}

@@ -1,0 +1,138 @@
+import calls { Edit, Seen }
+import tasks
+import server/scenarios
+import ./main { play }
+import ./records
+import ./route { StopDetails }
+import ./shopping
+import ./stops
+import ./supplies
+import ./troupe { on_tour, show }
+
+with scenarios
+
+test "a show takes its share of every supply, but never more than there is" {
+  play(() => {
+    tour = on_tour()
+    tour.count("Batteries", 5)
+    tour.play_show("Opening night")
+    expect tour.aboard() == [0, 5, 3]
+
+    // The three that were missing aren't owed by a later purchase, or given back by an undo.
+    tour.ann.send(Server.records.buy(tour.batteries, 10))
+    expect tour.aboard() == [10, 5, 3]
+    tour.manager.send(Server.progress.mark_unplayed(tour.show_key("Opening night")))
+    expect tour.aboard() == [15, 7, 4]
+  })
+}
+
+test "undoing a show leaves a later count alone" {
+  play(() => {
+    tour = on_tour()
+    tour.play_show("Opening night")
+    tour.count("Tape", 7)
+    undoing = Server.progress.mark_unplayed(tour.show_key("Opening night"))
+    tour.manager.send(undoing)
+    expect tour.manager.send(undoing) fails e and e.kind is :invalid
+    expect tour.aboard() == [20, 7, 4]
+  })
+}
+
+test "a show that's marked from three screens at once is taken off once" {
+  play(() => {
+    tour = on_tour()
+    marking = Server.progress.mark_played(tour.show_key("Opening night"))
+    simulate(only: [], () => { _ = tasks.map_index(3, _ => tour.manager.post_call(marking)) })
+    expect tour.aboard() == [12, 5, 3]
+  })
+}
+
+test "a count from before a show was marked is refused" {
+  play(() => {
+    tour = on_tour()
+    opened = tour.supply("Tape").version
+    tour.play_show("Opening night")
+    expect tour.bo.send(Server.records.count(tour.tape, opened, 7)) fails e
+      and e.message.contains("Opening night was marked as played after you opened this screen.")
+  })
+}
+
+test "the troupe leaves once its shows are played, and a second press doesn't skip a town" {
+  play(() => {
+    tour = on_tour()
+    (longreach, windorah) = (tour.stop("Longreach").id, tour.stop("Windorah").id)
+    leaving = Server.progress.drive_on(longreach, windorah)
+    tour.play_show("Opening night")
+    expect tour.manager.send(leaving) fails e
+      and e.message.starts_with("School show hasn't been marked")
+    tour.play_show("School show")
+    expect tour.manager.send(Server.progress.drive_on(longreach, none)) fails e
+      and e.message.starts_with("The next stop has changed.")
+    tour.manager.send(leaving)
+    expect tour.manager.send(leaving) fails e and e.message == "The troupe isn't at that stop."
+    expect tour.towns() == ["Windorah", "Birdsville", "Boulia", "Winton"]
+
+    tour.play_show("Hall show")
+    expect tour.manager.send(Server.progress.go_back(longreach)) fails e and e.kind is :invalid
+    tour.manager.send(Server.progress.mark_unplayed(tour.show_key("Hall show")))
+    tour.manager.send(Server.progress.go_back(longreach))
+    expect tour.towns()[0] == "Longreach" and tour.aboard() == [4, 3, 2]
+  })
+}
+
+test "a show that has been played holds its stop in place" {
+  play(() => {
+    tour = on_tour()
+    tour.play_show("Opening night")
+    (here, winton) = (tour.stop("Longreach"), tour.stop("Winton").id)
+    without_it = StopDetails { ..here.details, shows: [show("School show", 2, 11)] }
+    manager = tour.manager
+    expect manager.send(Server.stops.update(here.id, Edit.of(here.details, without_it))) fails e
+      and e.message.starts_with("Opening night has been played")
+    expect manager.send(Server.stops.remove(here.id, Seen.of(here.details))) fails e
+      and e.kind is :invalid
+    expect manager.send(Server.stops.move(here.id, none)) fails e and e.kind is :invalid
+    expect manager.send(Server.stops.move(winton, here.id)) fails e and e.kind is :invalid
+    expect manager.send(Server.progress.mark_played(tour.show_key("Hall show"))) fails e
+      and e.message == "The troupe isn't at that stop."
+  })
+}
+
+test "crew can't move the tour on" {
+  play(() => {
+    tour = on_tour()
+    key = tour.show_key("Opening night")
+    for call in [
+      Server.progress.mark_played(key),
+      Server.progress.mark_unplayed(key),
+      Server.progress.drive_on(key.stop_id, tour.stop("Windorah").id),
+      Server.progress.go_back(key.stop_id),
+    ] {
+      expect tour.ann.send(call) fails e
+        and e.message == "Only a tour manager can change the route."
+    }
+  })
+}
+
+test "a troupe that buys what each list says finishes the tour with nothing over" {
+  play(() => {
+    tour = on_tour()
+    tour.count("Makeup", 6)
+    var bought = List<Int>()
+    while tour.ann.send(Server.shopping.here()) is some(list) {
+      for line in list.lines.filter(it => it.outlook.to_buy > 0) {
+        tour.manager.send(Server.records.buy(line.supply.id, line.outlook.to_buy))
+        bought.push(line.outlook.to_buy)
+      }
+
+      for each_show in list.details.shows {
+        expect tour.ann.send(Server.supplies.list()).all(it => it.aboard >= it.per_show)
+        tour.play_show(each_show.title)
+      }
+
+      tour.manager.send(Server.progress.drive_on(list.stop_id, list.waypoints.get(1)?.id))
+    }
+
+    expect bought == [28, 7, 24, 3, 4] and tour.aboard() == [0, 0, 0]
+  })
+}
