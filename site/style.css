@@ -31,6 +31,9 @@ fieldset[name=code] { display: contents }
 .stops > li { padding: 0.75rem 1rem; border: 1px solid var(--border); border-radius: var(--radius); background: var(--card) }
 .stop { display: grid; flex: 1; grid-template-columns: auto minmax(0, 2fr) minmax(0, 3fr) auto; gap: 0.25rem 1rem; align-items: center }
 .stop h2 { font-size: 1.125rem; overflow-wrap: anywhere }
+.stop h2 a { color: inherit; text-decoration: none }
+.stop h2 a:hover { text-decoration: underline }
+.stop p { margin: 0 }
 .milestone { display: grid; place-items: center; width: 2rem; height: 2rem; border-radius: 1rem 1rem 0.25rem 0.25rem; background: var(--muted); font-weight: 600 }
 .milestone.here { background: var(--primary); color: var(--primary-foreground) }
 .show-fields { display: grid; grid-template-columns: minmax(0, 1fr) 10.5rem 8.5rem auto; gap: 0.5rem; align-items: start }

@@ -30,7 +30,7 @@ test "only managers can tell what someone's email address is" with scenarios {
 // This lists what crew may use, so that a route that's added later has to refuse them.
 const only_for_managers = """
   /_calls/* except /_calls/account/* /_calls/reset/* /_calls/session /_calls/sign_out
-  /_calls/supplies/list /_calls/supplies/one /_calls/stops/list /_calls/records/* /_calls/shopping/*
+  /_calls/supplies/list /_calls/supplies/one /_calls/stops/list /_calls/records/* /_calls/shopping/* /_calls/progress/behind
   """
 
 // This is called for each of two users, on one server.

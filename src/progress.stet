@@ -6,6 +6,16 @@ import ./route { Show, ShowKey }
 import ./state { State }
 import ./stock { ShowUse }
 
+const stops_behind_shown = 100
+
+pub data PastStop { key id: Text, town: Text, shows: List<Show> }
+
+// The latest comes first.
+export query behind(user: User, db: State) -> List<PastStop> {
+  db.stops_behind(user, stops_behind_shown)
+    .map(stop => PastStop { id: stop.id, town: stop.details.town, shows: stop.details.shows })
+}
+
 // Takes one show's worth of every supply off what's aboard.
 export mutation mark_played(user: User, edit db: State, edit tx: Tx, show: ShowKey) {
   var route = db.route_to_edit(user)

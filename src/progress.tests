@@ -1,10 +1,11 @@
 import calls { Edit, Seen }
 import tasks
-import server/scenarios
+import test_tabs { css }
+import server/scenarios { wait }
 import ./main { play }
 import ./records
 import ./route { StopDetails }
-import ./shopping
+import ./shopping { figures }
 import ./stops
 import ./supplies
 import ./troupe { on_tour, show }
@@ -134,5 +135,54 @@ test "a troupe that buys what each list says finishes the tour with nothing over
     }
 
     expect bought == [28, 7, 24, 3, 4] and tour.aboard() == [0, 0, 0]
+  })
+}
+
+// ## Through the page
+
+test "a manager plays the shows, is warned before leaving short, and can turn back" with test_tabs {
+  play(() => {
+    tour = on_tour()
+    tab = tour.manager.open_tab("/")
+    tab.click("Mark played: Opening night, Mon Mar 1, 7:00 PM")
+    expect tab.is_visible("40 pieces for 5 shows before Boulia, with 12 aboard.")
+    expect figures(tab, "buy") == ["Batteries: 28 pieces"]
+    expect tab.is_disabled("Drive on to Windorah")
+
+    tab.click("Mark played: School show, Tue Mar 2, 11:00 AM")
+    tab.click("Drive on to Windorah")
+    expect tab.is_visible("Still to buy here: Batteries.")
+    tab.click("Stay")
+    expect tour.towns()[0] == "Longreach"
+    tab.click("Drive on to Windorah")
+    tab.click("Leave anyway")
+    expect tab.texts(css("h1")) == ["Windorah"]
+    expect figures(tab, "short") == ["Batteries: 28 short", "Makeup: 2 short"]
+
+    tab.click("Route")
+    tab.click("We're still in Longreach")
+    tab.click("To buy")
+    tab.click("Undo School show, Tue Mar 2, 11:00 AM")
+    expect tour.aboard() == [12, 5, 3]
+  })
+}
+
+test "the show where a supply runs out is named from among those still to be played"
+    with test_tabs {
+  play(() => {
+    tour = on_tour()
+    tour.count("Makeup", 1)
+    tour.play_show("Opening night")
+    expect tour.ann.open_tab("/").is_visible("School show in Longreach, Tue Mar 2, 11:00 AM")
+  })
+}
+
+test "a show whose date has passed is pointed out, and still counts" with test_tabs {
+  play(() => {
+    tour = on_tour()
+    wait(24h)
+    tab = tour.ann.open_tab("/")
+    expect tab.count(css(".playbill .warning")) == 1 and tab.count(css(".playbill button")) == 0
+    expect figures(tab, "buy") == ["Batteries: 28 pieces"]
   })
 }

@@ -1,6 +1,7 @@
 // The shopping list for each stop.
 import server/backend { User }
 import ./forecast { Outlook }
+import ./roles
 import ./route { StopDetails }
 import ./state { State }
 import ./supplies { ListedSupply }
@@ -13,7 +14,9 @@ pub data Waypoint { key id: Text, town: Text, to_buy: Int = 0, short: Int = 0 }
 pub data ShoppingList {
   stop_id: Text,
   details: StopDetails,
+  played: List<Int>,
   is_here: Bool,
+  may_edit: Bool,
   lines: List<Line>,
   waypoints: List<Waypoint>,
 }
@@ -48,7 +51,9 @@ export query at_stop(user: User, db: State, id: Text) -> ShoppingList {
   ShoppingList {
     stop_id: id,
     details: route.stops[position].details,
+    played: route.stops[position].played,
     is_here: position == 0,
+    may_edit: roles.is_manager(user.role),
     lines,
     waypoints,
   }

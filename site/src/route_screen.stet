@@ -2,6 +2,7 @@
 import icons { Icon }
 import extra/sortable { Sortable }
 import ../../src/account
+import ../../src/progress { PastStop }
 import ../../src/stops { ListedStop }
 import ./layout { Shell }
 import ./stop_forms
@@ -9,6 +10,7 @@ import ./words { dates_text }
 
 view RouteScreen() at "/route" in Shell {
   live saved = await Server.stops.list()
+  live behind = await Server.progress.behind()
   live is_manager = await Server.account.is_manager()
 
   <title>"Route"</title>
@@ -36,6 +38,25 @@ view RouteScreen() at "/route" in Shell {
       }
     </ul>
   }
+  if not @behind.is_empty() { <StopsBehind behind={@behind} is_manager={@is_manager}/> }
+}
+
+view StopsBehind(behind: [PastStop], is_manager: Bool) {
+  <section>
+    <h2>"Behind us"</h2>
+    <ul class="list behind">
+      for i, stop in behind {
+        <li>
+          <div>{stop.town}<small>{dates_text(stop.shows)}</small></div>
+          if is_manager and i == 0 {
+            <button on.click={await Server.progress.go_back(stop.id)}>
+              "We're still in {stop.town}"
+            </button>
+          }
+        </li>
+      }
+    </ul>
+  </section>
 }
 
 // A stop stays where it was dropped while the move is being saved.
@@ -76,7 +97,7 @@ view StopSummary(stop: ListedStop, route: [ListedStop], may_edit: Bool) {
   <div class="stop">
     <span class="milestone" class.here={@position == 0}>"{@position + 1}"</span>
     <div class="stop-name">
-      <h2>{stop.details.town}</h2>
+      <h2><a href="/stops/{stop.id}">{stop.details.town}</a></h2>
       <p class="muted">{dates_text(stop.details.shows)}</p>
       if starts_too_early(stop, route[..@position]) {
         <p class="status warning">"Its dates come before an earlier stop's"</p>

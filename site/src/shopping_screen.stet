@@ -3,9 +3,10 @@ import icons { Icon }
 import ../../src/account
 import ../../src/shopping { ShoppingList, Waypoint }
 import ./layout { Shell }
+import ./playbill { Playbill }
 import ./recording { RecordDialog, Recording }
 import ./shopping_lines { Lines }
-import ./words { dates_text, when_text }
+import ./words { dates_text }
 
 view HereScreen() at "/" in Shell {
   live found = await Server.shopping.here()
@@ -46,15 +47,7 @@ view StopList(list: ShoppingList) {
       if not @details.note.is_blank() {
         <p class="alert stop-note"><Icon name={icons.store}/>{@details.note}</p>
       }
-      <div class="card stack playbill">
-        <h2>"Shows"</h2>
-        <ul class="list">
-          for show in @details.shows {
-            <li><div>{show.title}<small>{when_text(show)}</small></div></li>
-          }
-        </ul>
-        if @details.shows.is_empty() { <p class="muted">"The troupe is only passing through."</p> }
-      </div>
+      <Playbill list={list}/>
     </aside>
   </div>
   <RecordDialog recording={edit @recording}/>
