@@ -1,6 +1,6 @@
 // Applies plan.stet's arithmetic to the route, and puts names to its answers.
 import ./plan { Leg, ShowPosition }
-import ./route { Route, Show }
+import ./route { Route, Show, ShowKey, Stop }
 import ./supply { Supply }
 
 pub data TownShow { town: Text, show: Show }
@@ -22,7 +22,7 @@ pub data Outlook {
 
 // Has an item for each stop.
 pub fn outlooks(route: Route, id: Str, supply: Supply) -> List<Outlook> {
-  (legs, per_show) = (legs_of(route, id), supply.details.per_show)
+  (legs, per_show) = (legs_of(route, id, supply), supply.details.per_show)
   var found = List<Outlook>()
   for at, visit in plan.visits(legs, per_show, supply.stock.aboard) {
     shows = plan.shows_to_cover(legs, at)
@@ -36,7 +36,7 @@ pub fn outlooks(route: Route, id: Str, supply: Supply) -> List<Outlook> {
       needed,
       next_source: route.stops.get(plan.first_source(legs, at + 1))?.details.town,
       runs_out: plan.run_out(legs, at, per_show, visit.aboard)
-        .map(position => named(route, position)),
+        .map(position => named(route, supply, position)),
     })
   }
 
@@ -45,8 +45,9 @@ pub fn outlooks(route: Route, id: Str, supply: Supply) -> List<Outlook> {
 
 // The first show that what's aboard now isn't enough for.
 pub fn runs_out(route: Route, id: Str, supply: Supply) -> TownShow? {
-  position = try plan.run_out(legs_of(route, id), 0, supply.details.per_show, supply.stock.aboard)
-  named(route, position)
+  position =
+    try plan.run_out(legs_of(route, id, supply), 0, supply.details.per_show, supply.stock.aboard)
+  named(route, supply, position)
 }
 
 table verdict_for(is_sold: Bool, has_enough: Bool) -> Verdict {
@@ -55,11 +56,22 @@ table verdict_for(is_sold: Bool, has_enough: Bool) -> Verdict {
   false | false => :short
 }
 
-fn legs_of(route: Route, id: Str) -> List<Leg> {
-  route.stops.map(stop => Leg { shows: stop.unplayed().size, sells: stop.details.sells.has(id) })
+// A show that a count has already allowed for needs nothing more, though it isn't marked as played.
+fn shows_to_supply(stop: Stop, supply: Supply) -> List<Show> {
+  stop.unplayed().filter(show => not supply.stock.counted_after.has(ShowKey {
+    stop_id: stop.id,
+    show_id: show.id,
+  }))
 }
 
-fn named(route: Route, position: ShowPosition) -> TownShow {
+fn legs_of(route: Route, id: Str, supply: Supply) -> List<Leg> {
+  route.stops.map(stop => Leg {
+    shows: shows_to_supply(stop, supply).size,
+    sells: stop.details.sells.has(id),
+  })
+}
+
+fn named(route: Route, supply: Supply, position: ShowPosition) -> TownShow {
   stop = route.stops[position.stop]
-  TownShow { town: stop.details.town, show: stop.unplayed()[position.show] }
+  TownShow { town: stop.details.town, show: shows_to_supply(stop, supply)[position.show] }
 }

@@ -2,6 +2,7 @@
 import calls
 import fields
 import server/backend { Tx, User }
+import ./route { Show }
 import ./state { State }
 import ./stock { Bought, Change, Count, Counted, Entry }
 
@@ -41,7 +42,7 @@ export query history(user: User, db: State, id: Text) -> List<HistoryLine> {
 
 fn heading(change: Change) -> Text {
   match change {
-    :count(_) => "Counted"
+    :count(count) => if count.after_shows.is_empty() { "Counted" } else { "Counted after the show" }
     :purchase(_) => "Bought"
     :purchase_undone(_) => "Purchase taken back"
     :show(played) => "Played {played.title}"
@@ -55,8 +56,10 @@ export query news_since(user: User, db: State, id: Text, seen_version: Int) -> T
   entries =
     db.entries_after(user, id, max(seen_version, saved.stock.version - history_shown)).values()
 
+  if entries.is_empty() { return "" }
+
   // A purchase is the news that a counter most needs, since it may not be in the truck yet.
-  entry = (entries.last_where(it => it.change is :purchase(_)) else entries.last()) else return ""
+  entry = entries[entries.find_last_where(it => it.change is :purchase(_)) else entries.size - 1]
   (name, unit) = (db.name_of(user, entry.by_id), saved.details.unit)
   match entry.change {
     :count(count) => "{name} counted {unit.amount(count.amount)} after you opened this screen."
@@ -67,6 +70,13 @@ export query news_since(user: User, db: State, id: Text, seen_version: Int) -> T
   }
 }
 
+// The shows that a count might have been taken after.
+export query unmarked_shows(user: User, db: State) -> List<Show> {
+  db.current_route(user).stops.first()?.unplayed() else []
+}
+
+// Crew often count as they pack up, before a manager has marked the show. `after_show` then keeps
+// it from being taken off twice.
 export mutation count(
   user: User,
   edit db: State,
@@ -74,15 +84,20 @@ export mutation count(
   id: Text,
   seen_version: Int,
   amount: Counted,
+  after_show: Int? = none,
 ) {
-  change = Change.count(Count { amount, seen_version })
-  if not db.supply_to_record(user, id).stock.accepts(change) {
+  var taken = Count { amount, seen_version }
+  if not db.supply_to_record(user, id).stock.accepts(:count(taken)) {
     news = news_since(user, db, id, seen_version)
     fail calls.invalid("Your count wasn't saved. {news} Please count again.")
       .with_code("stale_count")
   }
 
-  db.record(tx, id, change)
+  if after_show is some(show_id) {
+    taken.after_shows = db.current_route(user).shows_through(show_id, tx.now)
+  }
+
+  db.record(tx, id, :count(taken))
 }
 
 // Purchases add up in any order, so one is never refused for being out of date.
@@ -93,8 +108,8 @@ export mutation buy(edit db: State, edit tx: Tx, id: Text, amount: Bought) {
 // Only the latest entry can be taken back, since a later count would already have corrected it.
 export mutation take_back(user: User, edit db: State, edit tx: Tx, id: Text, number: Int) {
   version = db.supply_to_record(user, id).stock.version
-  latest = db.entries_after(user, id, version - 1).get(number)
-  some(:purchase(amount)) = latest?.change else fail calls.invalid(
+  latest = db.entries_after(user, id, version - 1)
+  some(:purchase(amount)) = latest.get(number)?.change else fail calls.invalid(
     "Something has been recorded since that purchase. Count what's aboard to put it right."
   )
   db.record(tx, id, :purchase_undone(amount))

@@ -1,6 +1,6 @@
 import calls { Edit }
 import tasks
-import server/scenarios { anonymous, kill, start }
+import server/scenarios { anonymous, kill, start, wait }
 import ./main { play }
 import ./supplies
 import ./supply { SupplyDetails }
@@ -119,5 +119,20 @@ test "a supply's unit can't change under its history" {
     in_meters = Edit.of(seen, SupplyDetails { ..seen, unit: :meter })
     expect tour.manager.send(Server.supplies.update(tour.tape, in_meters)) fails e
       and e.message.starts_with("Its history is in rolls")
+  })
+}
+
+test "a count can only follow a show that has begun at this stop, and then follows the earlier ones too" {
+  play(() => {
+    tour = on_tour()
+    (school, hall) = (tour.show_key("School show").show_id, tour.show_key("Hall show").show_id)
+    expect tour.bo.send(Server.records.count(tour.tape, 1, 3, school)) fails e
+      and e.message == "School show hasn't begun yet."
+    wait(96h)
+    expect tour.bo.send(Server.records.count(tour.tape, 1, 3, hall)) fails e and e.kind is :invalid
+    tour.bo.send(Server.records.count(tour.tape, 1, 3, school))
+    tour.play_show("Opening night")
+    tour.play_show("School show")
+    expect tour.aboard() == [4, 3, 2]
   })
 }

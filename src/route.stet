@@ -112,6 +112,20 @@ pub fn Route.mark_unplayed(edit self, key: ShowKey) {
   @stops[0].played.retain(id => id != key.show_id)
 }
 
+// The unmarked shows at this stop, up to and including one that someone says is over.
+pub fn Route.shows_through(self, show_id: Int, now: Moment) -> List<ShowKey> {
+  shows = @stops.first()?.unplayed() else []
+  last = shows.find_where(show => show.id == show_id)
+    else fail calls.invalid("This stop's shows have changed. Say again when you counted.")
+
+  // Show times are local, and no clock is more than 14 hours ahead of UTC.
+  if shows[last].date.at(shows[last].starts) > now + 14h {
+    fail calls.invalid("{shows[last].title} hasn't begun yet.")
+  }
+
+  shows[..last + 1].map(show => ShowKey { stop_id: @stops[0].id, show_id: show.id })
+}
+
 // A show that was left unmarked would leave too much aboard on paper.
 pub fn Route.leave(edit self, id: Str) -> Stop {
   @check_is_here(id)

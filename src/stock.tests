@@ -3,6 +3,7 @@ import test_tabs { css }
 import server/scenarios { becomes_true, wait }
 import ./main { play }
 import ./records
+import ./shopping { figures }
 import ./troupe { on_tour }
 
 with scenarios, test_tabs
@@ -96,5 +97,31 @@ test "a count and a purchase are each saved once, whatever the network does" {
     }
 
     expect tour.supply("Batteries").aboard == 24
+  })
+}
+
+test "a count taken after a show, before it's marked, doesn't lose that show twice" {
+  play(() => {
+    tour = on_tour()
+    wait(13h)
+    tab = tour.ann.open_tab("/")
+    tab.click("Count Batteries")
+    tab.type("How many are aboard?", "11")
+    tab.click("Save the count")
+    expect tour.supply("Batteries").aboard == 20 and tab.count(css("dialog input[type=radio]")) == 2
+
+    is_after = each(true, false)
+    tab.click(
+      if is_after { "After Opening night, Mon Mar 1, 7:00 PM" } else { "Before Opening night" }
+    )
+    tab.click("Save the count")
+    to_buy = if is_after { "Batteries: 29 pieces" } else { "Batteries: 37 pieces" }
+    expect figures(tab, "buy") == [to_buy]
+    expect tab.is_visible("Hall show in Windorah, Thu Mar 4, 7:00 PM") == is_after
+
+    tour.play_show("Opening night")
+    tab.reload()
+    expect tour.aboard() == [if is_after { 11 } else { 3 }, 5, 3]
+      and figures(tab, "buy") == [to_buy]
   })
 }

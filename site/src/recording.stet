@@ -1,11 +1,13 @@
 // The buttons and dialogs for a count or a purchase. A dialog belongs to its screen and not to a
 // row, so that it stays open if someone else's change moves the row.
 import icons { Icon }
+import locale
 import widgets/dialog
 import widgets/toasts
 import ../../src/records
 import ../../src/stock { Bought, Counted }
 import ../../src/supplies { ListedSupply }
+import ./words { when_text }
 
 pub type RecordKind = count | purchase
 
@@ -64,8 +66,8 @@ view CountForm(supply: ListedSupply, on.restart: ListedSupply, on.close) {
   live news = Server.records.news_since(supply.id, supply.version)
   live is_stale = (@news else "") != "" and Server.records.count.pending.is_empty()
 
-  fn save(amount: Counted) {
-    await Server.records.count(supply.id, supply.version, amount)
+  fn save(amount: Counted, after_show: Int?) {
+    await Server.records.count(supply.id, supply.version, amount, after_show)
     toasts.show("{supply.name}: counted {supply.unit.amount(amount)}.", kind: :success)
     await on.close()
   }
@@ -74,6 +76,7 @@ view CountForm(supply: ListedSupply, on.restart: ListedSupply, on.close) {
   <form data-never-store="" on.submit={await save(form)}>
     <h2>"Count {supply.name}"</h2>
     <AmountField label="How many are aboard?" supply={supply} suggested={none}/>
+    <WhenCounted/>
     if @is_stale {
       <p class="alert warning" role="alert">"{@news else ""} Your count may be out of date."</p>
     }
@@ -95,6 +98,28 @@ view CountForm(supply: ListedSupply, on.restart: ListedSupply, on.close) {
       <button type="button" on.click={on.close()}>"Cancel"</button>
     </footer>
   </form>
+}
+
+// This only asks if a show has begun that isn't marked as played.
+view WhenCounted() {
+  var now = Clock.now()
+  live unmarked = Server.records.unmarked_shows()
+  live begun = (@unmarked else []).filter(
+    show => locale.moment_at(show.date, show.starts) is some(starts) and starts <= @now
+  )
+
+  if @begun.first() is some(first) {
+    <fieldset name="after_show">
+      <legend>"When did you count?"</legend>
+      <label><input type="radio" name="after_show" value="" required/>"Before {first.title}"</label>
+      for show in @begun {
+        <label>
+          <input type="radio" name="after_show" value={show.id} required/>
+          "After {show.title}, {when_text(show)}"
+        </label>
+      }
+    </fieldset>
+  }
 }
 
 view PurchaseForm(supply: ListedSupply, suggested: Int?, on.close) {
