@@ -31,6 +31,7 @@ test "only managers can tell what someone's email address is" with scenarios {
 const only_for_managers = """
   /_calls/* except /_calls/account/* /_calls/reset/* /_calls/session /_calls/sign_out
   /_calls/supplies/list /_calls/supplies/one /_calls/stops/list /_calls/records/* /_calls/shopping/* /_calls/progress/behind
+  /_calls/chart/*
   """
 
 // This is called for each of two users, on one server.

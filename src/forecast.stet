@@ -14,8 +14,9 @@ pub data Outlook {
   is_sold: Bool,
   aboard: Int,  // on arrival, or right now at the first stop
   to_buy: Int,
-  shows: Int,   // from here until the next source
-  needed: Int,  // by those shows
+  shows: Int,    // from here until the next source
+  needed: Int,   // by those shows
+  missing: Int,  // at this stop's own shows
   next_source: Text?,
   runs_out: TownShow?,  // if nothing is bought from here on
 }
@@ -34,6 +35,7 @@ pub fn outlooks(route: Route, id: Str, supply: Supply) -> List<Outlook> {
       to_buy: visit.to_buy,
       shows,
       needed,
+      missing: max(0, Int(legs[at].shows) * per_show - visit.aboard - visit.to_buy),
       next_source: route.stops.get(plan.first_source(legs, at + 1))?.details.town,
       runs_out: plan.run_out(legs, at, per_show, visit.aboard)
         .map(position => named(route, supply, position)),

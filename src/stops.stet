@@ -59,6 +59,22 @@ export mutation move(user: User, edit db: State, edit tx: Tx, id: Text, before_i
   db.set_route(tx, route)
 }
 
+export mutation set_sold(
+  user: User,
+  edit db: State,
+  edit tx: Tx,
+  id: Text,
+  supply_id: Text,
+  is_sold: Bool,
+) {
+  var route = db.route_to_edit(user)
+  var details = route.stop(id).details
+  details.sells.retain(other => other != supply_id)
+  if is_sold { details.sells.push(supply_id) }
+  route.update(id, with_known_supplies(user, db, details))
+  db.set_route(tx, route)
+}
+
 // Drops any supply that was removed while the form was open, and puts the rest in the list's order.
 fn with_known_supplies(user: User, db: State, details: StopDetails) -> StopDetails {
   StopDetails { ..details, sells: db.all_supplies(user).keys().filter(id => details.sells.has(id)) }

@@ -3,6 +3,7 @@ import calls { CallError }
 import site
 import ./layout { Layout }
 import ./account_screen
+import ./chart_screen
 import ./people_screen
 import ./reset_screens
 import ./route_screen

@@ -41,6 +41,9 @@ pub view Shell(children: view()) in Layout {
         <a href="/" aria-current={current_in(["", "stops"])}>
           <Icon name={icons.shopping_basket}/>"To buy"
         </a>
+        <a href="/ahead" aria-current={current_in(["ahead"])}>
+          <Icon name={icons.milestone}/>"Ahead"
+        </a>
         <a href="/supplies" aria-current={current_in(["supplies"])}>
           <Icon name={icons.package}/>"Supplies"
         </a>

@@ -1,0 +1,35 @@
+// Every supply against every stop, so that the long dry stretches stand out.
+import fields
+import server/backend { User }
+import ./forecast
+import ./state { State }
+
+pub data ChartStop { key id: Text, town: Text, shows: Int }
+
+pub data Cell { is_sold: Bool, to_buy: Int, missing: Int }
+
+// It has a cell for each stop.
+pub data ChartRow { key id: Text, name: Text, aboard: Text, cells: List<Cell> }
+
+pub ChartRow is fields.Fields
+
+pub data Chart { stops: List<ChartStop>, rows: List<ChartRow> }
+
+export query road_ahead(user: User, db: State) -> Chart {
+  route = db.current_route(user)
+  stops = route.stops.map(stop => ChartStop {
+    id: stop.id,
+    town: stop.details.town,
+    shows: stop.unplayed().size,
+  })
+
+  rows = db.all_supplies(user).map((id, saved) => ChartRow {
+    id,
+    name: saved.details.name,
+    aboard: saved.details.unit.amount(saved.stock.aboard),
+    cells: forecast.outlooks(route, id, saved)
+      .map(it => Cell { is_sold: it.is_sold, to_buy: it.to_buy, missing: it.missing }),
+  })
+
+  Chart { stops, rows }
+}
