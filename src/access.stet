@@ -109,6 +109,11 @@ pub fn State.set_route(edit self, tx: Tx, route: Route) {
   @route = route
 }
 
+pub fn State.clear_route(edit self, tx: Tx) {
+  @set_route(tx, Route {})
+  for number in @visited.all().keys() { @visited.remove(number) }
+}
+
 // The stops that the troupe has left, the latest first.
 pub fn State.stops_behind(self, _user: User, limit: Size) -> List<Stop> {
   @visited.all().reversed().limit(limit).values()

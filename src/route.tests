@@ -3,6 +3,7 @@ import test_tabs { css }
 import server/scenarios
 import ./main { play }
 import ./troupe { on_tour }
+import ./progress
 
 with scenarios, test_tabs
 
@@ -66,5 +67,19 @@ test "a manager moves a stop, and is warned that the dates are out of order" {
     tab.press("space")
     expect tour.towns() == ["Longreach", "Birdsville", "Windorah", "Boulia", "Winton"]
     expect tab.texts(css(".stop:has(.warning) h2")) == ["Windorah"]
+  })
+}
+
+test "clearing the route removes the stops ahead and behind, and keeps what's aboard" {
+  play(() => {
+    tour = on_tour()
+    for title in ["Opening night", "School show"] { tour.play_show(title) }
+    tour.manager.send(Server.progress.drive_on(tour.stop("Longreach").id, tour.stop("Windorah").id))
+    tab = tour.manager.open_tab("/route")
+    expect tab.texts(css(".behind small")) == ["2 shows, Mar 1 to Mar 2"]
+    tab.click("Clear the route for a new tour")
+    tab.click("Clear it")
+    expect tab.is_visible("There are no stops ahead.") and not tab.is_visible("Behind us")
+    expect tour.aboard() == [4, 3, 2]
   })
 }

@@ -8,6 +8,7 @@ import ./people
 import ./progress
 import ./records
 import ./reset
+import ./sample
 import ./shopping
 import ./state { database }
 import ./stops
@@ -28,6 +29,7 @@ pub fn add(edit router: backend.Router) {
   progress.add_routes(edit router)
   records.add_routes(edit router)
   reset.add_routes(edit router)
+  sample.add_routes(edit router)
   shopping.add_routes(edit router)
   stops.add_routes(edit router)
   supplies.add_routes(edit router)

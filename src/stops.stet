@@ -6,7 +6,9 @@ import ./state { State }
 
 pub data ListedStop { key id: Text, details: StopDetails, supply_names: List<Text> }
 
-export query list(user: User, db: State) -> List<ListedStop> {
+export query list(user: User, db: State) -> List<ListedStop> { listed(user, db) }
+
+fn listed(user: User, db: State) -> List<ListedStop> {
   supplies = db.all_supplies(user)
   db.current_route(user).stops.map(stop => ListedStop {
     id: stop.id,
@@ -73,6 +75,13 @@ export mutation set_sold(
   if is_sold { details.sells.push(supply_id) }
   route.update(id, with_known_supplies(user, db, details))
   db.set_route(tx, route)
+}
+
+// Makes way for a new tour. The supplies and their histories stay.
+export mutation clear(user: User, edit db: State, edit tx: Tx, seen: Seen<List<ListedStop>>) {
+  _ = db.route_to_edit(user)
+  seen.check_unchanged(listed(user, db))
+  db.clear_route(tx)
 }
 
 // Drops any supply that was removed while the form was open, and puts the rest in the list's order.

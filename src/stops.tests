@@ -44,6 +44,8 @@ test "crew and visitors can't change the route" {
       and e.message == refusal
     expect tour.ann.send(Server.stops.remove(id, Seen.of(seen))) fails e and e.message == refusal
     expect tour.ann.send(Server.stops.move(id, none)) fails e and e.message == refusal
+    clearing = Server.stops.clear(Seen.of(tour.ann.send(Server.stops.list())))
+    expect tour.ann.send(clearing) fails e and e.message == refusal
     expect anonymous().send(Server.stops.add(renamed)) fails e and e.kind is :signed_out
     expect anonymous().send(Server.stops.list()) fails e and e.kind is :signed_out
     expect tour.towns() == ["Longreach", "Windorah", "Birdsville", "Boulia", "Winton"]

@@ -1,6 +1,8 @@
 // The stops in order. A manager drags them about, and everyone else reads them.
+import calls
 import icons { Icon }
 import extra/sortable { Sortable }
+import widgets/dialog
 import ../../src/account
 import ../../src/progress { PastStop }
 import ../../src/stops { ListedStop }
@@ -39,6 +41,22 @@ view RouteScreen() at "/route" in Shell {
     </ul>
   }
   if not @behind.is_empty() { <StopsBehind behind={@behind} is_manager={@is_manager}/> }
+  if @is_manager and not (@saved.is_empty() and @behind.is_empty()) { <ClearRoute saved={@saved}/> }
+}
+
+view ClearRoute(saved: List<ListedStop>) {
+  live decision = calls.deciding_on(saved)
+
+  fn clear() {
+    detail = "Every stop goes, ahead and behind. The supplies and what's aboard stay."
+    if await dialog.confirm("Clear the route?", detail, accept: "Clear it", is_destructive: true) {
+      await Server.stops.clear(@decision.seen)
+    }
+  }
+
+  <div>
+    <button class="ghost danger" on.click={await clear()}>"Clear the route for a new tour"</button>
+  </div>
 }
 
 view StopsBehind(behind: [PastStop], is_manager: Bool) {

@@ -1,7 +1,9 @@
 // The shopping list for a stop. The first screen has the one for where the troupe is.
 import icons { Icon }
 import ../../src/account
+import ../../src/sample
 import ../../src/shopping { ShoppingList, Waypoint }
+import ../../src/supplies
 import ./layout { Shell }
 import ./playbill { Playbill }
 import ./recording { RecordDialog, Recording }
@@ -72,6 +74,8 @@ view RoadStrip(waypoints: [Waypoint], shown_id: Str) {
 }
 
 view NoStops(is_manager: Bool) {
+  live listed = Server.supplies.list()
+
   <div class="empty welcome">
     <Icon name={icons.signpost}/>
     <h1>"There are no stops ahead"</h1>
@@ -83,6 +87,9 @@ view NoStops(is_manager: Bool) {
         <a class="button primary" href="/supplies/new">"Add a supply"</a>
         <a class="button" href="/route/new">"Add a stop"</a>
       </div>
+      if @listed?.size == 0 {
+        <button class="link" on.click={await Server.sample.load()}>"Load a sample tour"</button>
+      }
     } else {
       <p>"Once a tour manager has entered the route, this will say what to buy in each town."</p>
     }
