@@ -67,8 +67,8 @@ fieldset[name=code] { display: contents }
 .strip a:first-child .pin { width: 2rem; height: 2rem; margin-block: 0 0.25rem; border: 0; background: var(--primary); color: var(--primary-foreground) }
 
 /* A shopping list */
-.stop-columns { display: grid; grid-template-columns: minmax(0, 1fr) 20rem; gap: 2rem; align-items: start }
-.lists { --gap: 2rem }
+.stop-columns { display: grid; grid-template-columns: minmax(0, 1fr) 19rem; gap: 2rem; align-items: start }
+.lists { --gap: 1.75rem }
 .lists > div { --gap: 0.625rem }
 .lines { margin: 0; padding: 0; border: 1px solid var(--border); border-radius: var(--radius); background: var(--card); list-style: none }
 .lines > li { display: grid; grid-template-columns: auto minmax(0, 1fr) auto; gap: 0.5rem 1rem; align-items: center; padding: 0.875rem 1rem }
@@ -78,8 +78,9 @@ fieldset[name=code] { display: contents }
 .lines h3 a:hover { text-decoration: underline }
 .lines p { margin: 0 }
 .working { color: var(--muted-foreground) }
-.runs-out b { font-weight: 600 }
-.figure { min-width: 5rem; padding: 0.5rem; border-radius: 0.5rem; outline: 1.5px solid; outline-offset: -4px; line-height: 1.1; text-align: center }
+.show-name b { font-weight: 600 }
+.show-name span { white-space: nowrap }
+.figure { min-width: 6rem; padding: 0.5rem; border-radius: 0.5rem; outline: 1.5px solid; outline-offset: -4px; line-height: 1.1; text-align: center }
 .figure b { display: block; font-size: 1.75rem }
 .figure small { color: inherit }
 .lines-buy .figure { background: var(--sign-yellow); color: var(--sign-ink) }
@@ -87,6 +88,7 @@ fieldset[name=code] { display: contents }
 .lines-enough .figure { background: var(--sign-green); color: white }
 .lines-enough .figure b { font-size: 1.125rem }
 .stop-note { white-space: pre-line; overflow-wrap: anywhere }
+.playbill > button { width: 100% }
 .welcome { padding-block: 4rem }
 
 @media (width < 60rem) {
@@ -95,6 +97,7 @@ fieldset[name=code] { display: contents }
 
 @media (width < 40rem) {
   .lines > li { grid-template-columns: auto minmax(0, 1fr); align-items: start }
+  .figure { min-width: 5rem }
   .lines .record-buttons { grid-column: 2 }
 }
 
@@ -103,7 +106,7 @@ fieldset[name=code] { display: contents }
 }
 
 /* The chart of the road ahead */
-.chart th.town { min-width: 6.5rem; padding-block: 0.5rem; text-align: center }
+.chart th.town { min-width: 6rem; padding-block: 0.5rem; text-align: center }
 .chart th.town a { color: var(--foreground); font-weight: 600; text-decoration: none }
 .chart th.town small, .chart .aboard { display: block; color: var(--muted-foreground); font-weight: 400 }
 .chart td.road-cell { padding: 0 }

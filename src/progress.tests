@@ -186,3 +186,11 @@ test "a show whose date has passed is pointed out, and still counts" with test_t
     expect figures(tab, "buy") == ["Batteries: 28 pieces"]
   })
 }
+
+test "a double click doesn't undo the show that it has just marked" with test_tabs {
+  play(() => {
+    tour = on_tour()
+    tour.manager.open_tab("/").double_click("Mark played: Opening night, Mon Mar 1, 7:00 PM")
+    expect tour.aboard() == [12, 5, 3]
+  })
+}

@@ -30,8 +30,10 @@ test "the first screen says what to buy, and names the show where each supply wo
       "Without it, runs out at Hall show in Windorah, Thu Mar 4, 7:00 PM",
       "Runs out at Pub show in Birdsville, Sat Mar 6, 8:00 PM",
     ]
-    expect tab.texts(css(".strip small"))
-      == ["1 to buy", "1 short", "1 short", "1 to buy", "1 short", "2 to buy", "1 to buy"]
+    expect tab.texts(css(".strip small")) == [
+      "1 to buy", "1 will run out", "1 will run out", "1 to buy", "1 will run out", "2 to buy",
+      "1 to buy",
+    ]
   })
 }
 

@@ -12,7 +12,7 @@ view ChartScreen() at "/ahead" in Shell {
     stop => data_table.column(stop.id, stop.town, cell_class: "road-cell", has_data: false)
   )
 
-  live table = data_table.table(@chart.rows, row => row.id, @columns, is_paged: false)
+  live table = data_table.table(@chart.rows, row => row.id, @columns)
   var is_editing = false
 
   <title>"Road ahead"</title>
@@ -58,6 +58,7 @@ view ChartScreen() at "/ahead" in Shell {
       }
     }
   </data_table.Table>
+  if @table.page_count > 1 { <data_table.Footer table={@table}/> }
   <Legend/>
 }
 

@@ -42,7 +42,7 @@ pub view Shell(children: view()) in Layout {
           <Icon name={icons.shopping_basket}/>"To buy"
         </a>
         <a href="/ahead" aria-current={current_in(["ahead"])}>
-          <Icon name={icons.milestone}/>"Ahead"
+          <Icon name={icons.map}/>"Ahead"
         </a>
         <a href="/supplies" aria-current={current_in(["supplies"])}>
           <Icon name={icons.package}/>"Supplies"

@@ -8,7 +8,7 @@ import ../../src/shopping { ShoppingList }
 import ./words { when_text }
 
 pub view Playbill(list: ShoppingList) {
-  <div class="card stack playbill">
+  <aside class="card stack playbill">
     <div class="row">
       <h2>"Shows"</h2>
       if list.may_edit {
@@ -23,7 +23,7 @@ pub view Playbill(list: ShoppingList) {
       </ul>
     }
     if list.is_here and list.may_edit { <Departure key={list.stop_id} list={list}/> }
-  </div>
+  </aside>
 }
 
 view ShowRow(list: ShoppingList, show: Show) {
@@ -36,9 +36,9 @@ view ShowRow(list: ShoppingList, show: Show) {
       {show.title}
       <small>{when_text(show)}</small>
       if @is_played {
-        <small class="status success">"Played"</small>
+        <span class="badge success">"Played"</span>
       } else if @today is some(date) and show.date < date {
-        <small class="status warning">"Past, but not marked as played"</small>
+        <span class="badge warning">"Past, and not marked"</span>
       }
     </div>
     if list.is_here and list.may_edit {

@@ -69,7 +69,7 @@ view CountForm(supply: ListedSupply, on.restart: ListedSupply, on.close) {
   fn save(amount: Counted, after_show: Int?) {
     await Server.records.count(supply.id, supply.version, amount, after_show)
     toasts.show("{supply.name}: counted {supply.unit.amount(amount)}.", kind: :success)
-    await on.close()
+    on.close()
   }
 
   // allow(unchecked-edit): the field starts blank, and the server checks the version.
@@ -87,7 +87,7 @@ view CountForm(supply: ListedSupply, on.restart: ListedSupply, on.close) {
           class="primary"
           on.click={
             latest = await Server.supplies.one(supply.id)
-            await on.restart(latest)
+            on.restart(latest)
           }
         >
           "Count again"
@@ -128,7 +128,7 @@ view PurchaseForm(supply: ListedSupply, suggested: Int?, on.close) {
   fn save(amount: Bought) {
     await Server.records.buy(supply.id, amount)
     toasts.show("{supply.name}: added {supply.unit.amount(amount)}.", kind: :success)
-    await on.close()
+    on.close()
   }
 
   // allow(unchecked-edit): the amount is only a suggestion, and replaces nothing.

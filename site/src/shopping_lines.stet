@@ -3,7 +3,7 @@
 import ../../src/forecast { Verdict }
 import ../../src/shopping { Line, ShoppingList }
 import ./recording { RecordButtons, Recording }
-import ./words { keepers_text, show_text }
+import ./words { keepers_text, ShowName }
 
 pub view Lines(list: ShoppingList, edit recording: Recording?) {
   if list.lines.is_empty() {
@@ -63,7 +63,7 @@ view LineRow(line: Line, is_here: Bool, edit recording: Recording?) {
       if @outlook.verdict is not :enough and @outlook.runs_out is some(show) {
         <p class="runs-out">
           if @outlook.verdict is :buy { "Without it, runs out at " } else { "Runs out at " }
-          <b>{show_text(show)}</b>
+          <ShowName named={show}/>
         </p>
       }
     </div>

@@ -43,22 +43,24 @@ view StopList(list: ShoppingList) {
   </header>
   <div class="stop-columns">
     <div class="stack lists">
-      <Lines list={list} recording={edit @recording}/>
-    </div>
-    <aside class="stack">
       if not @details.note.is_blank() {
         <p class="alert stop-note"><Icon name={icons.store}/>{@details.note}</p>
       }
-      <Playbill list={list}/>
-    </aside>
+      <Lines list={list} recording={edit @recording}/>
+    </div>
+    <Playbill list={list}/>
   </div>
   <RecordDialog recording={edit @recording}/>
 }
 
 view RoadStrip(waypoints: [Waypoint], shown_id: Str) {
+  // On a phone, or a long tour, the stop that's shown may be off the end of the strip.
+  task reveal_shown { Window.scroll_into_view("stop-{shown_id}") }
+
   <nav class="strip" aria-label="Stops ahead">
     for at, waypoint in waypoints {
       <a
+        id="stop-{waypoint.id}"
         href={if at == 0 { "/" } else { "/stops/{waypoint.id}" }}
         aria-current={if waypoint.id == shown_id { "page" }}
       >
@@ -67,7 +69,9 @@ view RoadStrip(waypoints: [Waypoint], shown_id: Str) {
         </span>
         <b>{waypoint.town}</b>
         if waypoint.to_buy > 0 { <small>"{waypoint.to_buy} to buy"</small> }
-        if waypoint.short > 0 { <small class="danger">"{waypoint.short} short"</small> }
+        if waypoint.short > 0 {
+          <small class="danger">"{waypoint.short} will run out"</small>
+        }
       </a>
     }
   </nav>

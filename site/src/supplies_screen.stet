@@ -6,7 +6,7 @@ import ./layout { Shell }
 import ./recording { RecordButtons, RecordDialog, Recording }
 import ./supply_forms
 import ./supply_screen
-import ./words { keepers_text, show_text }
+import ./words { keepers_text, ShowName }
 
 view SuppliesScreen() at "/supplies" in Shell {
   live listed = await Server.supplies.list()
@@ -15,20 +15,20 @@ view SuppliesScreen() at "/supplies" in Shell {
     data_table.column("name", "Supply"),
     data_table.column("aboard", "Aboard"),
     data_table.column("per_show", "Each show"),
-    data_table.column("lasts", "Runs out at, unless bought", cell_class: "wrap", has_data: false),
+    data_table.column("lasts", "Runs out at", cell_class: "wrap", has_data: false),
     data_table.column("keepers", "Looked after by", has_data: false),
     data_table.column("counted_at", "Last counted"),
     data_table.column("record", "Record", has_data: false),
   ]
 
-  live table = data_table.table(@listed, supply => supply.id, @columns, is_paged: false)
+  live table = data_table.table(@listed, supply => supply.id, @columns)
   var recording: Recording? = none
 
   <title>"Supplies"</title>
   <header>
     <hgroup>
       <h1>"Supplies"</h1>
-      <p>"What's aboard, and who looks after it."</p>
+      <p>"What's aboard, who looks after it, and where it runs out if nothing more is bought."</p>
     </hgroup>
     if @is_manager {
       <a class="button primary" href="/supplies/new">"Add a supply"</a>
@@ -42,7 +42,7 @@ view SuppliesScreen() at "/supplies" in Shell {
         "per_show" => "{supply.unit.amount(supply.per_show)}"
         "lasts" => {
           if supply.runs_out is some(show) {
-            "{show_text(show)}"
+            <ShowName named={show}/>
           } else {
             <span class="status success">"Lasts the tour"</span>
           }
@@ -53,5 +53,6 @@ view SuppliesScreen() at "/supplies" in Shell {
       }
     }
   </data_table.Table>
+  if @table.page_count > 1 { <data_table.Footer table={@table}/> }
   <RecordDialog recording={edit @recording}/>
 }

@@ -5,6 +5,7 @@ import router
 import text_search
 import widgets/combobox { Option }
 import widgets/dialog
+import widgets/toasts
 import ../../share/units { Unit }
 import ../../src/people { Person }
 import ../../src/supplies
@@ -24,6 +25,10 @@ view NewSupply() at "/supplies/new" in Shell {
     on.submit={
       _ = await Server.supplies.add(form)
       form.reset()
+      toasts.show(
+        "Added. Count what's aboard, and under Ahead, tick the towns that sell it.",
+        duration: 8s,
+      )
       router.push("/supplies")
     }
   >

@@ -8,7 +8,6 @@ import ../../src/records { HistoryLine }
 import ../../src/supplies { ListedSupply }
 import ./layout { Shell }
 import ./recording { RecordButtons, RecordDialog, Recording }
-import ./words { keepers_text }
 
 view SupplyScreen(id: Text) at "/supplies/{id}" in Shell {
   live supply = await Server.supplies.one(id)
@@ -20,7 +19,13 @@ view SupplyScreen(id: Text) at "/supplies/{id}" in Shell {
   <header>
     <hgroup>
       <h1>{@supply.name}</h1>
-      <p>"Looked after by: {keepers_text(@supply.keepers)}"</p>
+      <p>
+        if @supply.keepers.is_empty() {
+          "Nobody looks after this yet."
+        } else {
+          "Looked after by {locale.list(@supply.keepers)}."
+        }
+      </p>
     </hgroup>
     if @is_manager {
       <a class="button ghost" href="/supplies/{id}/edit">"Edit"</a>

@@ -24,6 +24,10 @@ pub fn when_text(show: Show) -> Text {
   "{day}, {locale.time(show.starts)}"
 }
 
-pub fn show_text(named: TownShow) -> Text {
-  "{named.show.title} in {named.town}, {when_text(named.show)}"
+pub view ShowName(named: TownShow) {
+  <span class="show-name">
+    <b>"{named.show.title} in {named.town}"</b>
+    ", "
+    <span>{when_text(named.show)}</span>
+  </span>
 }
