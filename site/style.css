@@ -15,7 +15,11 @@
   --road: light-dark(#d9b48f, #6b4d36);
 }
 
-.sign-in { width: 100%; max-width: 24rem; margin-inline: auto }
+.sign-in { width: 100%; max-width: 26rem; margin-inline: auto }
+.roadside { width: 100%; height: auto; border-radius: var(--radius) }
+.roadside text { fill: var(--sign-ink); font-weight: 700; text-anchor: middle }
+.people > li { flex-wrap: wrap }
+.people > li > div { flex: 1 1 14rem }
 .signed-out { visibility: hidden }
 .sign-in-again { width: 26rem; border: 0; background: none; box-shadow: none }
 .sign-in-again[open] { display: grid; gap: 1rem }
@@ -67,7 +71,7 @@ fieldset[name=code] { display: contents }
 .strip a:first-child .pin { width: 2rem; height: 2rem; margin-block: 0 0.25rem; border: 0; background: var(--primary); color: var(--primary-foreground) }
 
 /* A shopping list */
-.stop-columns { display: grid; grid-template-columns: minmax(0, 1fr) 19rem; gap: 2rem; align-items: start }
+.main-and-side { display: grid; grid-template-columns: minmax(0, 1fr) 19rem; gap: 2rem; align-items: start }
 .lists { --gap: 1.75rem }
 .lists > div { --gap: 0.625rem }
 .lines { margin: 0; padding: 0; border: 1px solid var(--border); border-radius: var(--radius); background: var(--card); list-style: none }
@@ -89,10 +93,10 @@ fieldset[name=code] { display: contents }
 .lines-enough .figure b { font-size: 1.125rem }
 .stop-note { white-space: pre-line; overflow-wrap: anywhere }
 .playbill > button { width: 100% }
-.welcome { padding-block: 4rem }
+.welcome { gap: 0.875rem; padding-block: 4rem }
 
 @media (width < 60rem) {
-  .stop-columns { grid-template-columns: minmax(0, 1fr) }
+  .main-and-side { grid-template-columns: minmax(0, 1fr) }
 }
 
 @media (width < 40rem) {

@@ -4,7 +4,7 @@ part of state
 
 // ## People
 
-pub fn State.name_of(self, _user: User, id: Str) -> Text { @names.get(id) else "Someone" }
+pub fn State.name_of(self, _user: User, id: Str) -> UserName { @names.get(id) else "Someone" }
 
 // `State.rules` says whose name the caller may change.
 pub fn State.set_name(edit self, id: Str, name: UserName) { @names.put(id, name) }

@@ -1,5 +1,5 @@
 // Joining, signing in, and a user's own account.
-import calls
+import calls { Edit }
 import server/backend { Password, Session, User }
 import ../share/joining { anyone_may_join }
 import ./account_mail
@@ -8,7 +8,13 @@ import ./state { database, State }
 
 pub type UserName = state.UserName
 
-export query my_name(user: User, db: State) -> Text { db.name_of(user, user.id) }
+export query my_name(user: User, db: State) -> UserName { db.name_of(user, user.id) }
+
+export mutation rename(user: User, edit db: State, name: Edit<UserName>) -> UserName {
+  new_name = name.over(db.name_of(user, user.id))
+  db.set_name(user.id, new_name)
+  new_name
+}
 
 export query is_manager(user: User) -> Bool { roles.is_manager(user.role) }
 

@@ -80,3 +80,13 @@ test "nobody joins without the code that was mailed to their address" with scena
     expect anonymous().send(Server.account.sign_in("bo@example.com", "a-password")) fails _
   })
 }
+
+test "someone changes the name that the troupe sees" with scenarios, test_tabs {
+  play(() => {
+    manager = signed_in("manager")
+    tab = manager.open_tab("/account")
+    tab.type("Your name", "Marg Doyle")
+    tab.click("Change name")
+    expect manager.send(Server.people.list())[0].name == "Marg Doyle"
+  })
+}

@@ -41,7 +41,7 @@ view StopList(list: ShoppingList) {
       </p>
     </hgroup>
   </header>
-  <div class="stop-columns">
+  <div class="main-and-side">
     <div class="stack lists">
       if not @details.note.is_blank() {
         <p class="alert stop-note"><Icon name={icons.store}/>{@details.note}</p>
