@@ -89,6 +89,16 @@ pub fn State.record(edit self, tx: Tx, id: Str, change: Change) {
   @supplies.put(id, Supply { ..saved, stock })
 }
 
+// Gives each supply at most one line of history. The rules' proof needs the test against the copy.
+pub fn State.record_for_each(edit self, tx: Tx, change_for: fn(Supply) -> Change?) {
+  original = copy @supplies
+  for id in original.all().keys() {
+    saved = @find_supply(id)
+    if original.get(id) != some(saved) { panic("no id comes twice") }
+    if change_for(saved) is some(change) { @record(tx, id, change) }
+  }
+}
+
 // ## The route
 
 pub fn State.current_route(self, _user: User) -> Route { @route }

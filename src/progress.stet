@@ -21,9 +21,11 @@ export mutation mark_played(user: User, edit db: State, edit tx: Tx, show: ShowK
   var route = db.route_to_edit(user)
   title = route.mark_played(show).title
   db.set_route(tx, route)
-  for id, saved in db.all_supplies(user) {
-    db.record(tx, id, :show(ShowUse { show, title, amount: saved.details.per_show }))
-  }
+  db.record_for_each(tx, supply => some(:show(ShowUse {
+    show,
+    title,
+    amount: supply.details.per_show,
+  })))
 }
 
 // Puts back what the show took, unless a supply has been counted since.
@@ -31,10 +33,10 @@ export mutation mark_unplayed(user: User, edit db: State, edit tx: Tx, show: Sho
   var route = db.route_to_edit(user)
   route.mark_unplayed(show)
   db.set_route(tx, route)
-  for id, saved in db.all_supplies(user) {
-    taken = saved.stock.used.first_where(it => it.show == show) else continue
-    db.record(tx, id, :show_undone(taken))
-  }
+  db.record_for_each(tx, supply => {
+    taken = try supply.stock.used.first_where(it => it.show == show)
+    some(:show_undone(taken))
+  })
 }
 
 // The ids are the ones that the manager was shown, so two presses can't skip a town.

@@ -109,9 +109,9 @@ fn State.stock_of(self, id: Str) -> Stock { @supplies.get(id)?.stock else Stock 
 
 fn follows_history(before: State, after: State, id: Str, stock: Stock) -> Bool {
   earlier = before.stock_of(id)
-  if stock == earlier { return true }
+  if (stock.aboard, stock.version) == (earlier.aboard, earlier.version) { return true }
   entry = after.history.get((id, stock.version)) else return false
   not before.history.has((id, stock.version))
-    and stock == earlier.after(entry.change, entry.at)
+    and stock.aboard == earlier.aboard_after(entry.change)
     and (entry.was, entry.now) == (earlier.aboard, stock.aboard)
 }

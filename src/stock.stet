@@ -39,34 +39,35 @@ pub fn Stock.accepts(self, change: Change) -> Bool {
   change is not :count(count) or count.seen_version == @version
 }
 
-pub fn Stock.after(self, change: Change, at: Moment) -> Stock {
-  claim result.version == @version + 1
-  claim if change is :count(count) { result.aboard == count.amount }
-  claim if change is :purchase(amount) { result.aboard == @aboard + amount }
-  claim if change is :show(wanted) {
-    result.aboard
-      == if @counted_after.has(wanted.show) { @aboard } else { max(0, @aboard - wanted.amount) }
-  }
+pub fn Stock.aboard_after(self, change: Change) -> Size {
+  // The rules and the mutations both call this, so only these claims would notice a mistake in it.
+  claim if change is :count(count) { result == count.amount }
+  claim if change is :purchase(amount) { result == @aboard + amount }
+  claim if change is :show(wanted) { @aboard - wanted.amount <= result <= @aboard }
 
-  var next = Stock { ..self, version: @version + 1 }
+  match change {
+    :count(count) => count.amount
+    :purchase(amount) => @aboard + amount
+    :purchase_undone(amount) => max(0, @aboard - amount)
+    :show(wanted) if @counted_after.has(wanted.show) => @aboard
+    :show(wanted) => max(0, @aboard - wanted.amount)
+    :show_undone(taken) => @aboard + taken.amount
+  }
+}
+
+pub fn Stock.after(self, change: Change, at: Moment) -> Stock {
+  claim result.version == @version + 1 and result.aboard == @aboard_after(change)
+
+  var next = Stock { ..self, aboard: @aboard_after(change), version: @version + 1 }
   match change {
     :count(count) => {
-      next.aboard = count.amount
       next.counted_at = at
       next.counted_after = count.after_shows
       next.used.clear()
     }
-    :purchase(amount) => next.aboard += amount
-    :purchase_undone(amount) => next.aboard = max(0, @aboard - amount)
-    :show(wanted) => {
-      amount = if @counted_after.has(wanted.show) { 0 } else { min(wanted.amount, @aboard) }
-      next.aboard -= amount
-      next.used.push(ShowUse { ..wanted, amount })
-    }
-    :show_undone(taken) => {
-      next.aboard += taken.amount
-      next.used.retain(other => other.show != taken.show)
-    }
+    :show(wanted) => next.used.push(ShowUse { ..wanted, amount: @aboard - next.aboard })
+    :show_undone(taken) => next.used.retain(other => other.show != taken.show)
+    :purchase(_) | :purchase_undone(_) => {}
   }
 
   next
