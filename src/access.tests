@@ -1,9 +1,17 @@
+import calls { Seen }
 import server/access_test { Customer }
 import server/scenarios { anonymous }
 import server/two_worlds
 import ./account { joined, signed_in }
 import ./main { play }
 import ./people { invited }
+import ./progress
+import ./records
+import ./route { ShowKey, StopDetails }
+import ./stops
+import ./supplies
+import ./supply { SupplyDetails }
+import ./troupe { show }
 
 // This finds each export by itself. It fails if a visitor or someone who has left can use one, or
 // if crew can use one that's for managers. The troupe shares all of its data.
@@ -24,6 +32,18 @@ test "only managers can tell what someone's email address is" with scenarios {
       () => manager.post_call(Server.people.invite("Ann", "ann@example.com", :crew)),
       () => manager.post_call(Server.people.invite("Ann", "amy@example.com", :crew)),
     )
+
+    // The test can't make up arguments for these by itself.
+    key = ShowKey { stop_id: "1", show_id: 1 }
+    for call in [
+      Server.stops.clear(Seen.of(bo.send(Server.stops.list()))),
+      Server.progress.mark_played(key),
+      Server.progress.mark_unplayed(key),
+      Server.progress.go_back("1"),
+    ] {
+      _ = bo.post_call(call)
+      _ = anonymous().post_call(call)
+    }
   })
 }
 
@@ -36,9 +56,15 @@ const only_for_managers = """
 
 // This is called for each of two users, on one server.
 fn set_up_users(name: Str) -> Customer {
-  (user, signed_out, manager) = (joined(name), joined("old-{name}"), signed_in("manager"))
+  ((user, user_id), signed_out, manager) =
+    (invited(name), joined("old-{name}"), signed_in("manager"))
   expect signed_out.post("/_calls/sign_out", "").status() == 204
   (leaver, leaver_id) = invited("left-{name}", :manager)
+  tape = SupplyDetails { name: "Tape for {name}", per_show: 2, keeper_ids: [user_id] }
+  tape_id = manager.send(Server.supplies.add(tape))
+  stop = StopDetails { town: name, sells: [copy tape_id], shows: [show("Matinee", 1, 14)] }
+  _ = manager.send(Server.stops.add(stop))
+  user.send(Server.records.buy(tape_id, 3))
   Customer {
     people: [copy user],
     staff: [copy manager],

@@ -1,0 +1,89 @@
+#!/usr/bin/env python3
+"""Fills the built server to its limits, and checks its answers before and after a restart."""
+import datetime
+import json
+import os
+import subprocess
+import time
+import urllib.error
+import urllib.request
+
+SUPPLIES, STOPS, SHOWS, PER_SHOW = 60, 100, 40, 100_000
+URL = os.environ["URL"]
+LOGIN = {"email": "manager@example.com", "password": "a-long-password"}
+browser = urllib.request.build_opener(urllib.request.HTTPCookieProcessor())
+
+
+def start():
+    settings = {"ADMIN_EMAIL": LOGIN["email"], "ADMIN_PASSWORD": LOGIN["password"]}
+    server = subprocess.Popen([os.environ["PROGRAM"]], env=os.environ | settings)
+    for _ in range(300):
+        try:
+            browser.open(f"{URL}/healthz", timeout=5)
+            return server
+        except OSError:
+            time.sleep(0.1)
+    server.kill()
+    raise SystemExit("The server didn't start.")
+
+
+def call(path, **arguments):
+    headers = {"Content-Type": "application/json", "Origin": URL}
+    request = urllib.request.Request(f"{URL}/_calls/{path}", json.dumps(arguments).encode(), headers)
+    return json.loads(browser.open(request, timeout=30).read() or "null")
+
+
+def expect_full(path, details):
+    try:
+        call(path, details=details)
+    except urllib.error.HTTPError as refusal:
+        assert b"is full" in refusal.read()
+    else:
+        raise SystemExit(f"{path} went over its limit.")
+
+
+def supply(number):
+    return {"name": f"Supply {number}", "unit": "gram", "per_show": PER_SHOW, "keeper_ids": []}
+
+
+def stop(number, sells):
+    date = str(datetime.date(2027, 3, 1) + datetime.timedelta(days=number))
+    shows = [{"id": i, "title": "s" * 60, "date": date, "starts": "19:30"} for i in range(SHOWS)]
+    return {"town": f"Town {number}", "note": "n" * 500, "sells": sells, "shows": shows}
+
+
+def fill():
+    """Only the first and last towns sell anything, and the first show has been played."""
+    ids = [call("supplies/add", details=supply(number)) for number in range(SUPPLIES)]
+    stop_ids = [
+        call("stops/add", details=stop(number, ids if number in (0, STOPS - 1) else []))
+        for number in range(STOPS)
+    ]
+    expect_full("supplies/add", supply(SUPPLIES))
+    expect_full("stops/add", stop(STOPS, []))
+    for id in ids:
+        call("records/buy", id=id, amount=1_000_000)
+    call("progress/mark_played", show={"stop_id": stop_ids[0], "show_id": 0})
+
+
+def check():
+    first, last = (STOPS - 1) * SHOWS * PER_SHOW - 1_000_000, SHOWS * PER_SHOW
+    began = time.monotonic()
+    lines = call("shopping/here")["lines"]
+    rows = call("chart/road_ahead")["rows"]
+    print(f"The list and the chart took {time.monotonic() - began:.2f} s.")
+    assert [line["outlook"]["to_buy"] for line in lines] == [first] * SUPPLIES
+    amounts = [[cell["to_buy"] for cell in row["cells"]] for row in rows]
+    assert amounts == [[first] + [0] * (STOPS - 2) + [last]] * SUPPLIES
+
+
+for is_first_start in (True, False):
+    server = start()
+    try:
+        call("account/sign_in", **LOGIN)
+        if is_first_start:
+            fill()
+        check()
+    finally:
+        server.kill()
+        server.wait()
