@@ -31,6 +31,9 @@
 .sign-in-again::backdrop { background: var(--background) }
 fieldset[name=code] { display: contents }
 
+h1, .line-text { overflow-wrap: anywhere }
+.badge { height: auto; white-space: normal }
+td.supply-cell { min-width: 8.5rem; white-space: normal; overflow-wrap: anywhere }
 .editor { max-width: 44rem }
 .tight { --gap: 0.375rem }
 
@@ -43,6 +46,12 @@ fieldset[name=code] { display: contents }
 
 @media (width < 60rem) {
   .main-and-side { grid-template-columns: minmax(0, 1fr) }
+}
+
+/* A tablet has no room for the app's name, or for two of the supplies' columns. */
+@media (48rem <= width < 60rem) {
+  .brand span { display: none }
+  .supplies :is(th, td):is(:nth-child(3), :nth-child(6)) { display: none }
 }
 
 /* Counts and purchases */

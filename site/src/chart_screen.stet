@@ -8,9 +8,10 @@ import ./layout { Shell }
 view ChartScreen() at "/ahead" in Shell {
   live chart = await Server.chart.road_ahead()
   live is_manager = await Server.account.is_manager()
-  live columns = [data_table.column("name", "Supply", sortable: false)] + @chart.stops.map(
-    stop => data_table.column(stop.id, stop.town, cell_class: "road-cell", has_data: false)
-  )
+  live columns = [data_table.column("name", "Supply", sortable: false, cell_class: "supply-cell")]
+    + @chart.stops.map(
+      stop => data_table.column(stop.id, stop.town, cell_class: "road-cell", has_data: false)
+    )
 
   live table = data_table.table(@chart.rows, row => row.id, @columns)
   var is_editing = false

@@ -36,7 +36,9 @@ pub view Shell(children: view()) in Layout {
 
   <div class="shell">
     <header>
-      <a class="brand" href="/"><Icon name={icons.signpost}/>"Enough to Reach Town"</a>
+      <a class="brand" href="/" aria-label="Enough to Reach Town">
+        <Icon name={icons.signpost}/><span>"Enough to Reach Town"</span>
+      </a>
       <nav aria-label="Main">
         <a href="/" aria-current={current_in(["", "stops"])}>
           <Icon name={icons.shopping_basket}/>"To buy"

@@ -148,7 +148,8 @@ view PurchaseForm(supply: ListedSupply, suggested: Int?, on.close) {
 }
 
 view AmountField(label: Str, supply: ListedSupply, suggested: Int?) {
-  <div class="stack tight">
+  // The fieldset's name puts a refusal below the box, and not inside it beside the unit.
+  <fieldset name="amount" class="stack tight">
     <label for="amount">{label}</label>
     <div class="input amount">
       <input
@@ -163,5 +164,5 @@ view AmountField(label: Str, supply: ListedSupply, suggested: Int?) {
       <span>{supply.unit.many}</span>
     </div>
     <small class="muted">"The list has {supply.unit.amount(supply.aboard)} aboard."</small>
-  </div>
+  </fieldset>
 }

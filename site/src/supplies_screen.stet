@@ -12,7 +12,7 @@ view SuppliesScreen() at "/supplies" in Shell {
   live listed = await Server.supplies.list()
   live is_manager = await Server.account.is_manager()
   live columns = [
-    data_table.column("name", "Supply"),
+    data_table.column("name", "Supply", cell_class: "supply-cell"),
     data_table.column("aboard", "Aboard"),
     data_table.column("per_show", "Each show"),
     data_table.column("lasts", "Runs out at", cell_class: "wrap", has_data: false),
@@ -34,7 +34,12 @@ view SuppliesScreen() at "/supplies" in Shell {
       <a class="button primary" href="/supplies/new">"Add a supply"</a>
     }
   </header>
-  <data_table.Table table={@table} label="Supplies" empty="There are no supplies yet.">
+  <data_table.Table
+    table={@table}
+    label="Supplies"
+    empty="There are no supplies yet."
+    class="supplies"
+  >
     view cell(supply, field) {
       match field {
         "name" => <a href="/supplies/{supply.id}">{supply.name}</a>

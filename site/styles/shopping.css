@@ -20,7 +20,6 @@
 }
 
 .lines > li + li { border-top: 1px solid var(--border) }
-.lines h3 { overflow-wrap: anywhere }
 .lines h3 a { color: inherit; text-decoration: none }
 .lines h3 a:hover { text-decoration: underline }
 .lines p { margin: 0; text-wrap: wrap }
