@@ -39,6 +39,18 @@ test "undoing a show leaves a later count alone" {
   })
 }
 
+test "undoing one show puts back just what that one took, each time" {
+  play(() => {
+    tour = on_tour()
+    tour.count("Batteries", 11)
+    for title in ["Opening night", "School show"] { tour.play_show(title) }
+    for title in ["School show", "Opening night"] {
+      tour.manager.send(Server.progress.mark_unplayed(tour.show_key(title)))
+      expect tour.aboard() == if title == "School show" { [3, 5, 3] } else { [11, 7, 4] }
+    }
+  })
+}
+
 test "a show that's marked from three screens at once is taken off once" {
   play(() => {
     tour = on_tour()
@@ -135,6 +147,8 @@ test "a troupe that buys what each list says finishes the tour with nothing over
     }
 
     expect bought == [28, 7, 24, 3, 4] and tour.aboard() == [0, 0, 0]
+    expect tour.ann.send(Server.progress.behind()).map(stop => stop.town)
+      == ["Winton", "Boulia", "Birdsville", "Windorah", "Longreach"]
   })
 }
 

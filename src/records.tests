@@ -136,3 +136,24 @@ test "a count can only follow a show that has begun at this stop, and then follo
     expect tour.aboard() == [4, 3, 2]
   })
 }
+
+test "a count after a show moves where the supply runs out, until another count corrects it" {
+  play(() => {
+    tour = on_tour()
+    wait(13h)
+    tour.bo.send(Server.records.count(tour.tape, 1, 1, tour.show_key("Opening night").show_id))
+    expect tour.supply("Tape").runs_out?.show.title == "School show"
+    tour.count("Tape", 1)
+    expect tour.supply("Tape").runs_out?.show.title == "Opening night"
+  })
+}
+
+test "the history says where a purchase was made, and only offers a keeper to take it back" {
+  play(() => {
+    tour = on_tour()
+    tour.bo.send(Server.records.buy(tour.tape, 2))
+    reading = Server.records.history(tour.tape)
+    expect tour.bo.send(reading).map(line => line.may_take_back) == [true, false]
+    expect tour.ann.send(reading).all(line => not line.may_take_back and line.town == "Longreach")
+  })
+}

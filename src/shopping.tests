@@ -4,6 +4,8 @@ import server/scenarios { becomes_true }
 import ./account { joined, signed_in }
 import ./main { play }
 import ./records
+import ./supplies
+import ./supply { SupplyDetails }
 import ./troupe { on_tour }
 
 with scenarios, test_tabs
@@ -92,5 +94,16 @@ test "with no route, each person is told what comes next" {
     expect signed_in("manager").open_tab("/").is_visible("Add a stop")
     tab = joined("ann").open_tab("/")
     expect tab.is_visible("There are no stops ahead") and not tab.is_visible("Add a stop")
+  })
+}
+
+test "a new supply that no town sells is short for the whole tour, and asks to be counted" {
+  play(() => {
+    tour = on_tour()
+    _ = tour.manager.send(Server.supplies.add(SupplyDetails { name: "Gels", per_show: 3 }))
+    tab = tour.ann.open_tab("/")
+    expect figures(tab, "short") == ["Makeup: 2 short", "Gels: 27 short"]
+    expect tab.texts(css(".lines li:has(.badge.warning) h3")) == ["Gels"]
+    expect tab.texts(css(".lines .badge")) == ["Yours", "Never counted", "Bo"]
   })
 }
