@@ -23,4 +23,30 @@ What's aboard:
 - A count is refused if a purchase was saved after its screen opened.
 - What's aboard is never negative, and never changes without a line in the supply's history that says who changed it.
 - Nobody rewrites a supply's history, or records something in another's name.
-- No purchase is lost or saved twice.
+- No purchase is lost or saved twice, and no show's share is taken off twice by marking it twice.
+
+## Other rules
+Lists:
+- Amounts follow the order of the stops, not their dates. The route warns if the two disagree.
+- A stop's own shows count toward what's bought there. After the last source, the amount covers the rest of the tour.
+- A later stop's list assumes that the earlier lists are bought. A show that goes short isn't made up for later.
+- A supply that has never been counted has nothing aboard, and its line says so.
+
+Counts and purchases:
+- A count is also refused after any other change to that supply since its screen opened, such as another count or a show. A screen that had fallen behind counts as opened when it was last up to date.
+- If a show has begun but isn't marked as played, the count asks whether it came before or after. Marking a show that a count came after takes nothing more.
+- A purchase can be recorded in any town, even one that isn't listed as selling the supply.
+- A purchase can be taken back while it's the supply's latest line. After that, a count puts it right.
+- A supply's screen shows its latest 500 lines. Its unit can't change once it has any, and removing it erases them.
+
+The route:
+- The troupe is at the first stop. A show whose date has passed still counts until it's marked as played or removed.
+- Marking a show takes its share of every supply, down to nothing. Undoing that puts back what it took, except for supplies that have been counted since.
+- A played show can't be removed, and keeps its stop first until the troupe drives on.
+- The troupe drives on only when all the stop's shows are marked. It can turn back while none is marked at the next stop.
+- Clearing the route removes the stops ahead and behind, and keeps the supplies.
+
+People and limits:
+- Someone who is disabled no longer looks after anything, even if they're enabled again.
+- There can be 60 supplies, no two with the same name, and 100 stops ahead, each with up to 40 shows.
+- The sample tour loads only while there are no supplies and no stops ahead.
