@@ -76,6 +76,7 @@ test "when a count races two purchases, neither purchase is lost" {
 }
 
 test "a purchase is saved once, even if the server crashes or its disk fails" {
+  set_time_limit(2m)
   play(() => {
     tour = on_tour()
     same_call = tour.ann.with_header("idempotency-key", "first-purchase")

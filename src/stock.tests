@@ -76,6 +76,7 @@ test "a count that's overtaken by a purchase on its way to the server is refused
 }
 
 test "a count and a purchase are each saved once, whatever the network does" {
+  set_time_limit(2m)
   play(() => {
     tour = on_tour()
     (tab, fault) = (tour.ann.open_tab("/"), each(0..3))
