@@ -33,10 +33,7 @@ export mutation mark_unplayed(user: User, edit db: State, edit tx: Tx, show: Sho
   var route = db.route_to_edit(user)
   route.mark_unplayed(show)
   db.set_route(tx, route)
-  db.record_for_each(tx, supply => {
-    taken = try supply.stock.used.first_where(it => it.show == show)
-    some(:show_undone(taken))
-  })
+  db.record_for_each(tx, supply => some(:show_undone(try supply.stock.taken_by(show))))
 }
 
 // The ids are the ones that the manager was shown, so two presses can't skip a town.

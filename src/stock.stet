@@ -39,11 +39,31 @@ pub fn Stock.accepts(self, change: Change) -> Bool {
   change is not :count(count) or count.seen_version == @version
 }
 
+// A show takes all that it wants, or all that there is, unless a count has already allowed for it.
+pub spec fn Stock.share_for(self, wanted: ShowUse) -> Int {
+  if @counted_after.has(wanted.show) { 0 } else { min(wanted.amount, @aboard) }
+}
+
+// What undoing this show would put back, or none if it hasn't been marked since the last count.
+pub fn Stock.taken_by(self, show: ShowKey) -> ShowUse? {
+  claim if result is some(taken) {
+    taken.show == show and @used.has(taken)
+  } else {
+    every other in @used { other.show != show }
+  }
+
+  @used.first_where(it => it.show == show)
+}
+
 pub fn Stock.aboard_after(self, change: Change) -> Size {
   // The rules and the mutations both call this, so only these claims would notice a mistake in it.
-  claim if change is :count(count) { result == count.amount }
-  claim if change is :purchase(amount) { result == @aboard + amount }
-  claim if change is :show(wanted) { @aboard - wanted.amount <= result <= @aboard }
+  claim match change {
+    :count(count) => result == count.amount
+    :purchase(amount) => result - @aboard == amount
+    :purchase_undone(amount) => @aboard - result == min(amount, @aboard)
+    :show(wanted) => @aboard - result == @share_for(wanted)
+    :show_undone(taken) => result - @aboard == taken.amount
+  }
 
   match change {
     :count(count) => count.amount
@@ -58,6 +78,24 @@ pub fn Stock.aboard_after(self, change: Change) -> Size {
 pub fn Stock.after(self, change: Change, at: Moment) -> Stock {
   claim result.version == @version + 1 and result.aboard == @aboard_after(change)
 
+  // Only a count says when the supply was counted, and which shows that allowed for.
+  claim if change is :count(count) {
+    result.counted_at == at and result.counted_after == count.after_shows
+  } else {
+    result.counted_at == @counted_at and result.counted_after == @counted_after
+  }
+
+  // What a show really took is kept until that show is undone, or the supply is counted.
+  claim match change {
+    :count(_) => result.used.is_empty()
+    :show(wanted) => result.used.size == @used.size + 1
+      and result.used[..@used.size] == @used
+      and result.used[@used.size].show == wanted.show
+      and result.used[@used.size].amount == @share_for(wanted)
+    :show_undone(taken) => result.used == @used.filter(other => other.show != taken.show)
+    :purchase(_) | :purchase_undone(_) => result.used == @used
+  }
+
   var next = Stock { ..self, aboard: @aboard_after(change), version: @version + 1 }
   match change {
     :count(count) => {
@@ -71,4 +109,42 @@ pub fn Stock.after(self, change: Change, at: Moment) -> Stock {
   }
 
   next
+}
+
+// ## What must never happen
+
+// Correcting a slip never leaves more or less on paper than there would have been without it, even
+// if the show went short and something was bought before it was undone.
+pub proof fn undoing_a_show_leaves_no_trace(
+  stock: Stock,
+  wanted: ShowUse,
+  bought: Bought,
+  at: Moment,
+) {
+  require stock.taken_by(wanted.show) is none
+  claim if stock.after(:show(wanted), at) returns marked
+      and marked.after(:purchase(bought), at) returns later {
+    later.taken_by(wanted.show) is some(taken)
+      and if later.after(:show_undone(taken), at) returns undone {
+        undone.aboard == stock.aboard + bought and undone.taken_by(wanted.show) is none
+      }
+  }
+}
+
+pub proof fn taking_back_a_purchase_leaves_no_trace(stock: Stock, bought: Bought, at: Moment) {
+  claim if stock.after(:purchase(bought), at) returns later
+      and later.after(:purchase_undone(bought), at) returns undone {
+    undone.aboard == stock.aboard
+  }
+}
+
+// What someone saw in the truck stands: a show that it came after isn't taken off again, and no
+// earlier show can be put back on top of it.
+pub proof fn a_count_stands(stock: Stock, count: Count, wanted: ShowUse, at: Moment) {
+  claim if stock.after(:count(count), at) returns counted {
+    counted.taken_by(wanted.show) is none
+      and if count.after_shows.has(wanted.show) {
+        counted.aboard_after(:show(wanted)) == count.amount
+      }
+  }
 }
