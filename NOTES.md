@@ -43,7 +43,7 @@ The route:
 - The troupe is at the first stop. A show whose date has passed still counts until it's marked as played or removed.
 - Marking a show takes its share of every supply, down to nothing. Undoing that puts back what it took, except for supplies that have been counted since.
 - A played show can't be removed, and keeps its stop first until the troupe drives on.
-- The troupe drives on only when all the stop's shows are marked. It can turn back while none is marked at the next stop.
+- The troupe drives on only when all the stop's shows are marked. It can turn back while none is marked at the next stop, unless there are already 100 stops ahead.
 - Clearing the route removes the stops ahead and behind, and keeps the supplies.
 
 People and limits:

@@ -2,9 +2,10 @@
 // postponed and roads get closed.
 import calls
 import server/backend { Tx, User }
-import ./route { Show, ShowKey }
+import ./route { Show, ShowKey, Stop }
 import ./state { State }
 import ./stock { ShowUse }
+import ./stops
 
 const stops_behind_shown = 100
 
@@ -55,6 +56,10 @@ export mutation go_back(user: User, edit db: State, edit tx: Tx, to_id: Text) {
     fail calls.invalid("That's no longer the last stop that the troupe left.")
   }
 
-  route.return_to(previous)
+  route.return_to(Stop {
+    ..previous,
+    details: stops.with_known_supplies(user, db, previous.details),
+  })
+
   db.set_route(tx, route)
 }

@@ -8,7 +8,7 @@ import ./route { StopDetails }
 import ./shopping { figures }
 import ./stops
 import ./supplies
-import ./troupe { on_tour, show }
+import ./troupe { on_tour, show, Troupe }
 
 with scenarios
 
@@ -91,6 +91,42 @@ test "the troupe leaves once its shows are played, and a second press doesn't sk
     tour.manager.send(Server.progress.go_back(longreach))
     expect tour.towns()[0] == "Longreach" and tour.aboard() == [4, 3, 2]
   })
+}
+
+test "a town that the troupe turns back to doesn't sell a supply that was removed meanwhile" {
+  play(() => {
+    tour = on_tour()
+    longreach = leave_longreach(tour)
+    seen = tour.manager.send(Server.supplies.to_edit(tour.tape))
+    tour.manager.send(Server.supplies.remove(tour.tape, Seen.of(seen)))
+    tour.manager.send(Server.progress.go_back(longreach))
+    expect tour.stop("Longreach").details.sells == [tour.batteries]
+  })
+}
+
+test "turning back doesn't take the route over 100 stops" {
+  play(() => {
+    tour = on_tour()
+    longreach = leave_longreach(tour)
+    for number in 5..=100 {
+      _ = tour.manager.send(Server.stops.add(StopDetails { town: "Stop {number}" }))
+    }
+
+    expect tour.manager.send(Server.progress.go_back(longreach)) fails e
+      and e.message == "The route is full at 100 stops. Remove one first."
+    last = tour.stop("Stop 100")
+    tour.manager.send(Server.stops.remove(last.id, Seen.of(last.details)))
+    tour.manager.send(Server.progress.go_back(longreach))
+    expect tour.towns().size == 100 and tour.towns()[0] == "Longreach"
+  })
+}
+
+// Returns that stop's id.
+fn leave_longreach(tour: Troupe) -> Text {
+  for title in ["Opening night", "School show"] { tour.play_show(title) }
+  longreach = tour.stop("Longreach").id
+  tour.manager.send(Server.progress.drive_on(longreach, tour.stop("Windorah").id))
+  longreach
 }
 
 test "a show that has been played holds its stop in place" {

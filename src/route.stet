@@ -40,11 +40,14 @@ pub fn Route.position(self, id: Str) -> Size {
 pub fn Route.stop(self, id: Str) -> Stop { @stops[@position(id)] }
 
 pub fn Route.add(edit self, id: Str, details: StopDetails) {
-  if @stops.size >= max_stops {
-    fail calls.invalid("The route is full at {max_stops} stops.")
-  }
-
+  @check_has_room()
   @stops.push(Stop { id, details: with_shows_in_order(details) })
+}
+
+fn Route.check_has_room(self) {
+  if @stops.size >= max_stops {
+    fail calls.invalid("The route is full at {max_stops} stops. Remove one first.")
+  }
 }
 
 pub fn Route.update(edit self, id: Str, details: StopDetails) {
@@ -140,6 +143,7 @@ pub fn Route.leave(edit self, id: Str) -> Stop {
 
 pub fn Route.return_to(edit self, previous: Stop) {
   @check_can_change_first()
+  @check_has_room()
   @stops.insert(0, previous)
 }
 

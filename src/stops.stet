@@ -84,7 +84,8 @@ export mutation clear(user: User, edit db: State, edit tx: Tx, seen: Seen<List<L
   db.clear_route(tx)
 }
 
-// Drops any supply that was removed while the form was open, and puts the rest in the list's order.
-fn with_known_supplies(user: User, db: State, details: StopDetails) -> StopDetails {
+// Drops any supply that has been removed, as while a form was open, and puts the rest in the list's
+// order.
+pub fn with_known_supplies(user: User, db: State, details: StopDetails) -> StopDetails {
   StopDetails { ..details, sells: db.all_supplies(user).keys().filter(id => details.sells.has(id)) }
 }
