@@ -120,7 +120,7 @@ pub fn State.set_route(edit self, tx: Tx, route: Route) {
 }
 
 pub fn State.clear_route(edit self, tx: Tx) {
-  @set_route(tx, Route {})
+  @set_route(tx, Route())
   for number in @visited.all().keys() { @visited.remove(number) }
 }
 

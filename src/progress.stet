@@ -2,7 +2,7 @@
 // postponed and roads get closed.
 import calls
 import server/backend { Tx, User }
-import ./route { Show, ShowKey, Stop }
+import ./route { Show, ShowKey }
 import ./state { State }
 import ./stock { ShowUse }
 import ./stops
@@ -56,10 +56,8 @@ export mutation go_back(user: User, edit db: State, edit tx: Tx, to_id: Text) {
     fail calls.invalid("That's no longer the last stop that the troupe left.")
   }
 
-  route.return_to(Stop {
-    ..previous,
-    details: stops.with_known_supplies(user, db, previous.details),
-  })
+  route.return_to(previous)
+  route.update(to_id, stops.with_known_supplies(user, db, previous.details))
 
   db.set_route(tx, route)
 }

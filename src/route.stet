@@ -1,6 +1,7 @@
 // The stops that are still to come, and their shows. Nothing here asks who is calling.
 import calls
 import time
+import server/store
 
 const max_stops = 100
 
@@ -23,12 +24,46 @@ pub data StopDetails { town: Town, note: StopNote = "", sells: List<Text> = [], 
 pub data ShowKey { stop_id: Text, show_id: Int }
 
 // `played` has the ids of shows.
-pub data Stop { id: Text, details: StopDetails, played: List<Int> = [] }
+pub type Stop {
+  pub readonly id: Text,
+  pub readonly details: StopDetails,
+  pub readonly played: List<Int> = [],
+}
+  // The lists name the first show that goes short, so these have to be in the order they're played.
+  claim are_in_order(@details.shows)
+  // An id names just one of the stop's shows, and only those are played, once each.
+  claim every i, show in @details.shows {
+    every j in 0..i { @details.shows[j].id != show.id }
+  }
+  claim every id in @played {
+    any show in @details.shows { show.id == id }
+  }
+  // allow(slow-guard): a stop has at most 40 shows.
+  claim every i, id in @played {
+    every j in 0..i { @played[j] != id }
+  }
+
+pub Stop is store.Row
+
+fn are_in_order(shows: [Show]) -> Bool {
+  every i in 1..shows.size {
+    (shows[i - 1].date, shows[i - 1].starts) <= (shows[i].date, shows[i].starts)
+  }
+}
 
 pub fn Stop.unplayed(self) -> List<Show> { @details.shows.filter(show => not @played.has(show.id)) }
 
-// The troupe is at the first stop, which is the only one that may have had shows played.
-pub data Route { stops: List<Stop> = [] }
+pub type Route { pub readonly stops: List<Stop> = [] }
+  // The troupe is at the first stop, which is the only one that may have had shows played.
+  claim every at in 1..@stops.size { @stops[at].played.is_empty() }
+  // No edit of the route marks or unmarks a show, removes a played one, or moves its stop.
+  claim every method except [mark_played, mark_unplayed, leave, return_to] {
+    every key: ShowKey { @has_played(key) == (old self).has_played(key) }
+  }
+
+pub Route is store.Row
+
+pub fn Route.new() -> Route { Route {} }
 
 pub fn Route.position(self, id: Str) -> Size {
   claim if succeeds { result < @stops.size and @stops[result].id == id }
@@ -98,7 +133,27 @@ fn Route.check_is_here(self, id: Str) {
   if @stops.first()?.id != id { fail calls.invalid("The troupe isn't at that stop.") }
 }
 
+// Whether that show is at the stop where the troupe is, and is marked as played.
+pub fn Route.has_played(self, key: ShowKey) -> Bool {
+  @stops.first() is some(here) and here.id == key.stop_id and here.played.has(key.show_id)
+}
+
+// Whether that show is at the stop where the troupe is, and is still to be played.
+pub fn Route.has_unplayed(self, key: ShowKey) -> Bool {
+  here = @stops.first() else return false
+  here.id == key.stop_id
+    and here.details.shows.any(show => show.id == key.show_id)
+    and not here.played.has(key.show_id)
+}
+
 pub fn Route.mark_played(edit self, key: ShowKey) -> Show {
+  claim succeeds == (old self).has_unplayed(key)
+  claim if succeeds {
+    every other: ShowKey {
+      @has_played(other) == (other == key or (old self).has_played(other))
+    }
+  }
+
   @check_is_here(key.stop_id)
   show = @stops[0].unplayed().first_where(it => it.id == key.show_id)
     else fail calls.invalid("That show has already been marked as played, or has been removed.")
@@ -107,6 +162,13 @@ pub fn Route.mark_played(edit self, key: ShowKey) -> Show {
 }
 
 pub fn Route.mark_unplayed(edit self, key: ShowKey) {
+  claim succeeds == (old self).has_played(key)
+  claim if succeeds {
+    every other: ShowKey {
+      @has_played(other) == (other != key and (old self).has_played(other))
+    }
+  }
+
   @check_is_here(key.stop_id)
   if not @stops[0].played.has(key.show_id) {
     fail calls.invalid("That show isn't marked as played.")
@@ -117,6 +179,12 @@ pub fn Route.mark_unplayed(edit self, key: ShowKey) {
 
 // The unmarked shows at this stop, up to and including one that someone says is over.
 pub fn Route.shows_through(self, show_id: Int, now: Moment) -> List<ShowKey> {
+  claim if succeeds {
+    result.last()?.show_id == show_id
+      and result.map(key => key.show_id) == @stops[0].unplayed()[..result.size].map(show => show.id)
+      and every key in result { @has_unplayed(key) }
+  }
+
   shows = @stops.first()?.unplayed() else []
   last = shows.find_where(show => show.id == show_id)
     else fail calls.invalid("This stop's shows have changed. Say again when you counted.")
@@ -131,6 +199,12 @@ pub fn Route.shows_through(self, show_id: Int, now: Moment) -> List<ShowKey> {
 
 // A show that was left unmarked would leave too much aboard on paper.
 pub fn Route.leave(edit self, id: Str) -> Stop {
+  claim succeeds
+    == ((old @stops).first() is some(here)
+      and here.id == id
+      and every show in here.details.shows { here.played.has(show.id) })
+  claim if succeeds { [result] + @stops == old @stops }
+
   @check_is_here(id)
   if @stops[0].unplayed().first() is some(show) {
     fail calls.invalid(
@@ -142,12 +216,21 @@ pub fn Route.leave(edit self, id: Str) -> Stop {
 }
 
 pub fn Route.return_to(edit self, previous: Stop) {
+  claim succeeds
+    == ((old @stops).size < 100 and every stop in old @stops { stop.played.is_empty() })
+  claim if succeeds { @stops == [previous] + old @stops }
+
   @check_can_change_first()
   @check_has_room()
   @stops.insert(0, previous)
 }
 
 fn with_shows_in_order(take details: StopDetails) -> StopDetails {
+  claim succeeds == (old details).shows.all_distinct(show => show.id)
+  claim if succeeds {
+    is_permutation(result.shows, (old details).shows) and are_in_order(result.shows)
+  }
+
   if Set.of(details.shows.map(show => show.id)).size < details.shows.size {
     fail calls.invalid("One of those shows is listed twice.")
   }

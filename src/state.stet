@@ -20,7 +20,7 @@ pub type State {
   names: store.Table<Text, UserName> = store.Table(),        // by user id
   supplies: store.Table<Text, Supply> = store.Table(),       // by id
   history: store.Table<(Text, Int), Entry> = store.Table(),  // by supply id and version
-  route: Route = Route {},
+  route: Route = Route(),
   visited: store.Table<Int, Stop> = store.Table(),  // the stops behind, numbered from 0
 }
 

@@ -53,10 +53,11 @@ test "only a manager changes a supply" {
 }
 
 test "only a manager changes the route" {
-  stop = Stop { id: "1", details: StopDetails { town: "Boulia" } }
-  expect is_allowed("max", db => db.route.stops.push(stop))
-  expect not is_allowed(each("ann", ""), db => db.route.stops.push(stop))
-  expect not is_allowed("ann", db => db.visited.put(0, stop))
+  var route = Route()
+  route.add("1", StopDetails { town: "Boulia" })
+  expect is_allowed("max", db => { db.route = route })
+  expect not is_allowed(each("ann", ""), db => { db.route = route })
+  expect not is_allowed("ann", db => db.visited.put(0, route.stops[0]))
 }
 
 test "what's aboard changes only as a new line of its history says" {
