@@ -67,6 +67,8 @@ pub fn State.entries_after(self, _user: User, id: Str, version: Int) -> Map<Int,
   entries
 }
 
+pub fn State.last_change(self, _user: User, id: Str) -> Change? { @latest_change(id) }
+
 // This is the only way to change what's aboard.
 pub fn State.record(edit self, tx: Tx, id: Str, change: Change) {
   saved = @find_supply(id)
@@ -91,12 +93,34 @@ pub fn State.record(edit self, tx: Tx, id: Str, change: Change) {
 
 // Gives each supply at most one line of history. The rules' proof needs the test against the copy.
 pub fn State.record_for_each(edit self, tx: Tx, change_for: fn(Supply) -> Change?) {
+  claim if succeeds {
+    every id: Text { @has_recorded(id, (old @supplies).row(id), change_for) }
+  }
+
   original = copy @supplies
-  for id in original.all().keys() {
+  ids = original.all().keys()
+  for done, id in ids {
+    invariant every other: Text {
+      if ids[..done].has(other) {
+        @has_recorded(other, original.row(other), change_for)
+      } else {
+        @supplies.row(other) == original.row(other)
+      }
+    }
+
     saved = @find_supply(id)
     if original.get(id) != some(saved) { panic("no id comes twice") }
     if change_for(saved) is some(change) { @record(tx, id, change) }
   }
+}
+
+spec fn State.has_recorded(self, id: Str, was: Supply?, change_for: fn(Supply) -> Change?) -> Bool {
+  saved = was else return @supplies.row(id) is none
+  change = change_for(saved) else return @supplies.row(id) == saved
+  @supplies.row(id) is some(now)
+    and now.stock.version == saved.stock.version + 1
+    and @history.row((id, now.stock.version))?.change == change
+    and if change is :show_undone(taken) { now.stock.taken_by(taken.show) is none }
 }
 
 // ## The route

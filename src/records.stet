@@ -108,8 +108,8 @@ export mutation buy(edit db: State, edit tx: Tx, id: Text, amount: Bought) {
 // Only the latest entry can be taken back, since a later count would already have corrected it.
 export mutation take_back(user: User, edit db: State, edit tx: Tx, id: Text, number: Int) {
   version = db.supply_to_record(user, id).stock.version
-  latest = db.entries_after(user, id, version - 1)
-  some(:purchase(amount)) = latest.get(number)?.change else fail calls.invalid(
+  latest = if number == version { db.last_change(user, id) } else { none }
+  some(:purchase(amount)) = latest else fail calls.invalid(
     "Something has been recorded since that purchase. Count what's aboard to put it right."
   )
   db.record(tx, id, :purchase_undone(amount))

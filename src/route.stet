@@ -56,6 +56,12 @@ pub fn Stop.unplayed(self) -> List<Show> { @details.shows.filter(show => not @pl
 pub type Route { pub readonly stops: List<Stop> = [] }
   // The troupe is at the first stop, which is the only one that may have had shows played.
   claim every at in 1..@stops.size { @stops[at].played.is_empty() }
+  // allow(slow-guard): there are at most 100 stops.
+  claim every i, stop in @stops {
+    every j in 0..i { @stops[j].id != stop.id }
+  }
+  // The route never grows past 100 stops, though an earlier release could save a longer one.
+  claim every method { @stops.size <= max(100, (old @stops).size) }
   // No edit of the route marks or unmarks a show, removes a played one, or moves its stop.
   claim every method except [mark_played, mark_unplayed, leave, return_to] {
     every key: ShowKey { @has_played(key) == (old self).has_played(key) }
@@ -75,11 +81,12 @@ pub fn Route.position(self, id: Str) -> Size {
 pub fn Route.stop(self, id: Str) -> Stop { @stops[@position(id)] }
 
 pub fn Route.add(edit self, id: Str, details: StopDetails) {
-  @check_has_room()
+  @check_can_take(id)
   @stops.push(Stop { id, details: with_shows_in_order(details) })
 }
 
-fn Route.check_has_room(self) {
+fn Route.check_can_take(self, id: Str) {
+  if @stops.any(stop => stop.id == id) { panic("every stop gets a new id") }
   if @stops.size >= max_stops {
     fail calls.invalid("The route is full at {max_stops} stops. Remove one first.")
   }
@@ -221,7 +228,7 @@ pub fn Route.return_to(edit self, previous: Stop) {
   claim if succeeds { @stops == [previous] + old @stops }
 
   @check_can_change_first()
-  @check_has_room()
+  @check_can_take(previous.id)
   @stops.insert(0, previous)
 }
 

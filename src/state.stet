@@ -9,7 +9,7 @@ import server/saved_state { Tx }
 import server/store
 import ./roles
 import ./roles { Role }
-import ./route { Route, Stop }
+import ./route { Route, ShowKey, Stop }
 import ./stock { Change, Entry, Stock }
 import ./supply { Supply, SupplyDetails }
 
@@ -49,7 +49,9 @@ pub State is saved_state.Stored {
     is_manager = roles.is_manager(tx.role)
 
     only_own_name = names.all_changes(before.names, (id, _, _) => id == tx.user_id)
-    tx.guard_rule("only a manager sets someone else's name", is_manager or only_own_name)
+    kept_names =
+      tx.keeps_rule("only a manager sets someone else's name", is_manager or only_own_name)
+    proved require kept_names
 
     same_supplies =
       supplies.all_changes(before.supplies, (_, was, now) => was?.details == now?.details)
@@ -101,17 +103,86 @@ pub State is saved_state.Stored {
     kept_fresh =
       tx.keeps_rule("a count is refused if anything was recorded after its screen opened", is_fresh)
     proved require kept_fresh
+
+    is_latest = history.all_changes(before.history, (key, _, now) => {
+      some(:purchase_undone(amount)) = now?.change else return true
+      before.latest_change(key.0) == Change.purchase(amount)
+    })
+
+    kept_latest = tx.keeps_rule("only the latest purchase is taken back, and in full", is_latest)
+    proved require kept_latest
+
+    is_unmarked = history.all_changes(before.history, (_, _, now) => {
+      now?.change is not some(:count(count)) or count.after_shows.all(it => route.has_unplayed(it))
+    })
+
+    kept_unmarked = tx.keeps_rule("a count only follows unmarked shows at this stop", is_unmarked)
+    proved require kept_unmarked
+
+    is_marking = history.all_changes(before.history, (key, _, now) => {
+      some(:show(wanted)) = now?.change else return true
+      before.route.has_unplayed(wanted.show)
+        and route.has_played(wanted.show)
+        and before.supplies.get(key.0)?.details.per_show == wanted.amount
+    })
+
+    kept_marking = tx.keeps_rule("a show takes one share, and only as it's marked", is_marking)
+    proved require kept_marking
+
+    is_unmarking = history.all_changes(before.history, (key, _, now) => {
+      some(:show_undone(taken)) = now?.change else return true
+      before.route.has_played(taken.show)
+        and not route.has_played(taken.show)
+        and before.stock_of(key.0).taken_by(taken.show) == taken
+    })
+
+    kept_unmarking =
+      tx.keeps_rule("a show puts back what it took, and only as it's unmarked", is_unmarking)
+    proved require kept_unmarking
+
+    // The two rules above would let a show be marked, or unmarked, with nothing else changing.
+    is_in_step =
+      route == before.route or supplies.all().keys().all(id => follows_marks(before, after, id))
+    kept_in_step =
+      tx.keeps_rule("no supply is left out as a show is marked or unmarked", is_in_step)
+    proved require kept_in_step
+
+    all_played =
+      visited.all_new_values(before.visited, stop => stop.unplayed().size, left => left == 0)
+    kept_played = tx.keeps_rule("a stop is only left once its shows are marked", all_played)
+    proved require kept_played
   }
 }
 
 // A supply that isn't on the list yet has nothing aboard.
 fn State.stock_of(self, id: Str) -> Stock { @supplies.get(id)?.stock else Stock {} }
 
+fn State.latest_change(self, id: Str) -> Change? {
+  @history.get((id, @stock_of(id).version))?.change
+}
+
+fn follows_marks(before: State, after: State, id: Str) -> Bool {
+  (was, now) = (before.stock_of(id), after.stock_of(id))
+  here = after.route.stops.first() else return true
+  here.details.shows.all(show => {
+    key = ShowKey { stop_id: here.id, show_id: show.id }
+    if before.route.has_unplayed(key) and after.route.has_played(key) {
+      now.version > was.version
+        and after.latest_change(id) is some(:show(wanted))
+        and wanted.show == key
+    } else if before.route.has_played(key) and after.route.has_unplayed(key) {
+      now.taken_by(key) is none
+    } else {
+      true
+    }
+  })
+}
+
 fn follows_history(before: State, after: State, id: Str, stock: Stock) -> Bool {
   earlier = before.stock_of(id)
-  if (stock.aboard, stock.version) == (earlier.aboard, earlier.version) { return true }
+  if stock == earlier { return true }
   entry = after.history.get((id, stock.version)) else return false
   not before.history.has((id, stock.version))
-    and stock.aboard == earlier.aboard_after(entry.change)
+    and stock == earlier.after(entry.change, entry.at)
     and (entry.was, entry.now) == (earlier.aboard, stock.aboard)
 }
