@@ -1,5 +1,5 @@
 // Applies plan.stet's arithmetic to the route, and puts names to its answers.
-import ./plan { Leg, ShowPosition }
+import ./plan { Leg, Visit }
 import ./route { Route, Show, ShowKey, Stop }
 import ./supply { Supply }
 
@@ -23,33 +23,88 @@ pub data Outlook {
 
 // Has an item for each stop.
 pub fn outlooks(route: Route, id: Str, supply: Supply) -> List<Outlook> {
-  (legs, per_show) = (legs_of(route, id, supply), supply.details.per_show)
-  var found = List<Outlook>()
-  for at, visit in plan.visits(legs, per_show, supply.stock.aboard) {
-    shows = plan.shows_to_cover(legs, at)
-    needed = Int(shows) * per_show
-    found.push(Outlook {
-      verdict: verdict_for(is_sold: legs[at].sells, has_enough: visit.aboard >= needed),
-      is_sold: legs[at].sells,
-      aboard: visit.aboard,
-      to_buy: visit.to_buy,
-      shows,
-      needed,
-      missing: max(0, Int(legs[at].shows) * per_show - visit.aboard - visit.to_buy),
-      next_source: route.stops.get(plan.first_source(legs, at + 1))?.details.town,
-      runs_out: plan.run_out(legs, at, per_show, visit.aboard)
-        .map(position => named(route, supply, position)),
-    })
+  claim result.size == route.stops.size
+  claim every at, outlook in result { is_right(outlook, route.stops, at, id, supply) }
+
+  // What's left after a stop's shows is carried to the next, and a shortfall isn't.
+  claim result.is_empty() or result[0].aboard == supply.stock.aboard
+  claim every at in 1..result.size {
+    result[at].aboard == max(0, left_after(result[at - 1], route.stops[at - 1], supply))
   }
 
-  found
+  // No show goes without once the troupe has reached a town that sells the supply.
+  claim every at, outlook in result {
+    outlook.missing == 0 or every earlier in 0..=at { not result[earlier].is_sold }
+  }
+
+  legs = legs_of(route, id, supply)
+  visits = plan.visits(legs, supply.details.per_show, supply.stock.aboard)
+  List.filled_by(visits.size, at => outlook_at(route, id, supply, legs, at, visits[at]))
+}
+
+fn outlook_at(
+  route: Route,
+  id: Str,
+  supply: Supply,
+  legs: [Leg],
+  at: Size,
+  visit: Visit,
+) -> Outlook {
+  proved require are_legs_of(legs, route.stops, id, supply) and at < legs.size
+  proved require visit.to_buy
+    == if legs[at].sells {
+      max(0, supply.details.per_show * plan.shows_to_cover(legs, at) - visit.aboard)
+    } else {
+      0
+    }
+
+  claim result.aboard == visit.aboard and result.to_buy == visit.to_buy
+  claim is_right(result, route.stops, at, id, supply)
+
+  // A shortage is never a surprise: the list says that it's coming, and names a show.
+  claim if result.missing > 0 { result.verdict is :short }
+  claim result.verdict is :enough or result.runs_out is not none
+
+  (per_show, shows) = (supply.details.per_show, plan.shows_to_cover(legs, at))
+  (needed, source) = (Int(shows) * per_show, plan.first_source(legs, at + 1))
+  prove source == next_source(route.stops, id, at)
+  proof shows_add_up(legs, route.stops, id, supply, at, source)
+  Outlook {
+    verdict: verdict_for(is_sold: legs[at].sells, has_enough: visit.aboard >= needed),
+    is_sold: legs[at].sells,
+    aboard: visit.aboard,
+    to_buy: visit.to_buy,
+    shows,
+    needed,
+    missing: max(0, Int(legs[at].shows) * per_show - visit.aboard - visit.to_buy),
+    next_source: route.stops.get(source)?.details.town,
+    runs_out: first_short(route, id, supply, legs, at, visit.aboard),
+  }
 }
 
 // The first show that what's aboard now isn't enough for.
 pub fn runs_out(route: Route, id: Str, supply: Supply) -> TownShow? {
-  position =
-    try plan.run_out(legs_of(route, id, supply), 0, supply.details.per_show, supply.stock.aboard)
-  named(route, supply, position)
+  claim is_first_short(result, route.stops, 0, supply, supply.stock.aboard)
+
+  first_short(route, id, supply, legs_of(route, id, supply), 0, supply.stock.aboard)
+}
+
+fn first_short(
+  route: Route,
+  id: Str,
+  supply: Supply,
+  legs: [Leg],
+  from: Size,
+  aboard: Size,
+) -> TownShow? {
+  proved require are_legs_of(legs, route.stops, id, supply) and from <= legs.size
+  claim is_first_short(result, route.stops, from, supply, aboard)
+
+  proof shows_add_up(legs, route.stops, id, supply, from, legs.size)
+  position = try plan.run_out(legs, from, supply.details.per_show, aboard)
+  proof shows_add_up(legs, route.stops, id, supply, from, position.stop)
+  stop = route.stops[position.stop]
+  TownShow { town: stop.details.town, show: shows_to_supply(stop, supply)[position.show] }
 }
 
 table verdict_for(is_sold: Bool, has_enough: Bool) -> Verdict {
@@ -60,6 +115,8 @@ table verdict_for(is_sold: Bool, has_enough: Bool) -> Verdict {
 
 // A show that a count has already allowed for needs nothing more, though it isn't marked as played.
 fn shows_to_supply(stop: Stop, supply: Supply) -> List<Show> {
+  claim result == due_at(stop, supply)
+
   stop.unplayed().filter(show => not supply.stock.counted_after.has(ShowKey {
     stop_id: stop.id,
     show_id: show.id,
@@ -67,13 +124,88 @@ fn shows_to_supply(stop: Stop, supply: Supply) -> List<Show> {
 }
 
 fn legs_of(route: Route, id: Str, supply: Supply) -> List<Leg> {
+  claim are_legs_of(result, route.stops, id, supply)
+
   route.stops.map(stop => Leg {
     shows: shows_to_supply(stop, supply).size,
     sells: stop.details.sells.has(id),
   })
 }
 
-fn named(route: Route, supply: Supply, position: ShowPosition) -> TownShow {
-  stop = route.stops[position.stop]
-  TownShow { town: stop.details.town, show: shows_to_supply(stop, supply)[position.show] }
+// ## What the claims mean
+// These are written from the rules, and share no helper with the code that they check.
+
+// Whether an outlook is right for the stop `at`, given what the troupe has aboard there.
+spec fn is_right(outlook: Outlook, stops: [Stop], at: Int, id: Str, supply: Supply) -> Bool {
+  next = next_source(stops, id, at)
+  outlook.is_sold == stops[at].details.sells.has(id)
+    and outlook.next_source == stops.get(next)?.details.town
+    and outlook.shows == due_in(stops[at..next], supply)
+    and outlook.needed == outlook.shows * supply.details.per_show
+    and outlook.to_buy
+      == (if outlook.is_sold { max(0, outlook.needed - outlook.aboard) } else { 0 })
+    and outlook.missing == max(0, -left_after(outlook, stops[at], supply))
+    and (outlook.verdict is :buy) == (outlook.to_buy > 0)
+    and (outlook.verdict is :short) == (outlook.aboard + outlook.to_buy < outlook.needed)
+    and is_first_short(outlook.runs_out, stops, at, supply, outlook.aboard)
+}
+
+// It's negative if the stop's shows go short.
+spec fn left_after(outlook: Outlook, stop: Stop, supply: Supply) -> Int {
+  outlook.aboard + outlook.to_buy - due_at(stop, supply).size * supply.details.per_show
+}
+
+// The shows at a stop that still need the supply.
+spec fn due_at(stop: Stop, supply: Supply) -> [Show] {
+  stop.details.shows
+    .filter(show => not stop.played.has(show.id))
+    .filter(show => not supply.stock.counted_after.has(ShowKey {
+      stop_id: stop.id,
+      show_id: show.id,
+    }))
+}
+
+spec fn due_in(stops: [Stop], supply: Supply) -> Int {
+  stops.sum(stop => due_at(stop, supply).size)
+}
+
+// The position of the next stop that sells the supply, or `stops.size` if none does.
+spec fn next_source(stops: [Stop], id: Str, after: Int) -> Int {
+  later = stops[after + 1..]
+  after + 1 + (later.find_where(stop => stop.details.sells.has(id)) else later.size)
+}
+
+// Whether `found` is the first show that `aboard` isn't enough for, from the stop `from` on.
+spec fn is_first_short(
+  found: TownShow?,
+  stops: [Stop],
+  from: Int,
+  supply: Supply,
+  aboard: Int,
+) -> Bool {
+  per_show = supply.details.per_show
+  short = found else return per_show * due_in(stops[from..], supply) <= aboard
+  any at in from..stops.size {
+    any number, show in due_at(stops[at], supply) {
+      earlier = due_in(stops[from..at], supply) + number
+      short.town == stops[at].details.town
+        and short.show == show
+        and per_show * earlier <= aboard < per_show * (earlier + 1)
+    }
+  }
+}
+
+// ## From stops to legs
+
+spec fn are_legs_of(legs: [Leg], stops: [Stop], id: Str, supply: Supply) -> Bool {
+  legs.size == stops.size and every at, leg in legs {
+    leg.shows == due_at(stops[at], supply).size and leg.sells == stops[at].details.sells.has(id)
+  }
+}
+
+proof fn shows_add_up(legs: [Leg], stops: [Stop], id: Str, supply: Supply, from: Int, to: Int) {
+  require are_legs_of(legs, stops, id, supply) and 0 <= from <= to <= legs.size
+  claim legs[from..to].sum(leg => leg.shows) == due_in(stops[from..to], supply)
+
+  if from < to { shows_add_up(legs, stops, id, supply, from, to - 1) }
 }
