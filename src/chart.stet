@@ -16,6 +16,15 @@ pub ChartRow is fields.Fields
 pub data Chart { stops: List<ChartStop>, rows: List<ChartRow> }
 
 export query road_ahead(user: User, db: State) -> Chart {
+  claim succeeds
+    and result.stops.map(stop => stop.id) == db.current_route(user).stops.map(stop => stop.id)
+  claim succeeds and result.rows.map(row => row.id) == db.all_supplies(user).keys()
+  claim succeeds and every row in result.rows {
+    db.all_supplies(user).get(row.id) is some(saved)
+      and row.cells == forecast.outlooks(db.current_route(user), row.id, saved)
+        .map(it => Cell { is_sold: it.is_sold, to_buy: it.to_buy, missing: it.missing })
+  }
+
   route = db.current_route(user)
   stops = route.stops.map(stop => ChartStop {
     id: stop.id,

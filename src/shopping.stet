@@ -2,9 +2,10 @@
 import server/backend { User }
 import ./forecast { Outlook }
 import ./roles
-import ./route { StopDetails }
+import ./route { Route, StopDetails }
 import ./state { State }
 import ./supplies { ListedSupply }
+import ./supply { Supply }
 
 pub data Line { supply: ListedSupply, outlook: Outlook }
 
@@ -29,11 +30,27 @@ export query here(user: User, db: State) -> ShoppingList? {
 }
 
 export query at_stop(user: User, db: State, id: Text) -> ShoppingList {
-  route = db.current_route(user)
+  spec tour = db.current_route(user)
+  claim succeeds == any stop in tour.stops { stop.id == id }
+
+  // Every supply has one line, with the outlook for this stop and no other.
+  claim if succeeds {
+    spec (at, stocked) = (tour.position(id), db.all_supplies(user))
+    result.details == tour.stops[at].details
+      and is_permutation(result.lines.map(line => line.supply.id), stocked.keys())
+      and every line in result.lines { is_line_for(line, tour, at, stocked) }
+  }
+
+  (route, all_supplies) = (db.current_route(user), db.all_supplies(user))
   position = route.position(id)
   var lines = List<Line>()
   var waypoints = route.stops.map(stop => Waypoint { id: stop.id, town: stop.details.town })
-  for supply_id, saved in db.all_supplies(user) {
+  ids = all_supplies.keys()
+  for done, supply_id in ids {
+    invariant lines.map(line => line.supply.id) == ids[..done]
+    invariant every line in lines { is_line_for(line, route, position, all_supplies) }
+
+    saved = all_supplies[supply_id]
     outlooks = forecast.outlooks(route, supply_id, saved)
     lines.push(Line {
       supply: supplies.listed(user, db, route, supply_id, saved),
@@ -57,4 +74,11 @@ export query at_stop(user: User, db: State, id: Text) -> ShoppingList {
     lines,
     waypoints,
   }
+}
+
+spec fn is_line_for(line: Line, route: Route, at: Size, stocked: Map<Text, Supply>) -> Bool {
+  stocked.get(line.supply.id) is some(saved)
+    and if forecast.outlooks(route, line.supply.id, saved) returns outlooks {
+      line.outlook == outlooks[at]
+    }
 }
