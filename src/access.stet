@@ -39,6 +39,9 @@ pub fn State.remove_supply(edit self, tx: Tx, id: Str) {
   @route.forget_supply(id)
 }
 
+// For claims, which can't call `get`.
+pub spec fn State.saved_supply(self, id: Str) -> Supply? { @supplies.row(id) }
+
 // ## Counts and purchases
 
 // The lists ask this too, so the page offers only what the server would allow.

@@ -2,6 +2,7 @@
 // postponed and roads get closed.
 import calls
 import server/backend { Tx, User }
+import ./roles
 import ./route { Show, ShowKey }
 import ./state { State }
 import ./stock { ShowUse }
@@ -19,6 +20,9 @@ export query behind(user: User, db: State) -> List<PastStop> {
 
 // Takes one show's worth of every supply off what's aboard.
 export mutation mark_played(user: User, edit db: State, edit tx: Tx, show: ShowKey) {
+  claim succeeds == (are_manager(user, tx) and (old db).current_route(user).has_unplayed(show))
+  claim if succeeds { db.current_route(user).has_played(show) }
+
   var route = db.route_to_edit(user)
   title = route.mark_played(show).title
   db.set_route(tx, route)
@@ -31,6 +35,9 @@ export mutation mark_played(user: User, edit db: State, edit tx: Tx, show: ShowK
 
 // Puts back what the show took, unless a supply has been counted since.
 export mutation mark_unplayed(user: User, edit db: State, edit tx: Tx, show: ShowKey) {
+  claim succeeds == (are_manager(user, tx) and (old db).current_route(user).has_played(show))
+  claim if succeeds { db.current_route(user).has_unplayed(show) }
+
   var route = db.route_to_edit(user)
   route.mark_unplayed(show)
   db.set_route(tx, route)
@@ -60,4 +67,9 @@ export mutation go_back(user: User, edit db: State, edit tx: Tx, to_id: Text) {
   route.update(to_id, stops.with_known_supplies(user, db, previous.details))
 
   db.set_route(tx, route)
+}
+
+// A proof doesn't know that these are the same person.
+spec fn are_manager(user: User, tx: Tx) -> Bool {
+  roles.is_manager(user.role) and roles.is_manager(tx.role)
 }

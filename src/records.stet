@@ -2,9 +2,11 @@
 import calls
 import fields
 import server/backend { Tx, User }
+import ./roles { Role }
 import ./route { Show }
 import ./state { State }
 import ./stock { Bought, Change, Count, Counted, Entry }
+import ./supply { Supply }
 
 const history_shown = 500
 
@@ -86,6 +88,22 @@ export mutation count(
   amount: Counted,
   after_show: Int? = none,
 ) {
+  // The saved rules only see the line that's written, and not what the counter sent.
+  claim if succeeds {
+    (old db).saved_supply(id)?.stock.version == seen_version
+      and db.saved_supply(id) is some(saved)
+      and saved.stock.aboard == amount
+      and saved.stock.counted_after.last()?.show_id == after_show
+  }
+
+  claim if (old db).saved_supply(id) is some(saved)
+      and is_allowed(saved, user.id, user.role)
+      and is_allowed(saved, tx.user_id, tx.role)
+      and saved.stock.version == seen_version
+      and after_show is none {
+    succeeds
+  }
+
   var taken = Count { amount, seen_version }
   if not db.supply_to_record(user, id).stock.accepts(:count(taken)) {
     news = news_since(user, db, id, seen_version)
@@ -102,6 +120,12 @@ export mutation count(
 
 // Purchases add up in any order, so one is never refused for being out of date.
 export mutation buy(edit db: State, edit tx: Tx, id: Text, amount: Bought) {
+  spec was = (old db).saved_supply(id)
+  claim succeeds == (was is some(saved) and is_allowed(saved, tx.user_id, tx.role))
+  claim if succeeds and was is some(saved) {
+    db.saved_supply(id)?.stock.aboard == saved.stock.aboard + amount
+  }
+
   db.record(tx, id, :purchase(amount))
 }
 
@@ -113,4 +137,9 @@ export mutation take_back(user: User, edit db: State, edit tx: Tx, id: Text, num
     "Something has been recorded since that purchase. Count what's aboard to put it right."
   )
   db.record(tx, id, :purchase_undone(amount))
+}
+
+// This doesn't call `may_record`, or a mistake there would change the claims along with the code.
+spec fn is_allowed(saved: Supply, user_id: Str, rank: Int) -> Bool {
+  rank >= Role.manager.rank() or saved.details.keeper_ids.has(user_id)
 }

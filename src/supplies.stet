@@ -30,7 +30,9 @@ pub ListedSupply is fields.Fields
 
 pub fn listed(user: User, db: State, route: Route, id: Str, saved: Supply) -> ListedSupply {
   // A count's screen opens with these, so the version has to be that of the amount that it shows.
-  claim result.id == id and result.aboard == saved.stock.aboard and result.version == saved.stock.version
+  claim result.id == id
+    and result.aboard == saved.stock.aboard
+    and result.version == saved.stock.version
   claim result.runs_out == forecast.runs_out(route, id, saved)
 
   ListedSupply {
