@@ -34,7 +34,7 @@ Lists:
 
 Counts and purchases:
 - A count is also refused after any other change to that supply since its screen opened, such as another count or a show. A screen that had fallen behind counts as opened when it was last up to date.
-- If a show has begun but isn't marked as played, the count asks whether it came before or after. Marking a show that a count came after takes nothing more.
+- If a show has begun but isn't marked as played, the count asks whether it came before or after. Coming after a show means coming after the stop's earlier ones too. Marking a show that a count came after takes nothing more, unless it was first put off to a later day.
 - A purchase can be recorded in any town, even one that isn't listed as selling the supply.
 - A purchase can be taken back while it's the supply's latest line. After that, a count puts it right.
 - A supply's screen shows its latest 500 lines. Its unit can't change once it has any, and removing it erases them.

@@ -1,7 +1,7 @@
 // The route, which everyone reads and a manager keeps.
 import calls { Edit, Seen }
 import server/backend { Tx, User }
-import ./route { Show, StopDetails }
+import ./route { Show, Stop, StopDetails }
 import ./state { State }
 
 pub data ListedStop { key id: Text, details: StopDetails, supply_names: List<Text> }
@@ -42,7 +42,8 @@ export mutation update(
   change: Edit<StopDetails>,
 ) -> StopDetails {
   var route = db.route_to_edit(user)
-  details = change.over(route.stop(id).details)
+  stop = route.stop(id)
+  details = with_uncounted_ids(user, db, stop, change.over(stop.details))
   route.update(id, with_known_supplies(user, db, details))
   db.set_route(tx, route)
   route.stop(id).details
@@ -88,4 +89,27 @@ export mutation clear(user: User, edit db: State, edit tx: Tx, seen: Seen<List<L
 // order.
 pub fn with_known_supplies(user: User, db: State, details: StopDetails) -> StopDetails {
   StopDetails { ..details, sells: db.all_supplies(user).keys().filter(id => details.sells.has(id)) }
+}
+
+// A count that came after a show allows for it by its id. A show that's then put off to a later
+// day, or a new one with that id, is still to be supplied, so it gets an id that no count has
+// named.
+fn with_uncounted_ids(user: User, db: State, stop: Stop, take details: StopDetails) -> StopDetails {
+  counted = db.all_supplies(user)
+    .values()
+    .flat_map(saved => saved.stock.counted_after)
+    .filter(key => key.stop_id == stop.id)
+    .map(key => key.show_id)
+
+  var in_use = Set.of(counted + (stop.details.shows + details.shows).map(show => show.id))
+  shows = details.shows.map(show => {
+    is_as_counted = stop.details.shows.any(was => was.id == show.id and show.date <= was.date)
+    if is_as_counted or stop.played.has(show.id) or not counted.has(show.id) { return show }
+    var id = 0
+    while in_use.has(id) { id += 1 }
+    in_use.add(id)
+    Show { ..show, id }
+  })
+
+  StopDetails { ..details, shows }
 }

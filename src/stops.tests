@@ -1,7 +1,9 @@
 import tasks
-import server/scenarios { anonymous }
+import server/scenarios { anonymous, wait }
 import ./main { play }
-import ./troupe { on_tour, show }
+import ./records
+import ./shopping
+import ./troupe { on_tour, show, Troupe }
 import ./supplies
 
 with scenarios
@@ -91,4 +93,42 @@ test "no town sells a supply that has been removed" {
     expect tour.stop("Longreach").details.sells == [tour.batteries]
     expect tour.stop("Quilpie").details.sells.is_empty()
   })
+}
+
+// Bo's count after the school show also allows for opening night, which was in fact rained out.
+test "a show that's put off to a later day needs its share, though a count had allowed for it" {
+  play(() => {
+    tour = on_tour()
+    wait(27h)
+    tour.bo.send(Server.records.count(tour.tape, 1, 5, tour.show_key("School show").show_id))
+    (is_put_off, opening) = (each(true, false), show("Opening night", 1, 19))
+    moved = if is_put_off { show("Opening night", 3, 19) } else { show("Opening night", 1, 20) }
+    set_first_shows(tour, [Show { ..moved, id: opening.id }, show("School show", 2, 11)])
+    expect tape_needed(tour) == if is_put_off { 4 } else { 2 }
+    for title in ["School show", "Opening night"] { tour.play_show(title) }
+    expect tour.supply("Tape").aboard == if is_put_off { 3 } else { 5 }
+  })
+}
+
+test "a new show needs its share, even with the id of a canceled one that a count had allowed for" {
+  play(() => {
+    tour = on_tour()
+    tour.bo.send(Server.records.count(tour.tape, 1, 5, tour.show_key("Opening night").show_id))
+    set_first_shows(tour, [])
+    set_first_shows(tour, [show("Encore", 1, 19)])
+    expect tape_needed(tour) == 4
+    tour.play_show("Encore")
+    expect tour.supply("Tape").aboard == 3
+  })
+}
+
+fn set_first_shows(tour: Troupe, shows: List<Show>) {
+  here = tour.stop("Longreach")
+  change = Edit.of(here.details, StopDetails { ..here.details, shows })
+  _ = tour.manager.send(Server.stops.update(here.id, change))
+}
+
+// For Longreach's shows and Windorah's one. Bo's own supply is the first on his list.
+fn tape_needed(tour: Troupe) -> Int? {
+  tour.bo.send(Server.shopping.here())?.lines[0].outlook.needed
 }
