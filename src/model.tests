@@ -12,7 +12,19 @@ pub data PlainSupply {
   per_show: Int,
   aboard: Int = 0,
   counted_after: List<Text> = [],
+  taken: Map<Text, Int> = Map(),  // by each show since the last count
+  lines: List<PlainLine> = [],
 }
+
+pub data PlainLine { difference: Int, is_purchase: Bool }
+
+pub data PlainTour {
+  ahead: List<PlainStop> = [],
+  behind: List<PlainStop> = [],
+  supplies: List<PlainSupply> = [],
+}
+
+// ## The lists
 
 // What the list at each stop should say about a supply.
 pub fn PlainSupply.outlooks(self, stops: [PlainStop]) -> List<Outlook> {
@@ -65,4 +77,108 @@ fn PlainSupply.look_ahead(self, stops: [PlainStop], aboard: Int) -> Outlook {
 
 fn PlainSupply.due_at(self, stop: PlainStop) -> List<Show> {
   stop.shows.filter(it => not it.is_played and not @counted_after.has(it.show.title)).map(it => it.show)
+}
+
+// ## Changes
+// Each returns whether it's allowed, and changes nothing if it isn't.
+
+fn PlainSupply.add_line(edit self, difference: Int, is_purchase: Bool = false) {
+  @aboard += difference
+  @lines.push(PlainLine { difference, is_purchase })
+}
+
+pub fn PlainSupply.buy(edit self, amount: Int) -> Bool {
+  @add_line(amount, is_purchase: true)
+  true
+}
+
+pub fn PlainSupply.take_back(edit self, number: Int) -> Bool {
+  if number != @lines.size or @lines.last()?.is_purchase != true { return false }
+  @add_line(-@lines[number - 1].difference)
+  true
+}
+
+pub fn PlainTour.count(edit self, at: Int, lines_seen: Int, amount: Int, after: Int?) -> Bool {
+  if lines_seen != @supplies[at].lines.size { return false }
+  var over = List<Text>()
+  if after is some(show_id) {
+    unplayed = (@ahead.first()?.shows else []).filter(it => not it.is_played)
+    last = unplayed.find_where(it => it.show.id == show_id) else return false
+    over = unplayed[..last + 1].map(it => it.show.title)
+  }
+
+  edit supply = @supplies[at]
+  supply.add_line(amount - supply.aboard)
+  supply.counted_after = over
+  supply.taken.clear()
+  true
+}
+
+pub fn PlainTour.set_played(edit self, at: Int, show_id: Int, is_played: Bool) -> Bool {
+  if at != 0 { return false }
+  number = @ahead[0].shows.find_where(it => it.show.id == show_id and it.is_played != is_played)
+    else return false
+  @ahead[0].shows[number].is_played = is_played
+  title = copy @ahead[0].shows[number].show.title
+  for edit supply in @supplies {
+    if is_played {
+      share = if supply.counted_after.has(title) { 0 } else { min(supply.per_show, supply.aboard) }
+      supply.taken[title] = share
+      supply.add_line(-share)
+    } else if supply.taken.swap_remove(title) is some(share) {
+      supply.add_line(share)
+    }
+  }
+
+  true
+}
+
+fn PlainTour.has_begun(self) -> Bool { (@ahead.first()?.shows else []).any(it => it.is_played) }
+
+pub fn PlainTour.drive_on(edit self) -> Bool {
+  if not @ahead[0].shows.all(it => it.is_played) { return false }
+  @behind.push(@ahead.remove(0))
+  true
+}
+
+pub fn PlainTour.go_back(edit self) -> Bool {
+  if @has_begun() { return false }
+  stop = @behind.pop() else return false
+  @ahead.insert(0, stop)
+  true
+}
+
+pub fn PlainTour.move(edit self, at: Int, before_id: Text?) -> Bool {
+  if @ahead[at].id == before_id { return true }
+  var stops = copy @ahead
+  stop = stops.remove(at)
+  stops.insert(stops.find_where(it => it.id == before_id) else stops.size, stop)
+  if @has_begun() and stops[0].id != @ahead[0].id { return false }
+  @ahead = stops
+  true
+}
+
+pub fn PlainTour.remove_stop(edit self, at: Int) -> Bool {
+  if at == 0 and @has_begun() { return false }
+  _ = @ahead.remove(at)
+  true
+}
+
+// Cancels the stop's show that has this one's id, or else adds this one.
+pub fn PlainStop.add_or_cancel(edit self, show: Show) -> Bool {
+  if @shows.find_where(it => it.show.id == show.id) is some(number) {
+    if @shows[number].is_played { return false }
+    _ = @shows.remove(number)
+  } else {
+    @shows.insert(@shows.count(it => it.show.starts <= show.starts), PlainShow { show })
+  }
+
+  true
+}
+
+pub fn PlainTour.remove_supply(edit self, at: Int) -> Bool {
+  id = @supplies.remove(at).id
+  for edit stop in @ahead { stop.sells.retain(other => other != id) }
+  for edit stop in @behind { stop.sells.retain(other => other != id) }
+  true
 }
