@@ -1,5 +1,5 @@
-// A slow, plain version of the tour, written from SPEC.md and NOTES.md. It plays one show at a time,
-// and borrows only types from the real code.
+// A slow, plain version of the tour, written from SPEC.md and NOTES.md. It plays one show at a
+// time, and borrows only types from the real code.
 import ./forecast { Outlook, TownShow }
 import ./route { Show }
 
@@ -76,7 +76,9 @@ fn PlainSupply.look_ahead(self, stops: [PlainStop], aboard: Int) -> Outlook {
 }
 
 fn PlainSupply.due_at(self, stop: PlainStop) -> List<Show> {
-  stop.shows.filter(it => not it.is_played and not @counted_after.has(it.show.title)).map(it => it.show)
+  stop.shows
+    .filter(it => not it.is_played and not @counted_after.has(it.show.title))
+    .map(it => it.show)
 }
 
 // ## Changes

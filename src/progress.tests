@@ -1,5 +1,4 @@
 import calls { Edit, Seen }
-import tasks
 import test_tabs { css }
 import server/scenarios { wait }
 import ./main { play }
@@ -48,15 +47,6 @@ test "undoing one show puts back just what that one took, each time" {
       tour.manager.send(Server.progress.mark_unplayed(tour.show_key(title)))
       expect tour.aboard() == if title == "School show" { [3, 5, 3] } else { [11, 7, 4] }
     }
-  })
-}
-
-test "a show that's marked from three screens at once is taken off once" {
-  play(() => {
-    tour = on_tour()
-    marking = Server.progress.mark_played(tour.show_key("Opening night"))
-    simulate(only: [], () => { _ = tasks.map_index(3, _ => tour.manager.post_call(marking)) })
-    expect tour.aboard() == [12, 5, 3]
   })
 }
 

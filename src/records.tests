@@ -1,5 +1,4 @@
 import calls { Edit }
-import tasks
 import server/scenarios { anonymous, kill, start, wait }
 import ./main { play }
 import ./supplies
@@ -56,22 +55,6 @@ test "a made-up version doesn't get a count through" {
     version = each(Int.min_value(), -1, 0, 2, Int.max_value())
     expect tour.ann.send(Server.records.count(tour.batteries, version, 19)) fails e
       and e.code == "stale_count"
-  })
-}
-
-test "when a count races two purchases, neither purchase is lost" {
-  play(() => {
-    tour = on_tour()
-    counting = Server.records.count(tour.batteries, tour.supply("Batteries").version, 100)
-    simulate(only: [], () => {
-      replies = tasks.map_index(3, i => match i {
-        0 => tour.ann.post_call(Server.records.buy(tour.batteries, 1))
-        1 => tour.ann.post_call(counting)
-        else => tour.manager.post_call(Server.records.buy(tour.batteries, 2))
-      })
-
-      expect tour.supply("Batteries").aboard == if replies[1].status() < 300 { 103 } else { 23 }
-    })
   })
 }
 

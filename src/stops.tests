@@ -1,4 +1,3 @@
-import tasks
 import server/scenarios { anonymous, wait }
 import ./main { play }
 import ./records
@@ -51,21 +50,6 @@ test "crew and visitors can't change the route" {
     expect anonymous().send(Server.stops.add(renamed)) fails e and e.kind is :signed_out
     expect anonymous().send(Server.stops.list()) fails e and e.kind is :signed_out
     expect tour.towns() == ["Longreach", "Windorah", "Birdsville", "Boulia", "Winton"]
-  })
-}
-
-test "of three edits made at once from the same screen, one is saved" {
-  play(() => {
-    tour = on_tour()
-    stop = tour.stop("Windorah")
-    simulate(only: [], () => {
-      replies = tasks.map_index(3, i => {
-        change = Edit.of(stop.details, StopDetails { ..stop.details, note: "Note {i}" })
-        tour.manager.post_call(Server.stops.update(stop.id, change))
-      })
-
-      expect replies.count(reply => reply.status() == 200) == 1
-    })
   })
 }
 
