@@ -1,17 +1,20 @@
-import calls { Seen }
+import calls { Edit, Seen }
+import test_tabs
 import server/access_test { Customer }
-import server/scenarios { anonymous }
+import server/scenarios { Reply, TestClient, anonymous, checkpoint, wait }
 import server/two_worlds
-import ./account { joined, signed_in }
+import ./account { joined, mailed_code, signed_in }
 import ./main { play }
 import ./people { invited }
 import ./progress
 import ./records
+import ./reset
 import ./route { ShowKey, StopDetails }
 import ./stops
 import ./supplies
 import ./supply { SupplyDetails }
-import ./troupe { show }
+import ./troupe { on_tour, show }
+import ./sample
 
 // This finds each export by itself. It fails if a visitor or someone who has left can use one, or
 // if crew can use one that's for managers. The troupe shares all of its data.
@@ -20,38 +23,20 @@ test "each route refuses those whom it isn't for" with scenarios {
   access_test.run(play, set_up_users, [:shared("/*")])
 }
 
-// This plays a scene twice, changing only a secret, and fails if any route then sends an outsider
-// something different.
-test "only managers can tell what someone's email address is" with scenarios {
-  set_time_limit(5m)
-  two_worlds.run(play, worlds => {
-    (manager, (bo, _)) = (signed_in("manager"), invited("bo"))
-    _ = worlds.secretly_either(
-      owner: manager,
-      outsiders: [bo, anonymous()],
-      () => manager.post_call(Server.people.invite("Ann", "ann@example.com", :crew)),
-      () => manager.post_call(Server.people.invite("Ann", "amy@example.com", :crew)),
-    )
+// These name each route that may be used, so that one that's added later has to refuse.
+const only_for_the_troupe = """
+  /_calls/* except /_calls/account/join /_calls/account/sign_in /_calls/session /_calls/sign_out
+  /_calls/reset/send_link /_calls/reset/set_password
+  """
 
-    // The test can't make up arguments for these by itself.
-    key = ShowKey { stop_id: "1", show_id: 1 }
-    for call in [
-      Server.stops.clear(Seen.of(bo.send(Server.stops.list()))),
-      Server.progress.mark_played(key),
-      Server.progress.mark_unplayed(key),
-      Server.progress.go_back("1"),
-    ] {
-      _ = bo.post_call(call)
-      _ = anonymous().post_call(call)
-    }
-  })
-}
-
-// This lists what crew may use, so that a route that's added later has to refuse them.
 const only_for_managers = """
-  /_calls/* except /_calls/account/* /_calls/reset/* /_calls/session /_calls/sign_out
-  /_calls/supplies/list /_calls/supplies/one /_calls/stops/list /_calls/records/* /_calls/shopping/* /_calls/progress/behind
-  /_calls/chart/*
+  {only_for_the_troupe}
+  /_calls/account/my_name /_calls/account/rename /_calls/account/is_manager
+  /_calls/account/change_password /_calls/chart/road_ahead /_calls/progress/behind
+  /_calls/records/history /_calls/records/news_since /_calls/records/unmarked_shows
+  /_calls/records/count /_calls/records/buy /_calls/records/take_back
+  /_calls/shopping/here /_calls/shopping/at_stop /_calls/stops/list
+  /_calls/supplies/list /_calls/supplies/one
   """
 
 // This is called for each of two users, on one server.
@@ -60,16 +45,104 @@ fn set_up_users(name: Str) -> Customer {
     (invited(name), joined("old-{name}"), signed_in("manager"))
   expect signed_out.post("/_calls/sign_out", "").status() == 204
   (leaver, leaver_id) = invited("left-{name}", :manager)
-  tape = SupplyDetails { name: "Tape for {name}", per_show: 2, keeper_ids: [user_id] }
+  (_, helper_id) = invited("helper-{name}")
+
+  // The test can't make up a second keeper or a second show, so it copies these calls.
+  tape = SupplyDetails { name: "Tape for {name}", per_show: 2, keeper_ids: [user_id, helper_id] }
   tape_id = manager.send(Server.supplies.add(tape))
-  stop = StopDetails { town: name, sells: [copy tape_id], shows: [show("Matinee", 1, 14)] }
-  _ = manager.send(Server.stops.add(stop))
+  _ = manager.send(Server.supplies.update(tape_id, Edit.of(tape, SupplyDetails {
+    ..tape,
+    per_show: 3,
+  })))
+
+  shows = [show("Matinee", 1, 14), show("Evening", 1, 19)]
+  stop = StopDetails { town: name, sells: [copy tape_id], shows }
+  stop_id = manager.send(Server.stops.add(stop))
+  _ = manager.send(Server.stops.update(stop_id, Edit.of(stop, StopDetails { ..stop, note: "Hot" })))
   user.send(Server.records.buy(tape_id, 3))
+
+  // They're listed as refused, since `leavers` may go on using what's shared, which is everything.
+  manager.send(Server.people.set_disabled(leaver_id, true))
   Customer {
     people: [copy user],
     staff: [copy manager],
     staff_only: ["/_calls/people/*"],
-    refused: [(signed_out, "/_calls/account/my_name"), (user, only_for_managers)],
-    leavers: [(leaver, manager.new_call(Server.people.set_disabled(leaver_id, true)))],
+    refused: [
+      (anonymous(), only_for_the_troupe),
+      (signed_out, only_for_the_troupe),
+      (leaver, only_for_the_troupe),
+      (user, only_for_managers),
+    ],
   }
+}
+
+test "a page that's still open hears nothing more once its owner has left"
+    with scenarios, test_tabs {
+  play(() => {
+    (tour, (cy, cy_id)) = (on_tour(), invited("Cy"))
+    (staying, leaving) = (tour.ann.open_tab("/supplies"), cy.open_tab("/supplies"))
+    expect leaving.received_text().contains("Batteries")
+    tour.manager.send(Server.people.set_disabled(cy_id, true))
+    _ = tour.manager.send(Server.supplies.add(SupplyDetails { name: "Fog fluid", per_show: 1 }))
+    wait(90s)
+    expect staying.received_text().contains("Fog fluid")
+    expect not leaving.received_text().contains("Fog fluid")
+  })
+}
+
+// This plays a scene twice, changing only a secret, and fails if any route then sends an outsider
+// something different.
+test "only managers can tell what someone's email address is" with scenarios {
+  set_time_limit(5m)
+  two_worlds.run(play, worlds => {
+    (manager, (bo, bo_id)) = (signed_in("manager"), invited("bo"))
+    tape = SupplyDetails { name: "Tape", per_show: 2, keeper_ids: [bo_id] }
+    tape_id = manager.send(Server.supplies.add(tape))
+    _ = manager.send(Server.stops.add(StopDetails {
+      town: "Boulia",
+      shows: [show("Matinee", 1, 14)],
+    }))
+
+    glue_id = worlds
+      .secretly_either(
+        owner: manager,
+        outsiders: [bo, anonymous()],
+        () => bring_in_ann(manager, "ann", tape_id),
+        () => bring_in_ann(manager, "amy", tape_id),
+      )
+      .text_at("")
+
+    // The test can't make up arguments for these by itself, or doesn't aim them at Ann's work.
+    key = ShowKey { stop_id: "1", show_id: 1 }
+    for call in [
+      Server.stops.clear(Seen.of(bo.send(Server.stops.list()))),
+      Server.progress.mark_played(key),
+      Server.progress.mark_unplayed(key),
+      Server.progress.go_back("1"),
+      Server.progress.drive_on("1", none),
+      Server.sample.load(),
+      Server.records.buy(glue_id, 1),
+      Server.records.count(glue_id, 0, 1),
+      Server.records.take_back(glue_id, 1),
+      Server.records.count(tape_id, 0, 1),
+    ] {
+      expect bo.post_call(call).status() / 100 == 4
+      _ = anonymous().post_call(call)
+    }
+  })
+}
+
+// Ann joins, buys some of Bo's tape, and is the only one who looks after the glue. So the lists, a
+// history and several refusals all have cause to name her. The reply has the glue's id.
+fn bring_in_ann(manager: TestClient, mailbox: Str, tape_id: Str) -> Reply {
+  since = checkpoint()
+  manager.send(Server.people.invite("Ann", "{mailbox}@example.com", :manager))
+  anonymous().send(Server.reset.set_password(mailed_code(mailbox, since), "a-password"))
+  ann = signed_in(mailbox)
+  ann.send(Server.records.buy(tape_id, 3))
+
+  // Outsiders repeat the scene's requests, and would otherwise sign in as her.
+  ann.send(Server.account.change_password("a-password", "one-that-bo-lacks"))
+  keeper_ids = manager.send(Server.people.list()).filter(it => it.name == "Ann").map(it => it.id)
+  manager.post_call(Server.supplies.add(SupplyDetails { name: "Glue", per_show: 1, keeper_ids }))
 }
