@@ -47,6 +47,9 @@ export query list(staff: Staff) -> List<Person> {
   })
 }
 
+// This gives out nothing else about their account, so any mutation may ask.
+pub fn is_in_troupe(tx: Tx, id: Str) -> Bool { tx.members.get(id)?.disabled == false }
+
 // Adds a member, and mails them a link. Until they've used it, inviting them again sends a new one.
 // Checking the mail settings needs a port, which a transaction can't use. So this returns `After`,
 // and Invitation's `save` is the transaction.

@@ -5,6 +5,7 @@ import unicode
 import server/backend { Tx, User }
 import ../share/units { Unit }
 import ./forecast { TownShow }
+import ./people
 import ./route { Route }
 import ./state { State }
 import ./supply { Supply, SupplyDetails }
@@ -123,7 +124,7 @@ pub fn release_keeper(user: User, edit db: State, tx: Tx, keeper_id: Str) {
 
 fn check_keepers(tx: Tx, keeper_ids: [Text]) {
   if Set.of(keeper_ids).size < keeper_ids.size { fail calls.invalid("Choose each person once.") }
-  if not keeper_ids.all(id => tx.members.get(id)?.disabled == false) {
+  if not keeper_ids.all(id => people.is_in_troupe(tx, id)) {
     fail calls.invalid("Someone you chose is no longer in the troupe.")
   }
 }
