@@ -141,3 +141,12 @@ test "the history says where a purchase was made, and only offers a keeper to ta
     expect tour.ann.send(reading).all(line => not line.may_take_back and line.town == "Longreach")
   })
 }
+
+test "a supply's screen shows its latest 500 lines" {
+  play(() => {
+    tour = on_tour()
+    for _ in 0..501 { tour.bo.send(Server.records.buy(tour.tape, 1)) }
+    lines = tour.bo.send(Server.records.history(tour.tape))
+    expect (lines.size, lines[0].aboard, lines[499].aboard) == (500, 508, 9)
+  })
+}

@@ -1,8 +1,9 @@
 import test_tabs { css, role }
-import server/scenarios { anonymous }
+import server/scenarios { anonymous, stored_rows }
 import ./account { joined, signed_in }
 import ./main { play }
 import ./people { invited }
+import ./troupe { on_tour }
 
 test "a manager adds supplies, and the crew see them" with scenarios, test_tabs {
   play(() => {
@@ -81,8 +82,51 @@ test "someone who has left no longer looks after anything" with scenarios {
     manager.send(Server.people.set_disabled(ann_id, true))
     expect manager.send(Server.supplies.list())[0].keepers == ["bo"]
 
-    glue = SupplyDetails { name: "Glue", per_show: 1, keeper_ids: [each(ann_id, "nobody")] }
+    glue = SupplyDetails { name: "Glue", per_show: 1, keeper_ids: [each(copy ann_id, "nobody")] }
     expect manager.send(Server.supplies.add(glue)) fails e
       and e.message == "Someone you chose is no longer in the troupe."
+
+    manager.send(Server.people.set_disabled(ann_id, false))
+    listed = signed_in("ann").send(Server.supplies.list())[0]
+    expect listed.keepers == ["bo"] and not listed.may_record
+  })
+}
+
+test "someone whose invitation is withdrawn no longer looks after anything" with scenarios {
+  play(() => {
+    manager = signed_in("manager")
+    manager.send(Server.people.invite("Cy", "cy@example.com", :crew))
+    keeper_ids = manager.send(Server.people.list()).filter(it => it.is_invited).map(it => it.id)
+    id = manager.send(Server.supplies.add(SupplyDetails { name: "Tape", per_show: 2, keeper_ids }))
+    expect manager.send(Server.supplies.one(id)).keepers == ["Cy"]
+    manager.send(Server.people.withdraw(keeper_ids[0]))
+    expect manager.send(Server.supplies.one(id)).keepers.is_empty()
+  })
+}
+
+test "a supply can't be renamed to another's name, or given to someone who has left"
+    with scenarios {
+  play(() => {
+    (manager, (_, ann_id)) = (signed_in("manager"), invited("ann"))
+    manager.send(Server.people.set_disabled(ann_id, true))
+    _ = manager.send(Server.supplies.add(SupplyDetails { name: "Tape", per_show: 2 }))
+    glue = SupplyDetails { name: "Glue", per_show: 1 }
+    id = manager.send(Server.supplies.add(glue))
+    renaming = Edit.of(glue, SupplyDetails { ..glue, name: "tape" })
+    expect manager.send(Server.supplies.update(id, renaming)) fails e
+      and e.message == "Tape is already on the list."
+    handing_over = Edit.of(glue, SupplyDetails { ..glue, keeper_ids: [ann_id] })
+    expect manager.send(Server.supplies.update(id, handing_over)) fails e
+      and e.message == "Someone you chose is no longer in the troupe."
+  })
+}
+
+test "removing a supply erases its history, and no other's" with scenarios {
+  play(() => {
+    tour = on_tour()
+    expect stored_rows("history").size == 3
+    seen = Seen.of(tour.manager.send(Server.supplies.to_edit(tour.tape)))
+    tour.manager.send(Server.supplies.remove(tour.tape, seen))
+    expect stored_rows("history").size == 2 and tour.aboard() == [20, 4]
   })
 }
