@@ -27,6 +27,11 @@ pub fn check_may_edit_supplies(rank: Int) {
   }
 }
 
+pub fn State.add_supply(edit self, tx: Tx, id: Str, details: SupplyDetails) {
+  check_may_edit_supplies(tx.role)
+  @supplies.insert(id, Supply { details })
+}
+
 pub fn State.put_supply(edit self, tx: Tx, id: Str, details: SupplyDetails) {
   check_may_edit_supplies(tx.role)
   @supplies.put(id, Supply { details, stock: @stock_of(id) })

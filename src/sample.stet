@@ -59,7 +59,7 @@ export mutation load(user: User, edit db: State, edit tx: Tx) {
 
   db.set_route(tx, route)
   for item, id in ids {
-    db.put_supply(tx, id, SupplyDetails {
+    db.add_supply(tx, id, SupplyDetails {
       name: item.title,
       unit: item.unit,
       per_show: item.per_show,

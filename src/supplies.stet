@@ -74,7 +74,7 @@ export mutation add(user: User, edit db: State, edit tx: Tx, details: SupplyDeta
   id = tx.new_id()
   check_name_is_free(user, db, id, details.name)
   check_keepers(tx, details.keeper_ids)
-  db.put_supply(tx, id, details)
+  db.add_supply(tx, id, details)
   id
 }
 
