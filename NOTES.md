@@ -4,6 +4,8 @@
 - **Which purchase makes a count stale?** We take it to be one of the supply that's being counted. Buying tape doesn't spoil a count of batteries.
 - **Who says that a show has been played, or that the troupe has moved on?** We treat both as changes to the route, so only a manager does. Dates never do it by themselves.
 - **Do all shows use the same amount?** We assume so, in whole units. Something that's used slowly is best kept in a small unit, such as meters of tape.
+- **Should undoing one show make up another's shortfall?** We assume not. With 11 aboard and 8 to a show, marking two leaves none, and undoing the first then puts back 8, though the second only took 3. A count puts it right.
+- **What if a show is marked, counted after, undone and marked again?** We take the undo to mean that it hadn't been played, so the second marking takes its share from the count. If the undo was a slip, that's one share too many until the next count.
 
 ## Rules that always hold
 Who may see and do what:
@@ -24,6 +26,7 @@ What's aboard:
 - What's aboard is never negative, and never changes without a line in the supply's history that says who changed it.
 - Nobody rewrites a supply's history, or records something in another's name.
 - No purchase is lost or saved twice, and no show's share is taken off twice by marking it twice.
+- Only the first stop has played shows, and each of them is one of that stop's shows.
 
 ## Other rules
 Lists:

@@ -21,24 +21,48 @@ Open http://127.0.0.1:8081 and sign in with those, as the tour manager. The firs
 ## What's proved, and what's only tested
 [NOTES.md](NOTES.md) has the rules.
 
-Proved of the arithmetic in src/plan.stet, for one supply on any route:
-- The amount to buy covers every show before the next stop that sells the supply, less what's aboard. It's never negative, and is nothing where the supply isn't sold.
+Proved of the lists, for any route and supply (src/forecast.stet, which rests on src/plan.stet):
+- The amount to buy covers every show before the next stop that sells the supply, less what's aboard. It's never negative, and is nothing where the supply isn't sold. Played shows are left out, and so are those that the supply's latest count came after.
 - A troupe that buys those amounts never runs short once it has reached a town that sells the supply.
-- The show where a supply runs out is the first that there isn't enough for.
+- The show that's named is the first that there isn't enough for. The next source, what's missing at each stop, and whether a line says to buy, that it's short or that there's enough are right too.
+- A stop's list and the chart have each supply once, with those answers for the right stop.
 
-Giving that arithmetic the right shows and towns, and putting its answers on the screen, are only tested, against a tour that was worked out by hand.
+These stop at the server's reply. The page, and the totals in the strip of stops, are only tested. So is giving a new id to a show that's put off after a count, which puts it back on the lists.
 
-Proved for every mutation, and checked again as each is saved (src/state.stet):
-- Only a manager changes the route, or a supply's details.
+Proved of the route (src/route.stet):
+- Only the first stop has played shows. Each is one of that stop's shows, and is marked once. A stop's shows are in order of time. These are also checked as saved data is read.
+- Adding, editing, moving or removing a stop never marks or unmarks a show, removes a played one or moves its stop. Clearing the route does remove them.
+- The route never grows past 100 stops. That no two stops ahead share an id is checked each time that one is added.
+
+Proved for every mutation, and checked again as each is saved (src/state.stet, with the arithmetic in src/stock.stet):
+- Only a manager changes the route, a supply's details or someone else's name.
 - Crew record counts and purchases only for their own supplies, and everyone records in their own name.
 - What's aboard of a listed supply changes only as a new line of its history says. A purchase adds its amount, and a count replaces it.
 - A line of history is never changed, and is only removed along with its supply.
 - Every line raises its supply's version, and a count is only saved if it names the latest version. That the page sends the version from when the count's screen opened is only tested.
+- A purchase is only taken back while it's the latest line, and that takes off what it added.
+- Marking a show takes one share of every supply, or all that's left, or nothing if a count came after it. Nothing else takes a share.
+- Undoing a show puts back just what it took, for every supply that hasn't been counted since.
+- A stop only joins those behind once all its shows are marked.
 
-Everything else is only tested. That includes that these calls succeed when they should, marking and undoing shows, that visitors see nothing and crew see no email addresses, people acting at once, lost replies, crashes and restarts. Nothing about the page is proved.
+Those are about changes, and say nothing of rows that were saved earlier. It's also proved that these calls work:
+- A purchase by a keeper or a manager is accepted, and adds the amount that was sent.
+- So is their count, if it names the latest version and no show. Any count that's saved has the version, the amount and the show that were sent.
+- A manager can mark any unmarked show at the first stop, and undo any marked one.
+
+No proof rules out a panic, as for a number that's too large to hold, and then nothing is saved. All of them trust Stet's store, and the id and role that its sign-in gives for a caller.
+
+The compiler checks that no code about the tour looks up an account, which is where email addresses are (package.stet). That no reply gives one away is only tested, by playing a scene with two different addresses.
+
+Everything else is only tested:
+- That the other calls work, and are refused when they should be. src/long_tour.tests compares the server with a plain model over long runs of drawn steps, all by a manager.
+- That visitors and people who have left get nothing from any route, and that a leaver looks after nothing.
+- The limit on supplies, their names and units, and that a count can't follow a show that hasn't begun.
+- People acting at once, lost replies, crashes and restarts.
+- Everything on the page.
 
 ## The code
-Start at src/plan.stet for the arithmetic, src/state.stet for the data and its rules, and src/access.stet for who may do what. The other files in src/ mostly export what the screens in site/src/ call. src/troupe.tests has the tour that the tests share.
+Start at src/plan.stet for the arithmetic, src/state.stet for the data and its rules, and src/access.stet for who may do what. The other files in src/ mostly export what the screens in site/src/ call. src/troupe.tests has the tour that the tests share, and src/model.tests has the plain model.
 
 The tables are private to src/state.stet and src/access.stet, and reading one takes a signed-in user. No row is a `Private`, since the whole troupe may see them all.
 
