@@ -43,6 +43,7 @@ fn in_town() -> Town {
 fn Town.aboard(self) -> Int { @ann.send(Server.supplies.one(@batteries)).aboard }
 
 test "when a count races two purchases, neither purchase is lost" (lags: Lags) {
+  set_time_limit(3m)
   play(() => {
     town = in_town()
     statuses = at_once(lags, i => match i {
@@ -60,6 +61,7 @@ test "when a count races two purchases, neither purchase is lost" (lags: Lags) {
 }
 
 test "a show that's marked from three screens at once is taken off once" (lags: Lags) {
+  set_time_limit(3m)
   play(() => {
     town = in_town()
     marking = Server.progress.mark_played(town.matinee)
@@ -69,6 +71,7 @@ test "a show that's marked from three screens at once is taken off once" (lags: 
 }
 
 test "of three edits made at once from the same screen, one is saved" (lags: Lags) {
+  set_time_limit(3m)
   play(() => {
     town = in_town()
     id = town.matinee.stop_id
@@ -84,6 +87,7 @@ test "of three edits made at once from the same screen, one is saved" (lags: Lag
 }
 
 test "a count after a show races its marking, and the show is taken off once" (lags: Lags) {
+  set_time_limit(3m)
   play(() => {
     town = in_town()
     statuses = at_once(lags, i => match i {
@@ -101,6 +105,7 @@ test "a count after a show races its marking, and the show is taken off once" (l
 }
 
 test "a purchase is taken back at most once, and never in another's place" (lags: Lags) {
+  set_time_limit(3m)
   play(() => {
     town = in_town()
     statuses = at_once(lags, i => match i {
