@@ -50,6 +50,19 @@ test "undoing one show puts back just what that one took, each time" {
   })
 }
 
+test "undoing a show that was marked by mistake leaves the right one its whole share" {
+  play(() => {
+    tour = on_tour()
+    tour.count("Batteries", 11)
+    for title in ["School show", "Opening night"] { tour.play_show(title) }
+    tour.manager.send(Server.progress.mark_unplayed(tour.show_key("School show")))
+    expect tour.aboard() == [3, 5, 3]
+    expect tour.ann.send(Server.shopping.here())?.lines[0].outlook.to_buy == 37
+    tour.manager.send(Server.progress.mark_unplayed(tour.show_key("Opening night")))
+    expect tour.aboard() == [11, 7, 4]
+  })
+}
+
 test "a count from before a show was marked is refused" {
   play(() => {
     tour = on_tour()
