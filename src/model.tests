@@ -12,9 +12,13 @@ pub data PlainSupply {
   per_show: Int,
   aboard: Int = 0,
   counted_after: List<Text> = [],
-  taken: Map<Text, Int> = Map(),  // by each show since the last count
+  counted: Int = 0,
+  since_count: List<PlainEvent> = [],
   lines: List<PlainLine> = [],
 }
+
+// A purchase has no title, and a show has the share that it wanted as a negative amount.
+pub data PlainEvent { title: Text?, amount: Int }
 
 pub data PlainLine { difference: Int, is_purchase: Bool }
 
@@ -84,19 +88,24 @@ fn PlainSupply.due_at(self, stop: PlainStop) -> List<Show> {
 // ## Changes
 // Each returns whether it's allowed, and changes nothing if it isn't.
 
-fn PlainSupply.add_line(edit self, difference: Int, is_purchase: Bool = false) {
-  @aboard += difference
-  @lines.push(PlainLine { difference, is_purchase })
+// Works out what's aboard from the last count, so that whatever was undone has never happened.
+fn PlainSupply.add_line(edit self, is_purchase: Bool = false) {
+  var aboard = @counted
+  for event in @since_count { aboard = max(0, aboard + event.amount) }
+  @lines.push(PlainLine { difference: aboard - @aboard, is_purchase })
+  @aboard = aboard
 }
 
 pub fn PlainSupply.buy(edit self, amount: Int) -> Bool {
-  @add_line(amount, is_purchase: true)
+  @since_count.push(PlainEvent { title: none, amount })
+  @add_line(is_purchase: true)
   true
 }
 
 pub fn PlainSupply.take_back(edit self, number: Int) -> Bool {
   if number != @lines.size or @lines.last()?.is_purchase != true { return false }
-  @add_line(-@lines[number - 1].difference)
+  _ = @since_count.pop()
+  @add_line()
   true
 }
 
@@ -110,9 +119,10 @@ pub fn PlainTour.count(edit self, at: Int, lines_seen: Int, amount: Int, after: 
   }
 
   edit supply = @supplies[at]
-  supply.add_line(amount - supply.aboard)
+  supply.counted = amount
   supply.counted_after = over
-  supply.taken.clear()
+  supply.since_count.clear()
+  supply.add_line()
   true
 }
 
@@ -124,11 +134,12 @@ pub fn PlainTour.set_played(edit self, at: Int, show_id: Int, is_played: Bool) -
   title = copy @ahead[0].shows[number].show.title
   for edit supply in @supplies {
     if is_played {
-      share = if supply.counted_after.has(title) { 0 } else { min(supply.per_show, supply.aboard) }
-      supply.taken[title] = share
-      supply.add_line(-share)
-    } else if supply.taken.swap_remove(title) is some(share) {
-      supply.add_line(share)
+      share = if supply.counted_after.has(title) { 0 } else { supply.per_show }
+      supply.since_count.push(PlainEvent { title, amount: -share })
+      supply.add_line()
+    } else if supply.since_count.find_where(event => event.title == title) is some(marking) {
+      _ = supply.since_count.remove(marking)
+      supply.add_line()
     }
   }
 

@@ -131,6 +131,22 @@ pub proof fn undoing_a_show_leaves_no_trace(
   }
 }
 
+// Whatever has been marked so far, it makes no difference to what's aboard whether a slip is undone
+// before the next show is marked or after.
+pub proof fn a_slip_costs_the_next_show_nothing(
+  stock: Stock,
+  slip: ShowUse,
+  wanted: ShowUse,
+  at: Moment,
+) {
+  require stock.taken_by(slip.show) == slip and wanted.show != slip.show
+  claim if stock.after(:show_undone(slip), at) returns undone
+      and stock.after(:show(wanted), at) returns marked
+      and marked.aboard_after(:show_undone(slip)) returns aboard {
+    aboard == undone.aboard_after(:show(wanted))
+  }
+}
+
 pub proof fn taking_back_a_purchase_leaves_no_trace(stock: Stock, bought: Bought, at: Moment) {
   claim if stock.after(:purchase(bought), at) returns later
       and later.after(:purchase_undone(bought), at) returns undone {
