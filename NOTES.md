@@ -4,7 +4,6 @@
 - **Which purchase makes a count stale?** We take it to be one of the supply that's being counted. Buying tape doesn't spoil a count of batteries.
 - **Who says that a show has been played, or that the troupe has moved on?** We treat both as changes to the route, so only a manager does. Dates never do it by themselves.
 - **Do all shows use the same amount?** We assume so, in whole units. Something that's used slowly is best kept in a small unit, such as meters of tape.
-- **Should undoing one show make up another's shortfall?** We assume not. With 11 aboard and 8 to a show, marking two leaves none, and undoing the first then puts back 8, though the second only took 3. A count puts it right.
 - **What if a show is marked, counted after, undone and marked again?** We take the undo to mean that it hadn't been played, so the second marking takes its share from the count. If the undo was a slip, that's one share too many until the next count.
 
 ## Rules that always hold
@@ -44,7 +43,7 @@ Counts and purchases:
 
 The route:
 - The troupe is at the first stop. A show whose date has passed still counts until it's marked as played or removed.
-- Marking a show takes its share of every supply, down to nothing. Undoing that puts back what it took, except for supplies that have been counted since.
+- Marking a show takes its share of every supply, down to nothing. Undoing that leaves each supply as if the show had never been marked, unless it has been counted since. So what the show took goes first to any later one that went short.
 - A played show can't be removed, and keeps its stop first until the troupe drives on.
 - The troupe drives on only when all the stop's shows are marked. It can turn back while none is marked at the next stop, unless there are already 100 stops ahead.
 - Clearing the route removes the stops ahead and behind, and keeps the supplies.

@@ -42,7 +42,7 @@ Proved for every mutation, and checked again as each is saved (src/state.stet, w
 - Every line raises its supply's version, and a count is only saved if it names the latest version. That the page sends the version from when the count's screen opened is only tested.
 - A purchase is only taken back while it's the latest line, and that takes off what it added.
 - Marking a show takes one share of every supply, or all that's left, or nothing if a count came after it. Nothing else takes a share.
-- Undoing a show puts back just what it took, for every supply that hasn't been counted since.
+- Undoing a show puts back what it took, less what the shows marked after it went short, for every supply that hasn't been counted since. That several undos in a row each put back the right amount is only tested.
 - A stop only joins those behind once all its shows are marked.
 
 Those are about changes, and say nothing of rows that were saved earlier. It's also proved that these calls work:

@@ -33,7 +33,7 @@ export mutation mark_played(user: User, edit db: State, edit tx: Tx, show: ShowK
   })))
 }
 
-// Puts back what the show took, unless a supply has been counted since.
+// Leaves each supply as if the show had never been marked, unless it has been counted since.
 export mutation mark_unplayed(user: User, edit db: State, edit tx: Tx, show: ShowKey) {
   claim succeeds == (are_manager(user, tx) and (old db).current_route(user).has_played(show))
   claim if succeeds { db.current_route(user).has_unplayed(show) }

@@ -162,7 +162,7 @@ test "a show puts back what it took, and only as it's unmarked" {
   (amount, is_unmarked) = (each(0, 1, 2), each(false, true))
   found = refusal("max", db => {
     if is_unmarked { db.route.mark_unplayed(played) }
-    force_entry(edit db, "max", :show_undone(use_of(played, amount)))
+    force_entry(edit db, "max", :show_undone(ShowUse { ..use_of(played, amount), short: 1 }))
   })
 
   expect found == if amount == 1 and is_unmarked { "" } else { rule }

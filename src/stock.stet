@@ -10,7 +10,8 @@ pub data Count {
   after_shows: List<ShowKey> = [],  // Those that were over, but weren't yet marked as played.
 }
 
-pub data ShowUse { show: ShowKey, title: Text, amount: Size }
+// `short` is how much more a marked show would have taken, if there had been enough.
+pub data ShowUse { show: ShowKey, title: Text, amount: Size, short: Size = 0 }
 
 pub type Change =
   | count(Count)
@@ -44,7 +45,7 @@ pub spec fn Stock.share_for(self, wanted: ShowUse) -> Int {
   if @counted_after.has(wanted.show) { 0 } else { min(wanted.amount, @aboard) }
 }
 
-// What undoing this show would put back, or none if it hasn't been marked since the last count.
+// What this show has taken, or none if it hasn't been marked since the last count.
 pub fn Stock.taken_by(self, show: ShowKey) -> ShowUse? {
   claim if result is some(taken) {
     taken.show == show and @used.has(taken)
@@ -55,6 +56,40 @@ pub fn Stock.taken_by(self, show: ShowKey) -> ShowUse? {
   @used.first_where(it => it.show == show)
 }
 
+// Without an undone show, what it took would have gone to any later ones that went short. This
+// returns what each other show has then taken, and what's left over to go back aboard.
+fn Stock.without(self, undone: ShowUse) -> (List<ShowUse>, Size) {
+  claim result.0.map(it => it.show) == @used.map(it => it.show).filter(show => show != undone.show)
+  claim result.1 == max(0, undone.amount - short_since(@used, undone.show))
+
+  // Nothing is lost or made up along the way.
+  claim result.0.sum(it => it.amount) + result.1
+    == @used.filter(it => it.show != undone.show).sum(it => it.amount) + undone.amount
+
+  var kept = List<ShowUse>(), spare = undone.amount, is_later = false
+  for at, marked in @used {
+    invariant is_later == @used[..at].any(it => it.show == undone.show)
+    invariant spare == max(0, undone.amount - short_since(@used[..at], undone.show))
+
+    if marked.show == undone.show {
+      is_later = true
+      continue
+    }
+
+    made_up = if is_later { min(spare, marked.short) } else { 0 }
+    kept.push(ShowUse { ..marked, amount: marked.amount + made_up, short: marked.short - made_up })
+    spare -= made_up
+  }
+
+  (kept, spare)
+}
+
+// How short the shows that were marked after this one have gone, in all.
+spec fn short_since(used: [ShowUse], show: ShowKey) -> Int {
+  at = used.find_where(it => it.show == show) else return 0
+  used[at..].filter(it => it.show != show).sum(it => it.short)
+}
+
 pub fn Stock.aboard_after(self, change: Change) -> Size {
   // The rules and the mutations both call this, so only these claims would notice a mistake in it.
   claim match change {
@@ -62,7 +97,7 @@ pub fn Stock.aboard_after(self, change: Change) -> Size {
     :purchase(amount) => result - @aboard == amount
     :purchase_undone(amount) => @aboard - result == min(amount, @aboard)
     :show(wanted) => @aboard - result == @share_for(wanted)
-    :show_undone(taken) => result - @aboard == taken.amount
+    :show_undone(taken) => result - @aboard == max(0, taken.amount - short_since(@used, taken.show))
   }
 
   match change {
@@ -71,7 +106,7 @@ pub fn Stock.aboard_after(self, change: Change) -> Size {
     :purchase_undone(amount) => max(0, @aboard - amount)
     :show(wanted) if @counted_after.has(wanted.show) => @aboard
     :show(wanted) => max(0, @aboard - wanted.amount)
-    :show_undone(taken) => @aboard + taken.amount
+    :show_undone(taken) => @aboard + @without(taken).1
   }
 }
 
@@ -92,7 +127,9 @@ pub fn Stock.after(self, change: Change, at: Moment) -> Stock {
       and result.used[..@used.size] == @used
       and result.used[@used.size].show == wanted.show
       and result.used[@used.size].amount == @share_for(wanted)
-    :show_undone(taken) => result.used == @used.filter(other => other.show != taken.show)
+      and result.used[@used.size].short
+        == if @counted_after.has(wanted.show) { 0 } else { wanted.amount - @share_for(wanted) }
+    :show_undone(taken) => result.used == @without(taken).0
     :purchase(_) | :purchase_undone(_) => result.used == @used
   }
 
@@ -103,8 +140,12 @@ pub fn Stock.after(self, change: Change, at: Moment) -> Stock {
       next.counted_after = count.after_shows
       next.used.clear()
     }
-    :show(wanted) => next.used.push(ShowUse { ..wanted, amount: @aboard - next.aboard })
-    :show_undone(taken) => next.used.retain(other => other.show != taken.show)
+    :show(wanted) => {
+      amount = @aboard - next.aboard
+      short = if @counted_after.has(wanted.show) { 0 } else { wanted.amount - amount }
+      next.used.push(ShowUse { ..wanted, amount, short })
+    }
+    :show_undone(taken) => next.used = @without(taken).0
     :purchase(_) | :purchase_undone(_) => {}
   }
 
@@ -144,6 +185,13 @@ pub proof fn a_slip_costs_the_next_show_nothing(
       and stock.after(:show(wanted), at) returns marked
       and marked.aboard_after(:show_undone(slip)) returns aboard {
     aboard == undone.aboard_after(:show(wanted))
+  }
+
+  if stock.after(:show(wanted), at) returns marked {
+    prove marked.used.find_where(it => it.show == slip.show)
+      == stock.used.find_where(it => it.show == slip.show)
+    prove short_since(marked.used, slip.show)
+      == short_since(stock.used, slip.show) + marked.used[stock.used.size].short
   }
 }
 
