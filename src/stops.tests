@@ -4,6 +4,7 @@ import ./records
 import ./shopping
 import ./troupe { on_tour, show, Troupe }
 import ./supplies
+import ./progress
 
 with scenarios
 
@@ -91,6 +92,38 @@ test "a show that's put off to a later day needs its share, though a count had a
     expect tape_needed(tour) == if is_put_off { 4 } else { 2 }
     for title in ["School show", "Opening night"] { tour.play_show(title) }
     expect tour.supply("Tape").aboard == if is_put_off { 3 } else { 5 }
+  })
+}
+
+test "a show that's put off needs its share, even if it had been marked by mistake" {
+  play(() => {
+    tour = on_tour()
+    wait(27h)
+    tour.bo.send(Server.records.count(tour.tape, 1, 5, tour.show_key("School show").show_id))
+    tour.play_show("Opening night")
+    (here, opening) = (tour.stop("Longreach"), tour.show_key("Opening night"))
+    shows = [
+      Show { ..show("Opening night", 3, 19), id: opening.show_id },
+      show("School show", 2, 11),
+    ]
+    change = Edit.of(here.details, StopDetails { ..here.details, shows })
+    while_marked = tour.manager.post_call(Server.stops.update(here.id, change))
+    tour.manager.send(Server.progress.mark_unplayed(opening))
+    set_first_shows(tour, shows)
+    expect tape_needed(tour) == 4
+    expect while_marked.contains(
+      "Opening night is marked as played. To put it off, undo that first."
+    )
+  })
+}
+
+test "a played show's date can be corrected, if no count has allowed for it" {
+  play(() => {
+    tour = on_tour()
+    tour.play_show("Opening night")
+    opening = Show { ..show("Opening night", 3, 19), id: tour.show_key("Opening night").show_id }
+    set_first_shows(tour, [copy opening])
+    expect tour.stop("Longreach").details.shows == [opening] and tape_needed(tour) == 2
   })
 }
 
