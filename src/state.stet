@@ -151,6 +151,14 @@ pub State is saved_state.Stored {
       visited.all_new_values(before.visited, stop => stop.unplayed().size, left => left == 0)
     kept_played = tx.keeps_rule("a stop is only left once its shows are marked", all_played)
     proved require kept_played
+
+    // The lists leave out a show that a count has allowed for, so its id mustn't come to mean one
+    // that's still to be played.
+    is_as_counted = route == before.route or supplies.all().values().all(supply => {
+      not supply.stock.counted_after.any(key => is_new_or_put_off(before.route, route, key))
+    })
+
+    tx.guard_rule("a count never covers a show that's added or put off after it", is_as_counted)
   }
 }
 
@@ -176,6 +184,13 @@ fn follows_marks(before: State, after: State, id: Str) -> Bool {
       true
     }
   })
+}
+
+fn is_new_or_put_off(before: Route, after: Route, key: ShowKey) -> Bool {
+  was = before.stops.first_where(stop => stop.id == key.stop_id) else return false
+  now = after.stops.first_where(stop => stop.id == key.stop_id) else return false
+  show = now.details.shows.first_where(it => it.id == key.show_id) else return false
+  not was.details.shows.any(it => it.id == show.id and it.date >= show.date)
 }
 
 fn follows_history(before: State, after: State, id: Str, stock: Stock) -> Bool {

@@ -1,7 +1,7 @@
 // These tests break each rule in `State.rules` on purpose. The mutations never do, so nothing else
 // would notice if a rule were weakened or removed. Each names the rule that has to refuse it, so
 // that another can't cover for it.
-import ./route { StopDetails }
+import ./route { Show, StopDetails }
 import ./stock { Count, ShowUse }
 import ./troupe { show }
 
@@ -43,7 +43,10 @@ fn mark(edit db: State, by_id: Str, key: ShowKey, amount: Size) {
 
 // The name of the first rule that the edit breaks, or "" if it's allowed.
 fn refusal(user_id: Str, make_edit: fn(edit State)) -> Text {
-  before = sample_state()
+  refusal_from(sample_state(), user_id, make_edit)
+}
+
+fn refusal_from(before: State, user_id: Str, make_edit: fn(edit State)) -> Text {
   role = if user_id == "max" { Role.manager } else { Role.crew }
   var after = copy before, tx = saved_state.fake_tx(user_id, Moment.epoch(), role.rank())
   make_edit(edit after)
@@ -185,4 +188,32 @@ test "a stop is only left once its shows are marked" {
     mark(edit db, "max", unplayed, 2)
     db.visited.put(0, db.route.stops[0])
   })
+}
+
+test "a count never covers a show that's added or put off after it" {
+  (was_listed, day) = (each(false, true), each(1, 2))
+  var before = sample_state()
+  force_entry(edit before, "ann", :count(Count {
+    amount: 3,
+    seen_version: 3,
+    after_shows: [unplayed],
+  }))
+
+  matinee = show("Matinee", 1, 14)
+  if not was_listed {
+    before.route.update("boulia", StopDetails { town: "Boulia", shows: [copy matinee] })
+  }
+
+  shows = [matinee, Show { ..show("Evening", day, 20), id: unplayed.show_id }]
+  found = refusal_from(before, "max", db => db.route.update("boulia", StopDetails {
+    town: "Boulia",
+    shows,
+  }))
+
+  expect found
+    == if was_listed and day == 1 {
+      ""
+    } else {
+      "a count never covers a show that's added or put off after it"
+    }
 }
