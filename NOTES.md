@@ -44,7 +44,7 @@ Counts and purchases:
 The route:
 - The troupe is at the first stop. A show whose date has passed still counts until it's marked as played or removed.
 - Marking a show takes its share of every supply, down to nothing. Undoing that leaves each supply as if the show had never been marked, unless it has been counted since. So what the show took goes first to any later one that went short.
-- A played show can't be removed, and keeps its stop first until the troupe drives on.
+- A played show can't be removed, and keeps its stop first until the troupe drives on. If a supply's latest count allowed for it before it was marked, it can't be moved to a later day until it's undone.
 - The troupe drives on only when all the stop's shows are marked. It can turn back while none is marked at the next stop, unless there are already 100 stops ahead.
 - Clearing the route removes the stops ahead and behind, and keeps the supplies.
 

@@ -27,7 +27,7 @@ Proved of the lists, for any route and supply (src/forecast.stet, which rests on
 - The show that's named is the first that there isn't enough for. The next source, what's missing at each stop, and whether a line says to buy, that it's short or that there's enough are right too.
 - A stop's list and the chart have each supply once, with those answers for the right stop.
 
-These stop at the server's reply. The page, and the totals in the strip of stops, are only tested. So is giving a new id to a show that's put off after a count, which puts it back on the lists.
+These stop at the server's reply. The page, and the totals in the strip of stops, are only tested. That a count never covers a show that's added after it, or put off to a later day, is checked as each change is saved.
 
 Proved of the route (src/route.stet):
 - Only the first stop has played shows. Each is one of that stop's shows, and is marked once. A stop's shows are in order of time. These are also checked as saved data is read.
