@@ -247,3 +247,12 @@ test "a double click doesn't undo the show that it has just marked" with test_ta
     expect tour.aboard() == [12, 5, 3]
   })
 }
+
+test "a show is pointed out once its date passes, on a screen that was left open" with test_tabs {
+  play(() => {
+    tab = on_tour().ann.open_tab("/")
+    expect not tab.is_visible("Past, and not marked")
+    wait(24h)
+    expect tab.is_visible("Past, and not marked")
+  })
+}

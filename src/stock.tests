@@ -162,3 +162,36 @@ test "a count taken after a show, before it's marked, doesn't lose that show twi
       and figures(tab, "buy") == [to_buy]
   })
 }
+
+test "a count asks about a show that began while its screen was open" {
+  play(() => {
+    tour = on_tour()
+    wait(9h)
+    tab = tour.ann.open_tab("/")
+    tab.click("Count Batteries")
+    expect not tab.is_visible("When did you count?")
+    wait(4h)
+    tab.type("How many are aboard?", "12")
+    tab.click("Save the count")
+    expect tour.supply("Batteries").aboard == 20
+    tab.click("After Opening night, Mon Mar 1, 7:00 PM")
+    tab.click("Save the count")
+    tour.play_show("Opening night")
+    expect tour.supply("Batteries").aboard == 12
+  })
+}
+
+test "a count that opened with no signal isn't saved before it has asked about a show" {
+  play(() => {
+    tour = on_tour()
+    wait(13h)
+    tab = tour.ann.open_tab("/")
+    tab.set_network(:offline)
+    tab.click("Count Batteries")
+    tab.type("How many are aboard?", "12")
+    tab.click("Save the count")
+    tab.set_network(:ok)
+    wait(40s)
+    expect tab.is_visible("When did you count?") and tour.supply("Batteries").aboard == 20
+  })
+}
