@@ -17,6 +17,9 @@ limits src/main.stet
 // The sites that the page may load from or send to. It checks each address against this as it runs (stet doc NEEDS, Pages).
 limits site
   may connect to self
+  // A view that read the clock itself would keep the time at which it was first drawn. The
+  // supply's screen only does through RelativeTime, which keeps up.
+  only site/src/wall_clock, site/src/supply_screen may use Clock.now
 
 ui site/
 shared share/  // Both the server and the page may import these files, so anyone can read them.
