@@ -1,6 +1,6 @@
 import calls { Edit, Seen }
 import test_tabs { css }
-import server/scenarios { wait }
+import server/scenarios { move_clock, wait }
 import ./main { play }
 import ./records
 import ./route { StopDetails }
@@ -252,7 +252,8 @@ test "a show is pointed out once its date passes, on a screen that was left open
   play(() => {
     tab = on_tour().ann.open_tab("/")
     expect not tab.is_visible("Past, and not marked")
-    wait(24h)
+    move_clock(24h)
+    wait(1s)
     expect tab.is_visible("Past, and not marked")
   })
 }

@@ -1,7 +1,7 @@
 // A stock's arithmetic, and scenes of counts and purchases on the page. records.tests calls the
 // server directly.
 import test_tabs { css }
-import server/scenarios { becomes_true, wait }
+import server/scenarios { becomes_true, move_clock, wait }
 import ./main { play }
 import ./model { PlainShow, PlainStop, PlainSupply, PlainTour }
 import ./records
@@ -170,11 +170,13 @@ test "a count asks about a show that began while its screen was open" {
     tab = tour.ann.open_tab("/")
     tab.click("Count Batteries")
     expect not tab.is_visible("When did you count?")
-    wait(4h)
+    move_clock(4h)
+    wait(1s)
     tab.type("How many are aboard?", "12")
     tab.click("Save the count")
     expect tour.supply("Batteries").aboard == 20
     tab.click("After Opening night, Mon Mar 1, 7:00 PM")
+    wait(5s)
     tab.click("Save the count")
     tour.play_show("Opening night")
     expect tour.supply("Batteries").aboard == 12

@@ -5,6 +5,7 @@ import widgets/dialog
 import ../../src/progress
 import ../../src/route { Show, ShowKey }
 import ../../src/shopping { ShoppingList }
+import ./wall_clock
 import ./words { when_text }
 
 pub view Playbill(list: ShoppingList) {
@@ -27,7 +28,7 @@ pub view Playbill(list: ShoppingList) {
 }
 
 view ShowRow(list: ShoppingList, show: Show) {
-  var today = locale.local_date(Clock.now())
+  live today = locale.local_date(wall_clock.now)
   live key = ShowKey { stop_id: list.stop_id, show_id: show.id }
   live is_played = list.played.has(show.id)
 

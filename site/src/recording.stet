@@ -7,6 +7,7 @@ import widgets/toasts
 import ../../src/records
 import ../../src/stock { Bought, Counted }
 import ../../src/supplies { ListedSupply }
+import ./wall_clock
 import ./words { when_text }
 
 pub type RecordKind = count | purchase
@@ -102,10 +103,9 @@ view CountForm(supply: ListedSupply, on.restart: ListedSupply, on.close) {
 
 // This only asks if a show has begun that isn't marked as played.
 view WhenCounted() {
-  var now = Clock.now()
   live unmarked = Server.records.unmarked_shows()
   live begun = (@unmarked else []).filter(
-    show => locale.moment_at(show.date, show.starts) is some(starts) and starts <= @now
+    show => locale.moment_at(show.date, show.starts) is some(starts) and starts <= wall_clock.now
   )
 
   if @begun.first() is some(first) {

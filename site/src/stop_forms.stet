@@ -10,6 +10,7 @@ import ../../src/route { Show, StopDetails }
 import ../../src/stops
 import ../../src/supplies { ListedSupply }
 import ./layout { Field, Shell }
+import ./wall_clock
 
 view NewStop() at "/route/new" in Shell {
   live last_show = await Server.stops.last_show()
@@ -81,7 +82,7 @@ view StopFields(edit stop: Draft<StopDetails>, supplies: [ListedSupply], show_be
   // Most tours play the same show at the same time, night after night, so a new one starts as that.
   fn add_show() {
     previous = @stop.shows.last()?.value() else show_before
-    date = previous?.date.plus_days(1) else locale.local_date(Clock.now())
+    date = previous?.date.plus_days(1) else locale.local_date(wall_clock.now)
     edit show = @stop.shows.add()
     show.id.set(Random.below(1 << 50))
     show.title.set(previous?.title else "Evening show")
