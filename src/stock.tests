@@ -1,11 +1,14 @@
 // A stock's arithmetic, and scenes of counts and purchases on the page. records.tests calls the
 // server directly.
+import calls { Edit }
 import test_tabs { css }
 import server/scenarios { becomes_true, move_clock, wait }
 import ./main { play }
 import ./model { PlainShow, PlainStop, PlainSupply, PlainTour }
 import ./records
 import ./shopping { figures }
+import ./supplies
+import ./supply { SupplyDetails }
 import ./troupe { on_tour, show }
 
 with scenarios, test_tabs
@@ -195,5 +198,32 @@ test "a count that opened with no signal isn't saved before it has asked about a
     tab.set_network(:ok)
     wait(40s)
     expect tab.is_visible("When did you count?") and tour.supply("Batteries").aboard == 20
+  })
+}
+
+test "an amount in bottles isn't saved as milliliters, if the unit changes under its screen" {
+  play(() => {
+    (tour, glue) = (on_tour(), SupplyDetails { name: "Glue", unit: :bottle, per_show: 1 })
+    id = tour.manager.send(Server.supplies.add(glue))
+    (opening, field, saving) = each(
+      ("Count Glue", "How many are aboard?", "Save the count"),
+      ("Bought Glue", "How many did you buy?", "Save the purchase"),
+    )
+
+    tab = tour.manager.open_tab("/")
+    tab.click(opening)
+    tab.type(field, "3")
+    change = Edit.of(glue, SupplyDetails { ..glue, unit: :milliliter })
+    _ = tour.manager.send(Server.supplies.update(id, change))
+    wait(15s)
+    tab.click(saving)
+    expect tour.supply("Glue").aboard == 0
+    expect tab.has_text(css("dialog"), "Glue is now counted in milliliters.")
+
+    tab.click("Cancel")
+    tab.click(opening)
+    tab.type(field, "750")
+    tab.click(saving)
+    expect tour.supply("Glue").aboard == 750
   })
 }
