@@ -59,7 +59,7 @@ fn set_up_users(name: Str) -> Customer {
   stop = StopDetails { town: name, sells: [copy tape_id], shows }
   stop_id = manager.send(Server.stops.add(stop))
   _ = manager.send(Server.stops.update(stop_id, Edit.of(stop, StopDetails { ..stop, note: "Hot" })))
-  user.send(Server.records.buy(tape_id, 3))
+  user.send(Server.records.buy(tape_id, 3, :piece))
 
   // They're listed as refused, since `leavers` may go on using what's shared, which is everything.
   manager.send(Server.people.set_disabled(leaver_id, true))
@@ -121,10 +121,10 @@ test "only managers can tell what someone's email address is" with scenarios {
       Server.progress.go_back("1"),
       Server.progress.drive_on("1", none),
       Server.sample.load(),
-      Server.records.buy(glue_id, 1),
-      Server.records.count(glue_id, 0, 1),
+      Server.records.buy(glue_id, 1, :piece),
+      Server.records.count(glue_id, 0, 1, :piece),
       Server.records.take_back(glue_id, 1),
-      Server.records.count(tape_id, 0, 1),
+      Server.records.count(tape_id, 0, 1, :piece),
     ] {
       expect bo.post_call(call).status() / 100 == 4
       _ = anonymous().post_call(call)
@@ -139,7 +139,7 @@ fn bring_in_ann(manager: TestClient, mailbox: Str, tape_id: Str) -> Reply {
   manager.send(Server.people.invite("Ann", "{mailbox}@example.com", :manager))
   anonymous().send(Server.reset.set_password(mailed_code(mailbox, since), "a-password"))
   ann = signed_in(mailbox)
-  ann.send(Server.records.buy(tape_id, 3))
+  ann.send(Server.records.buy(tape_id, 3, :piece))
 
   // Outsiders repeat the scene's requests, and would otherwise sign in as her.
   ann.send(Server.account.change_password("a-password", "one-that-bo-lacks"))

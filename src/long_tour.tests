@@ -65,8 +65,10 @@ fn Trial.take_step(edit self, step: Step) {
   show_id = @rng.choice(stop.shows)?.show.id else drawn.id
   key = ShowKey { stop_id: stop.id, show_id }
   match step {
-    :buy =>
-      @try_call(Server.records.buy(supply.id, amount + 1), @model.supplies[which].buy(amount + 1))
+    :buy => @try_call(
+      Server.records.buy(supply.id, amount + 1, :piece),
+      @model.supplies[which].buy(amount + 1),
+    )
     :take_back => @try_call(
       Server.records.take_back(supply.id, version),
       @model.supplies[which].take_back(version),
@@ -74,7 +76,7 @@ fn Trial.take_step(edit self, step: Step) {
     :count => {
       after = if @rng.below(3) > 0 { some(show_id) } else { none }
       @try_call(
-        Server.records.count(supply.id, version, amount, after),
+        Server.records.count(supply.id, version, amount, :piece, after),
         @model.count(which, version, amount, after),
       )
     }

@@ -19,7 +19,7 @@ test "a show takes its share of every supply, but never more than there is" {
     expect tour.aboard() == [0, 5, 3]
 
     // The three that were missing aren't owed by a later purchase, or given back by an undo.
-    tour.ann.send(Server.records.buy(tour.batteries, 10))
+    tour.ann.send(Server.records.buy(tour.batteries, 10, :piece))
     expect tour.aboard() == [10, 5, 3]
     tour.manager.send(Server.progress.mark_unplayed(tour.show_key("Opening night")))
     expect tour.aboard() == [15, 7, 4]
@@ -68,7 +68,7 @@ test "a count from before a show was marked is refused" {
     tour = on_tour()
     opened = tour.supply("Tape").version
     tour.play_show("Opening night")
-    expect tour.bo.send(Server.records.count(tour.tape, opened, 7)) fails e
+    expect tour.bo.send(Server.records.count(tour.tape, opened, 7, :roll)) fails e
       and e.message.contains("Opening night was marked as played after you opened this screen.")
   })
 }
@@ -173,7 +173,7 @@ test "a troupe that buys what each list says finishes the tour with nothing over
     var bought = List<Int>()
     while tour.ann.send(Server.shopping.here()) is some(list) {
       for line in list.lines.filter(it => it.outlook.to_buy > 0) {
-        tour.manager.send(Server.records.buy(line.supply.id, line.outlook.to_buy))
+        tour.manager.send(Server.records.buy(line.supply.id, line.outlook.to_buy, line.supply.unit))
         bought.push(line.outlook.to_buy)
       }
 

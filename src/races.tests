@@ -34,7 +34,7 @@ fn in_town() -> Town {
   (manager, (ann, ann_id)) = (signed_in("manager"), invited("Ann"))
   details = SupplyDetails { name: "Batteries", per_show: 8, keeper_ids: [ann_id] }
   batteries = manager.send(Server.supplies.add(details))
-  ann.send(Server.records.buy(batteries, 20))
+  ann.send(Server.records.buy(batteries, 20, :piece))
   matinee = show("Matinee", 1, 14)
   stop_id = manager.send(Server.stops.add(StopDetails { town: "Boulia", shows: [copy matinee] }))
   Town { manager, ann, batteries, matinee: ShowKey { stop_id, show_id: matinee.id } }
@@ -47,9 +47,9 @@ test "when a count races two purchases, neither purchase is lost" (lags: Lags) {
   play(() => {
     town = in_town()
     statuses = at_once(lags, i => match i {
-      0 => town.ann.post_call(Server.records.buy(town.batteries, 1))
-      1 => town.ann.post_call(Server.records.count(town.batteries, 1, 100))
-      else => town.manager.post_call(Server.records.buy(town.batteries, 2))
+      0 => town.ann.post_call(Server.records.buy(town.batteries, 1, :piece))
+      1 => town.ann.post_call(Server.records.count(town.batteries, 1, 100, :piece))
+      else => town.manager.post_call(Server.records.buy(town.batteries, 2, :piece))
     })
 
     if statuses[1] == 200 {
@@ -91,9 +91,11 @@ test "a count after a show races its marking, and the show is taken off once" (l
   play(() => {
     town = in_town()
     statuses = at_once(lags, i => match i {
-      0 => town.ann.post_call(Server.records.count(town.batteries, 1, 11, town.matinee.show_id))
+      0 => town.ann.post_call(
+        Server.records.count(town.batteries, 1, 11, :piece, town.matinee.show_id)
+      )
       1 => town.manager.post_call(Server.progress.mark_played(town.matinee))
-      else => town.ann.post_call(Server.records.buy(town.batteries, 100))
+      else => town.ann.post_call(Server.records.buy(town.batteries, 100, :piece))
     })
 
     if statuses[0] == 200 {
@@ -111,7 +113,7 @@ test "a purchase is taken back at most once, and never in another's place" (lags
     statuses = at_once(lags, i => match i {
       0 => town.ann.post_call(Server.records.take_back(town.batteries, 1))
       1 => town.manager.post_call(Server.records.take_back(town.batteries, 1))
-      else => town.manager.post_call(Server.records.buy(town.batteries, 3))
+      else => town.manager.post_call(Server.records.buy(town.batteries, 3, :piece))
     })
 
     if statuses[..2].has(200) {

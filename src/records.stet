@@ -2,6 +2,7 @@
 import calls
 import fields
 import server/backend { Tx, User }
+import ../share/units { Unit }
 import ./roles { Role }
 import ./route { Show }
 import ./state { State }
@@ -86,6 +87,7 @@ export mutation count(
   id: Text,
   seen_version: Int,
   amount: Counted,
+  unit: Unit,
   after_show: Int? = none,
 ) {
   // The saved rules only see the line that's written, and not what the counter sent.
@@ -93,6 +95,7 @@ export mutation count(
     (old db).saved_supply(id)?.stock.version == seen_version
       and db.saved_supply(id) is some(saved)
       and saved.stock.aboard == amount
+      and saved.details.unit == unit
       and saved.stock.counted_after.last()?.show_id == after_show
   }
 
@@ -100,6 +103,7 @@ export mutation count(
       and is_allowed(saved, user.id, user.role)
       and is_allowed(saved, tx.user_id, tx.role)
       and saved.stock.version == seen_version
+      and saved.details.unit == unit
       and after_show is none {
     succeeds
   }
@@ -119,9 +123,12 @@ export mutation count(
 }
 
 // Purchases add up in any order, so one is never refused for being out of date.
-export mutation buy(edit db: State, edit tx: Tx, id: Text, amount: Bought) {
+export mutation buy(edit db: State, edit tx: Tx, id: Text, amount: Bought, unit: Unit) {
   spec was = (old db).saved_supply(id)
-  claim succeeds == (was is some(saved) and is_allowed(saved, tx.user_id, tx.role))
+  claim succeeds
+    == (was is some(saved)
+      and is_allowed(saved, tx.user_id, tx.role)
+      and saved.details.unit == unit)
   claim if succeeds and was is some(saved) {
     db.saved_supply(id)?.stock.aboard == saved.stock.aboard + amount
   }

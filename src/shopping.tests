@@ -69,7 +69,7 @@ test "a purchase comes off everyone's list, and buying too much never makes it n
     expect becomes_true(15s, () => figures(bo, "buy") == ["Batteries: 4 pieces"])
     expect bo.is_visible("Races show in Birdsville, Sun Mar 7, 6:00 PM")
 
-    tour.ann.send(Server.records.buy(tour.batteries, 24))
+    tour.ann.send(Server.records.buy(tour.batteries, 24, :piece))
     expect becomes_true(15s, () => bo.is_visible("There's nothing to buy here."))
     expect figures(bo, "enough") == ["Tape: 1 spare", "Batteries: 20 spare"]
     bo.click(css(".strip b", text: "Boulia"))

@@ -80,7 +80,7 @@ test "an open count hears of a purchase, and has to start again" {
     tab = tour.ann.open_tab("/")
     tab.click("Count Batteries")
     tab.type("How many are aboard?", "19")
-    tour.manager.send(Server.records.buy(tour.batteries, 12))
+    tour.manager.send(Server.records.buy(tour.batteries, 12, :piece))
     expect becomes_true(15s, () => tab.is_visible("Count again"))
     expect tab.has_text(
       css("dialog"),
@@ -108,7 +108,7 @@ test "a count that's overtaken by a purchase on its way to the server is refused
     tab.type("How many are aboard?", "19")
     tab.set_network(:late_request(2s))
     tab.click("Save the count")
-    tour.manager.send(Server.records.buy(tour.batteries, 12))
+    tour.manager.send(Server.records.buy(tour.batteries, 12, :piece))
     expect becomes_true(15s, () => tab.has_text(css("dialog"), "Your count wasn't saved."))
     expect tour.supply("Batteries").aboard == 32
   })

@@ -98,7 +98,7 @@ pub fn Troupe.supply(self, name: Str) -> supplies.ListedSupply {
 // The manager counts it, on a screen that has just opened.
 pub fn Troupe.count(self, name: Str, amount: Int) {
   opened = @supply(name)
-  @manager.send(Server.records.count(opened.id, opened.version, amount))
+  @manager.send(Server.records.count(opened.id, opened.version, amount, opened.unit))
 }
 
 // Batteries, tape and makeup.

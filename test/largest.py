@@ -62,7 +62,7 @@ def fill():
     expect_full("supplies/add", supply(SUPPLIES))
     expect_full("stops/add", stop(STOPS, []))
     for id in ids:
-        call("records/buy", id=id, amount=1_000_000)
+        call("records/buy", id=id, amount=1_000_000, unit="gram")
     call("progress/mark_played", show={"stop_id": stop_ids[0], "show_id": 0})
 
 

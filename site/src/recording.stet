@@ -68,7 +68,7 @@ view CountForm(supply: ListedSupply, on.restart: ListedSupply, on.close) {
   live is_stale = (@news else "") != "" and Server.records.count.pending.is_empty()
 
   fn save(amount: Counted, after_show: Int?) {
-    await Server.records.count(supply.id, supply.version, amount, after_show)
+    await Server.records.count(supply.id, supply.version, amount, supply.unit, after_show)
     toasts.show("{supply.name}: counted {supply.unit.amount(amount)}.", kind: :success)
     on.close()
   }
@@ -126,7 +126,7 @@ view PurchaseForm(supply: ListedSupply, suggested: Int?, on.close) {
   live news = Server.records.news_since(supply.id, supply.version)
 
   fn save(amount: Bought) {
-    await Server.records.buy(supply.id, amount)
+    await Server.records.buy(supply.id, amount, supply.unit)
     toasts.show("{supply.name}: added {supply.unit.amount(amount)}.", kind: :success)
     on.close()
   }
