@@ -39,7 +39,7 @@ Counts and purchases:
 - If a show has begun but isn't marked as played, the count asks whether it came before or after. Coming after a show means coming after the stop's earlier ones too. Marking a show that a count came after takes nothing more, unless it was first put off to a later day.
 - A purchase can be recorded in any town, even one that isn't listed as selling the supply.
 - A purchase can be taken back while it's the supply's latest line. After that, a count puts it right.
-- A supply's screen shows its latest 500 lines. Its unit can't change once it has any, and removing it erases them.
+- A supply's screen shows its latest 500 lines. Its unit can't change once it has any, and removing it erases them. A count or a purchase is refused if the unit changed after its screen opened.
 
 The route:
 - The troupe is at the first stop. A show whose date has passed still counts until it's marked as played or removed.

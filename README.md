@@ -46,8 +46,8 @@ Proved for every mutation, and checked again as each is saved (src/state.stet, w
 - A stop only joins those behind once all its shows are marked.
 
 Those are about changes, and say nothing of rows that were saved earlier. It's also proved that these calls work:
-- A purchase by a keeper or a manager is accepted, and adds the amount that was sent.
-- So is their count, if it names the latest version and no show. Any count that's saved has the version, the amount and the show that were sent.
+- A purchase by a keeper or a manager is accepted if it's in the supply's unit, and only then. It adds the amount that was sent.
+- So is their count, if it also names the latest version and no show. Any count that's saved has the version, the amount, the unit and the show that were sent.
 - A manager can mark any unmarked show at the first stop, and undo any marked one.
 
 No proof rules out a panic, as for a number that's too large to hold, and then nothing is saved. All of them trust Stet's store, and the id and role that its sign-in gives for a caller.

@@ -108,8 +108,10 @@ export mutation count(
     succeeds
   }
 
+  current = db.supply_to_record(user, id)
+  check_unit(current, unit)
   var taken = Count { amount, seen_version }
-  if not db.supply_to_record(user, id).stock.accepts(:count(taken)) {
+  if not current.stock.accepts(:count(taken)) {
     news = news_since(user, db, id, seen_version)
     fail calls.invalid("Your count wasn't saved. {news} Please count again.")
       .with_code("stale_count")
@@ -122,8 +124,8 @@ export mutation count(
   db.record(tx, id, :count(taken))
 }
 
-// Purchases add up in any order, so one is never refused for being out of date.
-export mutation buy(edit db: State, edit tx: Tx, id: Text, amount: Bought, unit: Unit) {
+// Purchases add up in any order, so one is never refused because something else was recorded first.
+export mutation buy(user: User, edit db: State, edit tx: Tx, id: Text, amount: Bought, unit: Unit) {
   spec was = (old db).saved_supply(id)
   claim succeeds
     == (was is some(saved)
@@ -133,7 +135,17 @@ export mutation buy(edit db: State, edit tx: Tx, id: Text, amount: Bought, unit:
     db.saved_supply(id)?.stock.aboard == saved.stock.aboard + amount
   }
 
+  check_unit(db.supply(user, id), unit)
   db.record(tx, id, :purchase(amount))
+}
+
+// A manager can change the unit until the first line of history, even while that's being entered.
+fn check_unit(saved: Supply, unit: Unit) {
+  if unit != saved.details.unit {
+    fail calls.invalid(
+      "{saved.details.name} is now counted in {saved.details.unit.many}. Cancel, and start again."
+    )
+  }
 }
 
 // Only the latest entry can be taken back, since a later count would already have corrected it.
