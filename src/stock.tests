@@ -6,7 +6,9 @@ import server/scenarios { becomes_true, move_clock, wait }
 import ./main { play }
 import ./model { PlainShow, PlainStop, PlainSupply, PlainTour }
 import ./records
+import ./route { StopDetails }
 import ./shopping { figures }
+import ./stops
 import ./supplies
 import ./supply { SupplyDetails }
 import ./troupe { on_tour, show }
@@ -225,5 +227,31 @@ test "an amount in bottles isn't saved as milliliters, if the unit changes under
     tab.type(field, "750")
     tab.click(saving)
     expect tour.supply("Glue").aboard == 750
+  })
+}
+
+// A show's id only tells it from the others at its stop.
+test "a count after one town's show isn't put down to another's, if the stops are moved" {
+  play(() => {
+    tour = on_tour()
+    shows = [show("Pub night", 1, 19)]
+    ilfracombe = tour.manager.send(Server.stops.add(StopDetails { town: "Ilfracombe", shows }))
+    wait(13h)
+    tab = tour.ann.open_tab("/")
+    tab.click("Count Batteries")
+    tab.type("How many are aboard?", "12")
+    tab.click("After Opening night, Mon Mar 1, 7:00 PM")
+    is_on_its_way = each(true, false)
+    if is_on_its_way {
+      tab.set_network(:late_request(2s))
+      tab.click("Save the count")
+    }
+
+    tour.manager.send(Server.stops.move(ilfracombe, tour.stop("Longreach").id))
+    wait(15s)
+    if not is_on_its_way { tab.click("Save the count") }
+    expect tour.supply("Batteries").aboard == 20
+    tour.play_show("Pub night")
+    expect tour.supply("Batteries").aboard == 12
   })
 }
