@@ -74,7 +74,7 @@ fn Trial.take_step(edit self, step: Step) {
       @model.supplies[which].take_back(version),
     )
     :count => {
-      after = if @rng.below(3) > 0 { some(show_id) } else { none }
+      after = if @rng.below(3) > 0 { some(copy key) } else { none }
       @try_call(
         Server.records.count(supply.id, version, amount, :piece, after),
         @model.count(which, version, amount, after),

@@ -1,7 +1,7 @@
 // A slow, plain version of the tour, written from SPEC.md and NOTES.md. It plays one show at a
 // time, and borrows only types from the real code.
 import ./forecast { Outlook, TownShow }
-import ./route { Show }
+import ./route { Show, ShowKey }
 
 pub data PlainShow { show: Show, is_played: Bool = false }
 pub data PlainStop { id: Text, town: Text, sells: List<Text>, shows: List<PlainShow> }
@@ -109,12 +109,13 @@ pub fn PlainSupply.take_back(edit self, number: Int) -> Bool {
   true
 }
 
-pub fn PlainTour.count(edit self, at: Int, lines_seen: Int, amount: Int, after: Int?) -> Bool {
+pub fn PlainTour.count(edit self, at: Int, lines_seen: Int, amount: Int, after: ShowKey?) -> Bool {
   if lines_seen != @supplies[at].lines.size { return false }
   var over = List<Text>()
-  if after is some(show_id) {
+  if after is some(key) {
+    if key.stop_id != @ahead.first()?.id { return false }
     unplayed = (@ahead.first()?.shows else []).filter(it => not it.is_played)
-    last = unplayed.find_where(it => it.show.id == show_id) else return false
+    last = unplayed.find_where(it => it.show.id == key.show_id) else return false
     over = unplayed[..last + 1].map(it => it.show.title)
   }
 

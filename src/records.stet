@@ -4,7 +4,7 @@ import fields
 import server/backend { Tx, User }
 import ../share/units { Unit }
 import ./roles { Role }
-import ./route { Show }
+import ./route { Show, ShowKey }
 import ./state { State }
 import ./stock { Bought, Change, Count, Counted, Entry }
 import ./supply { Supply }
@@ -73,9 +73,13 @@ export query news_since(user: User, db: State, id: Text, seen_version: Int) -> T
   }
 }
 
+pub data UnmarkedShow { stop_id: Text, show: Show }
+
 // The shows that a count might have been taken after.
-export query unmarked_shows(user: User, db: State) -> List<Show> {
-  db.current_route(user).stops.first()?.unplayed() else []
+export query unmarked_shows(user: User, db: State) -> List<UnmarkedShow> {
+  route = db.current_route(user)
+  here = route.stops.first() else return []
+  here.unplayed().map(show => UnmarkedShow { stop_id: here.id, show })
 }
 
 // Crew often count as they pack up, before a manager has marked the show. `after_show` then keeps
@@ -88,7 +92,7 @@ export mutation count(
   seen_version: Int,
   amount: Counted,
   unit: Unit,
-  after_show: Int? = none,
+  after_show: ShowKey? = none,
 ) {
   // The saved rules only see the line that's written, and not what the counter sent.
   claim if succeeds {
@@ -96,7 +100,7 @@ export mutation count(
       and db.saved_supply(id) is some(saved)
       and saved.stock.aboard == amount
       and saved.details.unit == unit
-      and saved.stock.counted_after.last()?.show_id == after_show
+      and saved.stock.counted_after.last() == after_show
   }
 
   claim if (old db).saved_supply(id) is some(saved)
@@ -117,8 +121,8 @@ export mutation count(
       .with_code("stale_count")
   }
 
-  if after_show is some(show_id) {
-    taken.after_shows = db.current_route(user).shows_through(show_id, tx.now)
+  if after_show is some(show) {
+    taken.after_shows = db.current_route(user).shows_through(show.show_id, tx.now)
   }
 
   db.record(tx, id, :count(taken))

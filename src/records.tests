@@ -116,7 +116,7 @@ test "a supply's unit can't change under its history" {
 test "a count can only follow a show that has begun at this stop, and then follows the earlier ones too" {
   play(() => {
     tour = on_tour()
-    (school, hall) = (tour.show_key("School show").show_id, tour.show_key("Hall show").show_id)
+    (school, hall) = (tour.show_key("School show"), tour.show_key("Hall show"))
     expect tour.bo.send(Server.records.count(tour.tape, 1, 3, :roll, school)) fails e
       and e.message == "School show hasn't begun yet."
     wait(96h)
@@ -134,7 +134,7 @@ test "a count after a show moves where the supply runs out, until another count 
     tour = on_tour()
     wait(13h)
     tour.bo.send(
-      Server.records.count(tour.tape, 1, 1, :roll, tour.show_key("Opening night").show_id)
+      Server.records.count(tour.tape, 1, 1, :roll, tour.show_key("Opening night"))
     )
     expect tour.supply("Tape").runs_out?.show.title == "School show"
     tour.count("Tape", 1)

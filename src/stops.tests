@@ -85,7 +85,7 @@ test "a show that's put off to a later day needs its share, though a count had a
   play(() => {
     tour = on_tour()
     wait(27h)
-    tour.bo.send(Server.records.count(tour.tape, 1, 5, :roll, tour.show_key("School show").show_id))
+    tour.bo.send(Server.records.count(tour.tape, 1, 5, :roll, tour.show_key("School show")))
     (is_put_off, opening) = (each(true, false), show("Opening night", 1, 19))
     moved = if is_put_off { show("Opening night", 3, 19) } else { show("Opening night", 1, 20) }
     set_first_shows(tour, [Show { ..moved, id: opening.id }, show("School show", 2, 11)])
@@ -99,7 +99,7 @@ test "a show that's put off needs its share, even if it had been marked by mista
   play(() => {
     tour = on_tour()
     wait(27h)
-    tour.bo.send(Server.records.count(tour.tape, 1, 5, :roll, tour.show_key("School show").show_id))
+    tour.bo.send(Server.records.count(tour.tape, 1, 5, :roll, tour.show_key("School show")))
     tour.play_show("Opening night")
     (here, opening) = (tour.stop("Longreach"), tour.show_key("Opening night"))
     shows = [
@@ -131,7 +131,7 @@ test "a new show needs its share, even with the id of a canceled one that a coun
   play(() => {
     tour = on_tour()
     tour.bo.send(
-      Server.records.count(tour.tape, 1, 5, :roll, tour.show_key("Opening night").show_id)
+      Server.records.count(tour.tape, 1, 5, :roll, tour.show_key("Opening night"))
     )
     set_first_shows(tour, [])
     set_first_shows(tour, [show("Encore", 1, 19)])

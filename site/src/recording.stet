@@ -5,6 +5,7 @@ import locale
 import widgets/dialog
 import widgets/toasts
 import ../../src/records
+import ../../src/route { ShowKey }
 import ../../src/stock { Bought, Counted }
 import ../../src/supplies { ListedSupply }
 import ./wall_clock
@@ -67,7 +68,8 @@ view CountForm(supply: ListedSupply, on.restart: ListedSupply, on.close) {
   live news = Server.records.news_since(supply.id, supply.version)
   live is_stale = (@news else "") != "" and Server.records.count.pending.is_empty()
 
-  fn save(amount: Counted, after_show: Int?) {
+  fn save(amount: Counted, stop_id: Text?, show_id: Int?) {
+    after_show = if (stop_id, show_id) is (some(stop), some(show)) { some(ShowKey { stop_id: stop, show_id: show }) } else { none }
     await Server.records.count(supply.id, supply.version, amount, supply.unit, after_show)
     toasts.show("{supply.name}: counted {supply.unit.amount(amount)}.", kind: :success)
     on.close()
@@ -105,16 +107,17 @@ view CountForm(supply: ListedSupply, on.restart: ListedSupply, on.close) {
 view WhenCounted() {
   live unmarked = Server.records.unmarked_shows()
   live begun = (@unmarked else []).filter(
-    show => locale.moment_at(show.date, show.starts) is some(starts) and starts <= wall_clock.now
+    it => locale.moment_at(it.show.date, it.show.starts) is some(starts) and starts <= wall_clock.now
   )
 
   if @begun.first() is some(first) {
-    <fieldset name="after_show">
+    <fieldset name="show_id">
       <legend>"When did you count?"</legend>
-      <label><input type="radio" name="after_show" value="" required/>"Before {first.title}"</label>
-      for show in @begun {
+      <input type="hidden" name="stop_id" value={first.stop_id}/>
+      <label><input type="radio" name="show_id" value="" required/>"Before {first.show.title}"</label>
+      for show in @begun.map(it => it.show) {
         <label>
-          <input type="radio" name="after_show" value={show.id} required/>
+          <input type="radio" name="show_id" value={show.id} required/>
           "After {show.title}, {when_text(show)}"
         </label>
       }
