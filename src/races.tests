@@ -91,9 +91,7 @@ test "a count after a show races its marking, and the show is taken off once" (l
   play(() => {
     town = in_town()
     statuses = at_once(lags, i => match i {
-      0 => town.ann.post_call(
-        Server.records.count(town.batteries, 1, 11, :piece, town.matinee)
-      )
+      0 => town.ann.post_call(Server.records.count(town.batteries, 1, 11, :piece, town.matinee))
       1 => town.manager.post_call(Server.progress.mark_played(town.matinee))
       else => town.ann.post_call(Server.records.buy(town.batteries, 100, :piece))
     })

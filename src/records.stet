@@ -122,7 +122,7 @@ export mutation count(
   }
 
   if after_show is some(show) {
-    taken.after_shows = db.current_route(user).shows_through(show.show_id, tx.now)
+    taken.after_shows = db.current_route(user).shows_through(show, tx.now)
   }
 
   db.record(tx, id, :count(taken))

@@ -133,9 +133,7 @@ test "a count after a show moves where the supply runs out, until another count 
   play(() => {
     tour = on_tour()
     wait(13h)
-    tour.bo.send(
-      Server.records.count(tour.tape, 1, 1, :roll, tour.show_key("Opening night"))
-    )
+    tour.bo.send(Server.records.count(tour.tape, 1, 1, :roll, tour.show_key("Opening night")))
     expect tour.supply("Tape").runs_out?.show.title == "School show"
     tour.count("Tape", 1)
     expect tour.supply("Tape").runs_out?.show.title == "Opening night"

@@ -185,15 +185,15 @@ pub fn Route.mark_unplayed(edit self, key: ShowKey) {
 }
 
 // The unmarked shows at this stop, up to and including one that someone says is over.
-pub fn Route.shows_through(self, show_id: Int, now: Moment) -> List<ShowKey> {
+pub fn Route.shows_through(self, over: ShowKey, now: Moment) -> List<ShowKey> {
   claim if succeeds {
-    result.last()?.show_id == show_id
+    result.last() == over
       and result.map(key => key.show_id) == @stops[0].unplayed()[..result.size].map(show => show.id)
       and every key in result { @has_unplayed(key) }
   }
 
   shows = @stops.first()?.unplayed() else []
-  last = shows.find_where(show => show.id == show_id)
+  last = shows.find_where(show => @stops[0].id == over.stop_id and show.id == over.show_id)
     else fail calls.invalid("This stop's shows have changed. Say again when you counted.")
 
   // Show times are local, and no clock is more than 14 hours ahead of UTC.

@@ -130,9 +130,7 @@ test "a played show's date can be corrected, if no count has allowed for it" {
 test "a new show needs its share, even with the id of a canceled one that a count had allowed for" {
   play(() => {
     tour = on_tour()
-    tour.bo.send(
-      Server.records.count(tour.tape, 1, 5, :roll, tour.show_key("Opening night"))
-    )
+    tour.bo.send(Server.records.count(tour.tape, 1, 5, :roll, tour.show_key("Opening night")))
     set_first_shows(tour, [])
     set_first_shows(tour, [show("Encore", 1, 19)])
     expect tape_needed(tour) == 4

@@ -69,7 +69,11 @@ view CountForm(supply: ListedSupply, on.restart: ListedSupply, on.close) {
   live is_stale = (@news else "") != "" and Server.records.count.pending.is_empty()
 
   fn save(amount: Counted, stop_id: Text?, show_id: Int?) {
-    after_show = if (stop_id, show_id) is (some(stop), some(show)) { some(ShowKey { stop_id: stop, show_id: show }) } else { none }
+    after_show = show_id.map(id => ShowKey {
+      stop_id: stop_id else panic("the question names its stop"),
+      show_id: id,
+    })
+
     await Server.records.count(supply.id, supply.version, amount, supply.unit, after_show)
     toasts.show("{supply.name}: counted {supply.unit.amount(amount)}.", kind: :success)
     on.close()
@@ -107,14 +111,17 @@ view CountForm(supply: ListedSupply, on.restart: ListedSupply, on.close) {
 view WhenCounted() {
   live unmarked = Server.records.unmarked_shows()
   live begun = (@unmarked else []).filter(
-    it => locale.moment_at(it.show.date, it.show.starts) is some(starts) and starts <= wall_clock.now
+    it => locale.moment_at(it.show.date, it.show.starts) is some(starts)
+      and starts <= wall_clock.now
   )
 
   if @begun.first() is some(first) {
-    <fieldset name="show_id">
+    <fieldset name="show_id" key={first.stop_id}>
       <legend>"When did you count?"</legend>
       <input type="hidden" name="stop_id" value={first.stop_id}/>
-      <label><input type="radio" name="show_id" value="" required/>"Before {first.show.title}"</label>
+      <label>
+        <input type="radio" name="show_id" value="" required/>"Before {first.show.title}"
+      </label>
       for show in @begun.map(it => it.show) {
         <label>
           <input type="radio" name="show_id" value={show.id} required/>
