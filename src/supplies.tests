@@ -1,5 +1,5 @@
 import test_tabs { css, role }
-import server/scenarios { anonymous, stored_rows }
+import server/scenarios { anonymous, stored_rows, wait }
 import ./account { joined, signed_in }
 import ./main { play }
 import ./people { invited }
@@ -101,6 +101,27 @@ test "someone whose invitation is withdrawn no longer looks after anything" with
     expect manager.send(Server.supplies.one(id)).keepers == ["Cy"]
     manager.send(Server.people.withdraw(keeper_ids[0]))
     expect manager.send(Server.supplies.one(id)).keepers.is_empty()
+  })
+}
+
+test "someone who leaves while they're chosen on a form can still be taken off it"
+    with scenarios, test_tabs {
+  play(() => {
+    manager = signed_in("manager")
+    manager.send(Server.people.invite("Cy", "cy@example.com", :crew))
+    cy_id = copy manager.send(Server.people.list())[1].id
+    tab = manager.open_tab("/supplies/new")
+    tab.type("Name", "Tape")
+    tab.type("Used at each show", "2")
+    tab.type("Looked after by", "c")
+    tab.click(role(:option, "Cy"))
+    manager.send(each(Server.people.set_disabled(cy_id, true), Server.people.withdraw(cy_id)))
+    wait(15s)
+    tab.click("Add to the list")
+    expect tab.is_visible("Someone you chose is no longer in the troupe.")
+    tab.click("Remove Someone who has left")
+    tab.click("Add to the list")
+    expect manager.send(Server.supplies.list()).map(it => it.keepers.size) == [0]
   })
 }
 
