@@ -105,9 +105,7 @@ view KeeperPicker(edit keeper_ids: Draft<List<Text>>, everyone: [Person]) {
   live troupe = everyone
     .filter(person => not person.is_disabled)
     .map(person => Option { value: person.id, label: person.name })
-  live chosen = (@keeper_ids.value() else []).filter_map(
-    id => @troupe.first_where(option => option.value == id)
-  )
+  live chosen = chips_for(@keeper_ids.value() else [], @troupe)
 
   <div class="stack tight">
     <label for="keepers">"Looked after by"</label>
@@ -120,4 +118,11 @@ view KeeperPicker(edit keeper_ids: Draft<List<Text>>, everyone: [Person]) {
     />
     <small class="muted">"They can record its counts and purchases, and so can any manager."</small>
   </div>
+}
+
+fn chips_for(keeper_ids: [Text], troupe: [Option]) -> List<Option> {
+  // The form never sends someone whom it doesn't show.
+  claim result.map(chip => chip.value) == keeper_ids
+
+  keeper_ids.filter_map(id => troupe.first_where(option => option.value == id))
 }
