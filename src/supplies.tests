@@ -119,7 +119,7 @@ test "someone who leaves while they're chosen on a form can still be taken off i
     wait(15s)
     tab.click("Add to the list")
     expect tab.is_visible("Someone you chose is no longer in the troupe.")
-    tab.click("Remove Someone who has left")
+    tab.click("Remove: Someone who has left")
     tab.click("Add to the list")
     expect manager.send(Server.supplies.list()).map(it => it.keepers.size) == [0]
   })

@@ -124,5 +124,8 @@ fn chips_for(keeper_ids: [Text], troupe: [Option]) -> List<Option> {
   // The form never sends someone whom it doesn't show.
   claim result.map(chip => chip.value) == keeper_ids
 
-  keeper_ids.filter_map(id => troupe.first_where(option => option.value == id))
+  keeper_ids.map(id => Option {
+    value: id,
+    label: troupe.first_where(option => option.value == id)?.label else "Someone who has left",
+  })
 }
