@@ -5,6 +5,9 @@
 - **Who says that a show has been played, or that the troupe has moved on?** We treat both as changes to the route, so only a manager does. Dates never do it by themselves.
 - **Do all shows use the same amount?** We assume so, in whole units. Something that's used slowly is best kept in a small unit, such as meters of tape.
 - **What if a show is marked, counted after, undone and marked again?** We take the undo to mean that it hadn't been played, so the second marking takes its share from the count. If the undo was a slip, that's one share too many until the next count.
+- **What if a show is counted after, marked and undone?** We take the count's word that it was played, so it stays off that supply's list. If it wasn't, the list is one share short until the show is moved to a later day or the supply is counted again. The same goes for a show that's only put off to later that day. The alternative is for an undo, or any later time, to put it back on the list.
+- **What if crew count after a show in a town that the manager hasn't driven on to yet?** The count only asks about the first stop's shows, so that show is taken off again when it's marked, and the list says to buy a share too much. The alternative is to ask about every show whose time has come, at any stop.
+- **May two people have the same name?** We assume so. The history shows each person's present name, so crew who rename themselves "Tour manager" look like one there, though each line still has their own account. The alternative is for names to be unique, or for only a manager to change them.
 
 ## Rules that always hold
 Who may see and do what:
@@ -36,7 +39,8 @@ Lists:
 
 Counts and purchases:
 - A count is also refused after any other change to that supply since its screen opened, such as another count or a show. A screen that had fallen behind counts as opened when it was last up to date.
-- If a show has begun but isn't marked as played, the count asks whether it came before or after. Coming after a show means coming after the stop's earlier ones too. Marking a show that a count came after takes nothing more, unless it was first put off to a later day.
+- If a show at the first stop has begun but isn't marked as played, the count asks whether it came before or after. Coming after a show means coming after the stop's earlier ones too. Marking a show that a count came after takes nothing more, unless it was first put off to a later day.
+- One count or purchase can be of up to 1,000,000 units, and a show can use up to 100,000.
 - A purchase can be recorded in any town, even one that isn't listed as selling the supply.
 - A purchase can be taken back while it's the supply's latest line. After that, a count puts it right.
 - A supply's screen shows its latest 500 lines. Its unit can't change once it has any, and removing it erases them. A count or a purchase is refused if the unit changed after its screen opened.

@@ -42,7 +42,7 @@ Proved for every mutation, and checked again as each is saved (src/state.stet, w
 - Every line raises its supply's version, and a count is only saved if it names the latest version. That the page sends the version from when the count's screen opened is only tested.
 - A purchase is only taken back while it's the latest line, and that takes off what it added.
 - Marking a show takes one share of every supply, or all that's left, or nothing if a count came after it. Nothing else takes a share.
-- Undoing a show puts back what it took, less what the shows marked after it went short, for every supply that hasn't been counted since. That several undos in a row each put back the right amount is only tested.
+- Undoing a show puts back what it took, less what the shows marked after it went short, for every supply that hasn't been counted since. That the result is always as if the show had never been marked, as after several undos in a row, is only tested.
 - A stop only joins those behind once all its shows are marked.
 
 Those are about changes, and say nothing of rows that were saved earlier. It's also proved that these calls work:
@@ -59,7 +59,7 @@ Everything else is only tested:
 - That visitors and people who have left get nothing from any route, and that a leaver looks after nothing.
 - The limit on supplies, their names and units, and that a count can't follow a show that hasn't begun.
 - People acting at once, lost replies, crashes and restarts.
-- Everything on the page.
+- Everything on the page, but for a proof that a supply's form has a chip for each keeper that it holds.
 
 ## The code
 Start at src/plan.stet for the arithmetic, src/state.stet for the data and its rules, and src/access.stet for who may do what. The other files in src/ mostly export what the screens in site/src/ call. src/troupe.tests has the tour that the tests share, and src/model.tests has the plain model.
