@@ -47,7 +47,8 @@ fn set_up_users(name: Str) -> Customer {
   (leaver, leaver_id) = invited("left-{name}", :manager)
   (_, helper_id) = invited("helper-{name}")
 
-  // The test can't make up a second keeper or a second show, so it copies these calls.
+  // The test can't make up a second keeper, a second show or a show's key, so it copies these
+  // calls.
   tape = SupplyDetails { name: "Tape for {name}", per_show: 2, keeper_ids: [user_id, helper_id] }
   tape_id = manager.send(Server.supplies.add(tape))
   _ = manager.send(Server.supplies.update(tape_id, Edit.of(tape, SupplyDetails {
@@ -60,6 +61,9 @@ fn set_up_users(name: Str) -> Customer {
   stop_id = manager.send(Server.stops.add(stop))
   _ = manager.send(Server.stops.update(stop_id, Edit.of(stop, StopDetails { ..stop, note: "Hot" })))
   user.send(Server.records.buy(tape_id, 3, :piece))
+  here = user.send(Server.records.unmarked_shows())[0]
+  matinee = ShowKey { stop_id: here.stop_id, show_id: here.show.id }
+  user.send(Server.records.count(tape_id, 1, 3, :piece, matinee))
 
   // They're listed as refused, since `leavers` may go on using what's shared, which is everything.
   manager.send(Server.people.set_disabled(leaver_id, true))
