@@ -1,0 +1,113 @@
+// Crew count as they pack up, and the manager marks the shows days later. Each show uses 8
+// batteries, and only the first stop sells them.
+import time
+import server/scenarios { TestClient }
+import ./account { signed_in }
+import ./main { play }
+import ./progress
+import ./records
+import ./route { Show, ShowKey, StopDetails }
+import ./shopping
+import ./stops
+import ./supplies
+import ./supply { SupplyDetails }
+
+with scenarios
+
+data Tour { manager: TestClient, batteries: Text }
+
+// Day 0 is today, which is Monday, March 1, 2027.
+fn show(id: Int, title: Str, day: Int, starts: Str) -> Show {
+  Show {
+    id,
+    title,
+    date: time.Date.of(2027, 3, 1)?.plus_days(day) else panic("that isn't a date"),
+    starts: time.TimeOfDay.parse(starts) else panic("that isn't a time"),
+  }
+}
+
+fn touring(towns: List<(Text, List<Show>)>) -> Tour {
+  manager = signed_in("manager")
+  batteries = manager.send(Server.supplies.add(SupplyDetails { name: "Batteries", per_show: 8 }))
+  for at, (town, shows) in towns {
+    sells: List<Text> = if at == 0 { [copy batteries] } else { [] }
+    _ = manager.send(Server.stops.add(StopDetails { town, sells, shows }))
+  }
+
+  Tour { manager, batteries }
+}
+
+fn two_towns() -> Tour {
+  touring([
+    ("Alpha", [show(1, "Morning", -1, "11:00"), show(2, "Matinee", -1, "14:00")]),
+    ("Boulia", [show(1, "Camel show", 5, "19:30")]),
+  ])
+}
+
+fn Tour.key(self, title: Str) -> ShowKey {
+  for stop in @manager.send(Server.stops.list()) {
+    found = stop.details.shows.first_where(it => it.title == title) else continue
+    return ShowKey { stop_id: stop.id, show_id: found.id }
+  }
+
+  panic("that show isn't on the route")
+}
+
+fn Tour.listed(self) -> supplies.ListedSupply { @manager.send(Server.supplies.one(@batteries)) }
+
+fn Tour.count(self, amount: Int, after: Str? = none) {
+  after_show = after.map(title => @key(title))
+  @manager.send(Server.records.count(@batteries, @listed().version, amount, :piece, after_show))
+}
+
+fn Tour.mark(self, title: Str) { @manager.send(Server.progress.mark_played(@key(title))) }
+fn Tour.undo(self, title: Str) { @manager.send(Server.progress.mark_unplayed(@key(title))) }
+
+fn Tour.here(self) -> shopping.ShoppingList {
+  @manager.send(Server.shopping.here()) else panic("there's a stop ahead")
+}
+
+fn Tour.aboard_and_to_buy(self) -> (Int, Int) {
+  outlook = @here().lines[0].outlook
+  (outlook.aboard, outlook.to_buy)
+}
+
+// ## Undoing a show
+
+test "an undone show is back on the list and takes its share, though a count had allowed for it" {
+  play(() => {
+    tour = two_towns()
+    tour.count(4, after: "Matinee")
+    for title in ["Morning", "Matinee"] { tour.mark(title) }
+    expect tour.aboard_and_to_buy() == (4, 4)
+    tour.undo("Morning")
+    expect tour.aboard_and_to_buy() == (4, 12) and tour.listed().runs_out?.show.title == "Morning"
+    tour.manager.send(Server.records.buy(tour.batteries, 12, :piece))
+    tour.mark("Morning")
+    expect tour.aboard_and_to_buy() == (8, 0)
+  })
+}
+
+test "undoing one show leaves a count allowing for the others" {
+  play(() => {
+    tour = two_towns()
+    tour.count(4, after: "Matinee")
+    tour.mark("Morning")
+    tour.undo("Morning")
+    expect tour.aboard_and_to_buy() == (4, 12)
+    tour.mark("Matinee")
+    expect tour.aboard_and_to_buy() == (4, 12)
+  })
+}
+
+test "a show that's marked, counted, undone and marked again takes a second share" {
+  play(() => {
+    tour = two_towns()
+    tour.count(40)
+    tour.mark("Morning")
+    tour.count(32)
+    tour.undo("Morning")
+    tour.mark("Morning")
+    expect tour.listed().aboard == 24
+  })
+}
