@@ -134,6 +134,7 @@ pub fn PlainTour.set_played(edit self, at: Int, show_id: Int, is_played: Bool) -
   @ahead[0].shows[number].is_played = is_played
   title = copy @ahead[0].shows[number].show.title
   for edit supply in @supplies {
+    if not is_played { supply.counted_after.retain(other => other != title) }
     if is_played {
       share = if supply.counted_after.has(title) { 0 } else { supply.per_show }
       supply.since_count.push(PlainEvent { title, amount: -share })

@@ -159,6 +159,14 @@ pub State is saved_state.Stored {
     })
 
     tx.guard_rule("a count never covers a show that's added or put off after it", is_as_counted)
+
+    is_due_again = route == before.route or supplies.all().values().all(supply => {
+      not supply.stock.counted_after.any(key => {
+        before.route.has_played(key) and route.has_unplayed(key)
+      })
+    })
+
+    tx.guard_rule("a count never covers a show that's undone after it", is_due_again)
   }
 }
 

@@ -217,3 +217,23 @@ test "a count never covers a show that's added or put off after it" {
       "a count never covers a show that's added or put off after it"
     }
 }
+
+test "a count never covers a show that's undone after it" {
+  var before = sample_state()
+  force_entry(edit before, "ann", :count(Count {
+    amount: 3,
+    seen_version: 3,
+    after_shows: [unplayed],
+  }))
+
+  mark(edit before, "max", unplayed, 2)
+  expect "" == refusal_from(before, "max", db => {
+    db.route.mark_unplayed(unplayed)
+    force_entry(edit db, "max", :show_undone(use_of(unplayed, 0)))
+  })
+
+  // With no note of the marking, an undo writes no line, and the other rules are all kept.
+  _ = before.supplies.update("tape", it => it.stock.used.clear())
+  expect refusal_from(before, "max", db => db.route.mark_unplayed(unplayed))
+    == "a count never covers a show that's undone after it"
+}

@@ -202,6 +202,22 @@ pub proof fn taking_back_a_purchase_leaves_no_trace(stock: Stock, bought: Bought
   }
 }
 
+// Whatever was counted before, an undone show is still to be supplied, and no other show becomes so.
+pub proof fn an_undone_show_needs_its_share(
+  stock: Stock,
+  taken: ShowUse,
+  wanted: ShowUse,
+  at: Moment,
+) {
+  claim if stock.after(:show_undone(taken), at) returns undone {
+    if wanted.show != taken.show and stock.counted_after.has(wanted.show) {
+      undone.aboard_after(:show(wanted)) == undone.aboard
+    } else {
+      undone.aboard_after(:show(wanted)) == max(0, undone.aboard - wanted.amount)
+    }
+  }
+}
+
 // What someone saw in the truck stands: a show that it came after isn't taken off again, and no
 // earlier show can be put back on top of it.
 pub proof fn a_count_stands(stock: Stock, count: Count, wanted: ShowUse, at: Moment) {
