@@ -7,6 +7,8 @@ A touring troupe's supply list that knows which towns sell what, and says how mu
 - **Supplies** has what's aboard and its history. Crew record counts and purchases for the supplies that they look after.
 - **Route** is where a tour manager enters the stops, their shows and what they sell. The manager marks each show as played, which uses up its share of everything.
 
+Undoing a show always means that it's still to be played, since the app can't tell a real undo from a slip. So if a count already reflects a show that's then undone and marked again, one share too many comes off until the next count. That errs toward buying more.
+
 ## Starting it
 It's written in Stet. Running it this way, and its tests, need Node 22.15 or later.
 

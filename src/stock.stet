@@ -113,11 +113,13 @@ pub fn Stock.aboard_after(self, change: Change) -> Size {
 pub fn Stock.after(self, change: Change, at: Moment) -> Stock {
   claim result.version == @version + 1 and result.aboard == @aboard_after(change)
 
-  // Only a count says when the supply was counted, and which shows that allowed for.
-  claim if change is :count(count) {
-    result.counted_at == at and result.counted_after == count.after_shows
-  } else {
-    result.counted_at == @counted_at and result.counted_after == @counted_after
+  // Only a count says when the supply was counted, and which shows that allowed for. It stops
+  // allowing for one that's undone.
+  claim result.counted_at == if change is :count(_) { some(at) } else { @counted_at }
+  claim match change {
+    :count(count) => result.counted_after == count.after_shows
+    :show_undone(taken) => result.counted_after == @counted_after.filter(key => key != taken.show)
+    :show(_) | :purchase(_) | :purchase_undone(_) => result.counted_after == @counted_after
   }
 
   // What a show really took is kept until that show is undone, or the supply is counted.
@@ -145,7 +147,10 @@ pub fn Stock.after(self, change: Change, at: Moment) -> Stock {
       short = if @counted_after.has(wanted.show) { 0 } else { wanted.amount - amount }
       next.used.push(ShowUse { ..wanted, amount, short })
     }
-    :show_undone(taken) => next.used = @without(taken).0
+    :show_undone(taken) => {
+      next.used = @without(taken).0
+      next.counted_after.retain(key => key != taken.show)
+    }
     :purchase(_) | :purchase_undone(_) => {}
   }
 
@@ -202,7 +207,8 @@ pub proof fn taking_back_a_purchase_leaves_no_trace(stock: Stock, bought: Bought
   }
 }
 
-// Whatever was counted before, an undone show is still to be supplied, and no other show becomes so.
+// Whatever was counted before, an undone show is still to be supplied, and no other show becomes
+// so.
 pub proof fn an_undone_show_needs_its_share(
   stock: Stock,
   taken: ShowUse,
