@@ -1,5 +1,6 @@
 // Crew count as they pack up, and the manager marks the shows days later. Each show uses 8
 // batteries, and only the first stop sells them.
+import calls { Edit }
 import time
 import server/scenarios { TestClient }
 import ./account { signed_in }
@@ -63,6 +64,14 @@ fn Tour.count(self, amount: Int, after: Str? = none) {
 fn Tour.mark(self, title: Str) { @manager.send(Server.progress.mark_played(@key(title))) }
 fn Tour.undo(self, title: Str) { @manager.send(Server.progress.mark_unplayed(@key(title))) }
 
+fn Tour.move_show(self, title: Str, day: Int, starts: Str) {
+  key = @key(title)
+  seen = @manager.send(Server.stops.to_edit(key.stop_id))
+  shows =
+    seen.shows.map(it => if it.id == key.show_id { show(it.id, title, day, starts) } else { it })
+  _ = @manager.send(Server.stops.update(key.stop_id, Edit.of(seen, StopDetails { ..seen, shows })))
+}
+
 fn Tour.here(self) -> shopping.ShoppingList {
   @manager.send(Server.shopping.here()) else panic("there's a stop ahead")
 }
@@ -109,5 +118,21 @@ test "a show that's marked, counted, undone and marked again takes a second shar
     tour.undo("Morning")
     tour.mark("Morning")
     expect tour.listed().aboard == 24
+  })
+}
+
+// ## Moving a show
+
+test "correcting a marked show's date changes no amount, until the show is undone" {
+  play(() => {
+    tour = two_towns()
+    tour.count(4, after: "Matinee")
+    for title in ["Morning", "Matinee"] { tour.mark(title) }
+    tour.move_show("Morning", 2, "11:00")
+    list = tour.here()
+    expect list.details.shows.last() == show(1, "Morning", 2, "11:00") and list.played == [1, 2]
+    expect tour.aboard_and_to_buy() == (4, 4)
+    tour.undo("Morning")
+    expect tour.aboard_and_to_buy() == (4, 12)
   })
 }
