@@ -2,7 +2,7 @@
 // screens read after each one. So it also notices a server that refuses too much.
 import calls { Edit, ExportCall, Seen }
 import random
-import server/scenarios { TestClient, kill, start }
+import server/scenarios { TestClient, kill, start, wait }
 import ./account { signed_in }
 import ./chart { Cell }
 import ./main { play }
@@ -28,6 +28,7 @@ table Step    | weight: Int {
   move_stop   | 2
   remove_stop | 1
   edit_shows  | 2
+  move_show   | 6
   set_sold    | 2
   set_share   | 1
   swap_supply | 1
@@ -40,6 +41,7 @@ test "the server agrees with a plain model of the tour" (seed: u32) with scenari
   set_time_limit(3m)
   play(() => {
     var trial = Trial { manager: signed_in("manager"), rng: random.new(seed) }
+    wait(24h)
     for _ in 0..2 { trial.add_supply() }
     bag = Step.all.flat_map(step => List.filled(step.weight, step))
     for _ in 0..80 {
@@ -112,6 +114,14 @@ fn Trial.take_step(edit self, step: Step) {
         }
       }
     }
+    :move_show => {
+      number = stop.shows.find_where(it => it.show.id == show_id and it.is_played) else return
+      seen = details_of(stop)
+      var moved = copy seen
+      moved.shows[number] = Show { ..seen.shows[number], date: drawn.date, starts: drawn.starts }
+      updating = Server.stops.update(stop.id, Edit.of(seen, moved))
+      @try_call(updating, @model.move_show(at, number, drawn))
+    }
     :set_sold => {
       is_sold = not stop.sells.has(supply.id)
       @manager.send(Server.stops.set_sold(stop.id, supply.id, is_sold))
@@ -147,10 +157,10 @@ fn Trial.new_name(edit self, noun: Str) -> Text {
   "{noun} {@names}"
 }
 
-// It has begun, so a count may follow it. With three hours to choose from, ids often repeat.
+// It has begun, so a count may follow it. With so few to choose from, ids and times often repeat.
 fn Trial.draw_show(edit self) -> Show {
   title = @new_name("Show")
-  show(title, 1, 10 + @rng.below(3))
+  Show { ..show(title, 1 + @rng.below(2), 10 + @rng.below(3)), id: @rng.below(3) }
 }
 
 fn Trial.add_supply(edit self) {

@@ -185,9 +185,18 @@ pub fn PlainStop.add_or_cancel(edit self, show: Show) -> Bool {
     if @shows[number].is_played { return false }
     _ = @shows.remove(number)
   } else {
-    @shows.insert(@shows.count(it => it.show.starts <= show.starts), PlainShow { show })
+    @shows.push(PlainShow { show })
+    @shows.sort_by(it => (it.show.date, it.show.starts))
   }
 
+  true
+}
+
+// Gives a marked show the date and time of `to`.
+pub fn PlainTour.move_show(edit self, at: Int, number: Int, to: Show) -> Bool {
+  was = copy @ahead[at].shows[number]
+  @ahead[at].shows[number].show = Show { ..was.show, date: to.date, starts: to.starts }
+  @ahead[at].shows.sort_by(it => (it.show.date, it.show.starts))
   true
 }
 
