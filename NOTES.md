@@ -1,6 +1,7 @@
 # Notes
 
 ## Open questions
+- **Should a show at a stop that the troupe has left be correctable?** We take "any marked show" to mean any on the route, since the stops behind can't be edited at all. A manager has to turn back to the stop first.
 - **Which purchase makes a count stale?** We take it to be one of the supply that's being counted. Buying tape doesn't spoil a count of batteries.
 - **Who says that a show has been played, or that the troupe has moved on?** We treat both as changes to the route, so only a manager does. Dates never do it by themselves.
 - **Do all shows use the same amount?** We assume so, in whole units. Something that's used slowly is best kept in a small unit, such as meters of tape.
@@ -48,7 +49,7 @@ Counts and purchases:
 The route:
 - The troupe is at the first stop. A show whose date has passed still counts until it's marked as played or removed.
 - Marking a show takes its share of every supply, down to nothing. Undoing that leaves as much aboard as if the show had never been marked, unless the supply has been counted since. So what the show took goes first to any later one that went short. A count that had allowed for the undone show stands, and still allows for the others.
-- A played show can't be removed, and keeps its stop first until the troupe drives on. If a supply's latest count allowed for it before it was marked, it can't be moved to a later day until it's undone.
+- A played show can't be removed, and keeps its stop first until the troupe drives on. Its date and time can be corrected, which changes no amount.
 - The troupe drives on only when all the stop's shows are marked. It can turn back while none is marked at the next stop, unless there are already 100 stops ahead.
 - Clearing the route removes the stops ahead and behind, and keeps the supplies.
 

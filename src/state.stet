@@ -194,7 +194,9 @@ fn follows_marks(before: State, after: State, id: Str) -> Bool {
   })
 }
 
+// Correcting a marked show's date doesn't put it off.
 fn is_new_or_put_off(before: Route, after: Route, key: ShowKey) -> Bool {
+  if before.has_played(key) { return false }
   was = before.stops.first_where(stop => stop.id == key.stop_id) else return false
   now = after.stops.first_where(stop => stop.id == key.stop_id) else return false
   show = now.details.shows.first_where(it => it.id == key.show_id) else return false

@@ -191,7 +191,8 @@ test "a stop is only left once its shows are marked" {
 }
 
 test "a count never covers a show that's added or put off after it" {
-  (was_listed, day) = (each(false, true), each(1, 2))
+  (was_listed, is_marked) = each((false, false), (true, false), (true, true))
+  day = each(1, 2)
   var before = sample_state()
   force_entry(edit before, "ann", :count(Count {
     amount: 3,
@@ -199,6 +200,7 @@ test "a count never covers a show that's added or put off after it" {
     after_shows: [unplayed],
   }))
 
+  if is_marked { mark(edit before, "max", unplayed, 2) }
   matinee = show("Matinee", 1, 14)
   if not was_listed {
     before.route.update("boulia", StopDetails { town: "Boulia", shows: [copy matinee] })
@@ -211,7 +213,7 @@ test "a count never covers a show that's added or put off after it" {
   }))
 
   expect found
-    == if was_listed and day == 1 {
+    == if is_marked or (was_listed and day == 1) {
       ""
     } else {
       "a count never covers a show that's added or put off after it"

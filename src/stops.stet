@@ -93,7 +93,7 @@ pub fn with_known_supplies(user: User, db: State, details: StopDetails) -> StopD
 
 // A count that came after a show allows for it by its id. A show that's then put off to a later
 // day, or a new one with that id, is still to be supplied, so it gets an id that no count has
-// named. A marked show has to keep its id, so it can't be put off.
+// named. A marked show has been played, so a new date only corrects it.
 fn with_uncounted_ids(user: User, db: State, stop: Stop, take details: StopDetails) -> StopDetails {
   counted = db.all_supplies(user)
     .values()
@@ -104,10 +104,7 @@ fn with_uncounted_ids(user: User, db: State, stop: Stop, take details: StopDetai
   var in_use = Set.of(counted + (stop.details.shows + details.shows).map(show => show.id))
   shows = details.shows.map(show => {
     is_as_counted = stop.details.shows.any(was => was.id == show.id and show.date <= was.date)
-    if is_as_counted or not counted.has(show.id) { return show }
-    if stop.played.has(show.id) {
-      fail calls.invalid("{show.title} is marked as played. To put it off, undo that first.")
-    }
+    if is_as_counted or stop.played.has(show.id) or not counted.has(show.id) { return show }
 
     var id = 0
     while in_use.has(id) { id += 1 }

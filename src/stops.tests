@@ -101,19 +101,12 @@ test "a show that's put off needs its share, even if it had been marked by mista
     wait(27h)
     tour.bo.send(Server.records.count(tour.tape, 1, 5, :roll, tour.show_key("School show")))
     tour.play_show("Opening night")
-    (here, opening) = (tour.stop("Longreach"), tour.show_key("Opening night"))
-    shows = [
-      Show { ..show("Opening night", 3, 19), id: opening.show_id },
-      show("School show", 2, 11),
-    ]
-    change = Edit.of(here.details, StopDetails { ..here.details, shows })
-    while_marked = tour.manager.post_call(Server.stops.update(here.id, change))
+    opening = tour.show_key("Opening night")
+    moved = Show { ..show("Opening night", 3, 19), id: opening.show_id }
+    set_first_shows(tour, [moved, show("School show", 2, 11)])
+    expect tape_needed(tour) == 2
     tour.manager.send(Server.progress.mark_unplayed(opening))
-    set_first_shows(tour, shows)
     expect tape_needed(tour) == 4
-    expect while_marked.contains(
-      "Opening night is marked as played. To put it off, undo that first."
-    )
   })
 }
 
