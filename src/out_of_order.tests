@@ -136,3 +136,33 @@ test "correcting a marked show's date changes no amount, until the show is undon
     expect tour.aboard_and_to_buy() == (4, 12)
   })
 }
+
+test "an unmarked show is back on the list once it's put off, even to later the same day" {
+  play(() => {
+    tour = two_towns()
+    tour.count(4, after: "Matinee")
+    tour.move_show("Morning", -1, "10:30")
+    expect tour.aboard_and_to_buy() == (4, 4)
+    tour.move_show("Morning", -1, each("18:00", "10:31"))
+    expect tour.aboard_and_to_buy() == (4, 12)
+    tour.mark("Matinee")
+    expect tour.aboard_and_to_buy() == (4, 12)
+    tour.mark("Morning")
+    expect tour.aboard_and_to_buy() == (0, 8)
+  })
+}
+
+test "a show that's renamed, or moved to a later hour of an earlier day, isn't put off" {
+  play(() => {
+    tour = two_towns()
+    tour.count(4, after: "Matinee")
+    tour.move_show("Morning", -2, "18:00")
+    list = tour.here()
+    var renamed = copy list.details
+    renamed.shows[1].title = "Afternoon"
+    _ = tour.manager.send(Server.stops.update(list.stop_id, Edit.of(list.details, renamed)))
+    expect tour.aboard_and_to_buy() == (4, 4)
+    for title in ["Morning", "Afternoon"] { tour.mark(title) }
+    expect tour.aboard_and_to_buy() == (4, 4)
+  })
+}
