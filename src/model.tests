@@ -192,9 +192,16 @@ pub fn PlainStop.add_or_cancel(edit self, show: Show) -> Bool {
   true
 }
 
-// Gives a marked show the date and time of `to`.
+// Gives a show the date and time of `to`.
 pub fn PlainTour.move_show(edit self, at: Int, number: Int, to: Show) -> Bool {
   was = copy @ahead[at].shows[number]
+  is_later = to.date.at(to.starts) > was.show.date.at(was.show.starts)
+  if is_later and not was.is_played {
+    for edit supply in @supplies {
+      supply.counted_after.retain(title => title != was.show.title)
+    }
+  }
+
   @ahead[at].shows[number].show = Show { ..was.show, date: to.date, starts: to.starts }
   @ahead[at].shows.sort_by(it => (it.show.date, it.show.starts))
   true

@@ -200,7 +200,9 @@ fn is_new_or_put_off(before: Route, after: Route, key: ShowKey) -> Bool {
   was = before.stops.first_where(stop => stop.id == key.stop_id) else return false
   now = after.stops.first_where(stop => stop.id == key.stop_id) else return false
   show = now.details.shows.first_where(it => it.id == key.show_id) else return false
-  not was.details.shows.any(it => it.id == show.id and it.date >= show.date)
+  not was.details.shows.any(it => {
+    it.id == show.id and (it.date, it.starts) >= (show.date, show.starts)
+  })
 }
 
 fn follows_history(before: State, after: State, id: Str, stock: Stock) -> Bool {

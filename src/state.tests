@@ -192,7 +192,7 @@ test "a stop is only left once its shows are marked" {
 
 test "a count never covers a show that's added or put off after it" {
   (was_listed, is_marked) = each((false, false), (true, false), (true, true))
-  day = each(1, 2)
+  (day, hour) = (each(1, 2), each(18, 19, 20))
   var before = sample_state()
   force_entry(edit before, "ann", :count(Count {
     amount: 3,
@@ -206,14 +206,14 @@ test "a count never covers a show that's added or put off after it" {
     before.route.update("boulia", StopDetails { town: "Boulia", shows: [copy matinee] })
   }
 
-  shows = [matinee, Show { ..show("Evening", day, 20), id: unplayed.show_id }]
+  shows = [matinee, Show { ..show("Evening", day, hour), id: unplayed.show_id }]
   found = refusal_from(before, "max", db => db.route.update("boulia", StopDetails {
     town: "Boulia",
     shows,
   }))
 
   expect found
-    == if is_marked or (was_listed and day == 1) {
+    == if is_marked or (was_listed and day == 1 and hour <= 19) {
       ""
     } else {
       "a count never covers a show that's added or put off after it"

@@ -1,7 +1,7 @@
 // The route, which everyone reads and a manager keeps.
 import calls { Edit, Seen }
 import server/backend { Tx, User }
-import ./route { Show, Stop, StopDetails }
+import ./route { Show, ShowKey, Stop, StopDetails }
 import ./state { State }
 
 pub data ListedStop { key id: Text, details: StopDetails, supply_names: List<Text> }
@@ -95,6 +95,17 @@ pub fn with_known_supplies(user: User, db: State, details: StopDetails) -> StopD
 // day, or a new one with that id, is still to be supplied, so it gets an id that no count has
 // named. A marked show has been played, so a new date only corrects it.
 fn with_uncounted_ids(user: User, db: State, stop: Stop, take details: StopDetails) -> StopDetails {
+  // No count covers a show that's new or put off, and every other keeps the counts that it had.
+  claim result.shows.size == (old details).shows.size
+  claim every i, show in (old details).shows {
+    if is_still_to_supply(stop, show) {
+      spec key = ShowKey { stop_id: stop.id, show_id: result.shows[i].id }
+      every saved in db.all_supplies(user).values() { not saved.stock.counted_after.has(key) }
+    } else {
+      result.shows[i] == show
+    }
+  }
+
   counted = db.all_supplies(user)
     .values()
     .flat_map(saved => saved.stock.counted_after)
@@ -113,4 +124,12 @@ fn with_uncounted_ids(user: User, db: State, stop: Stop, take details: StopDetai
   })
 
   StopDetails { ..details, shows }
+}
+
+spec fn is_still_to_supply(stop: Stop, edited: Show) -> Bool {
+  not stop.played.has(edited.id) and every was in stop.details.shows {
+    was.id != edited.id
+      or was.date < edited.date
+      or (was.date == edited.date and was.starts < edited.starts)
+  }
 }
