@@ -5,7 +5,6 @@
 - **Which purchase makes a count stale?** We take it to be one of the supply that's being counted. Buying tape doesn't spoil a count of batteries.
 - **Who says that a show has been played, or that the troupe has moved on?** We treat both as changes to the route, so only a manager does. Dates never do it by themselves.
 - **Do all shows use the same amount?** We assume so, in whole units. Something that's used slowly is best kept in a small unit, such as meters of tape.
-- **What if a show is counted after, and then put off to later that day?** It stays off that supply's list. The alternative is for any later time to put it back.
 - **What if crew count after a show in a town that the manager hasn't driven on to yet?** The count only asks about the first stop's shows, so that show is taken off again when it's marked, and the list says to buy a share too much. The alternative is to ask about every show whose time has come, at any stop.
 - **May two people have the same name?** We assume so. The history shows each person's present name, so crew who rename themselves "Tour manager" look like one there, though each line still has their own account. The alternative is for names to be unique, or for only a manager to change them.
 
@@ -22,7 +21,8 @@ What to buy:
 - Nobody is told to buy something in a town that doesn't sell it.
 - A troupe that buys what the lists say never runs short once it has reached a town that sells the supply.
 - The show where a supply runs out is the first one that there isn't enough for.
-- A show that's undone is covered by every supply's list, whatever was counted before.
+- A show that's undone, or put off while unmarked, is covered by every supply's list, whatever was counted before.
+- A show that a count came after takes nothing more from that supply, unless it's undone, or put off while unmarked.
 
 What's aboard:
 - A count is refused if a purchase was saved after its screen opened.
@@ -40,7 +40,7 @@ Lists:
 
 Counts and purchases:
 - A count is also refused after any other change to that supply since its screen opened, such as another count or a show. A screen that had fallen behind counts as opened when it was last up to date.
-- If a show at the first stop has begun but isn't marked as played, the count asks whether it came before or after. Coming after a show means coming after the stop's earlier ones too. Marking a show that a count came after takes nothing more, unless it was first undone, or put off to a later day.
+- If a show at the first stop has begun but isn't marked as played, the count asks whether it came before or after. Coming after a show means coming after the stop's earlier ones too.
 - One count or purchase can be of up to 1,000,000 units, and a show can use up to 100,000.
 - A purchase can be recorded in any town, even one that isn't listed as selling the supply.
 - A purchase can be taken back while it's the supply's latest line. After that, a count puts it right.
@@ -49,6 +49,7 @@ Counts and purchases:
 The route:
 - The troupe is at the first stop. A show whose date has passed still counts until it's marked as played or removed.
 - Marking a show takes its share of every supply, down to nothing. Undoing that leaves as much aboard as if the show had never been marked, unless the supply has been counted since. So what the show took goes first to any later one that went short. A count that had allowed for the undone show stands, and still allows for the others.
+- Moving an unmarked show to any later date or time puts it off. Moving it earlier, or renaming it, changes no amount.
 - A played show can't be removed, and keeps its stop first until the troupe drives on. Its date and time can be corrected, which changes no amount.
 - The troupe drives on only when all the stop's shows are marked. It can turn back while none is marked at the next stop, unless there are already 100 stops ahead.
 - Clearing the route removes the stops ahead and behind, and keeps the supplies.

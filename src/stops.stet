@@ -92,8 +92,8 @@ pub fn with_known_supplies(user: User, db: State, details: StopDetails) -> StopD
 }
 
 // A count that came after a show allows for it by its id. A show that's then put off to a later
-// day, or a new one with that id, is still to be supplied, so it gets an id that no count has
-// named. A marked show has been played, so a new date only corrects it.
+// date or time, or a new one with that id, is still to be supplied, so it gets an id that no count
+// has named. A marked show has been played, so a new date only corrects it.
 fn with_uncounted_ids(user: User, db: State, stop: Stop, take details: StopDetails) -> StopDetails {
   // No count covers a show that's new or put off, and every other keeps the counts that it had.
   claim result.shows.size == (old details).shows.size
@@ -113,15 +113,32 @@ fn with_uncounted_ids(user: User, db: State, stop: Stop, take details: StopDetai
     .map(key => key.show_id)
 
   var in_use = Set.of(counted + (stop.details.shows + details.shows).map(show => show.id))
-  shows = details.shows.map(show => {
-    is_as_counted = stop.details.shows.any(was => was.id == show.id and show.date <= was.date)
-    if is_as_counted or stop.played.has(show.id) or not counted.has(show.id) { return show }
+  var shows = List<Show>()
+  for at, show in details.shows {
+    invariant shows.size == at
+    invariant every id in counted { in_use.has(id) }
+    invariant every i in 0..at {
+      if is_still_to_supply(stop, details.shows[i]) {
+        not counted.has(shows[i].id)
+      } else {
+        shows[i] == details.shows[i]
+      }
+    }
+
+    is_as_counted = stop.details.shows.any(was => {
+      was.id == show.id and (show.date, show.starts) <= (was.date, was.starts)
+    })
+
+    if is_as_counted or stop.played.has(show.id) or not counted.has(show.id) {
+      shows.push(show)
+      continue
+    }
 
     var id = 0
     while in_use.has(id) { id += 1 }
     in_use.add(id)
-    Show { ..show, id }
-  })
+    shows.push(Show { ..show, id })
+  }
 
   StopDetails { ..details, shows }
 }

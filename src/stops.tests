@@ -87,7 +87,7 @@ test "a show that's put off to a later day needs its share, though a count had a
     wait(27h)
     tour.bo.send(Server.records.count(tour.tape, 1, 5, :roll, tour.show_key("School show")))
     (is_put_off, opening) = (each(true, false), show("Opening night", 1, 19))
-    moved = if is_put_off { show("Opening night", 3, 19) } else { show("Opening night", 1, 20) }
+    moved = if is_put_off { show("Opening night", 3, 19) } else { show("Opening night", 1, 18) }
     set_first_shows(tour, [Show { ..moved, id: opening.id }, show("School show", 2, 11)])
     expect tape_needed(tour) == if is_put_off { 4 } else { 2 }
     for title in ["School show", "Opening night"] { tour.play_show(title) }
