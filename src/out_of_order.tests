@@ -1,8 +1,9 @@
 // Crew count as they pack up, and the manager marks the shows days later. Each show uses 8
 // batteries, and only the first stop sells them.
 import calls { Edit }
+import test_tabs { css }
 import time
-import server/scenarios { TestClient }
+import server/scenarios { TestClient, kill, start }
 import ./account { signed_in }
 import ./main { play }
 import ./progress
@@ -42,6 +43,15 @@ fn two_towns() -> Tour {
   touring([
     ("Alpha", [show(1, "Morning", -1, "11:00"), show(2, "Matinee", -1, "14:00")]),
     ("Boulia", [show(1, "Camel show", 5, "19:30")]),
+  ])
+}
+
+// Every stop's show has the same id.
+fn three_towns(alpha_day: Int = -3, boulia_day: Int = -1) -> Tour {
+  touring([
+    ("Alpha", [show(1, "Hall show", alpha_day, "19:30")]),
+    ("Boulia", [show(1, "Camel show", boulia_day, "19:30")]),
+    ("Camooweal", [show(1, "Pub show", 5, "19:30")]),
   ])
 }
 
@@ -164,5 +174,73 @@ test "a show that's renamed, or moved to a later hour of an earlier day, isn't p
     expect tour.aboard_and_to_buy() == (4, 4)
     for title in ["Morning", "Afternoon"] { tour.mark(title) }
     expect tour.aboard_and_to_buy() == (4, 4)
+  })
+}
+
+// ## Counting in a town that the manager hasn't driven on to
+
+test "a count asks about the shows that have begun in every town, and they take nothing more"
+    with test_tabs {
+  play(() => {
+    tour = three_towns()
+    tab = tour.manager.open_tab("/")
+    tab.click("Count Batteries")
+    expect tab.texts(css("dialog label:has([type=radio])")) == [
+      "Before Hall show in Alpha",
+      "After Hall show in Alpha, Fri Feb 26, 7:30 PM",
+      "After Camel show in Boulia, Sun Feb 28, 7:30 PM",
+    ]
+    tab.type("How many are aboard?", "10")
+    tab.click("After Camel show in Boulia, Sun Feb 28, 7:30 PM")
+    tab.click("Save the count")
+    list = tour.here()
+    expect tour.aboard_and_to_buy() == (10, 0) and tour.listed().runs_out is none
+    expect list.details.town == "Alpha" and list.played.is_empty()
+
+    kill()
+    start([])
+    tour.mark("Hall show")
+    tour.manager.send(Server.progress.drive_on(list.stop_id, list.waypoints[1].id))
+    tour.mark("Camel show")
+    expect tour.listed().aboard == 10
+  })
+}
+
+test "a count allows for a show that's earlier on the route only if it starts no later" {
+  play(() => {
+    (alpha_day, to_buy) = each((2, 6), (0, 6), (-1, 0))
+    tour = three_towns(alpha_day: alpha_day)
+    tour.count(10, after: "Camel show")
+    expect tour.aboard_and_to_buy() == (10, to_buy)
+  })
+}
+
+test "a count never allows for a show that's later on the route" {
+  play(() => {
+    tour = three_towns(boulia_day: -4)
+    tour.count(10, after: "Hall show")
+    expect tour.aboard_and_to_buy() == (10, 6)
+  })
+}
+
+test "a count is refused after a show that hasn't begun, is marked or is gone, or after a purchase" {
+  play(() => {
+    tour = three_towns()
+    tour.mark("Hall show")
+    (opened, camel) = (tour.listed().version, tour.key("Camel show"))
+    tour.manager.send(Server.records.buy(tour.batteries, 3, :piece))
+    changed = "The shows have changed. Say again when you counted."
+    (version, after, reason) = each(
+      (opened + 1, tour.key("Pub show"), "Pub show hasn't begun yet."),
+      (opened + 1, tour.key("Hall show"), changed),
+      (opened + 1, ShowKey { ..camel, show_id: 2 }, changed),
+      (opened + 1, ShowKey { ..camel, stop_id: "gone" }, changed),
+      (opened, camel, "bought 3 pieces after you opened this screen."),
+    )
+
+    expect tour.manager.send(
+      Server.records.count(tour.batteries, version, 10, :piece, after)
+    ) fails e and e.message.contains(reason)
+    expect tour.aboard_and_to_buy() == (3, 13) and tour.listed().version == opened + 1
   })
 }
