@@ -55,7 +55,8 @@ test "the server agrees with a plain model of the tour" (seed: u32) with scenari
 
 fn Trial.take_step(edit self, step: Step) {
   // Most steps are about where the troupe is, and a few come from a screen that's behind.
-  at = if @rng.below(5) == 0 or step is :move_stop | :remove_stop | :set_sold {
+  is_elsewhere = @rng.below(if step is :count | :move_show { 2 } else { 5 }) == 0
+  at = if is_elsewhere or step is :move_stop | :remove_stop | :set_sold {
     @rng.below(@model.ahead.size)
   } else {
     0
@@ -192,6 +193,7 @@ fn Trial.compare(edit self) {
   (ahead, stocked) = (@model.ahead, @model.supplies)
   expected = stocked.map(supply => supply.outlooks(ahead))
   expect @manager.send(Server.stops.list()).map(it => it.details) == ahead.map(details_of)
+  expect @manager.send(Server.records.unmarked_shows()) == @model.unmarked()
 
   list = @manager.send(Server.shopping.at_stop(ahead[at].id))
   expect list.lines.map(line => line.outlook) == expected.map(row => row[at])

@@ -1,6 +1,7 @@
 // A slow, plain version of the tour, written from SPEC.md and NOTES.md. It plays one show at a
 // time, and borrows only types from the real code.
 import ./forecast { Outlook, TownShow }
+import ./records { UnmarkedShow }
 import ./route { Show, ShowKey }
 
 pub data PlainShow { show: Show, is_played: Bool = false }
@@ -109,14 +110,28 @@ pub fn PlainSupply.take_back(edit self, number: Int) -> Bool {
   true
 }
 
+pub fn PlainTour.unmarked(self) -> List<UnmarkedShow> {
+  var found = List<UnmarkedShow>()
+  for stop in @ahead {
+    for it in stop.shows {
+      if not it.is_played { found.push(UnmarkedShow { stop_id: stop.id, show: it.show }) }
+    }
+  }
+
+  found
+}
+
 pub fn PlainTour.count(edit self, at: Int, lines_seen: Int, amount: Int, after: ShowKey?) -> Bool {
   if lines_seen != @supplies[at].lines.size { return false }
   var over = List<Text>()
   if after is some(key) {
-    if key.stop_id != @ahead.first()?.id { return false }
-    unplayed = (@ahead.first()?.shows else []).filter(it => not it.is_played)
-    last = unplayed.find_where(it => it.show.id == key.show_id) else return false
-    over = unplayed[..last + 1].map(it => it.show.title)
+    unmarked = @unmarked()
+    last = unmarked.find_where(it => it.stop_id == key.stop_id and it.show.id == key.show_id)
+      else return false
+    starts = unmarked[last].show.date.at(unmarked[last].show.starts)
+    for earlier in unmarked[..last + 1] {
+      if earlier.show.date.at(earlier.show.starts) <= starts { over.push(earlier.show.title) }
+    }
   }
 
   edit supply = @supplies[at]

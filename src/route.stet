@@ -153,6 +153,15 @@ pub fn Route.has_unplayed(self, key: ShowKey) -> Bool {
     and not here.played.has(key.show_id)
 }
 
+// Whether that show is at any stop ahead, and is still to be played.
+pub fn Route.is_unmarked(self, key: ShowKey) -> Bool {
+  @stops.any(stop => {
+    stop.id == key.stop_id
+      and stop.details.shows.any(show => show.id == key.show_id)
+      and not stop.played.has(key.show_id)
+  })
+}
+
 pub fn Route.mark_played(edit self, key: ShowKey) -> Show {
   claim succeeds == (old self).has_unplayed(key)
   claim if succeeds {
@@ -187,9 +196,16 @@ pub fn Route.mark_unplayed(edit self, key: ShowKey) {
 // The unmarked shows at this stop, up to and including one that someone says is over.
 pub fn Route.shows_through(self, over: ShowKey, now: Moment) -> List<ShowKey> {
   claim if succeeds {
-    result.last() == over
-      and result.map(key => key.show_id) == @stops[0].unplayed()[..result.size].map(show => show.id)
-      and every key in result { @has_unplayed(key) }
+    result.last() == over and every key in result { @is_unmarked(key) }
+  }
+
+  claim every at, stop in @stops {
+    every number, show in stop.details.shows {
+      if over == (ShowKey { stop_id: stop.id, show_id: show.id }) {
+        succeeds == (not stop.played.has(show.id) and show.date.at(show.starts) <= now + 14h)
+          and if succeeds { are_those_through(result, @stops, at, number) }
+      }
+    }
   }
 
   shows = @stops.first()?.unplayed() else []
@@ -202,6 +218,20 @@ pub fn Route.shows_through(self, over: ShowKey, now: Moment) -> List<ShowKey> {
   }
 
   shows[..last + 1].map(show => ShowKey { stop_id: @stops[0].id, show_id: show.id })
+}
+
+// Whether `keys` has just the unmarked shows that come no later than the given one, both on the
+// route and by the clock.
+spec fn are_those_through(keys: [ShowKey], stops: [Stop], last_stop: Int, last_show: Int) -> Bool {
+  last = stops[last_stop].details.shows[last_show]
+  every at, stop in stops {
+    every number, show in stop.details.shows {
+      keys.has(ShowKey { stop_id: stop.id, show_id: show.id })
+        == (not stop.played.has(show.id)
+          and (at < last_stop or (at == last_stop and number <= last_show))
+          and (show.date, show.starts) <= (last.date, last.starts))
+    }
+  }
 }
 
 // A show that was left unmarked would leave too much aboard on paper.
