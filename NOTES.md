@@ -5,7 +5,6 @@
 - **Which purchase makes a count stale?** We take it to be one of the supply that's being counted. Buying tape doesn't spoil a count of batteries.
 - **Who says that a show has been played, or that the troupe has moved on?** We treat both as changes to the route, so only a manager does. Dates never do it by themselves.
 - **Do all shows use the same amount?** We assume so, in whole units. Something that's used slowly is best kept in a small unit, such as meters of tape.
-- **What if crew count after a show in a town that the manager hasn't driven on to yet?** The count only asks about the first stop's shows, so that show is taken off again when it's marked, and the list says to buy a share too much. The alternative is to ask about every show whose time has come, at any stop.
 - **May two people have the same name?** We assume so. The history shows each person's present name, so crew who rename themselves "Tour manager" look like one there, though each line still has their own account. The alternative is for names to be unique, or for only a manager to change them.
 
 ## Rules that always hold
@@ -40,7 +39,8 @@ Lists:
 
 Counts and purchases:
 - A count is also refused after any other change to that supply since its screen opened, such as another count or a show. A screen that had fallen behind counts as opened when it was last up to date.
-- If a show at the first stop has begun but isn't marked as played, the count asks whether it came before or after. Coming after a show means coming after the stop's earlier ones too.
+- A count asks about every unmarked show that has begun, at any stop ahead, in route order and with its town. It's refused after a show that hasn't begun, is marked or has been removed.
+- Coming after a show means coming after every unmarked one that's both earlier on the route and starts no later, and after no other. Those leave that supply's lists at once. A count never marks a show or moves the troupe.
 - One count or purchase can be of up to 1,000,000 units, and a show can use up to 100,000.
 - A purchase can be recorded in any town, even one that isn't listed as selling the supply.
 - A purchase can be taken back while it's the supply's latest line. After that, a count puts it right.

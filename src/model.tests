@@ -114,7 +114,9 @@ pub fn PlainTour.unmarked(self) -> List<UnmarkedShow> {
   var found = List<UnmarkedShow>()
   for stop in @ahead {
     for it in stop.shows {
-      if not it.is_played { found.push(UnmarkedShow { stop_id: stop.id, show: it.show }) }
+      if not it.is_played {
+        found.push(UnmarkedShow { stop_id: stop.id, town: stop.town, show: it.show })
+      }
     }
   }
 

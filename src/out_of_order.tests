@@ -3,7 +3,7 @@
 import calls { Edit }
 import test_tabs { css }
 import time
-import server/scenarios { TestClient, kill, start }
+import server/scenarios { TestClient, kill, start, wait }
 import ./account { signed_in }
 import ./main { play }
 import ./progress
@@ -242,5 +242,20 @@ test "a count is refused after a show that hasn't begun, is marked or is gone, o
       Server.records.count(tour.batteries, version, 10, :piece, after)
     ) fails e and e.message.contains(reason)
     expect tour.aboard_and_to_buy() == (3, 13) and tour.listed().version == opened + 1
+  })
+}
+
+test "an open count asks again if the show that it came after is put off" with test_tabs {
+  play(() => {
+    tour = three_towns()
+    tab = tour.manager.open_tab("/")
+    tab.click("Count Batteries")
+    tab.type("How many are aboard?", "10")
+    tab.click("After Camel show in Boulia, Sun Feb 28, 7:30 PM")
+    tour.move_show("Camel show", -1, "21:00")
+    wait(15s)
+    expect not tab.is_checked("After Camel show in Boulia, Sun Feb 28, 9:00 PM")
+    tab.click("Save the count")
+    expect tour.listed().version == 0
   })
 }

@@ -73,13 +73,14 @@ export query news_since(user: User, db: State, id: Text, seen_version: Int) -> T
   }
 }
 
-pub data UnmarkedShow { stop_id: Text, show: Show }
+pub data UnmarkedShow { stop_id: Text, town: Text, show: Show }
 
-// The shows that a count might have been taken after.
+// The shows that a count might have been taken after, in route order. The troupe may be further on
+// than a manager has said, so any stop ahead can have one.
 export query unmarked_shows(user: User, db: State) -> List<UnmarkedShow> {
-  route = db.current_route(user)
-  here = route.stops.first() else return []
-  here.unplayed().map(show => UnmarkedShow { stop_id: here.id, show })
+  db.current_route(user).stops.flat_map(stop => {
+    stop.unplayed().map(show => UnmarkedShow { stop_id: stop.id, town: stop.details.town, show })
+  })
 }
 
 // Crew often count as they pack up, before a manager has marked the show. `after_show` then keeps
@@ -102,6 +103,13 @@ export mutation count(
       and saved.details.unit == unit
       and saved.stock.counted_after.last() == after_show
   }
+
+  // It allows for just the shows that it came after, and never marks one or moves the troupe.
+  claim if succeeds and after_show is some(show) {
+    db.saved_supply(id)?.stock.counted_after == db.current_route(user).shows_through(show, tx.now)
+  }
+
+  claim db.current_route(user) == (old db).current_route(user)
 
   claim if (old db).saved_supply(id) is some(saved)
       and is_allowed(saved, user.id, user.role)

@@ -113,15 +113,15 @@ test "a supply's unit can't change under its history" {
   })
 }
 
-test "a count can only follow a show that has begun at this stop, and then follows the earlier ones too" {
+test "a count can only follow a show that has begun, and then follows the earlier ones too" {
   play(() => {
     tour = on_tour()
     (school, hall) = (tour.show_key("School show"), tour.show_key("Hall show"))
     expect tour.bo.send(Server.records.count(tour.tape, 1, 3, :roll, school)) fails e
       and e.message == "School show hasn't begun yet."
-    wait(96h)
+    wait(27h)
     expect tour.bo.send(Server.records.count(tour.tape, 1, 3, :roll, hall)) fails e
-      and e.kind is :invalid
+      and e.message == "Hall show hasn't begun yet."
     tour.bo.send(Server.records.count(tour.tape, 1, 3, :roll, school))
     tour.play_show("Opening night")
     tour.play_show("School show")

@@ -193,7 +193,7 @@ pub fn Route.mark_unplayed(edit self, key: ShowKey) {
   @stops[0].played.retain(id => id != key.show_id)
 }
 
-// The unmarked shows at this stop, up to and including one that someone says is over.
+// A show that someone says is over, after the unmarked ones that must then be over too.
 pub fn Route.shows_through(self, over: ShowKey, now: Moment) -> List<ShowKey> {
   claim if succeeds {
     result.last() == over and every key in result { @is_unmarked(key) }
@@ -208,16 +208,23 @@ pub fn Route.shows_through(self, over: ShowKey, now: Moment) -> List<ShowKey> {
     }
   }
 
-  shows = @stops.first()?.unplayed() else []
-  last = shows.find_where(show => @stops[0].id == over.stop_id and show.id == over.show_id)
-    else fail calls.invalid("This stop's shows have changed. Say again when you counted.")
+  changed = calls.invalid("The shows have changed. Say again when you counted.")
+  position = @stops.find_where(stop => stop.id == over.stop_id) else fail changed
+  shows = @stops[position].unplayed()
+  index = shows.find_where(show => show.id == over.show_id) else fail changed
+  last = shows[index]
 
   // Show times are local, and no clock is more than 14 hours ahead of UTC.
-  if shows[last].date.at(shows[last].starts) > now + 14h {
-    fail calls.invalid("{shows[last].title} hasn't begun yet.")
-  }
+  if last.date.at(last.starts) > now + 14h { fail calls.invalid("{last.title} hasn't begun yet.") }
 
-  shows[..last + 1].map(show => ShowKey { stop_id: @stops[0].id, show_id: show.id })
+  // The route's order and its dates can disagree.
+  at_earlier_stops = @stops[..position].flat_map(stop => {
+    stop.unplayed()
+      .filter(show => (show.date, show.starts) <= (last.date, last.starts))
+      .map(show => ShowKey { stop_id: stop.id, show_id: show.id })
+  })
+
+  at_earlier_stops + shows[..index + 1].map(show => ShowKey { ..over, show_id: show.id })
 }
 
 // Whether `keys` has just the unmarked shows that come no later than the given one, both on the

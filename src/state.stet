@@ -113,10 +113,10 @@ pub State is saved_state.Stored {
     proved require kept_latest
 
     is_unmarked = history.all_changes(before.history, (_, _, now) => {
-      now?.change is not some(:count(count)) or count.after_shows.all(it => route.has_unplayed(it))
+      now?.change is not some(:count(count)) or count.after_shows.all(it => route.is_unmarked(it))
     })
 
-    kept_unmarked = tx.keeps_rule("a count only follows unmarked shows at this stop", is_unmarked)
+    kept_unmarked = tx.keeps_rule("a count only follows unmarked shows on the route", is_unmarked)
     proved require kept_unmarked
 
     is_marking = history.all_changes(before.history, (key, _, now) => {

@@ -140,16 +140,20 @@ test "only the latest purchase is taken back, and in full" {
     == if amount == 5 { "" } else { rule }
 }
 
-test "a count only follows unmarked shows at this stop" {
-  key = each(
-    unplayed,
-    played,
-    ShowKey { ..unplayed, show_id: 7 },
-    ShowKey { ..unplayed, stop_id: "winton" },
+test "a count only follows unmarked shows on the route" {
+  var before = sample_state()
+  before.route.add("winton", StopDetails { town: "Winton", shows: [show("Matinee", 1, 14)] })
+  (key, is_unmarked) = each(
+    (unplayed, true),
+    (ShowKey { ..played, stop_id: "winton" }, true),
+    (played, false),
+    (ShowKey { ..unplayed, show_id: 7 }, false),
+    (ShowKey { ..unplayed, stop_id: "winton" }, false),
+    (ShowKey { ..unplayed, stop_id: "quilpie" }, false),
   )
   count = Change.count(Count { amount: 3, seen_version: 3, after_shows: [key] })
-  expect refusal("ann", db => force_entry(edit db, "ann", count))
-    == if key == unplayed { "" } else { "a count only follows unmarked shows at this stop" }
+  expect refusal_from(before, "ann", db => force_entry(edit db, "ann", count))
+    == if is_unmarked { "" } else { "a count only follows unmarked shows on the route" }
 }
 
 test "a show takes one share, and only as it's marked" {

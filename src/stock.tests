@@ -6,7 +6,7 @@ import server/scenarios { becomes_true, move_clock, wait }
 import ./main { play }
 import ./model { PlainShow, PlainStop, PlainSupply, PlainTour }
 import ./records
-import ./route { StopDetails }
+import ./route { Show, StopDetails }
 import ./shopping { figures }
 import ./stops
 import ./supplies
@@ -154,7 +154,11 @@ test "a count taken after a show, before it's marked, doesn't lose that show twi
 
     is_after = each(true, false)
     tab.click(
-      if is_after { "After Opening night, Mon Mar 1, 7:00 PM" } else { "Before Opening night" }
+      if is_after {
+        "After Opening night in Longreach, Mon Mar 1, 7:00 PM"
+      } else {
+        "Before Opening night in Longreach"
+      }
     )
     tab.click("Save the count")
     to_buy = if is_after { "Batteries: 29 pieces" } else { "Batteries: 37 pieces" }
@@ -180,7 +184,7 @@ test "a count asks about a show that began while its screen was open" {
     tab.type("How many are aboard?", "12")
     tab.click("Save the count")
     expect tour.supply("Batteries").aboard == 20
-    tab.click("After Opening night, Mon Mar 1, 7:00 PM")
+    tab.click("After Opening night in Longreach, Mon Mar 1, 7:00 PM")
     wait(5s)
     tab.click("Save the count")
     tour.play_show("Opening night")
@@ -234,13 +238,13 @@ test "an amount in bottles isn't saved as milliliters, if the unit changes under
 test "a count after one town's show isn't put down to another's, if the stops are moved" {
   play(() => {
     tour = on_tour()
-    shows = [show("Pub night", 1, 19)]
+    shows = [Show { ..show("Pub night", 1, 20), id: tour.show_key("Opening night").show_id }]
     ilfracombe = tour.manager.send(Server.stops.add(StopDetails { town: "Ilfracombe", shows }))
     wait(13h)
     tab = tour.ann.open_tab("/")
     tab.click("Count Batteries")
     tab.type("How many are aboard?", "12")
-    tab.click("After Opening night, Mon Mar 1, 7:00 PM")
+    tab.click("After Opening night in Longreach, Mon Mar 1, 7:00 PM")
     is_on_its_way = each(true, false)
     if is_on_its_way {
       tab.set_network(:late_request(2s))
@@ -249,9 +253,12 @@ test "a count after one town's show isn't put down to another's, if the stops ar
 
     tour.manager.send(Server.stops.move(ilfracombe, tour.stop("Longreach").id))
     wait(15s)
+
+    // A form that's still open asks again.
     if not is_on_its_way { tab.click("Save the count") }
-    expect tour.supply("Batteries").aboard == 20
+    aboard = if is_on_its_way { 12 } else { 20 }
+    expect tour.supply("Batteries").aboard == aboard
     tour.play_show("Pub night")
-    expect tour.supply("Batteries").aboard == 12
+    expect tour.supply("Batteries").aboard == aboard - 8
   })
 }

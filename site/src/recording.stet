@@ -4,7 +4,7 @@ import icons { Icon }
 import locale
 import widgets/dialog
 import widgets/toasts
-import ../../src/records
+import ../../src/records { UnmarkedShow }
 import ../../src/route { ShowKey }
 import ../../src/stock { Bought, Counted }
 import ../../src/supplies { ListedSupply }
@@ -68,12 +68,8 @@ view CountForm(supply: ListedSupply, on.restart: ListedSupply, on.close) {
   live news = Server.records.news_since(supply.id, supply.version)
   live is_stale = (@news else "") != "" and Server.records.count.pending.is_empty()
 
-  fn save(amount: Counted, stop_id: Text?, show_id: Int?) {
-    after_show = show_id.map(id => ShowKey {
-      stop_id: stop_id else panic("the question names its stop"),
-      show_id: id,
-    })
-
+  fn save(amount: Counted, answer: Text?) {
+    after_show = answer.map(it => show_in(it) else panic("every answer names a show"))
     await Server.records.count(supply.id, supply.version, amount, supply.unit, after_show)
     toasts.show("{supply.name}: counted {supply.unit.amount(amount)}.", kind: :success)
     on.close()
@@ -116,20 +112,29 @@ view WhenCounted() {
   )
 
   if @begun.first() is some(first) {
-    <fieldset name="show_id" key={first.stop_id}>
+    <fieldset name="answer" key={first.stop_id}>
       <legend>"When did you count?"</legend>
-      <input type="hidden" name="stop_id" value={first.stop_id}/>
       <label>
-        <input type="radio" name="show_id" value="" required/>"Before {first.show.title}"
+        <input type="radio" name="answer" value="" required/>
+        "Before {first.show.title} in {first.town}"
       </label>
-      for show in @begun.map(it => it.show) {
+      // The key has the show's time, so that an answer is dropped if its show is put off.
+      for it in @begun key "{answer_for(it)} {it.show.date} {it.show.starts}" {
         <label>
-          <input type="radio" name="show_id" value={show.id} required/>
-          "After {show.title}, {when_text(show)}"
+          <input type="radio" name="answer" value={answer_for(it)} required/>
+          "After {it.show.title} in {it.town}, {when_text(it.show)}"
         </label>
       }
     </fieldset>
   }
+}
+
+// A radio button has one value, and a show's id only tells it from the others at its stop.
+fn answer_for(unmarked: UnmarkedShow) -> Text { "{unmarked.show.id} {unmarked.stop_id}" }
+
+fn show_in(answer: Str) -> ShowKey? {
+  (show_id, stop_id) = answer.cut(' ')
+  ShowKey { stop_id: try stop_id, show_id: try show_id.to_int() }
 }
 
 view PurchaseForm(supply: ListedSupply, suggested: Int?, on.close) {
