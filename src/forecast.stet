@@ -117,10 +117,13 @@ table verdict_for(is_sold: Bool, has_enough: Bool) -> Verdict {
 fn shows_to_supply(stop: Stop, supply: Supply) -> List<Show> {
   claim result == due_at(stop, supply)
 
-  stop.unplayed().filter(show => not supply.stock.counted_after.has(ShowKey {
-    stop_id: stop.id,
-    show_id: show.id,
-  }))
+  // A count can allow for every show of the tour, which is too many to search for each one.
+  counted = supply.stock.counted_after.filter(key => key.stop_id == stop.id).map(key => key.show_id)
+  prove every id: Int {
+    counted.has(id) == supply.stock.counted_after.has(ShowKey { stop_id: stop.id, show_id: id })
+  }
+
+  stop.unplayed().filter(show => not counted.has(show.id))
 }
 
 fn legs_of(route: Route, id: Str, supply: Supply) -> List<Leg> {

@@ -47,7 +47,7 @@ def supply(number):
 
 
 def stop(number, sells):
-    date = str(datetime.date(2027, 3, 1) + datetime.timedelta(days=number))
+    date = str(datetime.date(2020, 3, 1) + datetime.timedelta(days=number))
     shows = [{"id": i, "title": "s" * 60, "date": date, "starts": "19:30"} for i in range(SHOWS)]
     return {"town": f"Town {number}", "note": "n" * 500, "sells": sells, "shows": shows}
 
@@ -66,8 +66,19 @@ def fill():
     call("progress/mark_played", show={"stop_id": stop_ids[0], "show_id": 0})
 
 
-def check():
-    first, last = (STOPS - 1) * SHOWS * PER_SHOW - 1_000_000, SHOWS * PER_SHOW
+def count_late():
+    """Every supply is counted with only the last show to go, and then one is marked and undone."""
+    stops = call("stops/list")
+    over = {"stop_id": stops[-1]["id"], "show_id": SHOWS - 2}
+    for it in call("supplies/list"):
+        seen = {"id": it["id"], "seen_version": it["version"], "unit": "gram"}
+        call("records/count", amount=5, after_show=over, **seen)
+    for path in ("progress/mark_played", "progress/mark_unplayed"):
+        call(path, show={"stop_id": stops[0]["id"], "show_id": 1})
+
+
+def check(first, last):
+    """Takes what there is to buy of each supply, in the first town and the last."""
     began = time.monotonic()
     lines = call("shopping/here")["lines"]
     rows = call("chart/road_ahead")["rows"]
@@ -77,13 +88,15 @@ def check():
     assert amounts == [[first] + [0] * (STOPS - 2) + [last]] * SUPPLIES
 
 
-for is_first_start in (True, False):
+bought = ((STOPS - 1) * SHOWS * PER_SHOW - 1_000_000, SHOWS * PER_SHOW)
+counted = (PER_SHOW - 5, PER_SHOW)
+for change, to_buy in [(fill, bought), (None, bought), (count_late, counted), (None, counted)]:
     server = start()
     try:
         call("account/sign_in", **LOGIN)
-        if is_first_start:
-            fill()
-        check()
+        if change:
+            change()
+        check(*to_buy)
     finally:
         server.kill()
         server.wait()
