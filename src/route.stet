@@ -193,12 +193,13 @@ pub fn Route.mark_unplayed(edit self, key: ShowKey) {
   @stops[0].played.retain(id => id != key.show_id)
 }
 
-// A show that someone says is over, after the unmarked ones that must then be over too.
+// The show that someone says is over, and the unmarked ones that must then be over too.
 pub fn Route.shows_through(self, over: ShowKey, now: Moment) -> List<ShowKey> {
   claim if succeeds {
     result.last() == over and every key in result { @is_unmarked(key) }
   }
 
+  // Any unmarked show that has begun will do, at whichever stop.
   claim every at, stop in @stops {
     every number, show in stop.details.shows {
       if over == (ShowKey { stop_id: stop.id, show_id: show.id }) {
@@ -210,21 +211,55 @@ pub fn Route.shows_through(self, over: ShowKey, now: Moment) -> List<ShowKey> {
 
   changed = calls.invalid("The shows have changed. Say again when you counted.")
   position = @stops.find_where(stop => stop.id == over.stop_id) else fail changed
-  shows = @stops[position].unplayed()
+  shows = @stops[position].details.shows
   index = shows.find_where(show => show.id == over.show_id) else fail changed
+  if @stops[position].played.has(over.show_id) { fail changed }
   last = shows[index]
 
   // Show times are local, and no clock is more than 14 hours ahead of UTC.
   if last.date.at(last.starts) > now + 14h { fail calls.invalid("{last.title} hasn't begun yet.") }
 
-  // The route's order and its dates can disagree.
-  at_earlier_stops = @stops[..position].flat_map(stop => {
-    stop.unplayed()
-      .filter(show => (show.date, show.starts) <= (last.date, last.starts))
-      .map(show => ShowKey { stop_id: stop.id, show_id: show.id })
-  })
+  // The route's order and its dates can disagree, so an earlier stop may have a later show.
+  var keys = List<ShowKey>()
+  for done, stop in @stops[..position] {
+    invariant every key in keys { @is_unmarked(key) }
+    invariant every at, other in @stops {
+      every show in other.details.shows {
+        keys.has(ShowKey { stop_id: other.id, show_id: show.id })
+          == (at < done and other.is_unplayed_by(show, last))
+      }
+    }
 
-  at_earlier_stops + shows[..index + 1].map(show => ShowKey { ..over, show_id: show.id })
+    keys.append(stop.keys_by(last, stop.details.shows.size))
+  }
+
+  keys.append(@stops[position].keys_by(last, index))
+  keys.push(over)
+  prove are_those_through(keys, @stops, position, index)
+  keys
+}
+
+// The unmarked shows among the first `count` that start no later than `last`.
+fn Stop.keys_by(self, last: Show, count: Size) -> List<ShowKey> {
+  require count <= @details.shows.size
+  claim every key in result {
+    key.stop_id == @id
+      and not @played.has(key.show_id)
+      and any show in @details.shows { show.id == key.show_id }
+  }
+
+  claim every number, show in @details.shows {
+    result.has(ShowKey { stop_id: @id, show_id: show.id })
+      == (number < count and @is_unplayed_by(show, last))
+  }
+
+  @details.shows[..count]
+    .filter(show => @is_unplayed_by(show, last))
+    .map(show => ShowKey { stop_id: @id, show_id: show.id })
+}
+
+fn Stop.is_unplayed_by(self, show: Show, last: Show) -> Bool {
+  not @played.has(show.id) and (show.date, show.starts) <= (last.date, last.starts)
 }
 
 // Whether `keys` has just the unmarked shows that come no later than the given one, both on the
