@@ -2,10 +2,8 @@
 
 ## Open questions
 - **Should a show at a stop that the troupe has left be correctable?** We take "any marked show" to mean any on the route, since the stops behind can't be edited at all. A manager has to turn back to the stop first.
-- **Which purchase makes a count stale?** We take it to be one of the supply that's being counted. Buying tape doesn't spoil a count of batteries.
-- **Who says that a show has been played, or that the troupe has moved on?** We treat both as changes to the route, so only a manager does. Dates never do it by themselves.
-- **Do all shows use the same amount?** We assume so, in whole units. Something that's used slowly is best kept in a small unit, such as meters of tape.
-- **May two people have the same name?** We assume so. The history shows each person's present name, so crew who rename themselves "Tour manager" look like one there, though each line still has their own account. The alternative is for names to be unique, or for only a manager to change them.
+- **What about a show that an earlier release left off a list, after an undo or a move to later that day?** Saved data has to open with the same amounts, so it stays off until the supply is next counted, or the show is undone or put off again.
+- **What if crew count after two shows whose dates disagree with the route's order?** No answer allows for both, so one share too many comes off until the next count. That errs toward buying more, and the route warns of the disagreement.
 
 ## Rules that always hold
 Who may see and do what:
@@ -33,21 +31,23 @@ What's aboard:
 ## Other rules
 Lists:
 - Amounts follow the order of the stops, not their dates. The route warns if the two disagree.
+- Every show uses the same amount of a supply, in whole units.
 - A stop's own shows count toward what's bought there. After the last source, the amount covers the rest of the tour.
 - A later stop's list assumes that the earlier lists are bought. A show that goes short isn't made up for later.
 - A supply that has never been counted has nothing aboard, and its line says so.
 
 Counts and purchases:
-- A count is also refused after any other change to that supply since its screen opened, such as another count or a show. A screen that had fallen behind counts as opened when it was last up to date.
+- A count is also refused after any other change to that supply since its screen opened, such as another count or a show. Another supply's changes don't matter. A screen that had fallen behind counts as opened when it was last up to date.
 - A count asks about every unmarked show that has begun, at any stop ahead, in route order and with its town. It's refused after a show that hasn't begun, is marked or has been removed.
 - Coming after a show means coming after every unmarked one that's both earlier on the route and starts no later, and after no other. Those leave that supply's lists at once. A count never marks a show or moves the troupe.
+- An open count asks again if the show that it names is moved to another time, or the first town in its question changes.
 - One count or purchase can be of up to 1,000,000 units, and a show can use up to 100,000.
 - A purchase can be recorded in any town, even one that isn't listed as selling the supply.
 - A purchase can be taken back while it's the supply's latest line. After that, a count puts it right.
 - A supply's screen shows its latest 500 lines. Its unit can't change once it has any, and removing it erases them. A count or a purchase is refused if the unit changed after its screen opened.
 
 The route:
-- The troupe is at the first stop. A show whose date has passed still counts until it's marked as played or removed.
+- The troupe is at the first stop, and dates never move it on. A show whose date has passed still counts until it's marked as played or removed.
 - Marking a show takes its share of every supply, down to nothing. Undoing that leaves as much aboard as if the show had never been marked, unless the supply has been counted since. So what the show took goes first to any later one that went short. A count that had allowed for the undone show stands, and still allows for the others.
 - Moving an unmarked show to any later date or time puts it off. Moving it earlier, or renaming it, changes no amount.
 - A played show can't be removed, and keeps its stop first until the troupe drives on. Its date and time can be corrected, which changes no amount.

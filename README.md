@@ -4,10 +4,10 @@ A touring troupe's supply list that knows which towns sell what, and says how mu
 
 - **To buy** has the shopping list for each stop, shows its working, and names the show where anything will run out.
 - **Ahead** draws every supply along the rest of the route.
-- **Supplies** has what's aboard and its history. Crew record counts and purchases for the supplies that they look after.
+- **Supplies** has what's aboard and its history. Crew record counts and purchases for the supplies that they look after. The history shows each person's present name, and two people may share one.
 - **Route** is where a tour manager enters the stops, their shows and what they sell. The manager marks each show as played, which uses up its share of everything.
 
-Undoing a show always means that it's still to be played, since the app can't tell a real undo from a slip. So if a count already reflects a show that's then undone and marked again, one share too many comes off until the next count. That errs toward buying more.
+Undoing a show always means that it's still to be played, since the app can't tell a real undo from a slip. So if a supply is counted after a show, and that show is undone by a slip and marked again, one share too many comes off until the next count. That errs toward buying more.
 
 ## Starting it
 It's written in Stet. Running it this way, and its tests, need Node 22.15 or later.
@@ -24,12 +24,20 @@ Open http://127.0.0.1:8081 and sign in with those, as the tour manager. The firs
 [NOTES.md](NOTES.md) has the rules.
 
 Proved of the lists, for any route and supply (src/forecast.stet, which rests on src/plan.stet):
-- The amount to buy covers every show before the next stop that sells the supply, less what's aboard. It's never negative, and is nothing where the supply isn't sold. Played shows are left out, and so are those that the supply's latest count came after.
+- The amount to buy covers every show before the next stop that sells the supply, less what's aboard. It's never negative, and is nothing where the supply isn't sold. Played shows are left out, and so are those that the supply's latest count still allows for.
 - A troupe that buys those amounts never runs short once it has reached a town that sells the supply.
 - The show that's named is the first that there isn't enough for. The next source, what's missing at each stop, and whether a line says to buy, that it's short or that there's enough are right too.
 - A stop's list and the chart have each supply once, with those answers for the right stop.
 
-These stop at the server's reply. The page, and the totals in the strip of stops, are only tested. That a count never covers a show that's added after it, or put off to a later day, is checked as each change is saved.
+These stop at the server's reply. The page, and the totals in the strip of stops, are only tested.
+
+Proved of the shows that a count allows for (src/route.stet, src/stock.stet and src/stops.stet):
+- A count after a show allows for that one, and for every unmarked show that's both earlier on the route and starts no later, and for no other. It never changes the route.
+- That show has to be unmarked, at a stop ahead, and to have begun somewhere on Earth, since the server doesn't know the town's time zone. That the page offers just the shows that have begun by its own clock is only tested.
+- The line that an undo adds to a supply's history ends the allowance for that show, and for no other. So the show takes its share when it's next marked.
+- When a stop is edited, a show that's new, or is put off while unmarked, gets an id that no count allows for. Every other show keeps its id. That the edit is then saved with those ids is only tested.
+
+That no supply's count is left covering a show that's been undone, added or put off is checked as each change is saved.
 
 Proved of the route (src/route.stet):
 - Only the first stop has played shows. Each is one of that stop's shows, and is marked once. A stop's shows are in order of time. These are also checked as saved data is read.
@@ -43,7 +51,7 @@ Proved for every mutation, and checked again as each is saved (src/state.stet, w
 - A line of history is never changed, and is only removed along with its supply.
 - Every line raises its supply's version, and a count is only saved if it names the latest version. That the page sends the version from when the count's screen opened is only tested.
 - A purchase is only taken back while it's the latest line, and that takes off what it added.
-- Marking a show takes one share of every supply, or all that's left, or nothing if a count came after it. Nothing else takes a share.
+- Marking a show takes one share of every supply, or all that's left, or nothing if its count still allows for the show. Nothing else takes a share.
 - Undoing a show puts back what it took, less what the shows marked after it went short, for every supply that hasn't been counted since. That the result is always as if the show had never been marked, as after several undos in a row, is only tested.
 - A stop only joins those behind once all its shows are marked.
 
@@ -57,9 +65,10 @@ No proof rules out a panic, as for a number that's too large to hold, and then n
 The compiler checks that no code about the tour looks up an account, which is where email addresses are (package.stet). That no reply gives one away is only tested, by playing a scene with two different addresses.
 
 Everything else is only tested:
+- That a marked show's date and time can be corrected, and that no amount changes.
 - That the other calls work, and are refused when they should be. src/long_tour.tests compares the server with a plain model over long runs of drawn steps, all by a manager.
 - That visitors and people who have left get nothing from any route, and that a leaver looks after nothing.
-- The limit on supplies, their names and units, and that a count can't follow a show that hasn't begun.
+- The limit on supplies, and their names and units.
 - People acting at once, lost replies, crashes and restarts.
 - Everything on the page, but for a proof that a supply's form has a chip for each keeper that it holds.
 
