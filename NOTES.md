@@ -40,6 +40,7 @@ Counts and purchases:
 - A count is also refused after any other change to that supply since its screen opened, such as another count or a show. Another supply's changes don't matter. A screen that had fallen behind counts as opened when it was last up to date.
 - A count asks about every unmarked show that has begun, at any stop ahead, in route order and with its town. It's refused after a show that hasn't begun, is marked or has been removed.
 - Coming after a show means coming after every unmarked one that's both earlier on the route and starts no later, and after no other. Those leave that supply's lists at once. A count never marks a show or moves the troupe.
+- Only a supply's latest count says which shows are allowed for, so a new count corrects a wrong answer.
 - An open count asks again if the show that it names is moved to another time, or the first town in its question changes.
 - One count or purchase can be of up to 1,000,000 units, and a show can use up to 100,000.
 - A purchase can be recorded in any town, even one that isn't listed as selling the supply.
