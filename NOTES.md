@@ -1,29 +1,28 @@
 # Notes
 
 ## Open questions
-- **Should a show at a stop that the troupe has left be correctable?** We take "any marked show" to mean any on the route, since the stops behind can't be edited at all. A manager has to turn back to the stop first.
-- **What about a show that an earlier release left off a list, after an undo or a move to later that day?** Saved data has to open with the same amounts, so it stays off until the supply is next counted, or the show is undone or put off again.
-- **What if crew count after two shows whose dates disagree with the route's order?** No answer allows for both, so one share too many comes off until the next count. That errs toward buying more, and the route warns of the disagreement.
+There are none.
 
 ## Rules that always hold
 Who may see and do what:
 - One server is for one troupe, and people get in by a manager's invitation. Nobody else sees anything.
 - Everyone in the troupe sees the route, the supplies, the shopping lists and the history. Only managers see email addresses.
 - Only a manager changes the route: its stops, their order, their shows, what they sell, and how far the troupe has got.
-- Only a manager adds, edits or removes a supply, or says who looks after it.
+- Only a manager adds, edits or removes a supply, sets its reserve or its pack, or says who looks after it.
 - Crew record counts and purchases only for the supplies that they look after. A manager can for any.
 
 What to buy:
-- The amount to buy covers every show before the next stop that sells the supply, less what's aboard. It's never negative.
+- The amount to buy is the fewest whole packs that, with what's aboard, cover every show before the next stop that sells the supply and leave the reserve. It's nothing if no show needs the supply before then, and is never negative.
 - Nobody is told to buy something in a town that doesn't sell it.
-- A troupe that buys what the lists say never runs short once it has reached a town that sells the supply.
-- The show where a supply runs out is the first one that there isn't enough for.
+- Once it has reached a town that sells a supply, a troupe that buys what the lists say has at least the reserve left after every show.
+- The show where a supply runs out is the first one that there isn't enough for, whatever the reserve.
 - A show that's undone, or put off while unmarked, is covered by every supply's list, whatever was counted before.
 - A show that a count came after takes nothing more from that supply, unless it's undone, or put off while unmarked.
 
 What's aboard:
 - A count is refused if a purchase was saved after its screen opened.
 - What's aboard is never negative, and never changes without a line in the supply's history that says who changed it.
+- Changing a reserve or a pack never changes what's aboard, or any history.
 - Nobody rewrites a supply's history, or records something in another's name.
 - No purchase is lost or saved twice, and no show's share is taken off twice by marking it twice.
 - Only the first stop has played shows, and each of them is one of that stop's shows.
@@ -32,17 +31,28 @@ What's aboard:
 Lists:
 - Amounts follow the order of the stops, not their dates. The route warns if the two disagree.
 - Every show uses the same amount of a supply, in whole units.
-- A stop's own shows count toward what's bought there. After the last source, the amount covers the rest of the tour.
-- A later stop's list assumes that the earlier lists are bought. A show that goes short isn't made up for later.
+- A stop's own shows count toward what's bought there. After the last source, the amount covers the rest of the tour, and still leaves the reserve.
+- A later stop's list assumes that the earlier lists are bought, and allows for what's left of their packs. A show that goes short isn't made up for later.
 - A supply that has never been counted has nothing aboard, and its line says so.
+- The strip of stops warns, under each town, of just the supplies that a show there goes without.
+
+Reserves and packs:
+- A reserve is from 0 to 1,000,000 units, and a pack holds from 1 to 100,000. A pack is called a pack, roll, box, tub, tube, bottle or can. They start at 0 and 1, and can always change.
+- Where the size is over 1, a line gives both the packs and the units to buy, and the chart gives the packs. Otherwise both give just the units.
+- Shows take from the reserve, and it counts as aboard in what's short or spare.
+- A supply dips if there's enough for the shows before the next source, but one of them leaves less than the reserve. Its line names the first such show, and doesn't say that it runs out. Where it isn't sold, it goes under "Dips into the reserve", with how far under it ends that stretch.
+- The chart marks each stop where, buying as listed, a show leaves less than the reserve and none goes without. It says how far under that stop's last show leaves it.
 
 Counts and purchases:
-- A count is also refused after any other change to that supply since its screen opened, such as another count or a show. Another supply's changes don't matter. A screen that had fallen behind counts as opened when it was last up to date.
+- A count is also refused after any other line in that supply's history since its screen opened, such as another count or a show. A new reserve or pack doesn't matter, and nor do another supply's changes. A screen that had fallen behind counts as opened when it was last up to date.
 - A count asks about every unmarked show that has begun, at any stop ahead, in route order and with its town. It's refused after a show that hasn't begun, is marked or has been removed.
 - Coming after a show means coming after every unmarked one that's both earlier on the route and starts no later, and after no other. Those leave that supply's lists at once. A count never marks a show or moves the troupe.
 - Only a supply's latest count says which shows are allowed for, so a new count corrects a wrong answer.
+- A show that an earlier release left off a list, after an undo or a move to later that day, stays off until the supply is next counted, or the show is undone or put off again.
 - An open count asks again if the show that it names is moved to another time, or the first town in its question changes.
-- One count or purchase can be of up to 1,000,000 units, and a show can use up to 100,000.
+- Where a pack holds more than 1, a count or a purchase takes full packs and loose units, and saves their total. Either may be blank, but not both, and neither may be negative. The loose units may come to more than a pack.
+- An open screen keeps the pack size that it opened with, and "Count again" opens it afresh. A purchase that's opened from the shopping list suggests the list's packs.
+- One count or purchase can be of up to 1,000,000 units in all, and a show can use up to 100,000.
 - A purchase can be recorded in any town, even one that isn't listed as selling the supply.
 - A purchase can be taken back while it's the supply's latest line. After that, a count puts it right.
 - A supply's screen shows its latest 500 lines. Its unit can't change once it has any, and removing it erases them. A count or a purchase is refused if the unit changed after its screen opened.
@@ -51,7 +61,7 @@ The route:
 - The troupe is at the first stop, and dates never move it on. A show whose date has passed still counts until it's marked as played or removed.
 - Marking a show takes its share of every supply, down to nothing. Undoing that leaves as much aboard as if the show had never been marked, unless the supply has been counted since. So what the show took goes first to any later one that went short. A count that had allowed for the undone show stands, and still allows for the others.
 - Moving an unmarked show to any later date or time puts it off. Moving it earlier, or renaming it, changes no amount.
-- A played show can't be removed, and keeps its stop first until the troupe drives on. Its date and time can be corrected, which changes no amount.
+- A played show can't be removed, and keeps its stop first until the troupe drives on. Its date and time can be corrected, which changes no amount. The stops behind can't be edited, so to correct a show there, a manager has to turn back first.
 - The troupe drives on only when all the stop's shows are marked. It can turn back while none is marked at the next stop, unless there are already 100 stops ahead.
 - Clearing the route removes the stops ahead and behind, and keeps the supplies.
 

@@ -9,6 +9,8 @@ A touring troupe's supply list that knows which towns sell what, and says how mu
 
 Undoing a show always means that it's still to be played, since the app can't tell a real undo from a slip. So if a supply is counted after a show, and that show is undone by a slip and marked again, one share too many comes off until the next count. That errs toward buying more.
 
+If crew count after two shows whose dates disagree with the route's order, no answer to "When did you count?" allows for both. So one share too many comes off until the next count. That also errs toward buying more, and the route warns when a stop's dates come before an earlier stop's.
+
 ## Starting it
 It's written in Stet. Running it this way, and its tests, need Node 22.15 or later.
 
