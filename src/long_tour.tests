@@ -206,7 +206,7 @@ fn Trial.compare(edit self) {
 
   for i, waypoint in list.waypoints {
     expect waypoint.to_buy == expected.count(row => row[i].verdict is :buy)
-    expect waypoint.short == expected.count(row => row[i].verdict is :short)
+    expect waypoint.short == expected.count(row => row[i].missing > 0)
   }
 
   expect @manager.send(Server.chart.road_ahead()).rows.map(row => row.cells)

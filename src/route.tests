@@ -14,7 +14,7 @@ test "crew read the route, but get no way to change it" {
     expect tab.texts(css(".stop h2")) == ["Longreach", "Windorah", "Birdsville", "Boulia", "Winton"]
     expect tab.texts(css(".stop-name p"))[..2] == ["2 shows, Mar 1 to Mar 2", "1 show, Mar 4"]
     expect tab.texts(css(".sells span"))
-      == ["Batteries", "Tape", "Nothing to buy here", "Tape", "Batteries", "Makeup", "Tape"]
+      == ["Batteries", "Tape", "Nothing is sold here", "Tape", "Batteries", "Makeup", "Tape"]
     expect not tab.is_visible("Add a stop") and not tab.is_visible("Edit Boulia")
     for address in ["/route/new", "/route/{tour.stop("Boulia").id}"] {
       tab.visit(address)

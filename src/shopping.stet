@@ -9,7 +9,8 @@ import ./supply { Supply }
 
 pub data Line { supply: ListedSupply, outlook: Outlook }
 
-// A stop in the strip that leads to the other lists. It counts supplies.
+// A stop in the strip that leads to the other lists. It counts supplies, and `short` has those
+// that a show at this stop goes without.
 pub data Waypoint { key id: Text, town: Text, to_buy: Int = 0, short: Int = 0 }
 
 pub data ShoppingList {
@@ -59,7 +60,7 @@ export query at_stop(user: User, db: State, id: Text) -> ShoppingList {
 
     for at, outlook in outlooks {
       if outlook.verdict is :buy { waypoints[at].to_buy += 1 }
-      if outlook.verdict is :short { waypoints[at].short += 1 }
+      if outlook.missing > 0 { waypoints[at].short += 1 }
     }
   }
 

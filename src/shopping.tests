@@ -32,9 +32,11 @@ test "the first screen says what to buy, and names the show where each supply wo
       "Without it, runs out at Hall show in Windorah, Thu Mar 4, 7:00 PM",
       "Runs out at Pub show in Birdsville, Sat Mar 6, 8:00 PM",
     ]
-    expect tab.texts(css(".strip small")) == [
-      "1 to buy", "1 will run out", "1 will run out", "1 to buy", "1 will run out", "2 to buy",
-      "1 to buy",
+
+    // The makeup lasts until Birdsville, so the towns before it have no warning.
+    expect tab.texts(css(".strip b, .strip small")) == [
+      "Longreach", "1 to buy", "Windorah", "Birdsville", "1 to buy", "1 will run out", "Boulia",
+      "2 to buy", "Winton", "1 to buy",
     ]
   })
 }

@@ -123,7 +123,7 @@ view StopSummary(stop: ListedStop, route: [ListedStop], may_edit: Bool) {
     </div>
     <div class="row tight sells">
       for name in stop.supply_names { <span class="badge">{name}</span> }
-      if stop.supply_names.is_empty() { <span class="muted">"Nothing to buy here"</span> }
+      if stop.supply_names.is_empty() { <span class="muted">"Nothing is sold here"</span> }
     </div>
     if may_edit {
       <a class="button ghost icon" href="/route/{stop.id}" aria-label="Edit {stop.details.town}">
