@@ -46,6 +46,7 @@ pub fn State.remove_supply(edit self, tx: Tx, id: Str) {
 
 // For claims, which can't call `get`.
 pub spec fn State.saved_supply(self, id: Str) -> Supply? { @supplies.row(id) }
+pub spec fn State.saved_entry(self, key: (Text, Int)) -> Entry? { @history.row(key) }
 
 // ## Counts and purchases
 

@@ -3,7 +3,7 @@ import calls { Edit, Seen }
 import fields
 import unicode
 import server/backend { Tx, User }
-import ../share/units { Unit }
+import ../share/units { PackName, Unit }
 import ./forecast { TownShow }
 import ./people
 import ./route { Route }
@@ -18,6 +18,9 @@ pub data ListedSupply {
   name: Text,
   unit: Unit,
   per_show: Int,
+  reserve: Int,
+  pack_size: Int,
+  pack_name: PackName,
   keepers: List<Text>,
   aboard: Int,
   version: Int,
@@ -41,6 +44,9 @@ pub fn listed(user: User, db: State, route: Route, id: Str, saved: Supply) -> Li
     name: saved.details.name,
     unit: saved.details.unit,
     per_show: saved.details.per_show,
+    reserve: saved.details.reserve,
+    pack_size: saved.details.pack_size,
+    pack_name: saved.details.pack_name,
     keepers: saved.details.keeper_ids.map(keeper_id => db.name_of(user, keeper_id)),
     aboard: saved.stock.aboard,
     version: saved.stock.version,
@@ -85,6 +91,13 @@ export mutation update(
   id: Text,
   change: Edit<SupplyDetails>,
 ) -> SupplyDetails {
+  // No edit changes what's aboard or any history. The version stays too, so no count goes stale.
+  claim every other: Text {
+    db.saved_supply(other)?.stock == (old db).saved_supply(other)?.stock
+  }
+
+  claim every key: (Text, Int) { db.saved_entry(key) == (old db).saved_entry(key) }
+
   state.check_may_edit_supplies(tx.role)
   saved = db.supply(user, id)
   details = change.over(saved.details)

@@ -6,7 +6,7 @@ import text_search
 import widgets/combobox { Option }
 import widgets/dialog
 import widgets/toasts
-import ../../share/units { Unit }
+import ../../share/units { PackName, Unit }
 import ../../src/people { Person }
 import ../../src/supplies
 import ../../src/supply { SupplyDetails }
@@ -96,6 +96,21 @@ view SupplyFields(edit supply: Draft<SupplyDetails>, everyone: [Person]) {
   </div>
   <small class="muted">
     "If a roll lasts several shows, count it in something smaller, such as meters."
+  </small>
+  <div class="columns">
+    <Field label="Reserve" inputmode="numeric" value={edit @supply.reserve} required/>
+    <Field label="Pack size" inputmode="numeric" value={edit @supply.pack_size} required/>
+    <label>
+      "Pack's name"
+      <select value={edit @supply.pack_name}>
+        for pack_name in PackName.all {
+          <option value={pack_name.name}>{pack_name.word.one}</option>
+        }
+      </select>
+    </label>
+  </div>
+  <small class="muted">
+    "Give the reserve and the size in {@supply.unit.value()?.many else "units"}. The lists buy whole packs, and enough to leave the reserve after every show."
   </small>
   <KeeperPicker keeper_ids={edit @supply.keeper_ids} everyone={everyone}/>
 }

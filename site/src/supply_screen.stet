@@ -38,6 +38,8 @@ view SupplyScreen(id: Text) at "/supplies/{id}" in Shell {
     <div>
       <dt>"Enough for"</dt><dd>{(@supply.aboard / @supply.per_show).with_noun("show", "shows")}</dd>
     </div>
+    <div><dt>"Reserve"</dt><dd>{@supply.unit.amount(@supply.reserve)}</dd></div>
+    <div><dt>"Bought in"</dt><dd>{packs_text(@supply)}</dd></div>
     <div><dt>"Last counted"</dt><dd><LastCounted supply={@supply}/></dd></div>
   </dl>
   <section>
@@ -45,6 +47,12 @@ view SupplyScreen(id: Text) at "/supplies/{id}" in Shell {
     <History supply={@supply} lines={@history}/>
   </section>
   <RecordDialog recording={edit @recording}/>
+}
+
+// As in "rolls of 50".
+fn packs_text(supply: ListedSupply) -> Text {
+  if supply.pack_size == 1 { return "single {supply.unit.many}" }
+  "{supply.pack_name.word.many} of {supply.pack_size.with_commas()}"
 }
 
 pub view LastCounted(supply: ListedSupply) {

@@ -1,0 +1,113 @@
+// Batteries are used at 8 a show, with a reserve of 8, in packs of 24. Ann looks after them. The
+// stops are Alpha (2 shows), Boulia (2), Camooweal (1) and Dajarra (1), and only Alpha and
+// Camooweal sell batteries. Each show is on a day of its own, from Monday, March 1, 2027.
+import calls { Edit }
+import test_tabs { BrowserTab, css }
+import server/scenarios { TestClient, kill, start, wait }
+import ./account { signed_in }
+import ./main { play }
+import ./people { invited }
+import ./records
+import ./route { StopDetails }
+import ./stops
+import ./supplies
+import ./supply { SupplyDetails }
+import ./troupe { show }
+
+with scenarios, test_tabs
+
+data Tour { manager: TestClient, ann: TestClient, batteries: Text, stop_ids: Map<Text, Text> }
+
+fn touring(aboard: Int, sources: [Str] = ["Alpha", "Camooweal"]) -> Tour {
+  (manager, (ann, ann_id)) = (signed_in("manager"), invited("Ann"))
+  batteries = manager.send(Server.supplies.add(SupplyDetails {
+    name: "Batteries",
+    per_show: 8,
+    keeper_ids: [ann_id],
+    reserve: 8,
+    pack_size: 24,
+  }))
+
+  var stop_ids = Map<Text, Text>(), day = 1
+  for (town, count) in [("Alpha", 2), ("Boulia", 2), ("Camooweal", 1), ("Dajarra", 1)] {
+    shows = List.filled_by(count, i => show("Show {i + 1}", day + i, 19))
+    sells: List<Text> = if sources.has(town) { [copy batteries] } else { [] }
+    stop_ids[town] = manager.send(Server.stops.add(StopDetails { town, sells, shows }))
+    day += count
+  }
+
+  ann.send(Server.records.count(batteries, 0, aboard, :piece))
+  Tour { manager, ann, batteries, stop_ids }
+}
+
+fn Tour.listed(self) -> supplies.ListedSupply { @ann.send(Server.supplies.one(@batteries)) }
+
+// The manager's screen has just opened, whoever sends the change.
+fn Tour.set_pack(self, by: TestClient, reserve: Int, pack_size: Int) {
+  seen = @manager.send(Server.supplies.to_edit(@batteries))
+  change = Edit.of(seen, SupplyDetails { ..seen, reserve, pack_size })
+  _ = by.send(Server.supplies.update(@batteries, change))
+}
+
+// ## Settings
+
+test "a manager sets a reserve and a pack, which last through a restart and leave the history alone" {
+  play(() => {
+    tour = touring(10)
+    history = tour.ann.send(Server.records.history(tour.batteries))
+    tab = tour.manager.open_tab("/supplies/{tour.batteries}/edit")
+    expect tab.texts(css("option"))[13..] == ["pack", "roll", "box", "tub", "tube", "bottle", "can"]
+    tab.type("Reserve", "1000000")
+    tab.type("Pack size", "100000")
+    tab.type("Pack's name", "box")
+    tab.click("Save")
+    kill()
+    start([])
+    expect tour.ann.open_tab("/supplies/{tour.batteries}").texts(css(".stats dd"))[..5]
+      == ["10 pieces", "8 pieces", "1 show", "1,000,000 pieces", "boxes of 100,000"]
+    expect tour.ann.send(Server.records.history(tour.batteries)) == history
+  })
+}
+
+test "a new supply starts with no reserve, and is bought singly" {
+  play(() => {
+    tab = signed_in("manager").open_tab("/supplies/new")
+    tab.type("Name", "Gels")
+    tab.type("Used at each show", "2")
+    tab.click("Add to the list")
+    tab.click("Gels")
+    expect tab.texts(css(".stats dd"))[3..5] == ["0 pieces", "single pieces"]
+  })
+}
+
+test "a keeper can't change the reserve or the pack" {
+  play(() => {
+    tour = touring(10)
+    (reserve, pack_size) = each((0, 24), (8, 12))
+    expect tour.set_pack(tour.ann, reserve, pack_size) fails e and e.kind is :forbidden
+    expect (tour.listed().reserve, tour.listed().pack_size) == (8, 24)
+  })
+}
+
+test "a reserve or a size that's out of range is refused, by the form and by the server" {
+  play(() => {
+    tour = touring(10)
+    (label, field, typed, reason) = each(
+      ("Reserve", "reserve", "-1", "Enter a whole number from 0 to 1,000,000."),
+      ("Reserve", "reserve", "1000001", "Enter a whole number from 0 to 1,000,000."),
+      ("Pack size", "pack_size", "0", "Enter a whole number from 1 to 100,000."),
+      ("Pack size", "pack_size", "2.5", "Enter a whole number."),
+      ("Pack size", "pack_size", "100001", "Enter a whole number from 1 to 100,000."),
+    )
+
+    tab = tour.manager.open_tab("/supplies/{tour.batteries}/edit")
+    tab.type(label, typed)
+    tab.click("Save")
+    expect tab.texts(css(".field-error")) == [reason]
+    expect (tour.listed().reserve, tour.listed().pack_size) == (8, 24)
+
+    adding = `{"details": {"name": "Gels", "per_show": 1, "FIELD": VALUE}}`.replace("FIELD", field)
+    expect tour.manager.post("/_calls/supplies/add", adding.replace("VALUE", typed)).status() == 400
+    expect tour.manager.post("/_calls/supplies/add", adding.replace("VALUE", "1")).status() == 200
+  })
+}
