@@ -14,6 +14,7 @@
   /* These are the colors of outback road signs, which are the same by day and by night. */
   --sign-yellow: #f6c445;
   --sign-red: #b3261e;
+  --sign-pale: #fbe4d5;
   --sign-green: #1f6b46;
   --sign-ink: #2a1c0e;
   --road: light-dark(#d9b48f, #6b4d36);

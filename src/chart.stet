@@ -6,7 +6,7 @@ import ./state { State }
 
 pub data ChartStop { key id: Text, town: Text, shows: Int }
 
-pub data Cell { is_sold: Bool, to_buy: Int, missing: Int }
+pub data Cell { is_sold: Bool, to_buy: Int, missing: Int, under: Int }
 
 // It has a cell for each stop.
 pub data ChartRow { key id: Text, name: Text, aboard: Text, cells: List<Cell> }
@@ -21,8 +21,12 @@ export query road_ahead(user: User, db: State) -> Chart {
   claim succeeds and result.rows.map(row => row.id) == db.all_supplies(user).keys()
   claim succeeds and every row in result.rows {
     db.all_supplies(user).get(row.id) is some(saved)
-      and row.cells == forecast.outlooks(db.current_route(user), row.id, saved)
-        .map(it => Cell { is_sold: it.is_sold, to_buy: it.to_buy, missing: it.missing })
+      and row.cells == forecast.outlooks(db.current_route(user), row.id, saved).map(it => Cell {
+        is_sold: it.is_sold,
+        to_buy: it.to_buy,
+        missing: it.missing,
+        under: it.under,
+      })
   }
 
   route = db.current_route(user)
@@ -36,8 +40,12 @@ export query road_ahead(user: User, db: State) -> Chart {
     id,
     name: saved.details.name,
     aboard: saved.details.unit.amount(saved.stock.aboard),
-    cells: forecast.outlooks(route, id, saved)
-      .map(it => Cell { is_sold: it.is_sold, to_buy: it.to_buy, missing: it.missing }),
+    cells: forecast.outlooks(route, id, saved).map(it => Cell {
+      is_sold: it.is_sold,
+      to_buy: it.to_buy,
+      missing: it.missing,
+      under: it.under,
+    }),
   })
 
   Chart { stops, rows }

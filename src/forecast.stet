@@ -5,8 +5,9 @@ import ./supply { Supply }
 
 pub data TownShow { town: Text, show: Show }
 
-// `short` means that it runs out before the next source, and can't be bought at this stop.
-pub type Verdict = buy | short | enough
+// `short` means that it runs out before the next source, and `dips` that it only dips into the
+// reserve. Both mean that it can't be bought at this stop.
+pub type Verdict = buy | short | dips | enough
 
 // How one supply stands at one stop, if the lists for the earlier stops are followed.
 pub data Outlook {
@@ -17,8 +18,10 @@ pub data Outlook {
   shows: Int,    // from here until the next source
   needed: Int,   // by those shows
   missing: Int,  // at this stop's own shows
+  under: Int,    // the reserve after those, unless one goes without
   next_source: Text?,
   runs_out: TownShow?,  // if nothing is bought from here on
+  dips_at: TownShow?,   // if nothing is bought here, and it does last until the next source
 }
 
 // Has an item for each stop.
@@ -37,8 +40,15 @@ pub fn outlooks(route: Route, id: Str, supply: Supply) -> List<Outlook> {
     outlook.missing == 0 or every earlier in 0..=at { not result[earlier].is_sold }
   }
 
+  // Nor does any leave less than the reserve. A stop's last show is the one that leaves the least.
+  claim every at, outlook in result {
+    due_at(route.stops[at], supply).is_empty()
+      or left_after(outlook, route.stops[at], supply) >= supply.details.reserve
+      or every earlier in 0..=at { not result[earlier].is_sold }
+  }
+
   legs = legs_of(route, id, supply)
-  visits = plan.visits(legs, supply.details.per_show, supply.stock.aboard)
+  visits = plan.visits(legs, supply.details.per_show, supply.stock.aboard, supply.details.reserve)
   List.filled_by(visits.size, at => outlook_at(route, id, supply, legs, at, visits[at]))
 }
 
@@ -52,8 +62,13 @@ fn outlook_at(
 ) -> Outlook {
   proved require are_legs_of(legs, route.stops, id, supply) and at < legs.size
   proved require visit.to_buy
-    == if legs[at].sells {
-      max(0, supply.details.per_show * plan.shows_to_cover(legs, at) - visit.aboard)
+    == if legs[at].sells and plan.shows_to_cover(legs, at) > 0 {
+      max(
+        0,
+        supply.details.per_show * plan.shows_to_cover(legs, at)
+          + supply.details.reserve
+          - visit.aboard,
+      )
     } else {
       0
     }
@@ -63,22 +78,31 @@ fn outlook_at(
 
   // A shortage is never a surprise: the list says that it's coming, and names a show.
   claim if result.missing > 0 { result.verdict is :short }
-  claim result.verdict is :enough or result.runs_out is not none
+  claim if result.under > 0 { result.verdict is :short | :dips }
+  claim result.verdict is :enough or result.runs_out is not none or result.dips_at is not none
 
   (per_show, shows) = (supply.details.per_show, plan.shows_to_cover(legs, at))
   (needed, source) = (Int(shows) * per_show, plan.first_source(legs, at + 1))
   prove source == next_source(route.stops, id, at)
   proof shows_add_up(legs, route.stops, id, supply, at, source)
+  reserve = supply.details.reserve
+  dips = shows > 0 and needed <= visit.aboard < needed + reserve
+  left = Int(visit.aboard) + visit.to_buy - Int(legs[at].shows) * per_show
+
+  // The first show to leave less than the reserve is the first that the rest isn't enough for.
+  above_reserve = max(0, visit.aboard - reserve)
   Outlook {
-    verdict: verdict_for(is_sold: legs[at].sells, has_enough: visit.aboard >= needed),
+    verdict: verdict_for(is_sold: legs[at].sells, has_enough: visit.aboard >= needed, dips: dips),
     is_sold: legs[at].sells,
     aboard: visit.aboard,
     to_buy: visit.to_buy,
     shows,
     needed,
-    missing: max(0, Int(legs[at].shows) * per_show - visit.aboard - visit.to_buy),
+    missing: max(0, -left),
+    under: if legs[at].shows > 0 and 0 <= left < reserve { reserve - left } else { 0 },
     next_source: route.stops.get(source)?.details.town,
     runs_out: first_short(route, id, supply, legs, at, visit.aboard),
+    dips_at: if dips { first_short(route, id, supply, legs, at, above_reserve) } else { none },
   }
 }
 
@@ -107,10 +131,11 @@ fn first_short(
   TownShow { town: stop.details.town, show: shows_to_supply(stop, supply)[position.show] }
 }
 
-table verdict_for(is_sold: Bool, has_enough: Bool) -> Verdict {
-  _     | true  => :enough
-  true  | false => :buy
-  false | false => :short
+table verdict_for(is_sold: Bool, has_enough: Bool, dips: Bool) -> Verdict {
+  _     | true  | false => :enough
+  true  | _     | _     => :buy
+  false | false | _     => :short
+  false | true  | true  => :dips
 }
 
 // A show that a count has already allowed for needs nothing more, though it isn't marked as played.
@@ -141,16 +166,27 @@ fn legs_of(route: Route, id: Str, supply: Supply) -> List<Leg> {
 // Whether an outlook is right for the stop `at`, given what the troupe has aboard there.
 spec fn is_right(outlook: Outlook, stops: [Stop], at: Int, id: Str, supply: Supply) -> Bool {
   next = next_source(stops, id, at)
+  (reserve, left) = (supply.details.reserve, left_after(outlook, stops[at], supply))
+  dips = outlook.shows > 0 and 0 <= outlook.aboard - outlook.needed < reserve
   outlook.is_sold == stops[at].details.sells.has(id)
     and outlook.next_source == stops.get(next)?.details.town
     and outlook.shows == due_in(stops[at..next], supply)
     and outlook.needed == outlook.shows * supply.details.per_show
     and outlook.to_buy
-      == (if outlook.is_sold { max(0, outlook.needed - outlook.aboard) } else { 0 })
-    and outlook.missing == max(0, -left_after(outlook, stops[at], supply))
+      == (if outlook.is_sold and outlook.shows > 0 {
+        max(0, outlook.needed + reserve - outlook.aboard)
+      } else {
+        0
+      })
+    and outlook.missing == max(0, -left)
+    and outlook.under
+      == (if due_at(stops[at], supply).is_empty() or left < 0 { 0 } else { max(0, reserve - left) })
     and (outlook.verdict is :buy) == (outlook.to_buy > 0)
     and (outlook.verdict is :short) == (outlook.aboard + outlook.to_buy < outlook.needed)
+    and (outlook.verdict is :dips) == (dips and not outlook.is_sold)
     and is_first_short(outlook.runs_out, stops, at, supply, outlook.aboard)
+    and (outlook.dips_at is not none) == dips
+    and if outlook.dips_at is some(found) { is_first_dip(found, stops, at, supply, outlook.aboard) }
 }
 
 // It's negative if the stop's shows go short.
@@ -194,6 +230,26 @@ spec fn is_first_short(
       short.town == stops[at].details.town
         and short.show == show
         and per_show * earlier <= aboard < per_show * (earlier + 1)
+    }
+  }
+}
+
+// Whether `found` is the first show that leaves less than the reserve, from the stop `from` on.
+spec fn is_first_dip(
+  found: TownShow,
+  stops: [Stop],
+  from: Int,
+  supply: Supply,
+  aboard: Int,
+) -> Bool {
+  (per_show, reserve) = (supply.details.per_show, supply.details.reserve)
+  any at in from..stops.size {
+    any number, show in due_at(stops[at], supply) {
+      earlier = due_in(stops[from..at], supply) + number
+      found.town == stops[at].details.town
+        and found.show == show
+        and aboard - per_show * (earlier + 1) < reserve
+        and (earlier == 0 or aboard - per_show * earlier >= reserve)
     }
   }
 }

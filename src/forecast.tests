@@ -14,14 +14,16 @@ data DrawnStop { sells_tape: Bool, sells_glue: Bool, shows: DrawnShows }
 type DrawnTour = List<DrawnStop> where it.size <= 8
 type Share = Int where 1 <= it <= 4
 type Aboard = Int where 0 <= it <= 30
+type Kept = Int where 0 <= it <= 9
 
 test "any tour's outlooks agree with playing it one show at a time" (
   tour: DrawnTour,
   per_show: Share,
   aboard: Aboard,
+  reserve: Kept,
 ) {
   var route = Route(), stops = List<PlainStop>()
-  var stock = Stock { aboard }, plain = PlainSupply { id: "tape", per_show, aboard }
+  var stock = Stock { aboard }, plain = PlainSupply { id: "tape", per_show, reserve, aboard }
   for at, drawn in tour {
     var stop = PlainStop { id: "{at}", town: "Town {at}", sells: [], shows: [] }
     if drawn.sells_glue { stop.sells.push("glue") }
@@ -45,7 +47,7 @@ test "any tour's outlooks agree with playing it one show at a time" (
     stops.push(stop)
   }
 
-  tape = Supply { details: SupplyDetails { name: "Tape", per_show }, stock }
+  tape = Supply { details: SupplyDetails { name: "Tape", per_show, reserve }, stock }
   expected = plain.outlooks(stops)
   expect outlooks(route, "tape", tape) == expected
   expect runs_out(route, "tape", tape) == expected.first()?.runs_out

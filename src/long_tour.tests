@@ -31,6 +31,7 @@ table Step    | weight: Int {
   move_show   | 6
   set_sold    | 2
   set_share   | 1
+  set_pack    | 3
   swap_supply | 1
   restart     | 1
 }
@@ -130,6 +131,12 @@ fn Trial.take_step(edit self, step: Step) {
       _ = @manager.send(Server.supplies.update(supply.id, change))
       @model.supplies[which].per_show = amount + 1
     }
+    :set_pack => {
+      seen = @manager.send(Server.supplies.to_edit(supply.id))
+      change = Edit.of(seen, SupplyDetails { ..seen, reserve: amount })
+      _ = @manager.send(Server.supplies.update(supply.id, change))
+      @model.supplies[which].reserve = amount
+    }
     :swap_supply => {
       seen = Seen.of(@manager.send(Server.supplies.to_edit(supply.id)))
       @try_call(Server.supplies.remove(supply.id, seen), @model.remove_supply(which))
@@ -214,6 +221,7 @@ fn Trial.compare(edit self) {
       is_sold: it.is_sold,
       to_buy: it.to_buy,
       missing: it.missing,
+      under: it.under,
     }))
 
   history = @manager.send(Server.records.history(stocked[which].id)).reversed()

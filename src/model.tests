@@ -11,6 +11,7 @@ pub data PlainStop { id: Text, town: Text, sells: List<Text>, shows: List<PlainS
 pub data PlainSupply {
   id: Text,
   per_show: Int,
+  reserve: Int = 0,
   aboard: Int = 0,
   counted_after: List<Text> = [],
   counted: Int = 0,
@@ -36,17 +37,23 @@ pub fn PlainSupply.outlooks(self, stops: [PlainStop]) -> List<Outlook> {
   var found = List<Outlook>(), aboard = @aboard
   for at, stop in stops {
     var outlook = @look_ahead(stops[at..], aboard)
-    while outlook.is_sold and aboard < outlook.needed {
+    while outlook.is_sold and outlook.shows > 0 and aboard - outlook.needed < @reserve {
       outlook.verdict = :buy
       outlook.to_buy += 1
       aboard += 1
     }
 
+    if not outlook.is_sold and outlook.dips_at is not none { outlook.verdict = :dips }
     if aboard < outlook.needed { outlook.verdict = :short }
-    for _ in 0..@due_at(stop).size * @per_show {
-      if aboard > 0 { aboard -= 1 } else { outlook.missing += 1 }
+    for _ in @due_at(stop) {
+      for _ in 0..@per_show {
+        if aboard > 0 { aboard -= 1 } else { outlook.missing += 1 }
+      }
+
+      if aboard < @reserve { outlook.under = @reserve - aboard }
     }
 
+    if outlook.missing > 0 { outlook.under = 0 }
     found.push(outlook)
   }
 
@@ -58,12 +65,16 @@ fn PlainSupply.look_ahead(self, stops: [PlainStop], aboard: Int) -> Outlook {
   var shows = 0, left = aboard
   var next_source: Text? = none
   var runs_out: TownShow? = none
+  var dips_at: TownShow? = none
   for at, stop in stops {
     if at > 0 and next_source is none and stop.sells.has(@id) { next_source = stop.town }
     for show in @due_at(stop) {
       if next_source is none { shows += 1 }
       left -= @per_show
       if left < 0 and runs_out is none { runs_out = TownShow { town: stop.town, show } }
+      if next_source is not none { continue }
+      if left < @reserve and dips_at is none { dips_at = TownShow { town: stop.town, show } }
+      if left < 0 { dips_at = none }
     }
   }
 
@@ -75,8 +86,10 @@ fn PlainSupply.look_ahead(self, stops: [PlainStop], aboard: Int) -> Outlook {
     shows,
     needed: shows * @per_show,
     missing: 0,
+    under: 0,
     next_source,
     runs_out,
+    dips_at,
   }
 }
 

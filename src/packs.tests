@@ -7,8 +7,9 @@ import server/scenarios { TestClient, kill, start, wait }
 import ./account { signed_in }
 import ./main { play }
 import ./people { invited }
+import ./progress
 import ./records
-import ./route { StopDetails }
+import ./route { ShowKey, StopDetails }
 import ./stops
 import ./supplies
 import ./supply { SupplyDetails }
@@ -48,6 +49,21 @@ fn Tour.set_pack(self, by: TestClient, reserve: Int, pack_size: Int) {
   change = Edit.of(seen, SupplyDetails { ..seen, reserve, pack_size })
   _ = by.send(Server.supplies.update(@batteries, change))
 }
+
+fn Tour.show_keys(self) -> List<ShowKey> {
+  @ann.send(Server.records.unmarked_shows())
+    .map(it => ShowKey { stop_id: it.stop_id, show_id: it.show.id })
+}
+
+// The batteries' line at a stop: its heading, its figure, its working and any warning.
+fn Tour.line(self, town: Str) -> List<Text> {
+  tab = @ann.open_tab("/stops/{@stop_ids[town]}")
+  tab.texts(css(".lists > div:has(.lines) h2, .lines p"))
+}
+
+fn Tour.chart(self) -> List<Text> { @ann.open_tab("/ahead").texts(css(".road")) }
+
+const dry = "Not sold here"
 
 // ## Settings
 
@@ -109,5 +125,87 @@ test "a reserve or a size that's out of range is refused, by the form and by the
     adding = `{"details": {"name": "Gels", "per_show": 1, "FIELD": VALUE}}`.replace("FIELD", field)
     expect tour.manager.post("/_calls/supplies/add", adding.replace("VALUE", typed)).status() == 400
     expect tour.manager.post("/_calls/supplies/add", adding.replace("VALUE", "1")).status() == 200
+  })
+}
+
+// ## The reserve
+
+test "where it's sold, a supply that would only dip isn't said to run out" {
+  play(() => {
+    expect touring(39).line("Alpha") == [
+      "Buy in Alpha",
+      "1 piece",
+      "32 pieces for 4 shows before Camooweal, plus a reserve of 8, with 39 aboard.",
+      "Without it, dips into the reserve at Show 2 in Boulia, Thu Mar 4, 7:00 PM",
+    ]
+  })
+}
+
+test "exactly the reserve is enough, and counts as spare" {
+  play(() => {
+    tour = touring(40, sources: each(["Alpha", "Camooweal"][..], ["Camooweal"][..]))
+    expect tour.line("Alpha") == [
+      "Enough to reach town",
+      "8 spare",
+      "32 pieces for 4 shows before Camooweal, with 40 aboard. The reserve is 8.",
+    ]
+    expect tour.chart()[1] == dry
+  })
+}
+
+test "where it isn't sold, a dip has its own heading, and the chart marks where it happens" {
+  play(() => {
+    tour = touring(34, sources: ["Camooweal"])
+    expect tour.line("Alpha") == [
+      "Dips into the reserve",
+      "6 under",
+      "32 pieces for 4 shows before Camooweal, plus a reserve of 8, with 34 aboard.",
+      "Dips into the reserve at Show 2 in Boulia, Thu Mar 4, 7:00 PM",
+    ]
+    expect tour.chart().map(it => it.ends_with("under")) == [false, true, false, false]
+    expect tour.chart()[1] == "6 under"
+    expect tour.ann.open_tab("/").texts(css(".strip small")) == ["1 to buy"]
+  })
+}
+
+test "dips are listed below what runs out, and begin at once if the reserve is already broken" {
+  play(() => {
+    tour = touring(34, sources: ["Camooweal"])
+    tour.set_pack(tour.manager, 40, 24)
+    _ = tour.manager.send(Server.supplies.add(SupplyDetails { name: "Gels", per_show: 1 }))
+    tab = tour.ann.open_tab("/")
+    expect tab.texts(css(".lists h2"))
+      == ["Buy in Alpha", "Runs out, and isn't sold here", "Dips into the reserve"]
+    expect tab.texts(css(".lines-dips .figure, .dips-at b")) == ["38 under", "Show 1 in Alpha"]
+    expect tour.chart()[..2] == ["22 under", "38 under"]
+  })
+}
+
+test "what runs out isn't listed as dipping, and the reserve counts as aboard" {
+  play(() => {
+    tour = touring(31, sources: ["Camooweal"])
+    expect tour.line("Alpha") == [
+      "Runs out, and isn't sold here",
+      "1 short",
+      "32 pieces for 4 shows before Camooweal, with 31 aboard. The reserve is 8.",
+      "Runs out at Show 2 in Boulia, Thu Mar 4, 7:00 PM",
+    ]
+    expect tour.chart()[..2] == [dry, "1 short"]
+  })
+}
+
+test "shows take from the reserve" {
+  play(() => {
+    tour = touring(32, sources: ["Camooweal"])
+    expect tour.line("Alpha")[..2] == ["Dips into the reserve", "8 under"]
+    for at, key in tour.show_keys()[..4] {
+      if at == 2 {
+        tour.manager.send(Server.progress.drive_on(tour.stop_ids["Alpha"], key.stop_id))
+      }
+
+      tour.manager.send(Server.progress.mark_played(key))
+    }
+
+    expect tour.listed().aboard == 0
   })
 }

@@ -1,5 +1,5 @@
 // The arithmetic of the tour, for one supply at a time. A stop is known here by its position.
-import ./supply { PerShow }
+import ./supply { PerShow, Reserve }
 
 // A stop, as it concerns one supply. `shows` is how many are still to be played there.
 pub data Leg { shows: Size, sells: Bool }
@@ -36,14 +36,15 @@ pub fn shows_to_cover(legs: [Leg], at: Size) -> Size {
 spec fn shows_in(legs: [Leg]) -> Int { legs.sum(leg => leg.shows) }
 
 // What to buy at each stop, starting with `aboard` at the first.
-pub fn visits(legs: [Leg], per_show: PerShow, aboard: Size) -> List<Visit> {
+pub fn visits(legs: [Leg], per_show: PerShow, aboard: Size, reserve: Reserve) -> List<Visit> {
   claim result.size == legs.size
 
-  // The amount to buy covers every show before the next stop that sells the supply, less what's
-  // aboard, and is never negative.
+  // The amount to buy covers every show before the next stop that sells the supply and leaves the
+  // reserve, less what's aboard. It's never negative, and is nothing if no show needs it.
   claim every at, visit in result {
     spec needed = per_show * shows_to_cover(legs, at)
-    visit.to_buy == if legs[at].sells { max(0, needed - visit.aboard) } else { 0 }
+    visit.to_buy
+      == if legs[at].sells and needed > 0 { max(0, needed + reserve - visit.aboard) } else { 0 }
   }
 
   // What's aboard is carried from each stop to the next, less what its shows use.
@@ -52,23 +53,27 @@ pub fn visits(legs: [Leg], per_show: PerShow, aboard: Size) -> List<Visit> {
     result[at].aboard == max(0, spare(result[at - 1], legs[at - 1], per_show))
   }
 
-  // Once the troupe has reached a town that sells the supply, no show goes without it.
-  claim every at in first_source(legs, 0)..legs.size { spare(result[at], legs[at], per_show) >= 0 }
+  // Once the troupe has reached a town that sells the supply, every show leaves the reserve.
+  claim every at in first_source(legs, 0)..legs.size {
+    legs[at].shows == 0 or spare(result[at], legs[at], per_show) >= reserve
+  }
 
   var planned = List<Visit>(), left: Size = aboard
   for at, leg in legs {
     // After the first source, what's left always lasts until the next one.
     invariant if first_source(legs, 0) < at {
-      left >= per_show * shows_in(legs[at..first_source(legs, at)])
+      spec shows = shows_in(legs[at..first_source(legs, at)])
+      shows == 0 or left >= per_show * shows + reserve
     }
 
     invariant planned.size == at
     invariant every done in first_source(legs, 0)..at {
-      spare(planned[done], legs[done], per_show) >= 0
+      legs[done].shows == 0 or spare(planned[done], legs[done], per_show) >= reserve
     }
 
     prove if not leg.sells { first_source(legs, at) == first_source(legs, at + 1) }
-    to_buy = if leg.sells { max(0, per_show * shows_to_cover(legs, at) - left) } else { 0 }
+    needed = if leg.sells { per_show * shows_to_cover(legs, at) } else { 0 }
+    to_buy = if needed > 0 { max(0, needed + reserve - left) } else { 0 }
     planned.push(Visit { aboard: left, to_buy })
     left = max(0, left + to_buy - per_show * leg.shows)
   }

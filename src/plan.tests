@@ -1,8 +1,8 @@
 fn town(shows: Size) -> Leg { Leg { shows, sells: true } }
 fn bush(shows: Size) -> Leg { Leg { shows, sells: false } }
 
-fn amounts(legs: [Leg], per_show: PerShow, aboard: Size) -> List<Int> {
-  visits(legs, per_show, aboard).map(visit => Int(visit.to_buy))
+fn amounts(legs: [Leg], per_show: PerShow, aboard: Size, reserve: Reserve = 0) -> List<Int> {
+  visits(legs, per_show, aboard, reserve).map(visit => Int(visit.to_buy))
 }
 
 test "a purchase covers this stop's shows and the dry ones, but not the next source's" {
@@ -19,6 +19,11 @@ test "a stop with no shows is still a place to buy" {
   expect amounts([], 3, 0).is_empty()
 }
 
+test "a purchase leaves the reserve, even on the last stretch, unless no show needs the supply" {
+  expect amounts([town(1), bush(1), town(2)], 5, 0, reserve: 3) == [13, 0, 10]
+  expect amounts([town(0), bush(0), town(1), town(0)], 5, 1, reserve: 3) == [0, 0, 7, 0]
+}
+
 test "exactly enough doesn't run out, and one less does at the last show" {
   legs = [town(2), bush(0), bush(2)]
   expect run_out(legs, 0, 5, 20) is none
@@ -28,13 +33,21 @@ test "exactly enough doesn't run out, and one less does at the last show" {
 
 type Few = Int where 0 <= it <= 4
 
-// Plays the tour one show at a time, and returns whether any show from `from` on goes short.
-fn goes_short(legs: [Leg], from: Int, per_show: Int, aboard: Int, purchases: [Int]) -> Bool {
+// Plays the tour one show at a time, and returns whether any show from `from` on goes short, or
+// leaves less than the reserve.
+fn goes_short(
+  legs: [Leg],
+  from: Int,
+  per_show: Int,
+  aboard: Int,
+  reserve: Int,
+  purchases: [Int],
+) -> Bool {
   var left = aboard
   for at, leg in legs {
     left += purchases[at]
     for _ in 0..leg.shows {
-      if left < per_show and at >= from { return true }
+      if left < per_show + reserve and at >= from { return true }
       left = max(0, left - per_show)
     }
   }
@@ -46,15 +59,16 @@ test "the lists are enough, and buying one less anywhere isn't" (
   stops: List<(Few, Bool)>,
   extra: Few,
   aboard: u8,
+  reserve: Few,
 ) {
   (legs, per_show) = (stops.map(((shows, sells)) => Leg { shows, sells }), extra + 1)
-  purchases = amounts(legs, per_show, aboard)
+  purchases = amounts(legs, per_show, aboard, reserve)
   from = legs.find_where(leg => leg.sells) else legs.size
-  expect not goes_short(legs, from, per_show, aboard, purchases)
+  expect not goes_short(legs, from, per_show, aboard, reserve, purchases)
   for at, amount in purchases {
     if amount == 0 { continue }
     var fewer = copy purchases
     fewer[at] -= 1
-    expect goes_short(legs[..first_source(legs, at + 1)], at, per_show, aboard, fewer)
+    expect goes_short(legs[..first_source(legs, at + 1)], at, per_show, aboard, reserve, fewer)
   }
 }

@@ -71,6 +71,8 @@ view Road(cell: Cell) {
       <span class="source"><span class="sr-only">"Sold here"</span></span>
     } else if cell.missing > 0 {
       <span class="sign short">"{cell.missing.with_commas()} short"</span>
+    } else if cell.under > 0 {
+      <span class="sign dips">"{cell.under.with_commas()} under"</span>
     } else {
       <span class="sr-only">"Not sold here"</span>
     }
@@ -98,5 +100,6 @@ view Legend() {
     <li><span class="sign">"Buy"</span>"Enough to reach the next source"</li>
     <li><span class="source"></span>"Sold here, but there's no need to buy"</li>
     <li><span class="sign short">"Short"</span>"Shows here go without"</li>
+    <li><span class="sign dips">"Under"</span>"Shows here dip into the reserve"</li>
   </ul>
 }

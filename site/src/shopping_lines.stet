@@ -39,6 +39,7 @@ fn heading(verdict: Verdict, town: Str) -> Text {
   match verdict {
     :buy => "Buy in {town}"
     :short => "Runs out, and isn't sold here"
+    :dips => "Dips into the reserve"
     :enough => "Enough to reach town"
   }
 }
@@ -60,7 +61,12 @@ view LineRow(line: Line, is_here: Bool, edit recording: Recording?) {
         if @supply.counted_at is none { <span class="badge warning">"Never counted"</span> }
       </div>
       <p class="working">{working(line, is_here)}</p>
-      if @outlook.verdict is not :enough and @outlook.runs_out is some(show) {
+      if @outlook.dips_at is some(show) {
+        <p class="dips-at">
+          if @outlook.verdict is :buy { "Without it, dips into the reserve at " } else { "Dips into the reserve at " }
+          <ShowName named={show}/>
+        </p>
+      } else if @outlook.verdict is not :enough and @outlook.runs_out is some(show) {
         <p class="runs-out">
           if @outlook.verdict is :buy { "Without it, runs out at " } else { "Runs out at " }
           <ShowName named={show}/>
@@ -87,6 +93,10 @@ view Figure(line: Line) {
         <b>{@gap.with_commas()}</b>
         <small>" short"</small>
       }
+      :dips => {
+        <b>{(line.supply.reserve - @gap).with_commas()}</b>
+        <small>" under"</small>
+      }
       :enough => {
         <b>{@gap.with_commas()}</b>
         <small>" spare"</small>
@@ -95,11 +105,19 @@ view Figure(line: Line) {
   </p>
 }
 
-// As in "48 pieces for 6 shows before Boulia, with 20 aboard."
+// As in "48 pieces for 6 shows before Boulia, plus a reserve of 8, with 20 aboard."
 fn working(line: Line, is_here: Bool) -> Text {
   outlook = line.outlook
   until = if outlook.next_source is some(town) { "before {town}" } else { "before the tour ends" }
   aboard = "{outlook.aboard.with_commas()} {if is_here { "aboard" } else { "on arrival" }}"
   if outlook.shows == 0 { return "No shows {until}, with {aboard}." }
-  "{line.supply.unit.amount(outlook.needed)} for {outlook.shows.with_noun("show", "shows")} {until}, with {aboard}."
+  need = "{line.supply.unit.amount(outlook.needed)} for {outlook.shows.with_noun("show", "shows")} {until}"
+  if line.supply.reserve == 0 { return "{need}, with {aboard}." }
+
+  // The reserve is only part of the sum where it's part of the line's figure.
+  reserve = line.supply.reserve.with_commas()
+  match outlook.verdict {
+    :buy | :dips => "{need}, plus a reserve of {reserve}, with {aboard}."
+    :short | :enough => "{need}, with {aboard}. The reserve is {reserve}."
+  }
 }

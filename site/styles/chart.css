@@ -33,6 +33,7 @@
 }
 
 .sign.short { border-color: var(--sign-red); background: var(--sign-red); color: white }
+.sign.dips { border-color: var(--sign-red); background: var(--sign-pale); font-weight: 600 }
 
 .source {
   width: 1.125rem;

@@ -41,8 +41,9 @@
 .figure small { color: inherit }
 .lines-buy .figure { background: var(--sign-yellow); color: var(--sign-ink) }
 .lines-short .figure { background: var(--sign-red); color: white }
+.lines-dips .figure { background: var(--sign-pale); color: var(--sign-ink) }
 .lines-enough .figure { background: var(--sign-green); color: white }
-.lines-enough .figure b { font-size: 1.125rem }
+:is(.lines-dips, .lines-enough) .figure b { font-size: 1.125rem }
 .stop-note { max-width: none; white-space: pre-line; overflow-wrap: anywhere }
 .playbill > button { width: 100% }
 .welcome { gap: 0.875rem; padding-block: 4rem }
