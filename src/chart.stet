@@ -1,15 +1,23 @@
 // Every supply against every stop, so that the long dry stretches stand out.
 import fields
 import server/backend { User }
+import ../share/units { PackName }
 import ./forecast
 import ./state { State }
 
 pub data ChartStop { key id: Text, town: Text, shows: Int }
 
-pub data Cell { is_sold: Bool, to_buy: Int, missing: Int, under: Int }
+// A supply that's bought singly has a pack for each unit.
+pub data Cell { is_sold: Bool, packs: Int, missing: Int, under: Int }
 
-// It has a cell for each stop.
-pub data ChartRow { key id: Text, name: Text, aboard: Text, cells: List<Cell> }
+// It has a cell for each stop. `pack_name` is none if the supply is bought singly.
+pub data ChartRow {
+  key id: Text,
+  name: Text,
+  aboard: Text,
+  pack_name: PackName?,
+  cells: List<Cell>,
+}
 
 pub ChartRow is fields.Fields
 
@@ -23,7 +31,7 @@ export query road_ahead(user: User, db: State) -> Chart {
     db.all_supplies(user).get(row.id) is some(saved)
       and row.cells == forecast.outlooks(db.current_route(user), row.id, saved).map(it => Cell {
         is_sold: it.is_sold,
-        to_buy: it.to_buy,
+        packs: it.packs,
         missing: it.missing,
         under: it.under,
       })
@@ -40,9 +48,10 @@ export query road_ahead(user: User, db: State) -> Chart {
     id,
     name: saved.details.name,
     aboard: saved.details.unit.amount(saved.stock.aboard),
+    pack_name: if saved.details.pack_size > 1 { saved.details.pack_name } else { none },
     cells: forecast.outlooks(route, id, saved).map(it => Cell {
       is_sold: it.is_sold,
-      to_buy: it.to_buy,
+      packs: it.packs,
       missing: it.missing,
       under: it.under,
     }),

@@ -15,6 +15,7 @@ pub data Outlook {
   is_sold: Bool,
   aboard: Int,  // on arrival, or right now at the first stop
   to_buy: Int,
+  packs: Int,    // that hold `to_buy`
   shows: Int,    // from here until the next source
   needed: Int,   // by those shows
   missing: Int,  // at this stop's own shows
@@ -48,7 +49,7 @@ pub fn outlooks(route: Route, id: Str, supply: Supply) -> List<Outlook> {
   }
 
   legs = legs_of(route, id, supply)
-  visits = plan.visits(legs, supply.details.per_show, supply.stock.aboard, supply.details.reserve)
+  visits = plan.visits(legs, supply.details, supply.stock.aboard)
   List.filled_by(visits.size, at => outlook_at(route, id, supply, legs, at, visits[at]))
 }
 
@@ -61,18 +62,7 @@ fn outlook_at(
   visit: Visit,
 ) -> Outlook {
   proved require are_legs_of(legs, route.stops, id, supply) and at < legs.size
-  proved require visit.to_buy
-    == if legs[at].sells and plan.shows_to_cover(legs, at) > 0 {
-      max(
-        0,
-        supply.details.per_show * plan.shows_to_cover(legs, at)
-          + supply.details.reserve
-          - visit.aboard,
-      )
-    } else {
-      0
-    }
-
+  proved require plan.buys_just_enough(visit, legs, at, supply.details)
   claim result.aboard == visit.aboard and result.to_buy == visit.to_buy
   claim is_right(result, route.stops, at, id, supply)
 
@@ -96,6 +86,7 @@ fn outlook_at(
     is_sold: legs[at].sells,
     aboard: visit.aboard,
     to_buy: visit.to_buy,
+    packs: visit.packs,
     shows,
     needed,
     missing: max(0, -left),
@@ -172,12 +163,7 @@ spec fn is_right(outlook: Outlook, stops: [Stop], at: Int, id: Str, supply: Supp
     and outlook.next_source == stops.get(next)?.details.town
     and outlook.shows == due_in(stops[at..next], supply)
     and outlook.needed == outlook.shows * supply.details.per_show
-    and outlook.to_buy
-      == (if outlook.is_sold and outlook.shows > 0 {
-        max(0, outlook.needed + reserve - outlook.aboard)
-      } else {
-        0
-      })
+    and is_right_amount(outlook, supply)
     and outlook.missing == max(0, -left)
     and outlook.under
       == (if due_at(stops[at], supply).is_empty() or left < 0 { 0 } else { max(0, reserve - left) })
@@ -187,6 +173,20 @@ spec fn is_right(outlook: Outlook, stops: [Stop], at: Int, id: Str, supply: Supp
     and is_first_short(outlook.runs_out, stops, at, supply, outlook.aboard)
     and (outlook.dips_at is not none) == dips
     and if outlook.dips_at is some(found) { is_first_dip(found, stops, at, supply, outlook.aboard) }
+}
+
+// Whether it's the fewest whole packs that leave the reserve after the shows before the next
+// source.
+spec fn is_right_amount(outlook: Outlook, supply: Supply) -> Bool {
+  (reserve, size) = (supply.details.reserve, supply.details.pack_size)
+  left = outlook.aboard + outlook.to_buy - outlook.needed
+  outlook.packs >= 0
+    and outlook.to_buy == outlook.packs * size
+    and if outlook.is_sold and outlook.shows > 0 {
+      left >= reserve and (outlook.to_buy == 0 or left - size < reserve)
+    } else {
+      outlook.to_buy == 0
+    }
 }
 
 // It's negative if the stop's shows go short.

@@ -15,15 +15,18 @@ type DrawnTour = List<DrawnStop> where it.size <= 8
 type Share = Int where 1 <= it <= 4
 type Aboard = Int where 0 <= it <= 30
 type Kept = Int where 0 <= it <= 9
+type Packed = Int where 1 <= it <= 12
 
 test "any tour's outlooks agree with playing it one show at a time" (
   tour: DrawnTour,
   per_show: Share,
   aboard: Aboard,
   reserve: Kept,
+  pack_size: Packed,
 ) {
   var route = Route(), stops = List<PlainStop>()
-  var stock = Stock { aboard }, plain = PlainSupply { id: "tape", per_show, reserve, aboard }
+  var stock = Stock { aboard }
+  var plain = PlainSupply { id: "tape", per_show, reserve, pack_size, aboard }
   for at, drawn in tour {
     var stop = PlainStop { id: "{at}", town: "Town {at}", sells: [], shows: [] }
     if drawn.sells_glue { stop.sells.push("glue") }
@@ -47,7 +50,7 @@ test "any tour's outlooks agree with playing it one show at a time" (
     stops.push(stop)
   }
 
-  tape = Supply { details: SupplyDetails { name: "Tape", per_show, reserve }, stock }
+  tape = Supply { details: SupplyDetails { name: "Tape", per_show, reserve, pack_size }, stock }
   expected = plain.outlooks(stops)
   expect outlooks(route, "tape", tape) == expected
   expect runs_out(route, "tape", tape) == expected.first()?.runs_out

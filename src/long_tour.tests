@@ -133,9 +133,11 @@ fn Trial.take_step(edit self, step: Step) {
     }
     :set_pack => {
       seen = @manager.send(Server.supplies.to_edit(supply.id))
-      change = Edit.of(seen, SupplyDetails { ..seen, reserve: amount })
+      pack_size = 1 + @rng.below(6)
+      change = Edit.of(seen, SupplyDetails { ..seen, reserve: amount, pack_size })
       _ = @manager.send(Server.supplies.update(supply.id, change))
       @model.supplies[which].reserve = amount
+      @model.supplies[which].pack_size = pack_size
     }
     :swap_supply => {
       seen = Seen.of(@manager.send(Server.supplies.to_edit(supply.id)))
@@ -219,7 +221,7 @@ fn Trial.compare(edit self) {
   expect @manager.send(Server.chart.road_ahead()).rows.map(row => row.cells)
     == expected.map(row => row.map(it => Cell {
       is_sold: it.is_sold,
-      to_buy: it.to_buy,
+      packs: it.packs,
       missing: it.missing,
       under: it.under,
     }))

@@ -12,6 +12,7 @@ pub data PlainSupply {
   id: Text,
   per_show: Int,
   reserve: Int = 0,
+  pack_size: Int = 1,
   aboard: Int = 0,
   counted_after: List<Text> = [],
   counted: Int = 0,
@@ -39,8 +40,9 @@ pub fn PlainSupply.outlooks(self, stops: [PlainStop]) -> List<Outlook> {
     var outlook = @look_ahead(stops[at..], aboard)
     while outlook.is_sold and outlook.shows > 0 and aboard - outlook.needed < @reserve {
       outlook.verdict = :buy
-      outlook.to_buy += 1
-      aboard += 1
+      outlook.packs += 1
+      outlook.to_buy += @pack_size
+      aboard += @pack_size
     }
 
     if not outlook.is_sold and outlook.dips_at is not none { outlook.verdict = :dips }
@@ -83,6 +85,7 @@ fn PlainSupply.look_ahead(self, stops: [PlainStop], aboard: Int) -> Outlook {
     is_sold: stops[0].sells.has(@id),
     aboard,
     to_buy: 0,
+    packs: 0,
     shows,
     needed: shows * @per_show,
     missing: 0,

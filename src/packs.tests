@@ -134,7 +134,7 @@ test "where it's sold, a supply that would only dip isn't said to run out" {
   play(() => {
     expect touring(39).line("Alpha") == [
       "Buy in Alpha",
-      "1 piece",
+      "1 pack (24 pieces)",
       "32 pieces for 4 shows before Camooweal, plus a reserve of 8, with 39 aboard.",
       "Without it, dips into the reserve at Show 2 in Boulia, Thu Mar 4, 7:00 PM",
     ]
@@ -162,8 +162,7 @@ test "where it isn't sold, a dip has its own heading, and the chart marks where 
       "32 pieces for 4 shows before Camooweal, plus a reserve of 8, with 34 aboard.",
       "Dips into the reserve at Show 2 in Boulia, Thu Mar 4, 7:00 PM",
     ]
-    expect tour.chart().map(it => it.ends_with("under")) == [false, true, false, false]
-    expect tour.chart()[1] == "6 under"
+    expect tour.chart() == [dry, "6 under", "Buy 1 pack", dry]
     expect tour.ann.open_tab("/").texts(css(".strip small")) == ["1 to buy"]
   })
 }
@@ -190,7 +189,8 @@ test "what runs out isn't listed as dipping, and the reserve counts as aboard" {
       "32 pieces for 4 shows before Camooweal, with 31 aboard. The reserve is 8.",
       "Runs out at Show 2 in Boulia, Thu Mar 4, 7:00 PM",
     ]
-    expect tour.chart()[..2] == [dry, "1 short"]
+    expect tour.chart() == [dry, "1 short", "Buy 1 pack", dry]
+    expect tour.line("Camooweal")[1] == "1 pack (24 pieces)"
   })
 }
 
@@ -207,5 +207,58 @@ test "shows take from the reserve" {
     }
 
     expect tour.listed().aboard == 0
+  })
+}
+
+// ## Whole packs
+
+test "a list gives whole packs and their units, and later lists allow for what's left over" {
+  play(() => {
+    tour = touring(10)
+    expect tour.line("Alpha") == [
+      "Buy in Alpha",
+      "2 packs (48 pieces)",
+      "32 pieces for 4 shows before Camooweal, plus a reserve of 8, with 10 aboard.",
+      "Without it, runs out at Show 2 in Alpha, Tue Mar 2, 7:00 PM",
+    ]
+    expect tour.line("Boulia")[2]
+      == "16 pieces for 2 shows before Camooweal, with 42 on arrival. The reserve is 8."
+    expect tour.line("Camooweal") == [
+      "Enough to reach town",
+      "10 spare",
+      "16 pieces for 2 shows before the tour ends, with 26 on arrival. The reserve is 8.",
+    ]
+    expect tour.chart() == ["Buy 2 packs", dry, "Sold here", dry]
+  })
+}
+
+test "one piece can be the difference of a whole pack" {
+  play(() => {
+    (aboard, alpha, camooweal) = each(
+      (15, "Buy 2 packs", "Sold here"),
+      (16, "Buy 1 pack", "Buy 1 pack"),
+      (39, "Buy 1 pack", "Sold here"),
+      (40, "Sold here", "Buy 1 pack"),
+    )
+
+    expect touring(aboard).chart() == [alpha, dry, camooweal, dry]
+  })
+}
+
+test "nothing is bought for the reserve alone, until a show that's put off needs the supply" {
+  play(() => {
+    tour = touring(10)
+    wait(24h * 4)
+    last = tour.show_keys()[3]
+    tour.ann.send(Server.records.count(tour.batteries, 1, 0, :piece, last))
+    expect tour.line("Alpha")
+      == ["Enough to reach town", "0 spare", "No shows before Camooweal, with 0 aboard."]
+    expect tour.chart() == ["Sold here", dry, "Buy 1 pack", dry]
+
+    seen = tour.manager.send(Server.stops.to_edit(last.stop_id))
+    var put_off = copy seen
+    put_off.shows[1].date = show("Tomorrow", 6, 19).date
+    _ = tour.manager.send(Server.stops.update(last.stop_id, Edit.of(seen, put_off)))
+    for town in ["Alpha", "Camooweal"] { expect tour.line(town)[1] == "1 pack (24 pieces)" }
   })
 }

@@ -1,11 +1,12 @@
 // The arithmetic of the tour, for one supply at a time. A stop is known here by its position.
-import ./supply { PerShow, Reserve }
+import ./supply { PerShow, SupplyDetails }
 
 // A stop, as it concerns one supply. `shows` is how many are still to be played there.
 pub data Leg { shows: Size, sells: Bool }
 
 // `aboard` is what the troupe arrives with, if it has bought what it was told to at earlier stops.
-pub data Visit { aboard: Size, to_buy: Size }
+// `to_buy` is how many units are in its `packs`.
+pub data Visit { aboard: Size, packs: Size, to_buy: Size }
 
 // `show` counts from 0 among those that are still to be played at the stop.
 pub data ShowPosition { stop: Size, show: Size }
@@ -36,28 +37,22 @@ pub fn shows_to_cover(legs: [Leg], at: Size) -> Size {
 spec fn shows_in(legs: [Leg]) -> Int { legs.sum(leg => leg.shows) }
 
 // What to buy at each stop, starting with `aboard` at the first.
-pub fn visits(legs: [Leg], per_show: PerShow, aboard: Size, reserve: Reserve) -> List<Visit> {
+pub fn visits(legs: [Leg], supply: SupplyDetails, aboard: Size) -> List<Visit> {
   claim result.size == legs.size
-
-  // The amount to buy covers every show before the next stop that sells the supply and leaves the
-  // reserve, less what's aboard. It's never negative, and is nothing if no show needs it.
-  claim every at, visit in result {
-    spec needed = per_show * shows_to_cover(legs, at)
-    visit.to_buy
-      == if legs[at].sells and needed > 0 { max(0, needed + reserve - visit.aboard) } else { 0 }
-  }
+  claim every at, visit in result { buys_just_enough(visit, legs, at, supply) }
 
   // What's aboard is carried from each stop to the next, less what its shows use.
   claim result.is_empty() or result[0].aboard == aboard
   claim every at in 1..result.size {
-    result[at].aboard == max(0, spare(result[at - 1], legs[at - 1], per_show))
+    result[at].aboard == max(0, spare(result[at - 1], legs[at - 1], supply.per_show))
   }
 
   // Once the troupe has reached a town that sells the supply, every show leaves the reserve.
   claim every at in first_source(legs, 0)..legs.size {
-    legs[at].shows == 0 or spare(result[at], legs[at], per_show) >= reserve
+    legs[at].shows == 0 or spare(result[at], legs[at], supply.per_show) >= supply.reserve
   }
 
+  (per_show, reserve) = (supply.per_show, supply.reserve)
   var planned = List<Visit>(), left: Size = aboard
   for at, leg in legs {
     // After the first source, what's left always lasts until the next one.
@@ -73,12 +68,27 @@ pub fn visits(legs: [Leg], per_show: PerShow, aboard: Size, reserve: Reserve) ->
 
     prove if not leg.sells { first_source(legs, at) == first_source(legs, at + 1) }
     needed = if leg.sells { per_show * shows_to_cover(legs, at) } else { 0 }
-    to_buy = if needed > 0 { max(0, needed + reserve - left) } else { 0 }
-    planned.push(Visit { aboard: left, to_buy })
+    lacking = if needed > 0 { max(0, needed + reserve - left) } else { 0 }
+    packs = Int(lacking).ceil_div(supply.pack_size)
+    to_buy = packs * supply.pack_size
+    planned.push(Visit { aboard: left, packs, to_buy })
     left = max(0, left + to_buy - per_show * leg.shows)
   }
 
   planned
+}
+
+// Whether a visit buys the fewest whole packs that, with what's aboard, cover every show before the
+// next stop that sells the supply and leave the reserve. That's none if no show needs it.
+pub spec fn buys_just_enough(visit: Visit, legs: [Leg], at: Size, supply: SupplyDetails) -> Bool {
+  shows = shows_to_cover(legs, at)
+  left = visit.aboard + visit.to_buy - supply.per_show * shows
+  visit.to_buy == visit.packs * supply.pack_size
+    and if legs[at].sells and shows > 0 {
+      left >= supply.reserve and (visit.to_buy == 0 or left - supply.pack_size < supply.reserve)
+    } else {
+      visit.to_buy == 0
+    }
 }
 
 // What's left after a stop's shows. It's negative if they're short.

@@ -1,8 +1,15 @@
 fn town(shows: Size) -> Leg { Leg { shows, sells: true } }
 fn bush(shows: Size) -> Leg { Leg { shows, sells: false } }
 
-fn amounts(legs: [Leg], per_show: PerShow, aboard: Size, reserve: Reserve = 0) -> List<Int> {
-  visits(legs, per_show, aboard, reserve).map(visit => Int(visit.to_buy))
+fn amounts(
+  legs: [Leg],
+  per_show: PerShow,
+  aboard: Size,
+  reserve: Int = 0,
+  pack_size: Int = 1,
+) -> List<Int> {
+  supply = SupplyDetails { name: "Tape", per_show, reserve, pack_size }
+  visits(legs, supply, aboard).map(visit => Int(visit.to_buy))
 }
 
 test "a purchase covers this stop's shows and the dry ones, but not the next source's" {
@@ -22,6 +29,11 @@ test "a stop with no shows is still a place to buy" {
 test "a purchase leaves the reserve, even on the last stretch, unless no show needs the supply" {
   expect amounts([town(1), bush(1), town(2)], 5, 0, reserve: 3) == [13, 0, 10]
   expect amounts([town(0), bush(0), town(1), town(0)], 5, 1, reserve: 3) == [0, 0, 7, 0]
+}
+
+test "a purchase is rounded up to whole packs, and what's left of them is carried on" {
+  expect amounts([town(1), town(1), town(1), town(2)], 5, 0, pack_size: 12) == [12, 0, 12, 12]
+  expect amounts([town(2), town(1)], 5, 0, reserve: 2, pack_size: 12) == [12, 12]
 }
 
 test "exactly enough doesn't run out, and one less does at the last show" {
@@ -55,20 +67,23 @@ fn goes_short(
   false
 }
 
-test "the lists are enough, and buying one less anywhere isn't" (
+test "the lists are enough, and buying one pack less anywhere isn't" (
   stops: List<(Few, Bool)>,
   extra: Few,
   aboard: u8,
   reserve: Few,
+  more_in_pack: Few,
 ) {
   (legs, per_show) = (stops.map(((shows, sells)) => Leg { shows, sells }), extra + 1)
-  purchases = amounts(legs, per_show, aboard, reserve)
+  pack_size = more_in_pack + 1
+  purchases = amounts(legs, per_show, aboard, reserve, pack_size)
   from = legs.find_where(leg => leg.sells) else legs.size
   expect not goes_short(legs, from, per_show, aboard, reserve, purchases)
   for at, amount in purchases {
     if amount == 0 { continue }
+    expect amount % pack_size == 0
     var fewer = copy purchases
-    fewer[at] -= 1
+    fewer[at] -= pack_size
     expect goes_short(legs[..first_source(legs, at + 1)], at, per_show, aboard, reserve, fewer)
   }
 }

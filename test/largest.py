@@ -84,7 +84,7 @@ def check(first, last):
     rows = call("chart/road_ahead")["rows"]
     print(f"The list and the chart took {time.monotonic() - began:.2f} s.")
     assert [line["outlook"]["to_buy"] for line in lines] == [first] * SUPPLIES
-    amounts = [[cell["to_buy"] for cell in row["cells"]] for row in rows]
+    amounts = [[cell["packs"] for cell in row["cells"]] for row in rows]
     assert amounts == [[first] + [0] * (STOPS - 2) + [last]] * SUPPLIES
 
 

@@ -51,7 +51,7 @@ view ChartScreen() at "/ahead" in Shell {
         if @is_editing {
           <SoldBox row={row} stop={@chart.stops[at]} cell={cell}/>
         } else {
-          <Road cell={cell}/>
+          <Road row={row} cell={cell}/>
         }
       } else {
         <a href="/supplies/{row.id}">{row.name}</a>
@@ -63,10 +63,11 @@ view ChartScreen() at "/ahead" in Shell {
   <Legend/>
 }
 
-view Road(cell: Cell) {
+view Road(row: ChartRow, cell: Cell) {
   <div class="road" class.without={cell.missing > 0}>
-    if cell.to_buy > 0 {
-      <span class="sign">"Buy {cell.to_buy.with_commas()}"</span>
+    if cell.packs > 0 {
+      amount = row.pack_name?.word.amount(cell.packs) else cell.packs.with_commas()
+      <span class="sign">"Buy {amount}"</span>
     } else if cell.is_sold {
       <span class="source"><span class="sr-only">"Sold here"</span></span>
     } else if cell.missing > 0 {

@@ -85,6 +85,11 @@ view Figure(line: Line) {
 
   <p class="figure">
     match @outlook.verdict {
+      :buy if line.supply.pack_size > 1 => {
+        <b>{@outlook.packs.with_commas()}</b>
+        <small>" {line.supply.pack_name.word.noun(@outlook.packs)}"</small>
+        <small class="in-units">" ({line.supply.unit.amount(@outlook.to_buy)})"</small>
+      }
       :buy => {
         <b>{@outlook.to_buy.with_commas()}</b>
         <small>" {line.supply.unit.noun(@outlook.to_buy)}"</small>
