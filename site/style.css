@@ -59,4 +59,7 @@ td.supply-cell { min-width: 8.5rem; white-space: normal; overflow-wrap: anywhere
 .record-buttons { flex-wrap: nowrap }
 .recording { width: 26rem }
 .amount input { height: 3rem; font-size: 1.5rem; font-weight: 600 }
+.packs-and-loose { display: grid; grid-template-columns: 1fr 1fr; gap: 0.75rem; align-items: end }
+.packs-and-loose input { width: 100% }
+.recording output { font-weight: 600 }
 .take-back { margin-inline-start: 0.75rem }

@@ -262,3 +262,138 @@ test "nothing is bought for the reserve alone, until a show that's put off needs
     for town in ["Alpha", "Camooweal"] { expect tour.line(town)[1] == "1 pack (24 pieces)" }
   })
 }
+
+// ## Counts and purchases
+
+fn fill_in(tab: BrowserTab, packs: Str, loose: Str) {
+  tab.type("Full packs of 24", packs)
+  tab.type("Loose pieces", loose)
+}
+
+fn total(tab: BrowserTab) -> Text { tab.texts(css("dialog output"))[0] }
+
+test "a purchase suggests the list's packs, and it and a count save the total that they show" {
+  play(() => {
+    tour = touring(10)
+    tab = tour.ann.open_tab("/")
+    tab.click("Bought Batteries")
+    expect (tab.value("Full packs of 24"), tab.value("Loose pieces")) == ("2", "")
+    expect total(tab) == "Total: 48 pieces"
+    fill_in(tab, "1", "6")
+    expect total(tab) == "Total: 30 pieces"
+    tab.click("Save the purchase")
+    expect tour.listed().aboard == 40 and tab.is_visible("There's nothing to buy here.")
+
+    tab.click("Batteries")
+    expect tab.is_visible("+30")
+    tab.click("Take back")
+    tab.click("Take it back")
+    expect tour.listed().aboard == 10
+
+    tab.click("Count Batteries")
+    fill_in(tab, "1", "5")
+    expect total(tab) == "Total: 29 pieces"
+    tab.click("Save the count")
+    expect tour.listed().aboard == 29 and tour.line("Alpha")[1] == "1 pack (24 pieces)"
+  })
+}
+
+test "a suggested purchase can be saved as it stands" {
+  play(() => {
+    tour = touring(10)
+    tab = tour.ann.open_tab("/")
+    tab.click("Bought Batteries")
+    tab.click("Save the purchase")
+    expect tour.listed().aboard == 58
+  })
+}
+
+test "either box may be blank, and the total may be at either limit" {
+  play(() => {
+    tour = touring(10)
+    (packs, loose, aboard) =
+      each(("2", "", 48), ("", "30", 30), (" ", "0", 0), ("41,666", "16", 1_000_000))
+    tab = tour.ann.open_tab("/")
+    tab.click("Count Batteries")
+    fill_in(tab, packs, loose)
+    tab.click("Save the count")
+    expect tour.listed().aboard == aboard
+  })
+}
+
+test "blank, negative, partial and excessive amounts are refused, and can then be corrected" {
+  play(() => {
+    tour = touring(10)
+    (opening, saving, least) =
+      each(("Count Batteries", "Save the count", 0), ("Bought Batteries", "Save the purchase", 1))
+    out_of_range = "The total has to be from {least} to 1,000,000."
+    tab = tour.ann.open_tab("/")
+    tab.click(opening)
+    var refused: List<(Str, Str, Str)> = [
+      ("", "", "Fill in at least one box."),
+      ("2", "-1", "Neither number can be negative."),
+      ("-1", "30", "Neither number can be negative."),
+      ("2.5", "1", "Enter whole numbers."),
+      ("1", "some", "Enter whole numbers."),
+      ("41667", "", out_of_range),
+      ("41666", "17", out_of_range),
+      ("9000000000000000", "", out_of_range),
+      ("9000000000000000000", "", out_of_range),
+    ]
+    if least == 1 { refused.push(("0", "0", out_of_range)) }
+    for (packs, loose, reason) in refused {
+      fill_in(tab, packs, loose)
+      tab.click(saving)
+      expect tab.texts(css(".field-error")) == [reason] and tour.listed().version == 1
+    }
+
+    fill_in(tab, "1", "")
+    expect tab.count(css(".field-error")) == 0
+    tab.click(saving)
+    expect tour.listed().version == 2
+  })
+}
+
+test "an open count keeps its pack size, and new settings don't make it stale" {
+  play(() => {
+    tour = touring(10)
+    tab = tour.ann.open_tab(each("/", "/supplies", "/supplies/{tour.batteries}"))
+    tab.click("Count Batteries")
+    fill_in(tab, "1", "5")
+    tour.set_pack(tour.manager, 0, 10)
+    wait(15s)
+    expect tab.value("Full packs of 24") == "1" and total(tab) == "Total: 29 pieces"
+    tab.click("Save the count")
+    expect tour.listed().aboard == 29 and tour.line("Alpha")[1] == "1 pack (10 pieces)"
+  })
+}
+
+test "an open purchase keeps its pack size too" {
+  play(() => {
+    tour = touring(10)
+    tab = tour.ann.open_tab("/")
+    tab.click("Bought Batteries")
+    tour.set_pack(tour.manager, 0, each(1, 10))
+    wait(15s)
+    tab.click("Save the purchase")
+    expect tour.listed().aboard == 58
+  })
+}
+
+test "a purchase still spoils a count in packs, which starts again blank and with the new size" {
+  play(() => {
+    tour = touring(10)
+    tab = tour.ann.open_tab("/")
+    tab.click("Count Batteries")
+    fill_in(tab, "1", "5")
+    tour.set_pack(tour.manager, 0, 10)
+    tab.set_network(:late_request(2s))
+    tab.click("Save the count")
+    tour.manager.send(Server.records.buy(tour.batteries, 10, :piece))
+    wait(15s)
+    tab.set_network(:ok)
+    expect tab.has_text(css("dialog"), "Your count wasn't saved.") and tour.listed().aboard == 20
+    tab.click("Count again")
+    expect (tab.value("Full packs of 10"), tab.value("Loose pieces")) == ("", "")
+  })
+}

@@ -8,15 +8,17 @@ import ../../src/records { UnmarkedShow }
 import ../../src/route { ShowKey }
 import ../../src/stock { Bought, Counted }
 import ../../src/supplies { ListedSupply }
+import ./packs_and_loose { PacksAndLoose }
 import ./wall_clock
 import ./words { when_text }
 
 pub type RecordKind = count | purchase
 
-// `supply` is as it was when the dialog opened, and doesn't follow later changes.
+// `supply` is as it was when the dialog opened, and doesn't follow later changes. `suggested` is in
+// packs, which are units if the supply is bought singly.
 pub data Recording { kind: RecordKind, supply: ListedSupply, suggested: Int? = none }
 
-pub view RecordButtons(supply: ListedSupply, to_buy: Int = 0, edit recording: Recording?) {
+pub view RecordButtons(supply: ListedSupply, packs_to_buy: Int = 0, edit recording: Recording?) {
   if supply.may_record {
     <div class="row tight record-buttons">
       <button
@@ -31,7 +33,7 @@ pub view RecordButtons(supply: ListedSupply, to_buy: Int = 0, edit recording: Re
         on.click={@recording = Recording {
           kind: :purchase,
           supply,
-          suggested: if to_buy > 0 { to_buy } else { none },
+          suggested: if packs_to_buy > 0 { packs_to_buy } else { none },
         }}
       >
         <Icon name={icons.shopping_basket}/>
@@ -78,7 +80,7 @@ view CountForm(supply: ListedSupply, on.restart: ListedSupply, on.close) {
   // allow(unchecked-edit): the field starts blank, and the server checks the version.
   <form data-never-store="" on.submit={await save(form)}>
     <h2>"Count {supply.name}"</h2>
-    <AmountField label="How many are aboard?" supply={supply} suggested={none}/>
+    <AmountField label="How many are aboard?" supply={supply} suggested={none} least={0}/>
     <WhenCounted/>
     if @is_stale {
       <p class="alert warning" role="alert">"{@news else ""} Your count may be out of date."</p>
@@ -149,7 +151,7 @@ view PurchaseForm(supply: ListedSupply, suggested: Int?, on.close) {
   // allow(unchecked-edit): the amount is only a suggestion, and replaces nothing.
   <form data-never-store="" on.submit={await save(form)}>
     <h2>"Bought {supply.name}"</h2>
-    <AmountField label="How many did you buy?" supply={supply} suggested={suggested}/>
+    <AmountField label="How many did you buy?" supply={supply} suggested={suggested} least={1}/>
     if (@news else "") != "" and Server.records.buy.pending.is_empty() {
       <p class="alert warning" role="alert">
         "{@news else ""} Check that yours isn't already included."
@@ -162,22 +164,27 @@ view PurchaseForm(supply: ListedSupply, suggested: Int?, on.close) {
   </form>
 }
 
-view AmountField(label: Str, supply: ListedSupply, suggested: Int?) {
+view AmountField(label: Str, supply: ListedSupply, suggested: Int?, least: Int) {
   // The fieldset's name puts a refusal below the box, and not inside it beside the unit.
   <fieldset name="amount" class="stack tight">
-    <label for="amount">{label}</label>
-    <div class="input amount">
-      <input
-        id="amount"
-        name="amount"
-        inputmode="numeric"
-        autocomplete="off"
-        value={suggested}
-        required
-        autofocus
-      />
-      <span>{supply.unit.many}</span>
-    </div>
+    if supply.pack_size > 1 {
+      <legend>{label}</legend>
+      <PacksAndLoose supply={supply} suggested={suggested} least={least}/>
+    } else {
+      <label for="amount">{label}</label>
+      <div class="input amount">
+        <input
+          id="amount"
+          name="amount"
+          inputmode="numeric"
+          autocomplete="off"
+          value={suggested}
+          required
+          autofocus
+        />
+        <span>{supply.unit.many}</span>
+      </div>
+    }
     <small class="muted">"The list has {supply.unit.amount(supply.aboard)} aboard."</small>
   </fieldset>
 }

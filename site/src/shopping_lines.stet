@@ -63,7 +63,11 @@ view LineRow(line: Line, is_here: Bool, edit recording: Recording?) {
       <p class="working">{working(line, is_here)}</p>
       if @outlook.dips_at is some(show) {
         <p class="dips-at">
-          if @outlook.verdict is :buy { "Without it, dips into the reserve at " } else { "Dips into the reserve at " }
+          if @outlook.verdict is :buy {
+            "Without it, dips into the reserve at "
+          } else {
+            "Dips into the reserve at "
+          }
           <ShowName named={show}/>
         </p>
       } else if @outlook.verdict is not :enough and @outlook.runs_out is some(show) {
@@ -74,7 +78,7 @@ view LineRow(line: Line, is_here: Bool, edit recording: Recording?) {
       }
     </div>
     if is_here {
-      <RecordButtons supply={@supply} to_buy={@outlook.to_buy} recording={edit @recording}/>
+      <RecordButtons supply={@supply} packs_to_buy={@outlook.packs} recording={edit @recording}/>
     }
   </li>
 }
