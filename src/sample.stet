@@ -2,18 +2,18 @@
 import calls
 import time
 import server/backend { Tx, User }
-import ../share/units { Unit }
+import ../share/units { PackName, Unit }
 import ./route { Route, Show, StopDetails }
 import ./state { State }
 import ./stock { Count }
 import ./supply { SupplyDetails }
 
-table Item  | title: Str     | unit: Unit  | per_show: Int | aboard: Int {
-  batteries | "AA batteries" | :piece      | 16            | 20
-  tape      | "Gaffer tape"  | :meter      | 25            | 60
-  makeup    | "Stage makeup" | :tub        | 1             | 4
-  wipes     | "Makeup wipes" | :pack       | 2             | 7
-  fog       | "Fog fluid"    | :milliliter | 250           | 1500
+table Item  | title: Str     | unit: Unit  | per_show: Int | aboard: Int | pack: (PackName, Int) {
+  batteries | "AA batteries" | :piece      | 16            | 20          | (:pack, 24)
+  tape      | "Gaffer tape"  | :meter      | 25            | 60          | (:roll, 50)
+  makeup    | "Stage makeup" | :tub        | 1             | 4           | (:pack, 1)
+  wipes     | "Makeup wipes" | :pack       | 2             | 7           | (:pack, 1)
+  fog       | "Fog fluid"    | :milliliter | 250           | 1500        | (:bottle, 1000)
 }
 
 data SampleStop { town: Text, shows: Int, sells: List<Item>, note: Text = "" }
@@ -59,10 +59,14 @@ export mutation load(user: User, edit db: State, edit tx: Tx) {
 
   db.set_route(tx, route)
   for item, id in ids {
+    (pack_name, pack_size) = item.pack
     db.add_supply(tx, id, SupplyDetails {
       name: item.title,
       unit: item.unit,
       per_show: item.per_show,
+      reserve: item.per_show,
+      pack_size,
+      pack_name,
     })
 
     db.record(tx, id, :count(Count { amount: item.aboard, seen_version: 0 }))

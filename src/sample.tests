@@ -3,6 +3,7 @@ import server/scenarios
 import ./account { joined, signed_in }
 import ./main { play }
 import ./shopping { figures }
+import ./supplies
 
 with scenarios
 
@@ -13,9 +14,33 @@ test "a manager loads the sample into an empty tour, and crew can't" with test_t
     tab = manager.open_tab("/")
     tab.click("Load a sample tour")
     expect tab.texts(css("h1")) == ["Charleville"]
-    expect figures(tab, "buy")
-      == ["AA batteries: 12 pieces", "Gaffer tape: 40 meters", "Stage makeup: 6 tubs"]
+    expect figures(tab, "buy") == [
+      "AA batteries: 2 packs (48 pieces)",
+      "Gaffer tape: 2 rolls (100 meters)",
+      "Stage makeup: 7 tubs",
+    ]
     expect figures(tab, "short") == ["Fog fluid: 1,000 short"]
     expect manager.send(Server.sample.load()) fails e and e.kind is :invalid
+  })
+}
+
+test "the sample keeps a show's share in reserve, and its fog fluid runs out at Birdsville"
+    with test_tabs {
+  play(() => {
+    manager = signed_in("manager")
+    manager.send(Server.sample.load())
+    expect manager.send(Server.supplies.list()).map(it => it.reserve) == [16, 25, 1, 2, 250]
+    tab = manager.open_tab("/")
+    expect figures(tab, "enough") == ["Makeup wipes: 3 spare"]
+    expect tab.texts(css(".lines-short .runs-out"))
+      == ["Runs out at Evening show in Birdsville, Thu Mar 11, 7:30 PM"]
+    expect tab.texts(css(".strip a:has(.danger) b")) == ["Birdsville", "Bedourie", "Boulia"]
+
+    tab.click(css(".strip b", text: "Birdsville"))
+    expect tab.has_text(css("hgroup"), "3 shows, Mar 9 to Mar 11")
+    tab.click(css(".strip b", text: "Mount Isa"))
+    expect figures(tab, "buy").has("Fog fluid: 2 bottles (2,000 milliliters)")
+    tab.visit("/ahead")
+    expect tab.texts(css(".road"))[9] == "Buy 2 rolls"
   })
 }
