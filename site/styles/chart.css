@@ -32,6 +32,7 @@
   white-space: nowrap;
 }
 
+.road .sign { margin-inline: 0.125rem }
 .sign.short { border-color: var(--sign-red); background: var(--sign-red); color: white }
 .sign.dips { border-color: var(--sign-red); background: var(--sign-pale); font-weight: 600 }
 

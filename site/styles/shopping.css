@@ -39,7 +39,7 @@
 
 .figure b { display: block; font-size: 1.75rem }
 .figure small { color: inherit }
-.figure .in-units { display: block; margin-block-start: 0.25rem }
+.figure .in-units { display: block; max-width: 5rem; margin: 0.25rem auto 0; font-size: 0.75rem; line-height: 1.2 }
 .lines-buy .figure { background: var(--sign-yellow); color: var(--sign-ink) }
 .lines-short .figure { background: var(--sign-red); color: white }
 .lines-dips .figure { background: var(--sign-pale); color: var(--sign-ink) }
