@@ -121,3 +121,26 @@ test "a purchase is taken back at most once, and never in another's place" (lags
     }
   })
 }
+
+test "a new reserve and pack race a count and a purchase, and nothing is lost" (lags: Lags) {
+  set_time_limit(3m)
+  play(() => {
+    town = in_town()
+    seen = town.manager.send(Server.supplies.to_edit(town.batteries))
+    change = Edit.of(seen, SupplyDetails { ..seen, reserve: 8, pack_size: 24 })
+    statuses = at_once(lags, i => match i {
+      0 => town.ann.post_call(Server.records.count(town.batteries, 1, 11, :piece))
+      1 => town.manager.post_call(Server.supplies.update(town.batteries, change))
+      else => town.ann.post_call(Server.records.buy(town.batteries, 100, :piece))
+    })
+
+    if statuses[0] == 200 {
+      expect statuses == [200, 200, 200] and town.aboard() == 111
+    } else {
+      expect statuses == [400, 200, 200] and town.aboard() == 120
+    }
+
+    listed = town.ann.send(Server.supplies.one(town.batteries))
+    expect (listed.reserve, listed.pack_size) == (8, 24)
+  })
+}

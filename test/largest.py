@@ -9,6 +9,7 @@ import urllib.error
 import urllib.request
 
 SUPPLIES, STOPS, SHOWS, PER_SHOW = 60, 100, 40, 100_000
+RESERVE, PACK_SIZE = 1_000_000, 100_000
 URL = os.environ["URL"]
 LOGIN = {"email": "manager@example.com", "password": "a-long-password"}
 browser = urllib.request.build_opener(urllib.request.HTTPCookieProcessor())
@@ -77,20 +78,44 @@ def count_late():
         call(path, show={"stop_id": stops[0]["id"], "show_id": 1})
 
 
-def check(first, last):
-    """Takes what there is to buy of each supply, in the first town and the last."""
+def set_packs():
+    """Every supply gets the largest reserve and pack."""
+    for it in call("supplies/list"):
+        seen = call("supplies/to_edit", id=it["id"])
+        typed = seen | {"reserve": RESERVE, "pack_size": PACK_SIZE}
+        call("supplies/update", id=it["id"], change={"was": seen, "now": typed})
+
+
+def dip_everywhere():
+    """No town sells anything, and there's little more than the two shows that are left need."""
+    stops = call("stops/list")
+    for it in call("supplies/list"):
+        call("records/buy", id=it["id"], amount=2 * PER_SHOW, unit="gram")
+        for town in (stops[0], stops[-1]):
+            call("stops/set_sold", id=town["id"], supply_id=it["id"], is_sold=False)
+
+
+def check(first, last, pack_size=1, verdict="buy"):
+    """Takes how many packs there are to buy of each supply, in the first town and the last."""
     began = time.monotonic()
     lines = call("shopping/here")["lines"]
     rows = call("chart/road_ahead")["rows"]
     print(f"The list and the chart took {time.monotonic() - began:.2f} s.")
-    assert [line["outlook"]["to_buy"] for line in lines] == [first] * SUPPLIES
+    assert [line["outlook"]["to_buy"] for line in lines] == [first * pack_size] * SUPPLIES
+    assert [line["outlook"]["verdict"] for line in lines] == [verdict] * SUPPLIES
     amounts = [[cell["packs"] for cell in row["cells"]] for row in rows]
     assert amounts == [[first] + [0] * (STOPS - 2) + [last]] * SUPPLIES
 
 
 bought = ((STOPS - 1) * SHOWS * PER_SHOW - 1_000_000, SHOWS * PER_SHOW)
 counted = (PER_SHOW - 5, PER_SHOW)
-for change, to_buy in [(fill, bought), (None, bought), (count_late, counted), (None, counted)]:
+packed = (11, 1, PACK_SIZE)
+for change, to_buy in [
+    (fill, bought), (None, bought),
+    (count_late, counted), (None, counted),
+    (set_packs, packed), (None, packed),
+    (dip_everywhere, (0, 0, PACK_SIZE, "dips")),
+]:
     server = start()
     try:
         call("account/sign_in", **LOGIN)
