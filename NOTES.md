@@ -1,7 +1,7 @@
 # Notes
 
 ## Open questions
-There are none.
+- **Should the limit on a count rise for a very large reserve?** A reserve near 1,000,000 has the lists put more than that aboard, which can be bought in several purchases but can't be entered as one count. We keep the limit of 1,000,000, as the ticket says.
 
 ## Rules that always hold
 Who may see and do what:
@@ -51,7 +51,7 @@ Counts and purchases:
 - A show that an earlier release left off a list, after an undo or a move to later that day, stays off until the supply is next counted, or the show is undone or put off again.
 - An open count asks again if the show that it names is moved to another time, or the first town in its question changes.
 - Where a pack holds more than 1, a count or a purchase takes full packs and loose units, and saves their total. Either may be blank, but not both, and neither may be negative. The loose units may come to more than a pack.
-- An open screen keeps the pack size that it opened with, and "Count again" opens it afresh. A purchase that's opened from the shopping list suggests the list's packs.
+- An open screen keeps the pack size that it opened with, and "Count again" opens it afresh. A purchase that's opened from the shopping list suggests the list's packs, and one that's opened under Supplies starts blank.
 - One count or purchase can be of up to 1,000,000 units in all, and a show can use up to 100,000.
 - A purchase can be recorded in any town, even one that isn't listed as selling the supply.
 - A purchase can be taken back while it's the supply's latest line. After that, a count puts it right.

@@ -2,9 +2,9 @@
 
 A touring troupe's supply list that knows which towns sell what, and says how much to buy before a long stretch without it.
 
-- **To buy** has the shopping list for each stop, shows its working, and names the show where anything will run out.
+- **To buy** has the shopping list for each stop, in whole packs and with a reserve left over. It shows its working, and names the show where anything will run out or dip into its reserve.
 - **Ahead** draws every supply along the rest of the route.
-- **Supplies** has what's aboard and its history. Crew record counts and purchases for the supplies that they look after. The history shows each person's present name, and two people may share one.
+- **Supplies** has what's aboard and its history. A manager gives each supply its reserve and its pack. Crew record counts and purchases for the supplies that they look after, in full packs and loose units if it comes in packs. The history shows each person's present name, and two people may share one.
 - **Route** is where a tour manager enters the stops, their shows and what they sell. The manager marks each show as played, which uses up its share of everything.
 
 Undoing a show always means that it's still to be played, since the app can't tell a real undo from a slip. So if a supply is counted after a show, and that show is undone by a slip and marked again, one share too many comes off until the next count. That errs toward buying more.
@@ -26,12 +26,14 @@ Open http://127.0.0.1:8081 and sign in with those, as the tour manager. The firs
 [NOTES.md](NOTES.md) has the rules.
 
 Proved of the lists, for any route and supply (src/forecast.stet, which rests on src/plan.stet):
-- The amount to buy covers every show before the next stop that sells the supply, less what's aboard. It's never negative, and is nothing where the supply isn't sold. Played shows are left out, and so are those that the supply's latest count still allows for.
-- A troupe that buys those amounts never runs short once it has reached a town that sells the supply.
-- The show that's named is the first that there isn't enough for. The next source, what's missing at each stop, and whether a line says to buy, that it's short or that there's enough are right too.
+- The amount to buy is the fewest whole packs that, with what's aboard, cover every show before the next stop that sells the supply and leave the reserve. It's never negative, and is nothing where the supply isn't sold or no show needs it before then. Played shows are left out, and so are those that the supply's latest count still allows for.
+- Once it has reached a town that sells the supply, a troupe that buys those amounts has at least the reserve left after every show, so long as each show uses its share. Later lists allow for what's left over.
+- The show that's named as running out is the first that there isn't enough for, whatever the reserve.
+- A show is named as dipping just when there's enough to reach the next source, but a show on the way leaves less than the reserve. It's the first such show.
+- The next source, what's missing at each stop, how far under the reserve its shows leave it, and whether a line says to buy, that it's short, that it dips or that there's enough are right too.
 - A stop's list and the chart have each supply once, with those answers for the right stop.
 
-These stop at the server's reply. The page, and the totals in the strip of stops, are only tested.
+These stop at the server's reply. The page, which works out a line's figure for short, under or spare, is only tested. So are the packs' names, and the totals in the strip of stops.
 
 Proved of the shows that a count allows for (src/route.stet, src/stock.stet and src/stops.stet):
 - A count after a show allows for that one, and for every unmarked show that's both earlier on the route and starts no later, and for no other. It never changes the route.
@@ -47,7 +49,7 @@ Proved of the route (src/route.stet):
 - The route never grows past 100 stops. That no two stops ahead share an id is checked each time that one is added.
 
 Proved for every mutation, and checked again as each is saved (src/state.stet, with the arithmetic in src/stock.stet):
-- Only a manager changes the route, a supply's details or someone else's name.
+- Only a manager changes the route, a supply's details, which include its reserve and its pack, or someone else's name.
 - Crew record counts and purchases only for their own supplies, and everyone records in their own name.
 - What's aboard of a listed supply changes only as a new line of its history says. A purchase adds its amount, and a count replaces it.
 - A line of history is never changed, and is only removed along with its supply.
@@ -62,6 +64,8 @@ Those are about changes, and say nothing of rows that were saved earlier. It's a
 - So is their count, if it also names the latest version and no show. Any count that's saved has the version, the amount, the unit and the show that were sent.
 - A manager can mark any unmarked show at the first stop, and undo any marked one.
 
+It's proved too that editing a supply, as to change its reserve or its pack, changes nothing that's aboard, no history and no version. So it can't make a count stale.
+
 No proof rules out a panic, as for a number that's too large to hold, and then nothing is saved. All of them trust Stet's store, and the id and role that its sign-in gives for a caller.
 
 The compiler checks that no code about the tour looks up an account, which is where email addresses are (package.stet). That no reply gives one away is only tested, by playing a scene with two different addresses.
@@ -70,9 +74,9 @@ Everything else is only tested:
 - That a marked show's date and time can be corrected, and that no amount changes.
 - That the other calls work, and are refused when they should be. src/long_tour.tests compares the server with a plain model over long runs of drawn steps, all by a manager.
 - That visitors and people who have left get nothing from any route, and that a leaver looks after nothing.
-- The limit on supplies, and their names and units.
+- The limit on supplies, their names and units, and the refusal of a reserve or a pack size that's out of range.
 - People acting at once, lost replies, crashes and restarts.
-- Everything on the page, but for a proof that a supply's form has a chip for each keeper that it holds.
+- Everything on the page, but for two proofs. A supply's form has a chip for each keeper that it holds. And full packs and loose units add up to the right total, which is refused just when the rules say. That the form sends that total, at the size that it opened with, is only tested.
 
 ## The code
 Start at src/plan.stet for the arithmetic, src/state.stet for the data and its rules, and src/access.stet for who may do what. The other files in src/ mostly export what the screens in site/src/ call. src/troupe.tests has the tour that the tests share, and src/model.tests has the plain model.
