@@ -42,7 +42,11 @@ fn total_of(typed: Boxes?, pack_size: Int, least: Int) -> Total {
       and packs >= 0
       and loose >= 0
       and least <= packs * pack_size + loose <= 1_000_000
-    if result is :units(units) { is_allowed and units == packs * pack_size + loose } else { not is_allowed }
+    if result is :units(units) {
+      is_allowed and units == packs * pack_size + loose
+    } else {
+      not is_allowed
+    }
   } else {
     result is :refused(_)
   }
@@ -51,7 +55,8 @@ fn total_of(typed: Boxes?, pack_size: Int, least: Int) -> Total {
   if boxes.packs is none and boxes.loose is none { return :refused("Fill in at least one box.") }
   (packs, loose) = (boxes.packs else 0, boxes.loose else 0)
   if packs < 0 or loose < 0 { return :refused("Neither number can be negative.") }
-  if packs.checked_mul(pack_size)?.checked_add(loose) is some(units) and least <= units <= 1_000_000 {
+  if packs.checked_mul(pack_size)?.checked_add(loose) is some(units)
+      and least <= units <= 1_000_000 {
     return :units(units)
   }
 
