@@ -1,7 +1,7 @@
 # Notes
 
 ## Open questions
-- **Should the limit on a count rise for a very large reserve?** A reserve near 1,000,000 has the lists put more than that aboard, which can be bought in several purchases but can't be entered as one count. We keep the limit of 1,000,000, as the ticket says.
+None.
 
 ## Rules that always hold
 Who may see and do what:
@@ -26,6 +26,10 @@ What's aboard:
 - Nobody rewrites a supply's history, or records something in another's name.
 - No purchase is lost or saved twice, and no show's share is taken off twice by marking it twice.
 - Only the first stop has played shows, and each of them is one of that stop's shows.
+
+Reloading the page:
+- A reload never saves a count, or changes what's aboard.
+- A count that was canceled, or shown as saved, never comes back.
 
 ## Other rules
 Lists:
@@ -52,10 +56,17 @@ Counts and purchases:
 - An open count asks again if the show that it names is moved to another time, or the first town in its question changes.
 - Where a pack holds more than 1, a count or a purchase takes full packs and loose units, and saves their total. Either may be blank, but not both, and neither may be negative. The loose units may come to more than a pack.
 - An open screen keeps the pack size that it opened with, and "Count again" opens it afresh. A purchase that's opened from the shopping list suggests the list's packs, and one that's opened under Supplies starts blank.
-- One count or purchase can be of up to 1,000,000 units in all, and a show can use up to 100,000.
+- One count or purchase can be of up to 1,000,000 units in all, however large the reserve, and a show can use up to 100,000.
 - A purchase can be recorded in any town, even one that isn't listed as selling the supply.
 - A purchase can be taken back while it's the supply's latest line. After that, a count puts it right.
 - A supply's screen shows its latest 500 lines. Its unit can't change once it has any, and removing it erases them. A count or a purchase is refused if the unit changed after its screen opened.
+
+A count after a reload:
+- A count that was open is open again, on the same screen of the same tab, with its text as it was typed. It says "Picked up where you left off." A purchase doesn't come back.
+- It's still the screen that opened before the reload. So it keeps its pack size and its unit, and is refused after any line of history since it first opened.
+- It has its answer to "When did you count?" if that's still on offer, and otherwise asks again.
+- It doesn't come back once it's been saved, canceled or closed, as it is by leaving its screen, or after a sign-out. Nor does it if the supply has been removed, or is no longer theirs to record.
+- Another tab starts with no count open. If the browser won't keep a count, it can still be saved, and a reload loses it.
 
 The route:
 - The troupe is at the first stop, and dates never move it on. A show whose date has passed still counts until it's marked as played or removed.
