@@ -96,6 +96,7 @@ view History(supply: ListedSupply, lines: List<HistoryLine>) {
           }
         }
         "difference" => "{if line.difference > 0 { "+" } else { "" }}{line.difference.with_commas()}"
+        "aboard" => "{line.aboard.with_commas()}"
         "at" => "{locale.date_time(line.at)}"
         else => "{@table.cell_text(line, field)}"
       }
