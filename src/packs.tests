@@ -17,9 +17,9 @@ import ./troupe { show }
 
 with scenarios, test_tabs
 
-data Tour { manager: TestClient, ann: TestClient, batteries: Text, stop_ids: Map<Text, Text> }
+pub data Tour { manager: TestClient, ann: TestClient, batteries: Text, stop_ids: Map<Text, Text> }
 
-fn touring(aboard: Int, sources: [Str] = ["Alpha", "Camooweal"]) -> Tour {
+pub fn touring(aboard: Int, sources: [Str] = ["Alpha", "Camooweal"]) -> Tour {
   (manager, (ann, ann_id)) = (signed_in("manager"), invited("Ann"))
   batteries = manager.send(Server.supplies.add(SupplyDetails {
     name: "Batteries",
@@ -41,22 +41,22 @@ fn touring(aboard: Int, sources: [Str] = ["Alpha", "Camooweal"]) -> Tour {
   Tour { manager, ann, batteries, stop_ids }
 }
 
-fn Tour.listed(self) -> supplies.ListedSupply { @ann.send(Server.supplies.one(@batteries)) }
+pub fn Tour.listed(self) -> supplies.ListedSupply { @ann.send(Server.supplies.one(@batteries)) }
 
 // The manager's screen has just opened, whoever sends the change.
-fn Tour.set_pack(self, by: TestClient, reserve: Int, pack_size: Int) {
+pub fn Tour.set_pack(self, by: TestClient, reserve: Int, pack_size: Int) {
   seen = @manager.send(Server.supplies.to_edit(@batteries))
   change = Edit.of(seen, SupplyDetails { ..seen, reserve, pack_size })
   _ = by.send(Server.supplies.update(@batteries, change))
 }
 
-fn Tour.show_keys(self) -> List<ShowKey> {
+pub fn Tour.show_keys(self) -> List<ShowKey> {
   @ann.send(Server.records.unmarked_shows())
     .map(it => ShowKey { stop_id: it.stop_id, show_id: it.show.id })
 }
 
 // The batteries' line at a stop: its heading, its figure, its working and any warning.
-fn Tour.line(self, town: Str) -> List<Text> {
+pub fn Tour.line(self, town: Str) -> List<Text> {
   tab = @ann.open_tab("/stops/{@stop_ids[town]}")
   tab.texts(css(".lists > div:has(.lines) h2, .lines p"))
 }
@@ -265,12 +265,12 @@ test "nothing is bought for the reserve alone, until a show that's put off needs
 
 // ## Counts and purchases
 
-fn fill_in(tab: BrowserTab, packs: Str, loose: Str) {
+pub fn fill_in(tab: BrowserTab, packs: Str, loose: Str) {
   tab.type("Full packs of 24", packs)
   tab.type("Loose pieces", loose)
 }
 
-fn total(tab: BrowserTab) -> Text { tab.texts(css("dialog output"))[0] }
+pub fn total(tab: BrowserTab) -> Text { tab.texts(css("dialog output"))[0] }
 
 test "a purchase suggests the list's packs, and it and a count save the total that they show" {
   play(() => {

@@ -1,6 +1,7 @@
 // The two boxes for counting or buying a supply that comes in packs.
 import editing { Draft }
 import ../../src/supplies { ListedSupply }
+import ./kept_count { Typed, TypedBox }
 
 // A box that's blank is none.
 data Boxes { packs: Int?, loose: Int? }
@@ -8,18 +9,29 @@ data Boxes { packs: Int?, loose: Int? }
 type Total = units(Int) | refused(Text)
 
 // The total that's shown is what the form reads as its "amount".
-pub view PacksAndLoose(supply: ListedSupply, suggested: Int?, least: Int) {
-  var boxes = Draft.of(Boxes { packs: suggested, loose: none })
+pub view PacksAndLoose(supply: ListedSupply, edit typed: Typed, least: Int) {
+  var boxes = boxes_with(@typed)
   live total = total_of(@boxes.value(), supply.pack_size, least)
 
   <div class="packs-and-loose">
     <label class="amount">
       "Full {supply.pack_name.word.many} of {supply.pack_size.with_commas()}"
-      <input inputmode="numeric" autocomplete="off" value={edit @boxes.packs} autofocus/>
+      <input
+        inputmode="numeric"
+        autocomplete="off"
+        value={edit @boxes.packs}
+        on.input={@typed.packs = typed_in(@boxes.packs)}
+        autofocus
+      />
     </label>
     <label class="amount">
       "Loose {supply.unit.many}"
-      <input inputmode="numeric" autocomplete="off" value={edit @boxes.loose}/>
+      <input
+        inputmode="numeric"
+        autocomplete="off"
+        value={edit @boxes.loose}
+        on.input={@typed.loose = typed_in(@boxes.loose)}
+      />
     </label>
   </div>
   <output>"Total: {if @total is :units(units) { supply.unit.amount(units) } else { "–" }}"</output>
@@ -29,6 +41,25 @@ pub view PacksAndLoose(supply: ListedSupply, suggested: Int?, least: Int) {
     form-value={if @total is :units(units) { "{units}" } else { "" }}
     form-problem={if @total is :refused(reason) { reason }}
   />
+}
+
+fn typed_in(box: Draft<Int?>) -> TypedBox { TypedBox { text: box.text(), number: box.value() } }
+
+fn boxes_with(typed: Typed) -> Draft<Boxes> {
+  var boxes = Draft<Boxes>.blank()
+  fill(edit boxes.packs, typed.packs)
+  fill(edit boxes.loose, typed.loose)
+  boxes
+}
+
+fn fill(edit box: Draft<Int?>, typed: TypedBox) {
+  if typed.number is some(number) {
+    editing.enter(edit box, "{number}", shown: typed.text)
+  } else if typed.text.is_blank() {
+    editing.enter(edit box, "", shown: typed.text)
+  } else {
+    editing.enter_invalid(edit box, typed.text)
+  }
 }
 
 // `typed` is none if a box has something other than a whole number.

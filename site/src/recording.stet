@@ -2,12 +2,14 @@
 // row, so that it stays open if someone else's change moves the row.
 import icons { Icon }
 import locale
+import router
 import widgets/dialog
 import widgets/toasts
 import ../../src/records { UnmarkedShow }
 import ../../src/route { ShowKey }
 import ../../src/stock { Bought, Counted }
 import ../../src/supplies { ListedSupply }
+import ./kept_count { KeptCount, Typed, TypedBox }
 import ./packs_and_loose { PacksAndLoose }
 import ./wall_clock
 import ./words { when_text }
@@ -15,8 +17,14 @@ import ./words { when_text }
 pub type RecordKind = count | purchase
 
 // `supply` is as it was when the dialog opened, and doesn't follow later changes. `suggested` is in
-// packs, which are units if the supply is bought singly.
-pub data Recording { kind: RecordKind, supply: ListedSupply, suggested: Int? = none }
+// packs, which are units if the supply is bought singly. `picked_up` is a count from before a
+// reload.
+pub data Recording {
+  kind: RecordKind,
+  supply: ListedSupply,
+  suggested: Int? = none,
+  picked_up: KeptCount? = none,
+}
 
 pub view RecordButtons(supply: ListedSupply, packs_to_buy: Int = 0, edit recording: Recording?) {
   if supply.may_record {
@@ -43,7 +51,14 @@ pub view RecordButtons(supply: ListedSupply, packs_to_buy: Int = 0, edit recordi
   }
 }
 
-pub view RecordDialog(edit recording: Recording?) {
+// `listed` has the supplies that the screen shows.
+pub view RecordDialog(listed: [ListedSupply], edit recording: Recording?) {
+  task pick_up {
+    kept = kept_count.on_this_screen() else return
+    supply = kept_count.reopened(kept.opened, listed) else return kept_count.forget()
+    @recording = Recording { kind: :count, supply, picked_up: kept }
+  }
+
   if @recording is some(opened) {
     <dialog.Dialog aria-label={opened.supply.name} class="recording" on.close={@recording = none}>
       match opened.kind {
@@ -51,6 +66,7 @@ pub view RecordDialog(edit recording: Recording?) {
           <CountForm
             key={opened.supply.version}
             supply={opened.supply}
+            picked_up={opened.picked_up}
             on.restart={@recording = Recording { kind: :count, supply: value }}
             on.close={@recording = none}
           />
@@ -65,10 +81,26 @@ pub view RecordDialog(edit recording: Recording?) {
   }
 }
 
-// The amount isn't stored on the device, since a reload would put an old count on a new screen.
-view CountForm(supply: ListedSupply, on.restart: ListedSupply, on.close) {
+// This keeps its own typing, along with the version that it was typed for. Left to itself, Stet
+// would put an old count on a new screen.
+view CountForm(supply: ListedSupply, picked_up: KeptCount?, on.restart: ListedSupply, on.close) {
   live news = Server.records.news_since(supply.id, supply.version)
   live is_stale = (@news else "") != "" and Server.records.count.pending.is_empty()
+  var typed = picked_up?.typed else Typed {}
+
+  // The copy goes when the form does, however that's closed. A reload runs no `on_exit`.
+  task keep_while_open {
+    restart on @typed
+
+    on_exit(() => kept_count.forget())
+    kept_count.keep(KeptCount {
+      screen: router.segments(),
+      opened: kept_count.opened_with(supply),
+      typed: @typed,
+    })
+
+    await sleep(forever)
+  }
 
   fn save(amount: Counted, answer: Text?) {
     after_show = answer.map(it => show_in(it) else panic("every answer names a show"))
@@ -80,7 +112,10 @@ view CountForm(supply: ListedSupply, on.restart: ListedSupply, on.close) {
   // allow(unchecked-edit): the field starts blank, and the server checks the version.
   <form data-never-store="" on.submit={await save(form)}>
     <h2>"Count {supply.name}"</h2>
-    <AmountField label="How many are aboard?" supply={supply} suggested={none} least={0}/>
+    if picked_up is not none {
+      <p class="alert" role="status">"Picked up where you left off."</p>
+    }
+    <AmountField label="How many are aboard?" supply={supply} typed={edit @typed} least={0}/>
     <WhenCounted/>
     if @is_stale {
       <p class="alert warning" role="alert">"{@news else ""} Your count may be out of date."</p>
@@ -141,6 +176,7 @@ fn show_in(answer: Str) -> ShowKey? {
 
 view PurchaseForm(supply: ListedSupply, suggested: Int?, on.close) {
   live news = Server.records.news_since(supply.id, supply.version)
+  var typed = suggestion(suggested)
 
   fn save(amount: Bought) {
     await Server.records.buy(supply.id, amount, supply.unit)
@@ -151,7 +187,7 @@ view PurchaseForm(supply: ListedSupply, suggested: Int?, on.close) {
   // allow(unchecked-edit): the amount is only a suggestion, and replaces nothing.
   <form data-never-store="" on.submit={await save(form)}>
     <h2>"Bought {supply.name}"</h2>
-    <AmountField label="How many did you buy?" supply={supply} suggested={suggested} least={1}/>
+    <AmountField label="How many did you buy?" supply={supply} typed={edit @typed} least={1}/>
     if (@news else "") != "" and Server.records.buy.pending.is_empty() {
       <p class="alert warning" role="alert">
         "{@news else ""} Check that yours isn't already included."
@@ -164,12 +200,17 @@ view PurchaseForm(supply: ListedSupply, suggested: Int?, on.close) {
   </form>
 }
 
-view AmountField(label: Str, supply: ListedSupply, suggested: Int?, least: Int) {
+fn suggestion(packs: Int?) -> Typed {
+  text = packs.map(it => "{it}") else ""
+  Typed { amount: text, packs: TypedBox { text, number: packs } }
+}
+
+view AmountField(label: Str, supply: ListedSupply, edit typed: Typed, least: Int) {
   // The fieldset's name puts a refusal below the box, and not inside it beside the unit.
   <fieldset name="amount" class="stack tight">
     if supply.pack_size > 1 {
       <legend>{label}</legend>
-      <PacksAndLoose supply={supply} suggested={suggested} least={least}/>
+      <PacksAndLoose supply={supply} typed={edit @typed} least={least}/>
     } else {
       <label for="amount">{label}</label>
       <div class="input amount">
@@ -178,7 +219,7 @@ view AmountField(label: Str, supply: ListedSupply, suggested: Int?, least: Int) 
           name="amount"
           inputmode="numeric"
           autocomplete="off"
-          value={suggested}
+          value={edit @typed.amount}
           required
           autofocus
         />

@@ -50,7 +50,7 @@ view StopList(list: ShoppingList) {
     </div>
     <Playbill list={list}/>
   </div>
-  <RecordDialog recording={edit @recording}/>
+  <RecordDialog listed={list.lines.map(line => line.supply)} recording={edit @recording}/>
 }
 
 view RoadStrip(waypoints: [Waypoint], shown_id: Str) {

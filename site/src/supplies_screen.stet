@@ -59,5 +59,5 @@ view SuppliesScreen() at "/supplies" in Shell {
     }
   </data_table.Table>
   if @table.page_count > 1 { <data_table.Footer table={@table}/> }
-  <RecordDialog recording={edit @recording}/>
+  <RecordDialog listed={@listed} recording={edit @recording}/>
 }

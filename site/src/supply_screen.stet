@@ -46,7 +46,7 @@ view SupplyScreen(id: Text) at "/supplies/{id}" in Shell {
     <h2>"History"</h2>
     <History supply={@supply} lines={@history}/>
   </section>
-  <RecordDialog recording={edit @recording}/>
+  <RecordDialog listed={[@supply]} recording={edit @recording}/>
 }
 
 // As in "rolls of 50".

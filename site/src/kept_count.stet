@@ -1,0 +1,64 @@
+// The copy of an open count that its tab keeps, in case the page is reloaded.
+import json { Json }
+import router
+import ../../share/units { PackName, Unit }
+import ../../src/supplies { ListedSupply }
+
+const storage_key = "open-count"
+
+// A box's text, and the number that it was read as, which depends on the reader's language.
+pub data TypedBox { text: Text = "", number: Int? = none }
+
+// A supply has the one box for its amount, or else the other two.
+pub data Typed { amount: Text = "", packs: TypedBox = TypedBox {}, loose: TypedBox = TypedBox {} }
+
+pub data KeptCount {
+  screen: List<Text>,  // The segments of its path.
+  opened: Opened,
+  typed: Typed,
+}
+
+KeptCount is Json { is_saved = true }
+
+// The supply as it was when the count first opened.
+pub data Opened {
+  id: Text,
+  version: Int,
+  aboard: Int,
+  unit: Unit,
+  pack_size: Int,
+  pack_name: PackName,
+}
+
+pub fn opened_with(supply: ListedSupply) -> Opened {
+  ListedSupply { id, version, aboard, unit, pack_size, pack_name, .. } = supply
+  Opened { id, version, aboard, unit, pack_size, pack_name }
+}
+
+// The supply to go on counting, given those that the screen lists now. With the latest version, an
+// old count could erase a purchase, and with the latest pack size it would have another total.
+pub fn reopened(opened: Opened, listed: [ListedSupply]) -> ListedSupply? {
+  Opened { id, version, aboard, unit, pack_size, pack_name } = opened
+  latest = try listed.first_where(it => it.id == id and it.may_record)
+  ListedSupply { ..latest, version, aboard, unit, pack_size, pack_name }
+}
+
+// The area `:session` is this tab's and this account's, and a sign-out erases it.
+pub fn keep(count: KeptCount) {
+  // An older copy would bring back an amount that has since been corrected.
+  if not Storage.set(:session, storage_key, json.encode(count)) { forget() }
+}
+
+pub fn forget() { _ = Storage.set(:session, storage_key, none) }
+
+pub fn on_this_screen() -> KeptCount? {
+  count = try json.try_decode<KeptCount>(try Storage.get(:session, storage_key))
+  if count.screen == router.segments() { count } else { none }
+}
+
+// Leaving a count's screen closes it, even by typing another address.
+task forget_elsewhere {
+  restart on router.url
+
+  if on_this_screen() is none { forget() }
+}

@@ -1,0 +1,306 @@
+// Counts that are open when the page reloads, on the tour in packs.tests.
+import calls { Edit, Seen }
+import test_tabs { BrowserTab, css }
+import server/scenarios { wait }
+import ./main { play }
+import ./packs { Tour, fill_in, total, touring }
+import ./records
+import ./shopping { figures }
+import ./supplies
+import ./supply { SupplyDetails }
+
+with scenarios, test_tabs
+
+const picked_up = "Picked up where you left off."
+const amount_box = "How many are aboard?"
+
+// Ann opens a count of the batteries, and types in it.
+fn counting(tour: Tour, full: Str, loose: Str, address: Str = "/") -> BrowserTab {
+  tab = tour.ann.open_tab(address)
+  tab.click("Count Batteries")
+  fill_in(tab, full, loose)
+  tab
+}
+
+fn boxes(tab: BrowserTab) -> (Text, Text) {
+  (tab.value("Full packs of 24"), tab.value("Loose pieces"))
+}
+
+fn is_open(tab: BrowserTab) -> Bool { tab.count(css("dialog.recording")) > 0 }
+
+fn details(tour: Tour, id: Str) -> SupplyDetails { tour.manager.send(Server.supplies.to_edit(id)) }
+
+// It's bought singly, and Ann looks after it too.
+fn add_makeup(tour: Tour) -> Text {
+  keeper_ids = details(tour, tour.batteries).keeper_ids
+  tour.manager.send(Server.supplies.add(SupplyDetails { name: "Makeup", per_show: 1, keeper_ids }))
+}
+
+// ## What comes back
+
+test "a count comes back with its packs and loose units, and is only saved when they say" {
+  play(() => {
+    tour = touring(10)
+    tab = counting(tour, "1", "5", each("/", "/stops/{tour.stop_ids["Alpha"]}"))
+    expect not tab.is_visible(picked_up)
+    tab.reload()
+    expect boxes(tab) == ("1", "5") and total(tab) == "Total: 29 pieces"
+    expect tab.is_visible(picked_up)
+    expect (tour.listed().aboard, tour.listed().version) == (10, 1)
+
+    tab.click("Save the count")
+    expect tour.ann.send(Server.records.history(tour.batteries)).map(it => it.aboard) == [29, 10]
+    expect figures(tab, "buy") == ["Batteries: 1 pack (24 pieces)"]
+    tab.reload()
+    expect not is_open(tab)
+  })
+}
+
+test "a count goes on through any number of reloads" {
+  play(() => {
+    tour = touring(10)
+    tab = counting(tour, "1", "", "/supplies/{tour.batteries}")
+    tab.reload()
+    tab.type("Loose pieces", "16")
+    for _ in 0..3 { tab.reload() }
+    tab.click("Save the count")
+    expect tour.listed().aboard == 40 and tour.line("Alpha")[0] == "Enough to reach town"
+  })
+}
+
+test "text that isn't an amount comes back as typed, and is still refused" {
+  play(() => {
+    tour = touring(10)
+    makeup = add_makeup(tour)
+    tab = tour.ann.open_tab("/supplies")
+    tab.click("Count Makeup")
+    tab.type(amount_box, "3x")
+    tab.reload()
+    tab.click("Save the count")
+    expect tab.value(amount_box) == "3x" and tab.count(css(".field-error")) == 1
+    expect tour.ann.send(Server.records.history(makeup)).is_empty()
+    tab.type(amount_box, "3")
+    tab.click("Save the count")
+    expect tour.ann.send(Server.supplies.one(makeup)).aboard == 3
+  })
+}
+
+test "whatever is in the two boxes has the same total, or the same refusal, after a reload" {
+  play(() => {
+    tour = touring(10)
+    tab = counting(tour, "", "")
+    for (full, loose, units) in [
+      ("41,666", "16", "1,000,000"), (" 02 ", "", "48"), (" ", "0", "0"),
+    ] {
+      fill_in(tab, full, loose)
+      tab.reload()
+      expect boxes(tab) == (full, loose) and total(tab) == "Total: {units} pieces"
+    }
+
+    for (full, loose, reason) in [
+      ("1", "3x", "Enter whole numbers."),
+      ("2.5", "1", "Enter whole numbers."),
+      ("2", "-1", "Neither number can be negative."),
+      ("41666", "17", "The total has to be from 0 to 1,000,000."),
+      ("", "", "Fill in at least one box."),
+    ] {
+      fill_in(tab, full, loose)
+      tab.reload()
+      tab.click("Save the count")
+      expect boxes(tab) == (full, loose) and tab.texts(css(".field-error")) == [reason]
+    }
+
+    expect tour.listed().version == 1
+  })
+}
+
+test "a count that comes back keeps the pack size that it opened with" {
+  play(() => {
+    tour = touring(10)
+    tab = counting(tour, "1", "5")
+    tour.set_pack(tour.manager, 0, each(1, 10))
+    for _ in 0..2 { tab.reload() }
+    expect boxes(tab) == ("1", "5") and total(tab) == "Total: 29 pieces"
+    tab.click("Save the count")
+    expect tour.listed().aboard == 29
+  })
+}
+
+test "a reload doesn't get a count past a purchase that was saved after it first opened" {
+  play(() => {
+    tour = touring(10)
+    tour.set_pack(tour.manager, 8, 1)
+    tab = tour.ann.open_tab("/")
+    tab.click("Count Batteries")
+    tab.type(amount_box, "9")
+    tour.manager.send(Server.records.buy(tour.batteries, 48, :piece))
+    for _ in 0..2 { tab.reload() }
+
+    // With just one box, Enter sends the form even though its button has gone.
+    tab.press_in(amount_box, "enter")
+    expect tab.has_text(css("dialog"), "Your count wasn't saved.") and tour.listed().aboard == 58
+  })
+}
+
+test "a count that comes back out of date says so, and starts again blank" {
+  play(() => {
+    tour = touring(10)
+    tab = counting(tour, "1", "5")
+    tour.manager.send(Server.records.buy(tour.batteries, 48, :piece))
+    for _ in 0..2 { tab.reload() }
+    expect boxes(tab) == ("1", "5")
+    expect tab.has_text(
+      css("dialog"),
+      "Tour manager bought 48 pieces after you opened this screen.",
+    )
+    expect not tab.is_visible("Save the count")
+
+    tab.click("Count again")
+    expect boxes(tab) == ("", "") and not tab.is_visible(picked_up)
+    tab.reload()
+    expect boxes(tab) == ("", "")
+    fill_in(tab, "3", "5")
+    tab.click("Save the count")
+    expect tour.listed().aboard == 77
+  })
+}
+
+test "a reload doesn't get a count past a change of unit" {
+  play(() => {
+    tour = touring(10)
+    makeup = add_makeup(tour)
+    tab = tour.ann.open_tab("/")
+    tab.click("Count Makeup")
+    tab.type(amount_box, "3")
+    seen = details(tour, makeup)
+    in_grams = Edit.of(seen, SupplyDetails { ..seen, unit: :gram })
+    _ = tour.manager.send(Server.supplies.update(makeup, in_grams))
+    tab.reload()
+    tab.click("Save the count")
+    expect tab.has_text(css("dialog"), "Makeup is now counted in grams.")
+  })
+}
+
+// ## What doesn't come back
+
+test "a count that was canceled or closed doesn't come back" {
+  play(() => {
+    tab = counting(touring(10), "2", "")
+    if each(false, true) { tab.reload() }
+    if each(true, false) { tab.click("Cancel") } else { tab.press("escape") }
+    tab.reload()
+    expect not is_open(tab)
+    tab.click("Count Batteries")
+    expect boxes(tab) == ("", "") and not tab.is_visible(picked_up)
+  })
+}
+
+test "leaving a count's screen closes it" {
+  play(() => {
+    (tour, elsewhere) = (touring(10), each("/route", "/supplies"))
+    tab = tour.ann.open_tab(elsewhere)
+    tab.click("To buy")
+    tab.click("Count Batteries")
+    fill_in(tab, "2", "")
+    if each(true, false) { tab.back() } else { tab.visit(elsewhere) }
+    expect not is_open(tab)
+    tab.click("To buy")
+    expect not is_open(tab)
+    tab.reload()
+    expect not is_open(tab)
+  })
+}
+
+test "another tab starts with no count open, and each keeps its own" {
+  play(() => {
+    tour = touring(10)
+    (first, second) = (counting(tour, "2", ""), tour.ann.open_tab("/"))
+    expect not is_open(second)
+    second.click("Count Batteries")
+    fill_in(second, "", "7")
+    for tab in [first, second] { tab.reload() }
+    expect boxes(first) == ("2", "") and boxes(second) == ("", "7")
+    second.click("Cancel")
+    first.reload()
+    expect boxes(first) == ("2", "")
+  })
+}
+
+test "a count doesn't come back after a sign-out in another tab, whoever signs in" {
+  play(() => {
+    tour = touring(10)
+    (first, second) = (counting(tour, "2", ""), tour.ann.open_tab("/"))
+    second.click("Sign out")
+    second.type("Email", each("manager@example.com", "ann@example.com"))
+    second.type("Password", "a-password")
+    second.click("Sign in")
+    first.reload()
+    expect first.is_visible("Count Batteries") and not is_open(first)
+  })
+}
+
+test "a count doesn't come back if its supply has been removed" {
+  play(() => {
+    tour = touring(10)
+    _ = add_makeup(tour)
+    tab = counting(tour, "2", "")
+    tour.manager.send(
+      Server.supplies.remove(tour.batteries, Seen.of(details(tour, tour.batteries)))
+    )
+    tab.reload()
+    expect not is_open(tab) and tab.screen() == tour.ann.open_tab("/").screen()
+  })
+}
+
+test "a count doesn't come back for someone who was taken off its supply, even once they're back on" {
+  play(() => {
+    tour = touring(10)
+    tab = counting(tour, "2", "")
+    hers = details(tour, tour.batteries)
+    unkept = SupplyDetails { ..hers, keeper_ids: [] }
+    for change in [Edit.of(hers, unkept), Edit.of(unkept, hers)] {
+      _ = tour.manager.send(Server.supplies.update(tour.batteries, change))
+      tab.reload()
+      expect not is_open(tab) and tab.screen() == tour.ann.open_tab("/").screen()
+    }
+  })
+}
+
+test "if the browser won't keep a count, it can still be saved, and no older copy comes back" {
+  play(() => {
+    tour = touring(10)
+    tab = tour.ann.open_tab("/")
+    tab.set_storage_full(each(true, false))
+    tab.click("Count Batteries")
+    fill_in(tab, "2", "")
+    tab.set_storage_full(true)
+    fill_in(tab, "1", "5")
+    expect tab.texts(css("[role=alert]")).all(it => it == "")
+    is_saved = each(true, false)
+    if is_saved { tab.click("Save the count") }
+    tab.reload()
+    expect not is_open(tab) and tour.listed().aboard == if is_saved { 29 } else { 10 }
+  })
+}
+
+test "a count that's canceled while the browser's storage is full doesn't come back" {
+  play(() => {
+    tab = counting(touring(10), "2", "")
+    tab.set_storage_full(true)
+    tab.click("Cancel")
+    tab.reload()
+    expect not is_open(tab)
+  })
+}
+
+test "a purchase doesn't come back" {
+  play(() => {
+    tab = touring(10).ann.open_tab("/")
+    tab.click("Bought Batteries")
+    fill_in(tab, "1", "5")
+    tab.reload()
+    expect not is_open(tab)
+    tab.click("Bought Batteries")
+    expect boxes(tab) == ("2", "")
+  })
+}
