@@ -1,13 +1,16 @@
 // Counts that are open when the page reloads, on the tour in packs.tests.
 import calls { Edit, Seen }
 import test_tabs { BrowserTab, css }
-import server/scenarios { wait }
+import server/scenarios { move_clock, wait }
 import ./main { play }
 import ./packs { Tour, fill_in, total, touring }
+import ./progress
 import ./records
 import ./shopping { figures }
+import ./stops
 import ./supplies
 import ./supply { SupplyDetails }
+import ./troupe { show }
 
 with scenarios, test_tabs
 
@@ -178,6 +181,80 @@ test "a reload doesn't get a count past a change of unit" {
     tab.reload()
     tab.click("Save the count")
     expect tab.has_text(css("dialog"), "Makeup is now counted in grams.")
+  })
+}
+
+// ## When did you count?
+
+const before_first = "Before Show 1 in Alpha"
+const after_first = "After Show 1 in Alpha, Mon Mar 1, 7:00 PM"
+const after_boulia = "After Show 1 in Boulia, Wed Mar 3, 7:00 PM"
+
+fn chosen(tab: BrowserTab) -> List<Text> { tab.texts(css("dialog label:has(:checked)")) }
+
+test "a count that came after a show still does, and that show isn't taken off again" {
+  play(() => {
+    tour = touring(10)
+    wait(11h)
+    tab = counting(tour, "1", "8")
+    tab.click(after_first)
+    tab.reload()
+    expect chosen(tab) == [after_first]
+    tab.click("Save the count")
+    expect tour.listed().aboard == 32 and tab.is_visible("There's nothing to buy here.")
+    tour.manager.send(Server.progress.mark_played(tour.show_keys()[0]))
+    expect tour.listed().aboard == 32
+  })
+}
+
+test "the latest answer comes back, or none, even if another show has begun since" {
+  play(() => {
+    tour = touring(10)
+    wait(11h)
+    tab = counting(tour, "1", "8")
+    tab.reload()
+    tab.click("Save the count")
+    expect chosen(tab).is_empty() and tour.listed().aboard == 10
+    for answer in [after_first, before_first] {
+      tab.click(answer)
+      move_clock(24h)
+      for _ in 0..2 { tab.reload() }
+      expect chosen(tab) == [answer]
+    }
+
+    tab.click("Save the count")
+    tour.manager.send(Server.progress.mark_played(tour.show_keys()[0]))
+    expect tour.listed().aboard == 24
+  })
+}
+
+test "a count asks again if the show that its answer names has been moved to another time" {
+  play(() => {
+    tour = touring(10)
+    wait(13h)
+    tab = counting(tour, "1", "8")
+    tab.click(each(before_first, after_first))
+    seen = tour.manager.send(Server.stops.to_edit(tour.stop_ids["Alpha"]))
+    var moved = copy seen
+    moved.shows[0].starts = show("Show 1", 1, each(18, 21)).starts
+    _ = tour.manager.send(Server.stops.update(tour.stop_ids["Alpha"], Edit.of(seen, moved)))
+    tab.reload()
+    tab.click("Save the count")
+    expect boxes(tab) == ("1", "8") and chosen(tab).is_empty() and tour.listed().aboard == 10
+  })
+}
+
+test "a count asks again if the first town in its question has changed" {
+  play(() => {
+    tour = touring(10)
+    wait(59h)
+    tab = counting(tour, "1", "8")
+    tab.click(each(before_first, after_boulia))
+    tour.manager.send(Server.stops.move(tour.stop_ids["Boulia"], tour.stop_ids["Alpha"]))
+    wait(15s)
+    tab.reload()
+    tab.click("Save the count")
+    expect boxes(tab) == ("1", "8") and chosen(tab).is_empty() and tour.listed().aboard == 10
   })
 }
 

@@ -15,7 +15,8 @@ pub data Typed { amount: Text = "", packs: TypedBox = TypedBox {}, loose: TypedB
 pub data KeptCount {
   screen: List<Text>,  // The segments of its path.
   opened: Opened,
-  typed: Typed,
+  typed: Typed = Typed {},
+  answer: Text? = none,  // Names the choice under "When did you count?"
 }
 
 KeptCount is Json { is_saved = true }
@@ -30,7 +31,11 @@ pub data Opened {
   pack_name: PackName,
 }
 
-pub fn opened_with(supply: ListedSupply) -> Opened {
+pub fn blank(supply: ListedSupply) -> KeptCount {
+  KeptCount { screen: router.segments(), opened: opened_with(supply) }
+}
+
+fn opened_with(supply: ListedSupply) -> Opened {
   ListedSupply { id, version, aboard, unit, pack_size, pack_name, .. } = supply
   Opened { id, version, aboard, unit, pack_size, pack_name }
 }

@@ -86,19 +86,14 @@ pub view RecordDialog(listed: [ListedSupply], edit recording: Recording?) {
 view CountForm(supply: ListedSupply, picked_up: KeptCount?, on.restart: ListedSupply, on.close) {
   live news = Server.records.news_since(supply.id, supply.version)
   live is_stale = (@news else "") != "" and Server.records.count.pending.is_empty()
-  var typed = picked_up?.typed else Typed {}
+  var kept = picked_up else kept_count.blank(supply)
 
   // The copy goes when the form does, however that's closed. A reload runs no `on_exit`.
   task keep_while_open {
-    restart on @typed
+    restart on @kept
 
     on_exit(() => kept_count.forget())
-    kept_count.keep(KeptCount {
-      screen: router.segments(),
-      opened: kept_count.opened_with(supply),
-      typed: @typed,
-    })
-
+    kept_count.keep(@kept)
     await sleep(forever)
   }
 
@@ -115,8 +110,8 @@ view CountForm(supply: ListedSupply, picked_up: KeptCount?, on.restart: ListedSu
     if picked_up is not none {
       <p class="alert" role="status">"Picked up where you left off."</p>
     }
-    <AmountField label="How many are aboard?" supply={supply} typed={edit @typed} least={0}/>
-    <WhenCounted/>
+    <AmountField label="How many are aboard?" supply={supply} typed={edit @kept.typed} least={0}/>
+    <WhenCounted chosen={edit @kept.answer}/>
     if @is_stale {
       <p class="alert warning" role="alert">"{@news else ""} Your count may be out of date."</p>
     }
@@ -141,7 +136,7 @@ view CountForm(supply: ListedSupply, picked_up: KeptCount?, on.restart: ListedSu
 }
 
 // This only asks if a show has begun that isn't marked as played.
-view WhenCounted() {
+view WhenCounted(edit chosen: Text?) {
   live unmarked = Server.records.unmarked_shows()
   live begun = (@unmarked else []).filter(
     it => locale.moment_at(it.show.date, it.show.starts) is some(starts)
@@ -149,16 +144,17 @@ view WhenCounted() {
   )
 
   if @begun.first() is some(first) {
+    before = "before {timed_key(first)}"
     <fieldset name="answer" key={first.stop_id}>
       <legend>"When did you count?"</legend>
       <label>
-        <input type="radio" name="answer" value="" required/>
+        <input type="radio" name="answer" value="" required checked={@chosen == before} on.change={@chosen = before}/>
         "Before {first.show.title} in {first.town}"
       </label>
-      // The key has the show's time, so that an answer is dropped if its show is put off.
-      for it in @begun key "{answer_for(it)} {it.show.date} {it.show.starts}" {
+      for it in @begun key timed_key(it) {
+        after = "after {timed_key(it)}, asked from {first.stop_id}"
         <label>
-          <input type="radio" name="answer" value={answer_for(it)} required/>
+          <input type="radio" name="answer" value={answer_for(it)} required checked={@chosen == after} on.change={@chosen = after}/>
           "After {it.show.title} in {it.town}, {when_text(it.show)}"
         </label>
       }
@@ -168,6 +164,11 @@ view WhenCounted() {
 
 // A radio button has one value, and a show's id only tells it from the others at its stop.
 fn answer_for(unmarked: UnmarkedShow) -> Text { "{unmarked.show.id} {unmarked.stop_id}" }
+
+// This has the show's time, so that an answer is dropped if its show is moved.
+fn timed_key(unmarked: UnmarkedShow) -> Text {
+  "{answer_for(unmarked)} {unmarked.show.date} {unmarked.show.starts}"
+}
 
 fn show_in(answer: Str) -> ShowKey? {
   (show_id, stop_id) = answer.cut(' ')
