@@ -66,6 +66,7 @@ A count after a reload:
 - It's still the screen that opened before the reload. So it keeps its pack size and its unit, and is refused after any line of history since it first opened.
 - It has its answer to "When did you count?" if that's still on offer, and otherwise asks again.
 - It doesn't come back once it's been saved, canceled or closed, as it is by leaving its screen, or after a sign-out. Nor does it if the supply has been removed, or is no longer theirs to record.
+- If the page reloads during a save, the count comes back unless the server says that it was saved. It can't be saved twice.
 - Another tab starts with no count open. If the browser won't keep a count, it can still be saved, and a reload loses it.
 
 The route:

@@ -76,6 +76,8 @@ pub fn State.entries_after(self, _user: User, id: Str, version: Int) -> Map<Int,
   entries
 }
 
+pub fn State.entry(self, _user: User, id: Str, number: Int) -> Entry? { @history.get((id, number)) }
+
 pub fn State.last_change(self, _user: User, id: Str) -> Change? { @latest_change(id) }
 
 // This is the only way to change what's aboard.

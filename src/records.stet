@@ -73,6 +73,21 @@ export query news_since(user: User, db: State, id: Text, seen_version: Int) -> T
   }
 }
 
+// Whether the caller's count of this amount was saved, for a page that reloaded before it heard.
+export query was_counted(
+  user: User,
+  db: State,
+  id: Text,
+  seen_version: Int,
+  amount: Counted,
+) -> Bool {
+  number = seen_version.checked_add(1) else return false
+  db.entry(user, id, number) is some(entry)
+    and entry.by_id == user.id
+    and entry.change is :count(taken)
+    and taken.amount == amount
+}
+
 pub data UnmarkedShow { stop_id: Text, town: Text, show: Show }
 
 // The shows that a count might have been taken after, in route order. The troupe may be further on

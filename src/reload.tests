@@ -381,3 +381,79 @@ test "a purchase doesn't come back" {
     expect boxes(tab) == ("2", "")
   })
 }
+
+// ## A reload during a save
+
+test "a count that was saved doesn't come back, even if the page never heard" {
+  play(() => {
+    tour = touring(10)
+    tab = counting(tour, "1", "5")
+    tab.set_network(:lost_reply(1))
+    tab.click("Save the count")
+    expect is_open(tab) and tour.listed().aboard == 29
+    tour.manager.send(Server.records.buy(tour.batteries, 24, :piece))
+    tab.reload()
+    expect not is_open(tab)
+    wait(45s)
+    expect not is_open(tab) and (tour.listed().aboard, tour.listed().version) == (53, 3)
+  })
+}
+
+test "a count that never arrived comes back, and the reload doesn't send it" {
+  play(() => {
+    tour = touring(10)
+    tab = counting(tour, "1", "5")
+    tab.set_network(:lost_request(1))
+    tab.click("Save the count")
+    tab.reload()
+    wait(45s)
+    expect boxes(tab) == ("1", "5") and tour.listed().aboard == 10
+    tab.click("Save the count")
+    expect (tour.listed().aboard, tour.listed().version) == (29, 2)
+  })
+}
+
+test "a count that never arrived isn't mistaken for another line of history" {
+  play(() => {
+    tour = touring(10)
+    tab = counting(tour, "1", "5")
+    tab.set_network(:lost_request(1))
+    tab.click("Save the count")
+    match each(0..3) {
+      0 => tour.manager.send(Server.records.count(tour.batteries, 1, 29, :piece))
+      1 => tour.ann.send(Server.records.count(tour.batteries, 1, 30, :piece))
+      else => tour.ann.send(Server.records.buy(tour.batteries, 19, :piece))
+    }
+
+    tab.reload()
+    expect boxes(tab) == ("1", "5") and tab.is_visible("Count again")
+  })
+}
+
+test "if the server can't say whether a count was saved, it comes back and can't be saved twice" {
+  play(() => {
+    tour = touring(10)
+    tab = counting(tour, "1", "5")
+    tab.set_network(:lost_reply(1))
+    tab.click("Save the count")
+    tab.set_network(:lost_request(100), only: "was_counted")
+    tab.reload()
+    wait(45s)
+    expect tab.has_text(css("dialog"), "Ann counted 29 pieces after you opened this screen.")
+    expect not tab.is_visible("Save the count") and tour.listed().version == 2
+  })
+}
+
+test "a count that's slow to come back doesn't replace one that they've begun meanwhile" {
+  play(() => {
+    tab = counting(touring(10), "1", "5")
+    tab.set_network(:lost_request(1))
+    tab.click("Save the count")
+    tab.set_network(:late_reply(1s), only: "was_counted")
+    tab.reload()
+    tab.click("Count Batteries")
+    fill_in(tab, "3", "")
+    wait(5s)
+    expect boxes(tab) == ("3", "") and not tab.is_visible(picked_up)
+  })
+}

@@ -2,6 +2,7 @@
 import json { Json }
 import router
 import ../../share/units { PackName, Unit }
+import ../../src/stock { Counted }
 import ../../src/supplies { ListedSupply }
 
 const storage_key = "open-count"
@@ -16,7 +17,8 @@ pub data KeptCount {
   screen: List<Text>,  // The segments of its path.
   opened: Opened,
   typed: Typed = Typed {},
-  answer: Text? = none,  // Names the choice under "When did you count?"
+  answer: Text? = none,   // Names the choice under "When did you count?"
+  sent: Counted? = none,  // The amount that they last tried to save.
 }
 
 KeptCount is Json { is_saved = true }

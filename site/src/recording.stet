@@ -2,7 +2,6 @@
 // row, so that it stays open if someone else's change moves the row.
 import icons { Icon }
 import locale
-import router
 import widgets/dialog
 import widgets/toasts
 import ../../src/records { UnmarkedShow }
@@ -56,6 +55,11 @@ pub view RecordDialog(listed: [ListedSupply], edit recording: Recording?) {
   task pick_up {
     kept = kept_count.on_this_screen() else return
     supply = kept_count.reopened(kept.opened, listed) else return kept_count.forget()
+    is_saved = await was_saved(kept)
+
+    // They may have opened another dialog during that wait.
+    if @recording is not none or kept_count.on_this_screen() != kept { return }
+    if is_saved { return kept_count.forget() }
     @recording = Recording { kind: :count, supply, picked_up: kept }
   }
 
@@ -81,6 +85,13 @@ pub view RecordDialog(listed: [ListedSupply], edit recording: Recording?) {
   }
 }
 
+// The page may have reloaded between a save and its reply. If the server can't say, the count comes
+// back, and its version stops it from being saved twice.
+fn was_saved(kept: KeptCount) -> Bool {
+  amount = kept.sent else return false
+  await Server.records.was_counted(kept.opened.id, kept.opened.version, amount) catch _ { false }
+}
+
 // This keeps its own typing, along with the version that it was typed for. Left to itself, Stet
 // would put an old count on a new screen.
 view CountForm(supply: ListedSupply, picked_up: KeptCount?, on.restart: ListedSupply, on.close) {
@@ -99,6 +110,7 @@ view CountForm(supply: ListedSupply, picked_up: KeptCount?, on.restart: ListedSu
 
   fn save(amount: Counted, answer: Text?) {
     after_show = answer.map(it => show_in(it) else panic("every answer names a show"))
+    @kept.sent = amount
     await Server.records.count(supply.id, supply.version, amount, supply.unit, after_show)
     toasts.show("{supply.name}: counted {supply.unit.amount(amount)}.", kind: :success)
     on.close()
@@ -148,13 +160,27 @@ view WhenCounted(edit chosen: Text?) {
     <fieldset name="answer" key={first.stop_id}>
       <legend>"When did you count?"</legend>
       <label>
-        <input type="radio" name="answer" value="" required checked={@chosen == before} on.change={@chosen = before}/>
+        <input
+          type="radio"
+          name="answer"
+          value=""
+          required
+          checked={@chosen == before}
+          on.change={@chosen = before}
+        />
         "Before {first.show.title} in {first.town}"
       </label>
       for it in @begun key timed_key(it) {
         after = "after {timed_key(it)}, asked from {first.stop_id}"
         <label>
-          <input type="radio" name="answer" value={answer_for(it)} required checked={@chosen == after} on.change={@chosen = after}/>
+          <input
+            type="radio"
+            name="answer"
+            value={answer_for(it)}
+            required
+            checked={@chosen == after}
+            on.change={@chosen = after}
+          />
           "After {it.show.title} in {it.town}, {when_text(it.show)}"
         </label>
       }
