@@ -31,6 +31,10 @@ fn boxes(tab: BrowserTab) -> (Text, Text) {
 
 fn is_open(tab: BrowserTab) -> Bool { tab.count(css("dialog.recording")) > 0 }
 
+fn kept_keys(tab: BrowserTab) -> List<Text> {
+  (tab.stored_keys(:session) + tab.stored_keys(:local)).filter(it => it.starts_with("open-count"))
+}
+
 fn details(tour: Tour, id: Str) -> SupplyDetails { tour.manager.send(Server.supplies.to_edit(id)) }
 
 // It's bought singly, and Ann looks after it too.
@@ -68,6 +72,16 @@ test "a count goes on through any number of reloads" {
     for _ in 0..3 { tab.reload() }
     tab.click("Save the count")
     expect tour.listed().aboard == 40 and tour.line("Alpha")[0] == "Enough to reach town"
+  })
+}
+
+test "a count comes back in a tab that the phone had put away for days" {
+  play(() => {
+    tab = counting(touring(10), "1", "5")
+    tab.visit("/healthz")
+    move_clock(72h)
+    tab.visit("/")
+    expect boxes(tab) == ("1", "5")
   })
 }
 
@@ -264,7 +278,9 @@ test "a count that was canceled or closed doesn't come back" {
   play(() => {
     tab = counting(touring(10), "2", "")
     if each(false, true) { tab.reload() }
+    expect kept_keys(tab).size == 2
     if each(true, false) { tab.click("Cancel") } else { tab.press("escape") }
+    expect not is_open(tab) and kept_keys(tab).is_empty()
     tab.reload()
     expect not is_open(tab)
     tab.click("Count Batteries")
@@ -307,11 +323,15 @@ test "a count doesn't come back after a sign-out in another tab, whoever signs i
   play(() => {
     tour = touring(10)
     (first, second) = (counting(tour, "2", ""), tour.ann.open_tab("/"))
+
+    // A tab that the phone has put away has no page running, and so hears nothing.
+    is_put_away = each(false, true)
+    if is_put_away { first.visit("/healthz") }
     second.click("Sign out")
     second.type("Email", each("manager@example.com", "ann@example.com"))
     second.type("Password", "a-password")
     second.click("Sign in")
-    first.reload()
+    if is_put_away { first.visit("/") } else { first.reload() }
     expect first.is_visible("Count Batteries") and not is_open(first)
   })
 }

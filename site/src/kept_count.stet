@@ -1,5 +1,6 @@
 // The copy of an open count that its tab keeps, in case the page is reloaded.
 import json { Json }
+import page
 import router
 import ../../share/units { PackName, Unit }
 import ../../src/stock { Counted }
@@ -14,6 +15,7 @@ pub data TypedBox { text: Text = "", number: Int? = none }
 pub data Typed { amount: Text = "", packs: TypedBox = TypedBox {}, loose: TypedBox = TypedBox {} }
 
 pub data KeptCount {
+  id: Text,
   screen: List<Text>,  // The segments of its path.
   opened: Opened,
   typed: Typed = Typed {},
@@ -34,7 +36,7 @@ pub data Opened {
 }
 
 pub fn blank(supply: ListedSupply) -> KeptCount {
-  KeptCount { screen: router.segments(), opened: opened_with(supply) }
+  KeptCount { id: page.uuid(), screen: router.segments(), opened: opened_with(supply) }
 }
 
 fn opened_with(supply: ListedSupply) -> Opened {
@@ -50,16 +52,31 @@ pub fn reopened(opened: Opened, listed: [ListedSupply]) -> ListedSupply? {
   ListedSupply { ..latest, version, aboard, unit, pack_size, pack_name }
 }
 
-// The area `:session` is this tab's and this account's, and a sign-out erases it.
+// The count goes in `:session`, which is this tab's. But a tab that the phone has put away misses a
+// sign-out, and a duplicated tab misses a cancel. So a count also needs its mark in `:local`, which
+// all the tabs share, and which a sign-out erases.
 pub fn keep(count: KeptCount) {
+  is_kept = Storage.set(:session, storage_key, json.encode(count))
+    and Storage.set(:local, count.mark(), "open")
+
   // An older copy would bring back an amount that has since been corrected.
-  if not Storage.set(:session, storage_key, json.encode(count)) { forget() }
+  if not is_kept { forget() }
 }
 
-pub fn forget() { _ = Storage.set(:session, storage_key, none) }
+fn KeptCount.mark(self) -> Text { "{storage_key}/{@id}" }
+
+fn stored() -> KeptCount? {
+  json.try_decode<KeptCount>(try Storage.get(:session, storage_key))
+}
+
+pub fn forget() {
+  if stored() is some(count) { _ = Storage.set(:local, count.mark(), none) }
+  _ = Storage.set(:session, storage_key, none)
+}
 
 pub fn on_this_screen() -> KeptCount? {
-  count = try json.try_decode<KeptCount>(try Storage.get(:session, storage_key))
+  count = try stored()
+  _ = try Storage.get(:local, count.mark())
   if count.screen == router.segments() { count } else { none }
 }
 
