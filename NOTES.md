@@ -67,7 +67,8 @@ A count after a reload:
 - It has its answer to "When did you count?" if that's still on offer, and otherwise asks again.
 - It doesn't come back once it's been saved, canceled or closed, as it is by leaving its screen, or after a sign-out. Nor does it if the supply has been removed, or is no longer theirs to record.
 - If the page reloads during a save, the count comes back unless the server says that it was saved. It can't be saved twice.
-- Another tab starts with no count open. If the browser won't keep a count, it can still be saved, and a reload loses it.
+- Another tab starts with no count open. So does a duplicate of the count's tab, except over plain http, where it's taken for a reload. Closing the count in either then stops it coming back in both.
+- If the browser won't keep a count, it can still be saved, and a reload loses it.
 
 The route:
 - The troupe is at the first stop, and dates never move it on. A show whose date has passed still counts until it's marked as played or removed.

@@ -319,6 +319,37 @@ test "another tab starts with no count open, and each keeps its own" {
   })
 }
 
+// A browser's "Duplicate" gives the new tab a copy of the first one's `:session`.
+fn duplicate(tour: Tour, first: BrowserTab) -> BrowserTab {
+  second = tour.ann.open_tab(first.address())
+  second.store(:session, "open-count", first.stored(:session, "open-count"))
+  second
+}
+
+test "a duplicated tab starts with no count open, and leaves the first tab its own" {
+  play(() => {
+    tour = touring(10)
+    first = counting(tour, "2", "")
+    second = duplicate(tour, first)
+    second.reload()
+    expect not is_open(second)
+    second.click("Route")
+    first.reload()
+    expect boxes(first) == ("2", "")
+  })
+}
+
+test "a count that was saved or canceled doesn't come back in a duplicate of its tab" {
+  play(() => {
+    tour = touring(10)
+    first = counting(tour, "2", "")
+    second = duplicate(tour, first)
+    first.click(each("Cancel", "Save the count"))
+    second.reload()
+    expect not is_open(second)
+  })
+}
+
 test "a count doesn't come back after a sign-out in another tab, whoever signs in" {
   play(() => {
     tour = touring(10)

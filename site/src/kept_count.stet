@@ -5,6 +5,7 @@ import router
 import ../../share/units { PackName, Unit }
 import ../../src/stock { Counted }
 import ../../src/supplies { ListedSupply }
+import ./tab_locks
 
 const storage_key = "open-count"
 
@@ -78,6 +79,14 @@ pub fn on_this_screen() -> KeptCount? {
   count = try stored()
   _ = try Storage.get(:local, count.mark())
   if count.screen == router.segments() { count } else { none }
+}
+
+// A duplicated tab starts with a copy of `:session`. The count and its mark stay the first tab's.
+pub fn drop_if_duplicate() {
+  count = stored() else return
+  if await tab_locks.is_held(count.id) and stored() == count {
+    _ = Storage.set(:session, storage_key, none)
+  }
 }
 
 // Leaving a count's screen closes it, even by typing another address.

@@ -10,6 +10,7 @@ import ../../src/stock { Bought, Counted }
 import ../../src/supplies { ListedSupply }
 import ./kept_count { KeptCount, Typed, TypedBox }
 import ./packs_and_loose { PacksAndLoose }
+import ./tab_locks
 import ./wall_clock
 import ./words { when_text }
 
@@ -53,6 +54,7 @@ pub view RecordButtons(supply: ListedSupply, packs_to_buy: Int = 0, edit recordi
 // `listed` has the supplies that the screen shows.
 pub view RecordDialog(listed: [ListedSupply], edit recording: Recording?) {
   task pick_up {
+    await kept_count.drop_if_duplicate()
     kept = kept_count.on_this_screen() else return
     supply = kept_count.reopened(kept.opened, listed) else return kept_count.forget()
     is_saved = await was_saved(kept)
@@ -107,6 +109,8 @@ view CountForm(supply: ListedSupply, picked_up: KeptCount?, on.restart: ListedSu
     kept_count.keep(@kept)
     await sleep(forever)
   }
+
+  task warn_duplicates { await tab_locks.hold(@kept.id) }
 
   fn save(amount: Counted, answer: Text?) {
     after_show = answer.map(it => show_in(it) else panic("every answer names a show"))
