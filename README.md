@@ -4,7 +4,7 @@ A touring troupe's supply list that knows which towns sell what, and says how mu
 
 - **To buy** has the shopping list for each stop, in whole packs and with a reserve left over. It shows its working, and names the show where anything will run out or dip into its reserve.
 - **Ahead** draws every supply along the rest of the route.
-- **Supplies** has what's aboard and its history. A manager gives each supply its reserve and its pack. Crew record counts and purchases for the supplies that they look after, in full packs and loose units if it comes in packs. The history shows each person's present name, and two people may share one.
+- **Supplies** has what's aboard and its history. A manager gives each supply its reserve and its pack. Crew record counts and purchases for the supplies that they look after, in full packs and loose units if it comes in packs. A count that's open comes back if the page is reloaded. The history shows each person's present name, and two people may share one.
 - **Route** is where a tour manager enters the stops, their shows and what they sell. The manager marks each show as played, which uses up its share of everything.
 
 Undoing a show always means that it's still to be played, since the app can't tell a real undo from a slip. So if a supply is counted after a show, and that show is undone by a slip and marked again, one share too many comes off until the next count. That errs toward buying more.
@@ -75,6 +75,7 @@ Everything else is only tested:
 - That the other calls work, and are refused when they should be. src/long_tour.tests compares the server with a plain model over long runs of drawn steps, all by a manager.
 - That visitors and people who have left get nothing from any route, and that a leaver looks after nothing.
 - The limit on supplies, their names and units, and the refusal of a reserve or a pack size that's out of range.
+- That a count comes back after a reload with what was typed and chosen, that a reload never saves one, and that one that was saved or canceled stays gone (src/reload.tests).
 - People acting at once, lost replies, crashes and restarts.
 - Everything on the page, but for two proofs. A supply's form has a chip for each keeper that it holds. And full packs and loose units add up to the right total, which is refused just when the rules say. That the form sends that total, at the size that it opened with, is only tested.
 
