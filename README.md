@@ -77,7 +77,7 @@ Everything else is only tested:
 - The limit on supplies, their names and units, and the refusal of a reserve or a pack size that's out of range.
 - That a count comes back after a reload with what was typed and chosen, that a reload never saves one, and that one that was saved or canceled stays gone (src/reload.tests).
 - People acting at once, lost replies, crashes and restarts.
-- Everything on the page, but for two proofs. A supply's form has a chip for each keeper that it holds. And full packs and loose units add up to the right total, which is refused just when the rules say. That the form sends that total, at the size that it opened with, is only tested.
+- Everything on the page, but for three proofs. A supply's form has a chip for each keeper that it holds. A kept count is reopened only for a listed supply that's theirs to record, and with the version, unit and pack size that it first had, though storing those and reading them back is only tested. And full packs and loose units add up to the right total, which is refused just when the rules say. That the form sends that total, at the size that it opened with, is only tested.
 
 ## The code
 Start at src/plan.stet for the arithmetic, src/state.stet for the data and its rules, and src/access.stet for who may do what. The other files in src/ mostly export what the screens in site/src/ call. src/troupe.tests has the tour that the tests share, and src/model.tests has the plain model.

@@ -48,9 +48,24 @@ fn opened_with(supply: ListedSupply) -> Opened {
 // The supply to go on counting, given those that the screen lists now. With the latest version, an
 // old count could erase a purchase, and with the latest pack size it would have another total.
 pub fn reopened(opened: Opened, listed: [ListedSupply]) -> ListedSupply? {
+  claim (result is not none) == any it in listed { it.id == opened.id and it.may_record }
+
   Opened { id, version, aboard, unit, pack_size, pack_name } = opened
   latest = try listed.first_where(it => it.id == id and it.may_record)
   ListedSupply { ..latest, version, aboard, unit, pack_size, pack_name }
+}
+
+// Whatever has happened meanwhile, a reload can't make an old count look fresh, or change its
+// meaning.
+claim every first: ListedSupply {
+  every listed: List<ListedSupply> {
+    if reopened(opened_with(first), listed) is some(again) {
+      again.id == first.id
+        and again.version == first.version
+        and again.unit == first.unit
+        and again.pack_size == first.pack_size
+    }
+  }
 }
 
 // The count goes in `:session`, which is this tab's. But a tab that the phone has put away misses a
