@@ -25,59 +25,64 @@ Open http://127.0.0.1:8081 and sign in with those, as the tour manager. The firs
 ## What's proved, and what's only tested
 [NOTES.md](NOTES.md) has the rules.
 
-Proved of the lists, for any route and supply (src/forecast.stet, which rests on src/plan.stet):
-- The amount to buy is the fewest whole packs that, with what's aboard, cover every show before the next stop that sells the supply and leave the reserve. It's never negative, and is nothing where the supply isn't sold or no show needs it before then. Played shows are left out, and so are those that the supply's latest count still allows for.
+The proofs are about what's recorded, which can be more than is in the truck if a purchase is recorded late or a show is marked early. They trust Stet's store, and its sign-in to say who is calling and in what role. None rules out a panic, as for a number that's too large to hold, and then nothing is saved. Unless they say so, they stop at the server's reply.
+
+Proved of the lists, for any route and supply (src/forecast.stet and src/plan.stet):
+- The amount to buy is the fewest whole packs that, with what's aboard, cover every show before the next stop that sells the supply and leave the reserve. It's never negative, and is nothing where the supply isn't sold or no show needs it before then.
+- Played shows are left out, and so are those that the supply's latest count allows for.
 - Once it has reached a town that sells the supply, a troupe that buys those amounts has at least the reserve left after every show, so long as each show uses its share. Later lists allow for what's left over.
-- The show that's named as running out is the first that there isn't enough for, whatever the reserve.
+- The show that's named as running out is the first, from that stop on, that there isn't enough for, whatever the reserve.
 - A show is named as dipping just when there's enough to reach the next source, but a show on the way leaves less than the reserve. It's the first such show.
-- The next source, what's missing at each stop, how far under the reserve its shows leave it, and whether a line says to buy, that it's short, that it dips or that there's enough are right too.
-- A stop's list and the chart have each supply once, with those answers for the right stop.
+- These are right too: the next source, what's missing at each stop, how far under the reserve its shows leave it, and whether a line says buy, short, dips or enough.
+- A stop's list and the chart have each supply once, with the answers for that stop.
 
-These stop at the server's reply. The page, which works out a line's figure for short, under or spare, is only tested. So are the packs' names, and the totals in the strip of stops.
+Only tested: that the first screen picks the stop where the troupe is, a line's figure for short, under or spare, the packs' names, and the totals in the strip of stops.
 
-Proved of the shows that a count allows for (src/route.stet, src/stock.stet and src/stops.stet):
-- A count after a show allows for that one, and for every unmarked show that's both earlier on the route and starts no later, and for no other. It never changes the route.
-- That show has to be unmarked, at a stop ahead, and to have begun somewhere on Earth, since the server doesn't know the town's time zone. That the page offers just the shows that have begun by its own clock is only tested.
-- The line that an undo adds to a supply's history ends the allowance for that show, and for no other. So the show takes its share when it's next marked.
-- When a stop is edited, a show that's new, or is put off while unmarked, gets an id that no count allows for. Every other show keeps its id. That the edit is then saved with those ids is only tested.
+Proved of a count that's taken after a show, before that's marked (src/route.stet, src/stock.stet and src/stops.stet). Such a count *allows for* the show, which then takes nothing more of that supply.
+- It also allows for every unmarked show that's both earlier on the route and starts no later, and for no other. It never changes the route.
+- The show has to be unmarked, at a stop ahead, and to have begun somewhere on Earth, since the server doesn't know the town's time zone. That the page offers just the shows that have begun by its own clock is only tested.
+- A count stops allowing for a show that's undone, and still allows for the others.
+- A count doesn't allow for a show that's later added, or put off while unmarked. Other edits of a show don't end its allowance.
 
-That no supply's count is left covering a show that's been undone, added or put off is checked as each change is saved.
+For the last two, the proofs cover working out the change, and not saving it. But every save is checked, so that no count is left allowing for a show that's been undone, added or put off.
 
 Proved of the route (src/route.stet):
 - Only the first stop has played shows. Each is one of that stop's shows, and is marked once. A stop's shows are in order of time. These are also checked as saved data is read.
-- Adding, editing, moving or removing a stop never marks or unmarks a show, removes a played one or moves its stop. Clearing the route does remove them.
+- Adding, editing, moving or removing a stop never marks or unmarks a show, removes a played one or moves its stop. That the server then saves the route with just that change is only tested. Clearing the route does remove played shows.
 - The route never grows past 100 stops. That no two stops ahead share an id is checked each time that one is added.
 
-Proved for every mutation, and checked again as each is saved (src/state.stet, with the arithmetic in src/stock.stet):
+Proved of every change, and checked again as each is saved (src/state.stet and src/stock.stet). These say nothing of data that an earlier release saved.
 - Only a manager changes the route, a supply's details, which include its reserve and its pack, or someone else's name.
-- Crew record counts and purchases only for their own supplies, and everyone records in their own name.
+- Crew record counts and purchases only for their own supplies. Everyone records under their own account, though they can give it any name, even someone else's.
 - What's aboard of a listed supply changes only as a new line of its history says. A purchase adds its amount, and a count replaces it.
 - A line of history is never changed, and is only removed along with its supply.
-- Every line raises its supply's version, and a count is only saved if it names the latest version. That the page sends the version from when the count's screen opened is only tested.
+- A count says which line of history was the latest when its screen opened, and is refused if there's been another since. That the page names the right line is only tested.
 - A purchase is only taken back while it's the latest line, and that takes off what it added.
-- Marking a show takes one share of every supply, or all that's left, or nothing if its count still allows for the show. Nothing else takes a share.
+- Marking a show takes one share of every supply, or all that's left, or nothing if its count allows for the show. Nothing else takes a share.
 - Undoing a show puts back what it took, less what the shows marked after it went short, for every supply that hasn't been counted since. That the result is always as if the show had never been marked, as after several undos in a row, is only tested.
 - A stop only joins those behind once all its shows are marked.
 
-Those are about changes, and say nothing of rows that were saved earlier. It's also proved that these calls work:
+Proved of particular calls (src/records.stet, src/progress.stet and src/supplies.stet):
 - A purchase by a keeper or a manager is accepted if it's in the supply's unit, and only then. It adds the amount that was sent.
-- So is their count, if it also names the latest version and no show. Any count that's saved has the version, the amount, the unit and the show that were sent.
+- Their count is accepted if it's in that unit, is up to date and doesn't come after a show. A count that's saved, after a show or not, is saved as it was sent.
 - A manager can mark any unmarked show at the first stop, and undo any marked one.
+- Editing a supply never changes what's aboard or any history. So a new reserve or pack doesn't spoil an open count, though a new unit does.
 
-It's proved too that editing a supply, as to change its reserve or its pack, changes nothing that's aboard, no history and no version. So it can't make a count stale.
+Proved of three helpers on the page. That the screens give them the right input, and use their answers, is only tested.
+- Full packs and loose units add up to the right total, which is refused just when the rules say.
+- After a reload, a count only reopens for a supply that the screen lists as theirs to record. It keeps its first unit and pack size, and is no more up to date than it was.
+- A supply's form shows every keeper that it would save.
 
-No proof rules out a panic, as for a number that's too large to hold, and then nothing is saved. All of them trust Stet's store, and the id and role that its sign-in gives for a caller.
-
-The compiler checks that no code about the tour looks up an account, which is where email addresses are (package.stet). That no reply gives one away is only tested, by playing a scene with two different addresses.
+The compiler checks that only the code for people and signing in looks up an account, which is where email addresses are (package.stet). That no reply gives one away is only tested, by playing a scene with two different addresses.
 
 Everything else is only tested:
 - That a marked show's date and time can be corrected, and that no amount changes.
-- That the other calls work, and are refused when they should be. src/long_tour.tests compares the server with a plain model over long runs of drawn steps, all by a manager.
-- That visitors and people who have left get nothing from any route, and that a leaver looks after nothing.
+- That the other calls work, and are refused when they should be. That includes that only a manager invites people, disables them or gives roles. src/long_tour.tests compares the server with a plain model over long runs of drawn steps, all by a manager.
+- That visitors and people who have left can't see or change anything, and that a leaver looks after nothing.
 - The limit on supplies, their names and units, and the refusal of a reserve or a pack size that's out of range.
 - That a count comes back after a reload with what was typed and chosen, that a reload never saves one, and that one that was saved or canceled stays gone (src/reload.tests).
 - People acting at once, lost replies, crashes and restarts.
-- Everything on the page, but for three proofs. A supply's form has a chip for each keeper that it holds. A kept count is reopened only for a listed supply that's theirs to record, and with the version, unit and pack size that it first had, though storing those and reading them back is only tested. And full packs and loose units add up to the right total, which is refused just when the rules say. That the form sends that total, at the size that it opened with, is only tested.
+- The rest of the page.
 
 ## The code
 Start at src/plan.stet for the arithmetic, src/state.stet for the data and its rules, and src/access.stet for who may do what. The other files in src/ mostly export what the screens in site/src/ call. src/troupe.tests has the tour that the tests share, and src/model.tests has the plain model.
