@@ -33,3 +33,25 @@ These follow the rules as they're written, but could hurt. The first two err tow
 - **Two gaps that README.md names do make the lists buy more.** A show that's marked, counted at 32, undone and marked again leaves 24. And a count can't allow for two shows whose dates disagree with the route.
 - **A list can suggest a purchase that's refused,** if it's over 1,000,000 units. It has to be entered in parts.
 - **Marking a show writes more, the longer that supplies go uncounted.** With 60 supplies that were never counted, the data folder was 370 MB after 280 shows, and reached 20 GB at about 2,300. A restart after about 2,600 took 19 seconds.
+
+## 2027-01-09, second review, at b2e2784
+I read the server and the page, and tried what the first review didn't list, on the built server and in Chromium.
+- People: invitations that are repeated or disabled, two managers demoting each other at once, odd names, a new ADMIN_EMAIL, and someone else signing in over an open count.
+- Purchases through outages of over 30 seconds, with a second Save, Cancel, Escape or a reload. None was saved twice, or lost without a notice.
+- The forms for stops and supplies, dragging by touch, double clicks, sorting and paging, the chart as the route changes, four time zones, and a screen 360 pixels wide.
+- Kills during 2,500 purchases, a second server on the same data, and data from an early build. With its file cut short, the server starts from what's left, and warns in its log.
+
+**I found no new bug.** The code hasn't changed, so the two above are still open. I didn't try a real phone or mail relay. Nor did I try `stet deploy docker`, out/backup or the last step of `stet release --verify`, whose tools weren't installed.
+
+### For the owner to decide
+These could hurt, though an owner could have accepted each. They start from the same tour as above, and the first four err toward running out.
+- **A purchase is added on top of a count that already included it.** Ann puts 24 in the truck, a manager counts 34, and Ann then records her purchase, with no warning. The app has 58 aboard and "26 spare". The truck has 34, and Alpha's list should still say 1 pack.
+- **An open purchase's warning names only the latest purchase, if there's been one.** If a manager buys 3 and then counts Ann's goods in, she's told just of the 3. And if a manager records 48 and takes it back, she's still told that they "bought 48 pieces", so she may cancel her own.
+- **A supply's unit and its pack can have the same name.** Wipes that are counted in packs, with a pack size of 6 and the default name, are listed as "2 packs (12 packs)". The chart says "Buy 2 packs" beside "0 packs aboard", where 12 are needed.
+- **A stop's form doesn't say which shows are marked.** Show 1 is marked and then rained off, Ann counts 10, and the manager moves it to a later day. That's taken as a correction, with no warning, so it stays "Played" and the list is for 3 shows and not 4.
+- **A stop's form loses its unsaved shows.** After two shows and a tick are added, a reload drops them with no notice. On a new stop, a look at Route and then Back blanks the form, and quotes only the text that was typed.
+- **Disable doesn't ask first.** One stray tap takes someone off all their supplies. Enable doesn't put them back, and nothing says which they had.
+
+Two more are unlikely to be met:
+- Shows that were marked by a build as early as 5d5c56a don't undo as NOTES.md says. With 10 aboard and two marked there, undoing the first after an upgrade leaves 8, and not 2.
+- With every limit reached and every name and note at full length in Chinese, clearing the route is refused with "the request is too large". In ASCII it works.
