@@ -3,7 +3,9 @@ import test_tabs { BrowserTab, css }
 import server/scenarios { TestClient, move_clock, wait }
 import ./main { play }
 import ./packs { Tour, fill_in, touring }
+import ./progress
 import ./records
+import ./route { ShowKey }
 
 with scenarios, test_tabs
 
@@ -85,5 +87,83 @@ test "a purchase that opens with no signal still warns of a count that its list 
     tab.set_network(:offline)
     tab.click("Bought Batteries")
     expect warning(tab) == [manager_counted_34, cancel_if_counted]
+  })
+}
+
+// ## Any history
+
+type Few = Int where 1 <= it <= 9
+type Person = ann | manager
+
+// No number of these comes to just 24 hours, where a second either way would matter.
+type Spells = Int where 1 <= it <= 5  // of five hours
+
+type Step = count(Person, Few) | buy(Person, Few) | take_back | mark_or_undo | pass(Spells)
+type Steps = List<Step> where it.size <= 6
+
+// A count, or a purchase that hasn't been taken back. `hour` counts from the start of March 1.
+data Deed { is_count: Bool, by: Person, amount: Int, hour: Int }
+
+// What has happened, kept by the test alone.
+data Diary { tour: Tour, hour: Int = 9, deeds: List<Deed> = [] }
+
+fn Diary.client(self, person: Person) -> TestClient {
+  if person is :ann { @tour.ann } else { @tour.manager }
+}
+
+fn Diary.take_step(edit self, step: Step) {
+  match step {
+    :count(by, amount) => {
+      count(@tour, @client(by), amount * 10)
+      @deeds.push(Deed { is_count: true, by, amount: amount * 10, hour: @hour })
+    }
+    :buy(by, amount) => {
+      @client(by).send(Server.records.buy(@tour.batteries, amount + 1, :piece))
+      @deeds.push(Deed { is_count: false, by, amount: amount + 1, hour: @hour })
+    }
+    :take_back => {
+      taking_back = Server.records.take_back(@tour.batteries, @tour.listed().version)
+      if @tour.manager.post_call(taking_back).status() == 200 { _ = @deeds.pop() }
+    }
+    :mark_or_undo => {
+      show = ShowKey { stop_id: @tour.stop_ids["Alpha"], show_id: 119 }
+      if @tour.show_keys().has(show) {
+        @tour.manager.send(Server.progress.mark_played(show))
+      } else {
+        @tour.manager.send(Server.progress.mark_unplayed(show))
+      }
+    }
+    :pass(spells) => {
+      move_clock(5h * spells)
+      @hour += 5 * spells
+    }
+  }
+}
+
+fn Deed.sentence(self) -> Text {
+  name = if @by is :ann { "Ann" } else { "Tour manager" }
+  clock = "{(@hour + 11) % 12 + 1}:00 {if @hour % 24 < 12 { "AM" } else { "PM" }}"
+  "{name} counted {@amount} pieces on Mar {1 + @hour / 24}, 2027, {clock}."
+}
+
+test "after any history, a purchase warns of just what the rules say, and is added in full" (
+  before: Steps,
+  buyer: Person,
+) {
+  set_time_limit(3m)
+  play(() => {
+    var diary = Diary { tour: touring(10) }
+    diary.take_step(:count(:ann, 1))
+    for step in before { diary.take_step(step) }
+    tab = buying(diary.client(buyer))
+
+    latest = diary.deeds.last_where(it => it.is_count) else panic("Ann counted first")
+    is_named = latest.by != buyer and diary.hour - latest.hour < 24
+    expected: List<Text> = if is_named { [latest.sentence(), cancel_if_counted] } else { [] }
+    expect warning(tab) == expected
+
+    aboard = diary.tour.listed().aboard
+    save_a_pack(tab)
+    expect diary.tour.listed().aboard == aboard + 24
   })
 }
