@@ -21,6 +21,7 @@ What to buy:
 
 What's aboard:
 - A count is refused if a purchase was saved after its screen opened.
+- A warning never refuses a purchase or changes its amount.
 - What's aboard is never negative, and never changes without a line in the supply's history that says who changed it.
 - Changing a reserve or a pack never changes what's aboard, or any history.
 - Nobody rewrites a supply's history, or records something in another's name.
@@ -57,6 +58,7 @@ Counts and purchases:
 - Where a pack holds more than 1, a count or a purchase takes full packs and loose units, and saves their total. Either may be blank, but not both, and neither may be negative. The loose units may come to more than a pack.
 - An open screen keeps the pack size that it opened with, and "Count again" opens it afresh. A purchase that's opened from the shopping list suggests the list's packs, and one that's opened under Supplies starts blank.
 - One count or purchase can be of up to 1,000,000 units in all, however large the reserve, and a show can use up to 100,000.
+- A purchase's screen warns if the supply's latest count is someone else's, and was saved in the 24 hours before the screen opened, by that device's clock. It says who counted, how many and when, and to cancel if these goods were in that count.
 - A purchase can be recorded in any town, even one that isn't listed as selling the supply.
 - A purchase can be taken back while it's the supply's latest line. After that, a count puts it right.
 - A supply's screen shows its latest 500 lines. Its unit can't change once it has any, and removing it erases them. A count or a purchase is refused if the unit changed after its screen opened.

@@ -7,6 +7,8 @@ A touring troupe's supply list that knows which towns sell what, and says how mu
 - **Supplies** has what's aboard and its history. A manager gives each supply its reserve and its pack. Crew record counts and purchases for the supplies that they look after, in full packs and loose units if it comes in packs. A count that's open comes back if the page is reloaded. The history shows each person's present name, and two people may share one.
 - **Route** is where a tour manager enters the stops, their shows and what they sell. The manager marks each show as played, which uses up its share of everything.
 
+The app can't know what a count included, so a purchase is always added in full. Its screen warns if the supply's latest count is someone else's, and was saved in the 24 hours before that screen opened, by the phone's clock. There's no warning of an older count, or of your own. So goods that were in one of those are added twice, until the purchase is taken back or the supply is counted again. That errs toward running out, so record a purchase as it goes in the truck.
+
 Undoing a show always means that it's still to be played, since the app can't tell a real undo from a slip. So if a supply is counted after a show, and that show is undone by a slip and marked again, one share too many comes off until the next count. That errs toward buying more.
 
 If crew count after two shows whose dates disagree with the route's order, no answer to "When did you count?" allows for both. So one share too many comes off until the next count. That also errs toward buying more, and the route warns when a stop's dates come before an earlier stop's.

@@ -80,6 +80,11 @@ pub fn State.entry(self, _user: User, id: Str, number: Int) -> Entry? { @history
 
 pub fn State.last_change(self, _user: User, id: Str) -> Change? { @latest_change(id) }
 
+pub fn State.latest_count(self, _user: User, id: Str) -> Entry? {
+  for row in @history.all_with_key(it => it.counts, id).reversed() { return row.value() }
+  none
+}
+
 // This is the only way to change what's aboard.
 pub fn State.record(edit self, tx: Tx, id: Str, change: Change) {
   saved = @find_supply(id)

@@ -17,14 +17,25 @@ pub type UserName = Text
   where not it.is_blank() and it.char_count() <= 100, "Enter a name of up to 100 characters."
 
 pub type State {
-  names: store.Table<Text, UserName> = store.Table(),        // by user id
-  supplies: store.Table<Text, Supply> = store.Table(),       // by id
-  history: store.Table<(Text, Int), Entry> = store.Table(),  // by supply id and version
+  names: store.Table<Text, UserName> = store.Table(),   // by user id
+  supplies: store.Table<Text, Supply> = store.Table(),  // by id
+
+  // by supply id and version
+  history: store.Table<(Text, Int), Entry, store.InMemory, HistoryIndexes> = store.Table(),
   route: Route = Route(),
   visited: store.Table<Int, Stop> = store.Table(),  // the stops behind, numbered from 0
 }
 
 pub State is store.Tables
+
+// Any number of shows and purchases can come after a supply's latest count.
+data HistoryIndexes { counts: store.Index<Text> }  // by supply id
+
+HistoryIndexes is store.Indexes<(Text, Int), Entry> {
+  fn add_keys(edit self, key: (Text, Int), entry: Entry) {
+    if entry.change is :count(_) { @counts.add(key.0) }
+  }
+}
 
 pub const database = saved_state.Database<State>.new()
 

@@ -6,6 +6,7 @@ import server/backend { Tx, User }
 import ../share/units { PackName, Unit }
 import ./forecast { TownShow }
 import ./people
+import ./recorded { Recorded }
 import ./route { Route }
 import ./state { State }
 import ./supply { Supply, SupplyDetails }
@@ -25,6 +26,7 @@ pub data ListedSupply {
   aboard: Int,
   version: Int,
   counted_at: Moment?,
+  latest_count: Recorded?,
   runs_out: TownShow?,  // if nothing more is bought
   is_mine: Bool,
   may_record: Bool,
@@ -51,6 +53,7 @@ pub fn listed(user: User, db: State, route: Route, id: Str, saved: Supply) -> Li
     aboard: saved.stock.aboard,
     version: saved.stock.version,
     counted_at: saved.stock.counted_at,
+    latest_count: recorded.latest_count(user, db, id, saved.details.unit),
     runs_out: forecast.runs_out(route, id, saved),
     is_mine: saved.details.keeper_ids.has(user.id),
     may_record: state.may_record(user.id, user.role, saved),

@@ -10,6 +10,7 @@ import ../../src/stock { Bought, Counted }
 import ../../src/supplies { ListedSupply }
 import ./kept_count { KeptCount, Typed, TypedBox }
 import ./packs_and_loose { PacksAndLoose }
+import ./purchase_warning { PurchaseWarning }
 import ./tab_locks
 import ./wall_clock
 import ./words { when_text }
@@ -206,7 +207,6 @@ fn show_in(answer: Str) -> ShowKey? {
 }
 
 view PurchaseForm(supply: ListedSupply, suggested: Int?, on.close) {
-  live news = Server.records.news_since(supply.id, supply.version)
   var typed = suggestion(suggested)
 
   fn save(amount: Bought) {
@@ -219,11 +219,7 @@ view PurchaseForm(supply: ListedSupply, suggested: Int?, on.close) {
   <form data-never-store="" on.submit={await save(form)}>
     <h2>"Bought {supply.name}"</h2>
     <AmountField label="How many did you buy?" supply={supply} typed={edit @typed} least={1}/>
-    if (@news else "") != "" and Server.records.buy.pending.is_empty() {
-      <p class="alert warning" role="alert">
-        "{@news else ""} Check that yours isn't already included."
-      </p>
-    }
+    <PurchaseWarning supply={supply}/>
     <footer>
       <button class="primary">"Save the purchase"</button>
       <button type="button" on.click={on.close()}>"Cancel"</button>
