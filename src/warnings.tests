@@ -10,6 +10,7 @@ import ./route { ShowKey }
 with scenarios, test_tabs
 
 const manager_counted_34 = "Tour manager counted 34 pieces on Mar 1, 2027, 9:00 AM."
+const check_if_bought = "Check that yours isn't already included."
 const cancel_if_counted = "Cancel if these goods were in that count."
 
 fn count(tour: Tour, by: TestClient, amount: Int) {
@@ -87,6 +88,73 @@ test "a purchase that opens with no signal still warns of a count that its list 
     tab.set_network(:offline)
     tab.click("Bought Batteries")
     expect warning(tab) == [manager_counted_34, cancel_if_counted]
+  })
+}
+
+// ## What's recorded while the screen is open
+
+fn buy(tour: Tour, amount: Int) {
+  tour.manager.send(Server.records.buy(tour.batteries, amount, :piece))
+}
+
+fn take_back(tour: Tour) {
+  tour.manager.send(Server.records.take_back(tour.batteries, tour.listed().version))
+}
+
+test "an open purchase names each purchase since, and the count, in order" {
+  play(() => {
+    tour = touring(10)
+    tab = buying(tour.ann)
+    for amount in [3, 5] { buy(tour, amount) }
+    count(tour, tour.manager, 42)
+    wait(2s)
+    expect warning(tab) == [
+      "Tour manager bought 3 pieces after you opened this screen.",
+      "Tour manager bought 5 pieces after you opened this screen.",
+      "Tour manager counted 42 pieces on Mar 1, 2027, 9:00 AM.",
+      "{check_if_bought} {cancel_if_counted}",
+    ]
+    tab.click("Cancel")
+    expect tour.listed().aboard == 42
+  })
+}
+
+test "neither screen reports a purchase that was taken back, though the count is still refused" {
+  play(() => {
+    tour = touring(10)
+    (purchase, counting) = (buying(tour.ann), tour.ann.open_tab("/"))
+    counting.click("Count Batteries")
+    buy(tour, 48)
+    take_back(tour)
+    wait(2s)
+    expect warning(purchase).is_empty()
+
+    news = "Tour manager took back a purchase after you opened this screen."
+    expect warning(counting) == ["{news} Your count may be out of date."]
+    expect counting.texts(css("dialog button")) == ["Count again", "Cancel"]
+    expect tour.ann.send(Server.records.count(tour.batteries, 1, 10, :piece)) fails e
+      and e.message == "Your count wasn't saved. {news} Please count again."
+
+    save_a_pack(purchase)
+    expect tour.listed().aboard == 34
+  })
+}
+
+test "an open purchase names every purchase since, though a history shows only 500 lines" {
+  play(() => {
+    tour = touring(10)
+    tab = buying(tour.ann)
+    tab.hide()
+    buy(tour, 3)
+    for _ in 0..250 {
+      buy(tour, 48)
+      take_back(tour)
+    }
+
+    tab.show()
+    wait(2s)
+    expect warning(tab)
+      == ["Tour manager bought 3 pieces after you opened this screen.", check_if_bought]
   })
 }
 
