@@ -170,24 +170,28 @@ type Step = count(Person, Few) | buy(Person, Few) | take_back | mark_or_undo | p
 type Steps = List<Step> where it.size <= 6
 
 // A count, or a purchase that hasn't been taken back. `hour` counts from the start of March 1.
-data Deed { is_count: Bool, by: Person, amount: Int, hour: Int }
+data Deed { is_count: Bool, by: Person, amount: Int, hour: Int, is_since_opening: Bool }
 
 // What has happened, kept by the test alone.
-data Diary { tour: Tour, hour: Int = 9, deeds: List<Deed> = [] }
+data Diary { tour: Tour, hour: Int = 9, is_open: Bool = false, deeds: List<Deed> = [] }
 
 fn Diary.client(self, person: Person) -> TestClient {
   if person is :ann { @tour.ann } else { @tour.manager }
+}
+
+fn Diary.note(edit self, by: Person, amount: Int, is_count: Bool) {
+  @deeds.push(Deed { is_count, by, amount, hour: @hour, is_since_opening: @is_open })
 }
 
 fn Diary.take_step(edit self, step: Step) {
   match step {
     :count(by, amount) => {
       count(@tour, @client(by), amount * 10)
-      @deeds.push(Deed { is_count: true, by, amount: amount * 10, hour: @hour })
+      @note(by, amount * 10, is_count: true)
     }
     :buy(by, amount) => {
       @client(by).send(Server.records.buy(@tour.batteries, amount + 1, :piece))
-      @deeds.push(Deed { is_count: false, by, amount: amount + 1, hour: @hour })
+      @note(by, amount + 1, is_count: false)
     }
     :take_back => {
       taking_back = Server.records.take_back(@tour.batteries, @tour.listed().version)
@@ -210,28 +214,62 @@ fn Diary.take_step(edit self, step: Step) {
 
 fn Deed.sentence(self) -> Text {
   name = if @by is :ann { "Ann" } else { "Tour manager" }
+  if not @is_count {
+    return "{name} bought {@amount} pieces after you opened this screen."
+  }
+
   clock = "{(@hour + 11) % 12 + 1}:00 {if @hour % 24 < 12 { "AM" } else { "PM" }}"
   "{name} counted {@amount} pieces on Mar {1 + @hour / 24}, 2027, {clock}."
+}
+
+fn Diary.warning_for(self, buyer: Person, opened_hour: Int) -> List<Text> {
+  latest_count = @deeds.find_last_where(it => it.is_count)
+  var named = List<Deed>()
+  for at, deed in @deeds {
+    is_recent_count = deed.is_count and deed.by != buyer and opened_hour - deed.hour < 24
+    if deed.is_count and at != latest_count { continue }
+    if deed.is_since_opening or is_recent_count { named.push(deed) }
+  }
+
+  if named.is_empty() { return [] }
+  var advice = List<Text>()
+  if named.any(it => not it.is_count) { advice.push(check_if_bought) }
+  if named.any(it => it.is_count) { advice.push(cancel_if_counted) }
+  named.map(it => it.sentence()) + [advice.join(" ")]
 }
 
 test "after any history, a purchase warns of just what the rules say, and is added in full" (
   before: Steps,
   buyer: Person,
+  meanwhile: Steps,
 ) {
   set_time_limit(3m)
   play(() => {
     var diary = Diary { tour: touring(10) }
     diary.take_step(:count(:ann, 1))
     for step in before { diary.take_step(step) }
-    tab = buying(diary.client(buyer))
+    (purchase, counting) = (buying(diary.client(buyer)), diary.client(buyer).open_tab("/"))
+    counting.click("Count Batteries")
+    (opened_hour, opened) = (diary.hour, diary.tour.listed())
+    expect warning(purchase) == diary.warning_for(buyer, opened_hour)
 
-    latest = diary.deeds.last_where(it => it.is_count) else panic("Ann counted first")
-    is_named = latest.by != buyer and diary.hour - latest.hour < 24
-    expected: List<Text> = if is_named { [latest.sentence(), cancel_if_counted] } else { [] }
-    expect warning(tab) == expected
+    diary.is_open = true
+    for step in meanwhile {
+      diary.take_step(step)
+      wait(2s)
+      expect warning(purchase) == diary.warning_for(buyer, opened_hour)
+
+      // Any line spoils a count, which only says "bought" of the latest purchase that stands.
+      expect counting.is_visible("Count again") == (diary.tour.listed().version > opened.version)
+      if diary.deeds.last_where(it => it.is_since_opening and not it.is_count) is some(bought) {
+        expect counting.has_text(css("dialog"), bought.sentence())
+      } else {
+        expect not counting.has_text(css("dialog"), "bought")
+      }
+    }
 
     aboard = diary.tour.listed().aboard
-    save_a_pack(tab)
+    save_a_pack(purchase)
     expect diary.tour.listed().aboard == aboard + 24
   })
 }
