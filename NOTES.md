@@ -59,6 +59,8 @@ Counts and purchases:
 - An open screen keeps the pack size that it opened with, and "Count again" opens it afresh. A purchase that's opened from the shopping list suggests the list's packs, and one that's opened under Supplies starts blank.
 - One count or purchase can be of up to 1,000,000 units in all, however large the reserve, and a show can use up to 100,000.
 - A purchase's screen warns if the supply's latest count is someone else's, and was saved in the 24 hours before the screen opened, by that device's clock. It says who counted, how many and when, and to cancel if these goods were in that count.
+- That warning also names each purchase since the screen opened that hasn't been taken back, and the latest count if it's since then, whoever recorded them. They go oldest first, and with none of those there's no warning. A screen that had fallen behind is also told of those that it missed.
+- A count that's out of date names the latest purchase since it opened that hasn't been taken back, or else the latest line.
 - A purchase can be recorded in any town, even one that isn't listed as selling the supply.
 - A purchase can be taken back while it's the supply's latest line. After that, a count puts it right.
 - A supply's screen shows its latest 500 lines. Its unit can't change once it has any, and removing it erases them. A count or a purchase is refused if the unit changed after its screen opened.

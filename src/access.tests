@@ -35,7 +35,7 @@ const only_for_managers = """
   /_calls/account/change_password /_calls/chart/road_ahead /_calls/progress/behind
   /_calls/records/history /_calls/records/news_since /_calls/records/unmarked_shows
   /_calls/records/count /_calls/records/buy /_calls/records/take_back /_calls/records/was_counted
-  /_calls/shopping/here /_calls/shopping/at_stop /_calls/stops/list
+  /_calls/records/recorded_since /_calls/shopping/here /_calls/shopping/at_stop /_calls/stops/list
   /_calls/supplies/list /_calls/supplies/one
   """
 

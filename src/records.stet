@@ -3,6 +3,7 @@ import calls
 import fields
 import server/backend { Tx, User }
 import ../share/units { Unit }
+import ./recorded { Recorded }
 import ./roles { Role }
 import ./route { Show, ShowKey }
 import ./state { State }
@@ -53,12 +54,36 @@ fn heading(change: Change) -> Text {
   }
 }
 
-// Says what has happened to a supply since a screen opened, or is empty if nothing has.
+// A supply's history after a version, oldest first, less the purchases that have been taken back.
+// A take-back is always the next line after its purchase.
+fn standing_after(user: User, db: State, id: Str, version: Int) -> List<Entry> {
+  var standing = List<Entry>()
+  for entry in take db.entries_after(user, id, version).values() {
+    if entry.change is :purchase_undone(_) { _ = standing.pop() }
+    standing.push(entry)
+  }
+
+  standing
+}
+
+// For an open purchase, each other one that stands and the latest count, since its screen opened.
+export query recorded_since(user: User, db: State, id: Text, seen_version: Int) -> List<Recorded> {
+  unit = db.supply(user, id).details.unit
+  entries = standing_after(user, db, id, seen_version)
+  latest_count = entries.find_last_where(it => it.change is :count(_))
+  var found = List<Recorded>()
+  for at, entry in entries {
+    if entry.change is :count(_) and at != latest_count { continue }
+    if recorded.describe(user, db, entry, unit) is some(it) { found.push(it) }
+  }
+
+  found
+}
+
+// Says why a count is out of date, or is empty if nothing has happened since its screen opened.
 export query news_since(user: User, db: State, id: Text, seen_version: Int) -> Text {
   saved = db.supply(user, id)
-  entries =
-    db.entries_after(user, id, max(seen_version, saved.stock.version - history_shown)).values()
-
+  entries = standing_after(user, db, id, max(seen_version, saved.stock.version - history_shown))
   if entries.is_empty() { return "" }
 
   // A purchase is the news that a counter most needs, since it may not be in the truck yet.

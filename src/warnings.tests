@@ -158,6 +158,18 @@ test "an open purchase names every purchase since, though a history shows only 5
   })
 }
 
+test "a warning stays while a purchase is being saved, and doesn't name that purchase" {
+  play(() => {
+    tour = touring(10)
+    count(tour, tour.manager, 34)
+    tab = buying(tour.ann)
+    tab.set_network(:lost_reply(5))
+    save_a_pack(tab)
+    wait(1s)
+    expect warning(tab) == [manager_counted_34, cancel_if_counted] and tour.listed().aboard == 58
+  })
+}
+
 // ## Any history
 
 type Few = Int where 1 <= it <= 9

@@ -8,28 +8,52 @@ import ./wall_clock
 
 // `supply` is as it was when the purchase opened, so its count needs no signal.
 pub view PurchaseWarning(supply: ListedSupply) {
-  live news = Server.records.news_since(supply.id, supply.version)
   var opened_at = wall_clock.now
-  live earlier = recent_count(supply, @opened_at)
+  live since = Server.records.recorded_since(supply.id, supply.version)
 
   // They would otherwise be warned of the purchase that they're saving.
-  if not Server.records.buy.pending.is_empty() { return }
-  if @earlier is none and (@news else "") == "" { return }
+  live is_saving = not Server.records.buy.pending.is_empty()
+  live named = with_recent_count(@since else [], supply, @opened_at)
+    .filter(it => not (@is_saving and it.is_own and it.kind is :purchase))
+
+  if @named.is_empty() { return }
   <div class="alert warning" role="alert">
     <div class="stack tight">
-      if @earlier is some(count) {
-        <p>"{count.by} counted {count.amount} on {locale.date_time(count.at)}."</p>
-        <p>"Cancel if these goods were in that count."</p>
-      }
-      if (@news else "") != "" {
-        <p>"{@news else ""} Check that yours isn't already included."</p>
-      }
+      for at, it in @named key at { <p>{sentence(it)}</p> }
+      <p>{advice(@named)}</p>
     </div>
   </div>
 }
 
-// Someone else may have counted the goods between the shop and this screen.
-fn recent_count(supply: ListedSupply, opened_at: Moment) -> Recorded? {
-  count = try supply.latest_count
-  if not count.is_own and opened_at - count.at <= 24h { count } else { none }
+// Someone else may have counted the goods between the shop and this screen. Only the latest count
+// matters, since each replaces the last.
+fn with_recent_count(since: [Recorded], supply: ListedSupply, opened_at: Moment) -> List<Recorded> {
+  count = supply.latest_count else return since
+  is_latest = not since.any(it => it.kind is :count)
+  if is_latest and not count.is_own and opened_at - count.at <= 24h {
+    [count] + since
+  } else {
+    since
+  }
+}
+
+fn sentence(recorded: Recorded) -> Text {
+  Recorded { by, amount, at, .. } = recorded
+  match recorded.kind {
+    :count => "{by} counted {amount} on {locale.date_time(at)}."
+    :purchase => "{by} bought {amount} after you opened this screen."
+  }
+}
+
+fn advice(named: [Recorded]) -> Text {
+  var sentences = List<Str>()
+  if named.any(it => it.kind is :purchase) {
+    sentences.push("Check that yours isn't already included.")
+  }
+
+  if named.any(it => it.kind is :count) {
+    sentences.push("Cancel if these goods were in that count.")
+  }
+
+  sentences.join(" ")
 }

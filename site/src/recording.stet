@@ -4,6 +4,7 @@ import icons { Icon }
 import locale
 import widgets/dialog
 import widgets/toasts
+import ../../src/recorded { RecordKind }
 import ../../src/records { UnmarkedShow }
 import ../../src/route { ShowKey }
 import ../../src/stock { Bought, Counted }
@@ -14,8 +15,6 @@ import ./purchase_warning { PurchaseWarning }
 import ./tab_locks
 import ./wall_clock
 import ./words { when_text }
-
-pub type RecordKind = count | purchase
 
 // `supply` is as it was when the dialog opened, and doesn't follow later changes. `suggested` is in
 // packs, which are units if the supply is bought singly. `picked_up` is a count from before a
