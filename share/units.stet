@@ -23,15 +23,31 @@ pub fn Unit.amount(self, amount: Int) -> Text { "{amount.with_commas()} {@noun(a
 
 expect Unit.box.amount(1) == "1 box" and Unit.meter.amount(1200) == "1,200 meters"
 
-// What a shop's pack of a supply is called. `word` is the unit that has the same name.
-pub table PackName | word: Unit {
-  pack             | :pack
-  roll             | :roll
-  box              | :box
-  tub              | :tub
-  tube             | :tube
-  bottle           | :bottle
-  can              | :can
+// What a manager calls a shop's pack of a supply.
+pub type PackName = pack | roll | box | tub | tube | bottle | can
+
+// The unit that has the same name. This is private, so that screens have to use `noun`.
+table namesake(pack_name: PackName) -> Unit {
+  :pack   => :pack
+  :roll   => :roll
+  :box    => :box
+  :tub    => :tub
+  :tube   => :tube
+  :bottle => :bottle
+  :can    => :can
 }
 
-claim every pack_name: PackName { pack_name.word.name == pack_name.name }
+claim every pack_name: PackName { namesake(pack_name).name == pack_name.name }
+
+// What to call this many packs, if each holds several of `unit`.
+pub fn PackName.noun(self, unit: Unit, packs: Int) -> Text {
+  // Nobody can take a number of packs for a number of units.
+  claim result != unit.one and result != unit.many
+
+  namesake(self).noun(packs)
+}
+
+// As in "rolls of 50".
+pub fn PackName.of_size(self, unit: Unit, size: Int) -> Text {
+  "{@noun(unit, 2)} of {size.with_commas()}"
+}

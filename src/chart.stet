@@ -1,7 +1,7 @@
 // Every supply against every stop, so that the long dry stretches stand out.
 import fields
 import server/backend { User }
-import ../share/units { PackName }
+import ../share/units { PackName, Unit }
 import ./forecast
 import ./state { State }
 
@@ -15,6 +15,7 @@ pub data ChartRow {
   key id: Text,
   name: Text,
   aboard: Text,
+  unit: Unit,
   pack_name: PackName?,
   cells: List<Cell>,
 }
@@ -48,6 +49,7 @@ export query road_ahead(user: User, db: State) -> Chart {
     id,
     name: saved.details.name,
     aboard: saved.details.unit.amount(saved.stock.aboard),
+    unit: saved.details.unit,
     pack_name: if saved.details.pack_size > 1 { saved.details.pack_name } else { none },
     cells: forecast.outlooks(route, id, saved).map(it => Cell {
       is_sold: it.is_sold,

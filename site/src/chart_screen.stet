@@ -66,8 +66,8 @@ view ChartScreen() at "/ahead" in Shell {
 view Road(row: ChartRow, cell: Cell) {
   <div class="road" class.without={cell.missing > 0}>
     if cell.packs > 0 {
-      amount = row.pack_name?.word.amount(cell.packs) else cell.packs.with_commas()
-      <span class="sign">"Buy {amount}"</span>
+      noun = row.pack_name.map(it => " {it.noun(row.unit, cell.packs)}") else ""
+      <span class="sign">"Buy {cell.packs.with_commas()}{noun}"</span>
     } else if cell.is_sold {
       <span class="source"><span class="sr-only">"Sold here"</span></span>
     } else if cell.missing > 0 {

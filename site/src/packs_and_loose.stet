@@ -15,7 +15,7 @@ pub view PacksAndLoose(supply: ListedSupply, edit typed: Typed, least: Int) {
 
   <div class="packs-and-loose">
     <label class="amount">
-      "Full {supply.pack_name.word.many} of {supply.pack_size.with_commas()}"
+      "Full {supply.pack_name.of_size(supply.unit, supply.pack_size)}"
       <input
         inputmode="numeric"
         autocomplete="off"

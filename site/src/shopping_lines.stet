@@ -91,7 +91,7 @@ view Figure(line: Line) {
     match @outlook.verdict {
       :buy if line.supply.pack_size > 1 => {
         <b>{@outlook.packs.with_commas()}</b>
-        <small>" {line.supply.pack_name.word.noun(@outlook.packs)}"</small>
+        <small>" {line.supply.pack_name.noun(line.supply.unit, @outlook.packs)}"</small>
         <small class="in-units">" ({line.supply.unit.amount(@outlook.to_buy)})"</small>
       }
       :buy => {

@@ -104,7 +104,7 @@ view SupplyFields(edit supply: Draft<SupplyDetails>, everyone: [Person]) {
       "Pack's name"
       <select value={edit @supply.pack_name}>
         for pack_name in PackName.all {
-          <option value={pack_name.name}>{pack_name.word.one}</option>
+          <option value={pack_name.name}>{pack_name.name}</option>
         }
       </select>
     </label>

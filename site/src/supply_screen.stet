@@ -49,10 +49,9 @@ view SupplyScreen(id: Text) at "/supplies/{id}" in Shell {
   <RecordDialog listed={[@supply]} recording={edit @recording}/>
 }
 
-// As in "rolls of 50".
 fn packs_text(supply: ListedSupply) -> Text {
   if supply.pack_size == 1 { return "single {supply.unit.many}" }
-  "{supply.pack_name.word.many} of {supply.pack_size.with_commas()}"
+  supply.pack_name.of_size(supply.unit, supply.pack_size)
 }
 
 pub view LastCounted(supply: ListedSupply) {
