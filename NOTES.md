@@ -44,6 +44,7 @@ Lists:
 Reserves and packs:
 - A reserve is from 0 to 1,000,000 units, and a pack holds from 1 to 100,000. A pack is called a pack, roll, box, tub, tube, bottle or can. They start at 0 and 1, and can always change.
 - Where the size is over 1, a line gives both the packs and the units to buy, and the chart gives the packs. Otherwise both give just the units.
+- A pack that holds more than 1 and has its unit's name is called a bundle, on every screen but the supply's form.
 - Shows take from the reserve, and it counts as aboard in what's short or spare.
 - A supply dips if there's enough for the shows before the next source, but one of them leaves less than the reserve. Its line names the first such show, and doesn't say that it runs out. Where it isn't sold, it goes under "Dips into the reserve", with how far under it ends that stretch.
 - The chart marks each stop where, buying as listed, a show leaves less than the reserve and none goes without. It says how far under that stop's last show leaves it.

@@ -44,7 +44,8 @@ pub fn PackName.noun(self, unit: Unit, packs: Int) -> Text {
   // Nobody can take a number of packs for a number of units.
   claim result != unit.one and result != unit.many
 
-  namesake(self).noun(packs)
+  if namesake(self) != unit { return namesake(self).noun(packs) }
+  if packs == 1 { "bundle" } else { "bundles" }
 }
 
 // As in "rolls of 50".
