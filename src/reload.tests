@@ -18,18 +18,18 @@ const picked_up = "Picked up where you left off."
 const amount_box = "How many are aboard?"
 
 // Ann opens a count of the batteries, and types in it.
-fn counting(tour: Tour, full: Str, loose: Str, address: Str = "/") -> BrowserTab {
+pub fn counting(tour: Tour, full: Str, loose: Str, address: Str = "/") -> BrowserTab {
   tab = tour.ann.open_tab(address)
   tab.click("Count Batteries")
   fill_in(tab, full, loose)
   tab
 }
 
-fn boxes(tab: BrowserTab) -> (Text, Text) {
+pub fn boxes(tab: BrowserTab) -> (Text, Text) {
   (tab.value("Full packs of 24"), tab.value("Loose pieces"))
 }
 
-fn is_open(tab: BrowserTab) -> Bool { tab.count(css("dialog.recording")) > 0 }
+pub fn is_open(tab: BrowserTab) -> Bool { tab.count(css("dialog.recording")) > 0 }
 
 fn kept_keys(tab: BrowserTab) -> List<Text> {
   (tab.stored_keys(:session) + tab.stored_keys(:local)).filter(it => it.starts_with("open-count"))
