@@ -1,5 +1,5 @@
 // Counts and purchases that are open as the route changes, on the tour in packs.tests.
-import calls { Seen }
+import calls { Edit, Seen }
 import test_tabs { css }
 import server/scenarios { wait }
 import ./main { play }
@@ -7,6 +7,7 @@ import ./packs { Tour, fill_in, touring }
 import ./progress
 import ./records
 import ./reload { boxes, counting, is_open }
+import ./route { StopDetails }
 import ./shopping { figures }
 import ./stops
 
@@ -79,4 +80,102 @@ test "a purchase on To buy stays open as the route is cleared" {
     tab.click("Save the purchase")
     expect tour.listed().aboard == 34
   })
+}
+
+// ## Any change of the route
+
+type Screen = to_buy | alpha | supplies | batteries
+type RouteChange = drive_on | finish | turn_back | remove_first | move_first | add_stop | clear
+type Step = route(RouteChange) | reload | buy
+type Steps = List<Step> where it.size <= 5
+
+fn address_of(tour: Tour, screen: Screen) -> Text {
+  match screen {
+    :to_buy => "/"
+    :alpha => "/stops/{tour.stop_ids["Alpha"]}"
+    :supplies => "/supplies"
+    :batteries => "/supplies/{tour.batteries}"
+  }
+}
+
+// A stop's shows are canceled before it's left, since marking one would spoil a count.
+fn change_route(tour: Tour, change: RouteChange) {
+  (manager, ahead) = (tour.manager, tour.manager.send(Server.stops.list()))
+  match (change, ahead.first()) {
+    (:drive_on, some(here)) => {
+      canceling = Edit.of(here.details, StopDetails { ..here.details, shows: [] })
+      _ = manager.send(Server.stops.update(here.id, canceling))
+      manager.send(Server.progress.drive_on(here.id, ahead.get(1)?.id))
+    }
+    (:finish, _) => for _ in ahead { change_route(tour, :drive_on) }
+    (:turn_back, _) => if manager.send(Server.progress.behind()).first() is some(left) {
+      manager.send(Server.progress.go_back(left.id))
+    }
+    (:remove_first, some(here)) => manager.send(Server.stops.remove(here.id, Seen.of(here.details)))
+    (:move_first, some(here)) => manager.send(Server.stops.move(here.id, none))
+    (:add_stop, _) => {
+      _ = manager.send(Server.stops.add(StopDetails { town: "Eromanga" }))
+    }
+    (:clear, _) => clear_route(tour)
+    (:drive_on | :remove_first | :move_first, none) => {}
+  }
+}
+
+// It opens a count or a purchase of 29, takes the steps, and then saves or cancels that.
+fn check_outlasts(screen: Screen, is_count: Bool, steps: [Step], is_saved: Bool) {
+  tour = touring(10)
+  tab = tour.ann.open_tab(address_of(tour, screen))
+  tab.click(if is_count { "Count Batteries" } else { "Bought Batteries" })
+  fill_in(tab, "1", "5")
+  var aboard = 10
+  for step in steps {
+    match step {
+      :route(change) => change_route(tour, change)
+      :reload => tab.reload()
+      :buy => {
+        tour.manager.send(Server.records.buy(tour.batteries, 24, :piece))
+        aboard += 24
+      }
+    }
+
+    wait(2s)
+    if step is :reload and not is_count {
+      expect not is_open(tab)
+      return
+    }
+
+    expect is_open(tab) and boxes(tab) == ("1", "5")
+  }
+
+  is_refused = is_count and aboard > 10
+  expect tab.is_visible("Count again") == is_refused
+  if is_saved and not is_refused {
+    tab.click(if is_count { "Save the count" } else { "Save the purchase" })
+    aboard = if is_count { 29 } else { aboard + 29 }
+  } else {
+    tab.click("Cancel")
+  }
+
+  expect not is_open(tab) and tour.listed().aboard == aboard
+  wait(1s)
+  tab.click("To buy")
+  expect tab.address() == "/" and not is_open(tab)
+}
+
+test "on a stop's list, a count or a purchase outlasts each change of the route" {
+  set_time_limit(3m)
+  play(() => {
+    change = each(RouteChange.all)
+    check_outlasts(each(:to_buy, :alpha), each(true, false), [:route(change)], is_saved: true)
+  })
+}
+
+test "on any screen, a count or a purchase outlasts any changes, and a count any reloads" (
+  screen: Screen,
+  is_count: Bool,
+  steps: Steps,
+  is_saved: Bool,
+) {
+  set_time_limit(3m)
+  play(() => check_outlasts(screen, is_count, steps, is_saved))
 }
