@@ -20,7 +20,7 @@ What to buy:
 - A show that a count came after takes nothing more from that supply, unless it's undone, or put off while unmarked.
 
 What's aboard:
-- A count is refused if a purchase was saved after its screen opened.
+- A count is refused if a purchase was saved after its screen first opened, through any reload or change of route.
 - A warning never refuses a purchase or changes its amount.
 - What's aboard is never negative, and never changes without a line in the supply's history that says who changed it.
 - Changing a reserve or a pack never changes what's aboard, or any history.
@@ -55,6 +55,7 @@ Counts and purchases:
 - Coming after a show means coming after every unmarked one that's both earlier on the route and starts no later, and after no other. Those leave that supply's lists at once. A count never marks a show or moves the troupe.
 - Only a supply's latest count says which shows are allowed for, so a new count corrects a wrong answer.
 - A show that an earlier release left off a list, after an undo or a move to later that day, stays off until the supply is next counted, or the show is undone or put off again.
+- An open count or purchase stays open with what was typed, and can be saved, when its stop is left or removed, the tour is finished or the route is cleared. Such a count still comes back after a reload. Closing either leaves a screen with a way back to the tour.
 - An open count asks again if the show that it names is moved to another time, or the first town in its question changes.
 - Where a pack holds more than 1, a count or a purchase takes full packs and loose units, and saves their total. Either may be blank, but not both, and neither may be negative. The loose units may come to more than a pack.
 - An open screen keeps the pack size that it opened with, and "Count again" opens it afresh. A purchase that's opened from the shopping list suggests the list's packs, and one that's opened under Supplies starts blank.

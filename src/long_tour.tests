@@ -204,7 +204,7 @@ fn Trial.compare(edit self) {
   expect @manager.send(Server.stops.list()).map(it => it.details) == ahead.map(details_of)
   expect @manager.send(Server.records.unmarked_shows()) == @model.unmarked()
 
-  list = @manager.send(Server.shopping.at_stop(ahead[at].id))
+  list = @manager.send(Server.shopping.at_stop(ahead[at].id)) else panic("that stop is ahead")
   expect list.lines.map(line => line.outlook) == expected.map(row => row[at])
   played = ahead[at].shows.filter(it => it.is_played).map(it => it.show.id)
   expect list.played.sorted() == played.sorted()

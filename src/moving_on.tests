@@ -10,6 +10,8 @@ import ./reload { boxes, counting, is_open }
 import ./route { StopDetails }
 import ./shopping { figures }
 import ./stops
+import ./supplies
+import ./supply { SupplyDetails }
 
 with scenarios, test_tabs
 
@@ -79,6 +81,28 @@ test "a purchase on To buy stays open as the route is cleared" {
     expect is_open(tab)
     tab.click("Save the purchase")
     expect tour.listed().aboard == 34
+  })
+}
+
+test "a count whose stop has gone comes back once there's a signal, if it's still theirs" {
+  play(() => {
+    tour = touring(10)
+    tab = counting(tour, "1", "5", address_of(tour, each(:to_buy, :alpha)))
+    clear_route(tour)
+    is_hers = each(true, false)
+    if not is_hers {
+      seen = tour.manager.send(Server.supplies.to_edit(tour.batteries))
+      unkept = Edit.of(seen, SupplyDetails { ..seen, keeper_ids: [] })
+      _ = tour.manager.send(Server.supplies.update(tour.batteries, unkept))
+    }
+
+    tab.set_network(:lost_request(1000), only: "supplies/list")
+    tab.reload()
+    wait(45s)
+    expect not is_open(tab)
+    tab.set_network(:ok)
+    wait(45s)
+    expect is_open(tab) == is_hers
   })
 }
 

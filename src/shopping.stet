@@ -30,20 +30,22 @@ export query here(user: User, db: State) -> ShoppingList? {
   at_stop(user, db, stop.id)
 }
 
-export query at_stop(user: User, db: State, id: Text) -> ShoppingList {
+// This is none if the stop isn't ahead. A refusal would close the screen, with any count that's
+// open.
+export query at_stop(user: User, db: State, id: Text) -> ShoppingList? {
   spec tour = db.current_route(user)
-  claim succeeds == any stop in tour.stops { stop.id == id }
+  claim succeeds and (result is not none) == any stop in tour.stops { stop.id == id }
 
   // Every supply has one line, with the outlook for this stop and no other.
-  claim if succeeds {
+  claim if succeeds and result is some(list) {
     spec (at, stocked) = (tour.position(id), db.all_supplies(user))
-    result.details == tour.stops[at].details
-      and is_permutation(result.lines.map(line => line.supply.id), stocked.keys())
-      and every line in result.lines { is_line_for(line, tour, at, stocked) }
+    list.details == tour.stops[at].details
+      and is_permutation(list.lines.map(line => line.supply.id), stocked.keys())
+      and every line in list.lines { is_line_for(line, tour, at, stocked) }
   }
 
   (route, all_supplies) = (db.current_route(user), db.all_supplies(user))
-  position = route.position(id)
+  position = try route.stops.find_where(stop => stop.id == id)
   var lines = List<Line>()
   var waypoints = route.stops.map(stop => Waypoint { id: stop.id, town: stop.details.town })
   ids = all_supplies.keys()

@@ -51,17 +51,18 @@ pub view RecordButtons(supply: ListedSupply, packs_to_buy: Int = 0, edit recordi
   }
 }
 
-// `listed` has the supplies that the screen shows.
-pub view RecordDialog(listed: [ListedSupply], edit recording: Recording?) {
+// `listed` has the supplies that the screen shows, or is none if its stop has gone.
+pub view RecordDialog(listed: List<ListedSupply>?, edit recording: Recording?) {
   task pick_up {
     await kept_count.drop_if_duplicate()
     kept = kept_count.on_this_screen() else return
-    supply = kept_count.reopened(kept.opened, listed) else return kept_count.forget()
+    supplies = listed else await all_supplies()
     is_saved = await was_saved(kept)
 
-    // They may have opened another dialog during that wait.
+    // They may have opened another dialog during those waits.
     if @recording is not none or kept_count.on_this_screen() != kept { return }
     if is_saved { return kept_count.forget() }
+    supply = kept_count.reopened(kept.opened, supplies) else return kept_count.forget()
     @recording = Recording { kind: :count, supply, picked_up: kept }
   }
 
@@ -84,6 +85,16 @@ pub view RecordDialog(listed: [ListedSupply], edit recording: Recording?) {
         />
       }
     </dialog.Dialog>
+  }
+}
+
+// Nothing else would bring the count back, so this waits out a lost signal.
+fn all_supplies() -> List<ListedSupply> {
+  loop {
+    return await Server.supplies.list() catch _ {
+      await sleep(2s)
+      continue
+    }
   }
 }
 

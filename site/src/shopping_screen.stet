@@ -14,18 +14,32 @@ view HereScreen() at "/" in Shell {
   live found = await Server.shopping.here()
   live is_manager = await Server.account.is_manager()
 
-  if @found is some(list) { <StopList list={list}/> } else { <NoStops is_manager={@is_manager}/> }
+  <ListScreen found={@found}><NoStops is_manager={@is_manager}/></ListScreen>
 }
 
 view StopScreen(id: Text) at "/stops/{id}" in Shell {
-  live list = await Server.shopping.at_stop(id)
+  live found = await Server.shopping.at_stop(id)
 
-  <StopList list={@list}/>
+  <ListScreen found={@found}>
+    <h1>"That stop is no longer on the route."</h1>
+    <p><a href="/">"Back to the tour"</a></p>
+  </ListScreen>
 }
 
-view StopList(list: ShoppingList) {
-  live details = list.details
+// `children` takes the list's place if there's no such stop. A count or a purchase is about the
+// truck, so its dialog stays whatever becomes of the stop.
+view ListScreen(found: ShoppingList?, children: view()) {
   var recording: Recording? = none
+
+  if found is some(list) { <StopList list={list} recording={edit @recording}/> } else { children() }
+  <RecordDialog
+    listed={found.map(list => list.lines.map(line => line.supply))}
+    recording={edit @recording}
+  />
+}
+
+view StopList(list: ShoppingList, edit recording: Recording?) {
+  live details = list.details
 
   <title>"{@details.town}: what to buy"</title>
   <RoadStrip waypoints={list.waypoints} shown_id={list.stop_id}/>
@@ -50,7 +64,6 @@ view StopList(list: ShoppingList) {
     </div>
     <Playbill list={list}/>
   </div>
-  <RecordDialog listed={list.lines.map(line => line.supply)} recording={edit @recording}/>
 }
 
 view RoadStrip(waypoints: [Waypoint], shown_id: Str) {
