@@ -1,0 +1,69 @@
+// Two managers edit Alpha at once, on the tour in packs.tests.
+import test_tabs { BrowserTab, css }
+import server/scenarios { move_clock, wait }
+import ./main { play }
+import ./packs { Tour, touring }
+import ./people { invited }
+import ./records
+import ./stops
+
+with scenarios, test_tabs
+
+// Show 1 has begun, and Ann has counted 32 after it.
+fn counted_after_show() -> Tour {
+  tour = touring(10)
+  move_clock(11h)
+  tour.ann.send(Server.records.count(tour.batteries, 1, 32, :piece, tour.show_keys()[0]))
+  tour
+}
+
+fn two_forms(tour: Tour) -> (BrowserTab, BrowserTab) {
+  address = "/route/{tour.stop_ids["Alpha"]}"
+  (tour.manager.open_tab(address), invited("Max", :manager).0.open_tab(address))
+}
+
+fn alpha_shows(tour: Tour) -> List<Text> {
+  tour.ann.send(Server.stops.list())[0].details.shows.map(it => "{it.title} {it.starts}")
+}
+
+test "a counted show that one manager renames as another puts it off is still one show" {
+  play(() => {
+    tour = counted_after_show()
+    (first, second) = two_forms(tour)
+    first.type("Name of show 1", "Gala")
+    second.type("Time of show 1", "19:30")
+    second.click("Save")
+    wait(2s)
+    first.click("Save")
+    expect first.value("Time of show 1") == "19:30" and not first.screen().contains("was removed")
+    wait(1s)
+    first.click("Save")
+    expect alpha_shows(tour) == ["Gala 19:30:00", "Show 2 19:00:00"]
+    expect tour.line("Alpha")[1..3] == [
+      "1 pack (24 pieces)",
+      "32 pieces for 4 shows before Camooweal, plus a reserve of 8, with 32 aboard.",
+    ]
+  })
+}
+
+test "a manager who removes a counted show as another puts it off is asked about it" {
+  play(() => {
+    tour = counted_after_show()
+    (first, second) = two_forms(tour)
+    first.click("Remove show 1")
+    second.type("Time of show 1", "19:30")
+    second.click("Save")
+    wait(2s)
+    first.click("Save")
+    expect first.is_visible("Keep mine")
+    first.click("Keep mine")
+    wait(1s)
+    first.click("Save")
+    expect alpha_shows(tour) == ["Show 2 19:00:00"]
+    expect tour.line("Alpha") == [
+      "Enough to reach town",
+      "8 spare",
+      "24 pieces for 3 shows before Camooweal, with 32 aboard. The reserve is 8.",
+    ]
+  })
+}
