@@ -107,7 +107,6 @@ fn Trial.take_step(edit self, step: Step) {
       shows = if others.size < seen.shows.size { others } else { others + [drawn] }
       updating = Server.stops.update(stop.id, Edit.of(seen, StopDetails { ..seen, shows }))
       @try_call(updating, @model.ahead[at].add_or_cancel(drawn))
-      @follow_id(at, drawn.title)
     }
     :move_show => {
       number = stop.shows.find_where(it => it.show.id == show_id) else return
@@ -116,7 +115,6 @@ fn Trial.take_step(edit self, step: Step) {
       moved.shows[number] = Show { ..seen.shows[number], date: drawn.date, starts: drawn.starts }
       updating = Server.stops.update(stop.id, Edit.of(seen, moved))
       @try_call(updating, @model.move_show(at, number, drawn))
-      @follow_id(at, seen.shows[number].title)
     }
     :set_sold => {
       is_sold = not stop.sells.has(supply.id)
@@ -148,15 +146,6 @@ fn Trial.take_step(edit self, step: Step) {
       kill()
       start([])
     }
-  }
-}
-
-// The server may give a show another id, if it's new or put off.
-fn Trial.follow_id(edit self, at: Int, title: Str) {
-  shows = @manager.send(Server.stops.to_edit(@model.ahead[at].id)).shows
-  saved = shows.first_where(it => it.title == title) else return
-  for edit it in @model.ahead[at].shows {
-    if it.show.title == title { it.show.id = saved.id }
   }
 }
 

@@ -41,6 +41,12 @@ export mutation update(
   id: Text,
   change: Edit<StopDetails>,
 ) -> StopDetails {
+  // The stop has just the shows that were sent, ids and all, whatever has been counted. Another
+  // manager's form matches its shows to these by their ids.
+  claim if succeeds and change.over((old db).current_route(user).stop(id).details) returns sent {
+    is_permutation(db.current_route(user).stop(id).details.shows, sent.shows)
+  }
+
   var route = db.route_to_edit(user)
   stop = route.stop(id)
   details = with_uncounted_ids(user, db, stop, change.over(stop.details))

@@ -9,11 +9,12 @@ import ./stops
 
 with scenarios, test_tabs
 
-// Show 1 has begun, and Ann has counted 32 after it.
-fn counted_after_show() -> Tour {
+// Show 1 has begun, and Ann has counted 32.
+fn counted(is_after_show: Bool) -> Tour {
   tour = touring(10)
   move_clock(11h)
-  tour.ann.send(Server.records.count(tour.batteries, 1, 32, :piece, tour.show_keys()[0]))
+  after_show = if is_after_show { tour.show_keys().first() } else { none }
+  tour.ann.send(Server.records.count(tour.batteries, 1, 32, :piece, after_show))
   tour
 }
 
@@ -28,7 +29,7 @@ fn alpha_shows(tour: Tour) -> List<Text> {
 
 test "a counted show that one manager renames as another puts it off is still one show" {
   play(() => {
-    tour = counted_after_show()
+    tour = counted(is_after_show: true)
     (first, second) = two_forms(tour)
     first.type("Name of show 1", "Gala")
     second.type("Time of show 1", "19:30")
@@ -48,7 +49,7 @@ test "a counted show that one manager renames as another puts it off is still on
 
 test "a manager who removes a counted show as another puts it off is asked about it" {
   play(() => {
-    tour = counted_after_show()
+    tour = counted(is_after_show: true)
     (first, second) = two_forms(tour)
     first.click("Remove show 1")
     second.type("Time of show 1", "19:30")
@@ -66,4 +67,47 @@ test "a manager who removes a counted show as another puts it off is asked about
       "24 pieces for 3 shows before Camooweal, with 32 aboard. The reserve is 8.",
     ]
   })
+}
+
+// ## Any two edits
+
+type ShowEdit = rename | bring_forward | put_off_an_hour | put_off_a_week | remove
+
+fn make(tab: BrowserTab, change: ShowEdit, title: Str) {
+  match change {
+    :rename => tab.type("Name of show 1", title)
+    :bring_forward => tab.type("Time of show 1", "18:00")
+    :put_off_an_hour => tab.type("Time of show 1", "20:00")
+    :put_off_a_week => tab.type("Date of show 1", "2027-03-08")
+    :remove => tab.click("Remove show 1")
+  }
+}
+
+// What the manager who saves last is shown, and then Alpha's shows.
+fn outcome(is_after_show: Bool, mine: ShowEdit, theirs: ShowEdit, answer: Str) -> List<Text> {
+  var seen = List<Text>()
+  play(() => {
+    tour = counted(is_after_show)
+    (first, second) = two_forms(tour)
+    make(first, mine, "Gala")
+    make(second, theirs, "Benefit")
+    second.click("Save")
+    wait(2s)
+    first.click("Save")
+    seen = first.texts(css("form"))
+    if first.is_visible(answer) { first.click(answer) }
+    wait(1s)
+    if first.is_visible("Save") { first.click("Save") }
+    expect first.address() == "/route"
+    seen.append(alpha_shows(tour))
+  })
+
+  seen
+}
+
+test "a count makes no difference to what two managers are asked, or to the route" {
+  set_time_limit(3m)
+  (mine, theirs) = (each(ShowEdit.all), each(ShowEdit.all))
+  answer = each("Keep mine", "Use theirs")
+  expect outcome(true, mine, theirs, answer) == outcome(false, mine, theirs, answer)
 }
