@@ -17,6 +17,7 @@ What to buy:
 - Once it has reached a town that sells a supply, a troupe that buys what the lists say has at least the reserve left after every show.
 - The show where a supply runs out is the first one that there isn't enough for, whatever the reserve.
 - A show that's undone, or put off while unmarked, is covered by every supply's list, whatever was counted before.
+- No count changes which shows an edit leaves on the route, or what two managers who edit one stop are asked.
 - A show that a count came after takes nothing more from that supply, unless it's undone, or put off while unmarked.
 
 What's aboard:

@@ -139,6 +139,47 @@ spec fn State.has_recorded(self, id: Str, was: Supply?, change_for: fn(Supply) -
     and if change is :show_undone(taken) { now.stock.taken_by(taken.show) is none }
 }
 
+// Puts these shows back on every list. Nothing aboard changes, so this writes no line of history,
+// and spoils no open count.
+pub fn State.stop_allowing_for(edit self, tx: Tx, shows: [ShowKey]) {
+  claim if succeeds {
+    every id: Text {
+      is_same_but_for(shows, (old @supplies).row(id), @supplies.row(id))
+    }
+  }
+
+  check_may_edit_route(tx.role)
+  if shows.is_empty() { return }
+  original = copy @supplies
+  ids = original.all().keys()
+  for done, id in ids {
+    invariant every other: Text {
+      if ids[..done].has(other) {
+        is_same_but_for(shows, original.row(other), @supplies.row(other))
+      } else {
+        @supplies.row(other) == original.row(other)
+      }
+    }
+
+    var saved = original.get(id) else panic("each id has a supply")
+    if not saved.stock.counted_after.any(key => shows.has(key)) { continue }
+    saved.stock.counted_after.retain(key => not shows.has(key))
+    @supplies.put(id, saved)
+  }
+}
+
+spec fn is_same_but_for(shows: [ShowKey], was: Supply?, now: Supply?) -> Bool {
+  earlier = was else return now is none
+  now is some(later)
+    and later.details == earlier.details
+    and later.stock == (Stock { ..earlier.stock, counted_after: later.stock.counted_after })
+    and later.stock.counted_after == earlier.stock.counted_after.filter(key => not shows.has(key))
+}
+
+pub spec fn State.allows_for(self, id: Str, show: ShowKey) -> Bool {
+  @supplies.row(id) is some(saved) and saved.stock.counted_after.has(show)
+}
+
 // ## The route
 
 pub fn State.current_route(self, _user: User) -> Route { @route }

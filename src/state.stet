@@ -206,7 +206,7 @@ fn follows_marks(before: State, after: State, id: Str) -> Bool {
 }
 
 // Correcting a marked show's date doesn't put it off.
-fn is_new_or_put_off(before: Route, after: Route, key: ShowKey) -> Bool {
+pub fn is_new_or_put_off(before: Route, after: Route, key: ShowKey) -> Bool {
   if before.has_played(key) { return false }
   was = before.stops.first_where(stop => stop.id == key.stop_id) else return false
   now = after.stops.first_where(stop => stop.id == key.stop_id) else return false
@@ -219,6 +219,14 @@ fn is_new_or_put_off(before: Route, after: Route, key: ShowKey) -> Bool {
 fn follows_history(before: State, after: State, id: Str, stock: Stock) -> Bool {
   earlier = before.stock_of(id)
   if stock == earlier { return true }
+
+  // With no new line, a count can only stop allowing for the shows that are new or put off.
+  if stock.version == earlier.version {
+    counted_after =
+      earlier.counted_after.filter(key => not is_new_or_put_off(before.route, after.route, key))
+    return stock == Stock { ..earlier, counted_after }
+  }
+
   entry = after.history.get((id, stock.version)) else return false
   not before.history.has((id, stock.version))
     and stock == earlier.after(entry.change, entry.at)

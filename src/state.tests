@@ -97,6 +97,24 @@ test "what's aboard changes only as a new line of its history says" {
   })
 }
 
+test "with no line of history, a count only stops allowing for a show that's put off" {
+  var before = sample_state()
+  count = Count { amount: 3, seen_version: 3, after_shows: [unplayed] }
+  force_entry(edit before, "ann", :count(count))
+  (hour, aboard) = (each(18, 19, 20), each(3, 4))
+  shows = [show("Matinee", 1, 14), Show { ..show("Evening", 1, hour), id: unplayed.show_id }]
+  found = refusal_from(before, "max", db => {
+    db.route.update("boulia", StopDetails { town: "Boulia", shows })
+    _ = db.supplies.update("tape", it => {
+      it.stock.counted_after.clear()
+      it.stock.aboard = aboard
+    })
+  })
+
+  rule = "what's aboard changes only as a new line of its history says"
+  expect found == if hour == 20 and aboard == 3 { "" } else { rule }
+}
+
 test "a supply's history is never rewritten" {
   rule = "a supply's history is never rewritten"
   expect refusal("max", db => db.history.remove(("tape", 1))) == rule

@@ -1,7 +1,7 @@
 // The route, which everyone reads and a manager keeps.
 import calls { Edit, Seen }
 import server/backend { Tx, User }
-import ./route { Show, ShowKey, Stop, StopDetails }
+import ./route { Route, Show, ShowKey, Stop, StopDetails }
 import ./state { State }
 
 pub data ListedStop { key id: Text, details: StopDetails, supply_names: List<Text> }
@@ -47,12 +47,26 @@ export mutation update(
     is_permutation(db.current_route(user).stop(id).details.shows, sent.shows)
   }
 
+  // No count covers a show that's new or put off, and every other keeps the counts that it had.
+  claim if succeeds {
+    spec (was, now) = ((old db).current_route(user).stop(id), db.current_route(user).stop(id))
+    every supply_id: Text {
+      every key: ShowKey {
+        db.allows_for(supply_id, key)
+          == ((old db).allows_for(supply_id, key)
+            and not names_one_to_supply(key, was, now.details.shows))
+      }
+    }
+  }
+
   var route = db.route_to_edit(user)
   stop = route.stop(id)
-  details = with_uncounted_ids(user, db, stop, change.over(stop.details))
-  route.update(id, with_known_supplies(user, db, details))
+  route.update(id, with_known_supplies(user, db, change.over(stop.details)))
+  details = route.stop(id).details
+  proof rules_agree(db.current_route(user), route, route.position(id))
   db.set_route(tx, route)
-  route.stop(id).details
+  db.stop_allowing_for(tx, new_or_put_off(stop, details.shows))
+  details
 }
 
 export mutation remove(user: User, edit db: State, edit tx: Tx, id: Text, seen: Seen<StopDetails>) {
@@ -98,55 +112,34 @@ pub fn with_known_supplies(user: User, db: State, details: StopDetails) -> StopD
 }
 
 // A count that came after a show allows for it by its id. A show that's then put off to a later
-// date or time, or a new one with that id, is still to be supplied, so it gets an id that no count
-// has named. A marked show has been played, so a new date only corrects it.
-fn with_uncounted_ids(user: User, db: State, stop: Stop, take details: StopDetails) -> StopDetails {
-  // No count covers a show that's new or put off, and every other keeps the counts that it had.
-  claim result.shows.size == (old details).shows.size
-  claim every i, show in (old details).shows {
-    if is_still_to_supply(stop, show) {
-      spec key = ShowKey { stop_id: stop.id, show_id: result.shows[i].id }
-      every saved in db.all_supplies(user).values() { not saved.stock.counted_after.has(key) }
-    } else {
-      result.shows[i] == show
-    }
+// date or time, or a new one with that id, is still to be supplied. A marked show has been played,
+// so a new date only corrects it.
+fn new_or_put_off(stop: Stop, edited: [Show]) -> List<ShowKey> {
+  claim every key: ShowKey { result.has(key) == names_one_to_supply(key, stop, edited) }
+
+  edited
+    .filter(
+      show => not stop.played.has(show.id) and not stop.details.shows.any(was => {
+        was.id == show.id and (show.date, show.starts) <= (was.date, was.starts)
+      })
+    )
+    .map(show => ShowKey { stop_id: stop.id, show_id: show.id })
+}
+
+// `State.rules` finds the same shows by comparing the two routes.
+proof fn rules_agree(before: Route, after: Route, at: Size) {
+  require at < before.stops.size == after.stops.size
+  require after.stops[at].id == before.stops[at].id
+  require every other, stop in before.stops { other == at or after.stops[other] == stop }
+  claim every key: ShowKey {
+    state.is_new_or_put_off(before, after, key)
+      == names_one_to_supply(key, before.stops[at], after.stops[at].details.shows)
   }
+}
 
-  counted = db.all_supplies(user)
-    .values()
-    .flat_map(saved => saved.stock.counted_after)
-    .filter(key => key.stop_id == stop.id)
-    .map(key => key.show_id)
-
-  var in_use = Set.of(counted + (stop.details.shows + details.shows).map(show => show.id))
-  var shows = List<Show>()
-  for at, show in details.shows {
-    invariant shows.size == at
-    invariant every id in counted { in_use.has(id) }
-    invariant every i in 0..at {
-      if is_still_to_supply(stop, details.shows[i]) {
-        not counted.has(shows[i].id)
-      } else {
-        shows[i] == details.shows[i]
-      }
-    }
-
-    is_as_counted = stop.details.shows.any(was => {
-      was.id == show.id and (show.date, show.starts) <= (was.date, was.starts)
-    })
-
-    if is_as_counted or stop.played.has(show.id) or not counted.has(show.id) {
-      shows.push(show)
-      continue
-    }
-
-    var id = 0
-    while in_use.has(id) { id += 1 }
-    in_use.add(id)
-    shows.push(Show { ..show, id })
-  }
-
-  StopDetails { ..details, shows }
+spec fn names_one_to_supply(key: ShowKey, stop: Stop, edited: [Show]) -> Bool {
+  key.stop_id == stop.id
+    and any show in edited { show.id == key.show_id and is_still_to_supply(stop, show) }
 }
 
 spec fn is_still_to_supply(stop: Stop, edited: Show) -> Bool {

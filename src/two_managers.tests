@@ -1,6 +1,6 @@
 // Two managers edit Alpha at once, on the tour in packs.tests.
 import test_tabs { BrowserTab, css }
-import server/scenarios { move_clock, wait }
+import server/scenarios { kill, move_clock, start, wait }
 import ./main { play }
 import ./packs { Tour, touring }
 import ./people { invited }
@@ -66,6 +66,21 @@ test "a manager who removes a counted show as another puts it off is asked about
       "8 spare",
       "24 pieces for 3 shows before Camooweal, with 32 aboard. The reserve is 8.",
     ]
+  })
+}
+
+test "putting off a counted show writes no history, spoils no count, and lasts through a restart" {
+  play(() => {
+    tour = counted(is_after_show: true)
+    history = tour.ann.send(Server.records.history(tour.batteries))
+    tab = two_forms(tour).0
+    tab.type("Time of show 1", "19:30")
+    tab.click("Save")
+    kill()
+    start([])
+    expect tour.line("Alpha")[1] == "1 pack (24 pieces)"
+    expect tour.ann.send(Server.records.history(tour.batteries)) == history
+    tour.ann.send(Server.records.count(tour.batteries, 2, 31, :piece))
   })
 }
 
