@@ -95,6 +95,14 @@ def dip_everywhere():
             call("stops/set_sold", id=town["id"], supply_id=it["id"], is_sold=False)
 
 
+def put_off():
+    """Every show at one stop is put off, though every supply's count had allowed for it."""
+    town = call("stops/list")[STOPS // 2]
+    seen = town["details"]
+    typed = seen | {"shows": [show | {"starts": "20:00:00"} for show in seen["shows"]]}
+    assert call("stops/update", id=town["id"], change={"was": seen, "now": typed}) == typed
+
+
 def check(first, last, pack_size=1, verdict="buy"):
     """Takes how many packs there are to buy of each supply, in the first town and the last."""
     began = time.monotonic()
@@ -115,6 +123,7 @@ for change, to_buy in [
     (count_late, counted), (None, counted),
     (set_packs, packed), (None, packed),
     (dip_everywhere, (0, 0, PACK_SIZE, "dips")),
+    (put_off, (0, 0, PACK_SIZE, "short")),
 ]:
     server = start()
     try:
