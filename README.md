@@ -9,6 +9,11 @@ A touring troupe's supply list that knows which towns sell what, and says how mu
 
 The app can't know what a count included, so a purchase is always added in full. Its screen warns if the supply's latest count is someone else's, and was saved in the 24 hours before that screen opened, by the phone's clock. There's no warning of an older count, or of your own. So goods that were in one of those are added twice, until the purchase is taken back or the supply is counted again. That errs toward running out, so record a purchase as it goes in the truck.
 
+Three more habits keep the lists from buying too little:
+- **Count again after recording a purchase whose shows were already marked.** Those shows took only what was on the list then, so the purchase can leave more on the list than is in the truck.
+- **Mark a show only once it's played.** If crew count between its marking and the show, its share never comes off.
+- **Undo a marked show that's put off.** Changing its date is taken as a correction, so it would stay played, and off the lists.
+
 Undoing a show always means that it's still to be played, since the app can't tell a real undo from a slip. So if a supply is counted after a show, and that show is undone by a slip and marked again, one share too many comes off until the next count. That errs toward buying more.
 
 If crew count after two shows whose dates disagree with the route's order, no answer to "When did you count?" allows for both. So one share too many comes off until the next count. That also errs toward buying more, and the route warns when a stop's dates come before an earlier stop's.
@@ -46,11 +51,12 @@ Proved of a count that's taken after a show, before that's marked (src/route.ste
 - A count stops allowing for a show that's undone, and still allows for the others.
 - A count doesn't allow for a show that's later added, or put off while unmarked. Other edits of a show don't end its allowance.
 
-For the last two, the proofs cover working out the change, and not saving it. But every save is checked, so that no count is left allowing for a show that's been undone, added or put off.
+For a show that's undone, the proofs cover working out the change, and not saving it. But every save is checked, so that no count is left allowing for a show that's been undone, added or put off.
 
 Proved of the route (src/route.stet):
 - Only the first stop has played shows. Each is one of that stop's shows, and is marked once. A stop's shows are in order of time. These are also checked as saved data is read.
 - Adding, editing, moving or removing a stop never marks or unmarks a show, removes a played one or moves its stop. That the server then saves the route with just that change is only tested. Clearing the route does remove played shows.
+- Once an edit of a stop is saved, the stop has just the shows that were sent, with the same ids, whatever has been counted (src/stops.stet). That a count makes no difference to what two managers' forms ask, or to whether they're saved, is only tested.
 - The route never grows past 100 stops. That no two stops ahead share an id is checked each time that one is added.
 
 Proved of every change, and checked again as each is saved (src/state.stet and src/stock.stet). These say nothing of data that an earlier release saved.
@@ -70,9 +76,10 @@ Proved of particular calls (src/records.stet, src/progress.stet and src/supplies
 - A manager can mark any unmarked show at the first stop, and undo any marked one.
 - Editing a supply never changes what's aboard or any history. So a new reserve or pack doesn't spoil an open count, though a new unit does.
 
-Proved of three helpers on the page. That the screens give them the right input, and use their answers, is only tested.
+Proved of four helpers on the page. That the screens give them the right input, and use their answers, is only tested.
 - Full packs and loose units add up to the right total, which is refused just when the rules say.
 - After a reload, a count only reopens for a supply that the screen lists as theirs to record. It keeps its first unit and pack size, and is no more up to date than it was.
+- A pack of several is never called what its unit is. Which name it gets is only tested.
 - A supply's form shows every keeper that it would save.
 
 The compiler checks that only the code for people and signing in looks up an account, which is where email addresses are (package.stet). That no reply gives one away is only tested, by playing a scene with two different addresses.
@@ -83,6 +90,8 @@ Everything else is only tested:
 - That visitors and people who have left can't see or change anything, and that a leaver looks after nothing.
 - The limit on supplies, their names and units, and the refusal of a reserve or a pack size that's out of range.
 - That a count comes back after a reload with what was typed and chosen, that a reload never saves one, and that one that was saved or canceled stays gone (src/reload.tests).
+- What a purchase's screen warns of, and that it still saves the whole amount. src/warnings.tests draws histories, and works out the warning for each.
+- That a count or a purchase stays open as the route changes (src/moving_on.tests).
 - People acting at once, lost replies, crashes and restarts.
 - The rest of the page.
 
