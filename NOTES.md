@@ -16,22 +16,19 @@ What to buy:
 - Nobody is told to buy something in a town that doesn't sell it.
 - Once it has reached a town that sells a supply, a troupe that buys what the lists say has at least the reserve left after every show.
 - The show where a supply runs out is the first one that there isn't enough for, whatever the reserve.
-- A show that's undone, or put off while unmarked, is covered by every supply's list, whatever was counted before.
-- No count changes which shows an edit leaves on the route, or what two managers who edit one stop are asked.
-- A show that a count came after takes nothing more from that supply, unless it's undone, or put off while unmarked.
 
 What's aboard:
-- A count is refused if a purchase was saved after its screen first opened, through any reload or change of route.
-- A warning never refuses a purchase or changes its amount.
-- What's aboard is never negative, and never changes without a line in the supply's history that says who changed it.
-- Changing a reserve or a pack never changes what's aboard, or any history.
+- What's aboard is never negative, and never changes without a line in the supply's history that says who changed it. Changing a reserve or a pack changes neither.
 - Nobody rewrites a supply's history, or records something in another's name.
-- No purchase is lost or saved twice, and no show's share is taken off twice by marking it twice.
+- No purchase is lost or saved twice, and a warning never refuses one or changes its amount.
+- No show's share is taken off twice by marking it twice.
 - Only the first stop has played shows, and each of them is one of that stop's shows.
 
-Reloading the page:
-- A reload never saves a count, or changes what's aboard.
-- A count that was canceled, or shown as saved, never comes back.
+Counts:
+- **A count is out of date,** and is refused, once a purchase or any other line has joined that supply's history since its screen first opened, through any reload or change of route. A screen that had fallen behind counts as opened when it was last up to date. A new reserve or pack doesn't matter, and nor do another supply's changes.
+- **A count allows for a show** that it came after, and for every unmarked one that's both earlier on the route and starts no later, and for no other. Those leave that supply's lists at once, and take nothing more from it. Only the supply's latest count matters, so a new count corrects a wrong answer. It stops allowing for just a show that's undone, or put off while unmarked, which every supply's list then covers. Moving a show to any later date or time puts it off, and moving it earlier or renaming it doesn't.
+- **A count never changes the route.** It doesn't mark a show or move the troupe. Nor does it change which shows an edit leaves, or what two managers who edit one stop are asked.
+- **An open count comes back after a reload,** on the same screen of the same tab, but a reload never saves it or changes what's aboard. It never comes back once it's been shown as saved, canceled or closed, as it is by leaving its screen, or after a sign-out. Nor does it if the supply has been removed, or is no longer theirs to record. After a reload during a save, it comes back unless the server says that it was saved, and it can't be saved twice.
 
 ## Other rules
 Lists:
@@ -50,42 +47,36 @@ Reserves and packs:
 - A supply dips if there's enough for the shows before the next source, but one of them leaves less than the reserve. Its line names the first such show, and doesn't say that it runs out. Where it isn't sold, it goes under "Dips into the reserve", with how far under it ends that stretch.
 - The chart marks each stop where, buying as listed, a show leaves less than the reserve and none goes without. It says how far under that stop's last show leaves it.
 
-Counts and purchases:
-- A count is also refused after any other line in that supply's history since its screen opened, such as another count or a show. A new reserve or pack doesn't matter, and nor do another supply's changes. A screen that had fallen behind counts as opened when it was last up to date.
-- A count asks about every unmarked show that has begun, at any stop ahead, in route order and with its town. It's refused after a show that hasn't begun, is marked or has been removed.
-- Coming after a show means coming after every unmarked one that's both earlier on the route and starts no later, and after no other. Those leave that supply's lists at once. A count never marks a show or moves the troupe.
-- Only a supply's latest count says which shows are allowed for, so a new count corrects a wrong answer.
-- A show that an earlier release left off a list, after an undo or a move to later that day, stays off until the supply is next counted, or the show is undone or put off again.
-- An open count or purchase stays open with what was typed, and can be saved, when its stop is left or removed, the tour is finished or the route is cleared. Such a count still comes back after a reload. Closing either leaves a screen with a way back to the tour.
-- An open count asks again if the show that it names is moved to another time, or the first town in its question changes.
-- Where a pack holds more than 1, a count or a purchase takes full packs and loose units, and saves their total. Either may be blank, but not both, and neither may be negative. The loose units may come to more than a pack.
-- An open screen keeps the pack size that it opened with, and "Count again" opens it afresh. A purchase that's opened from the shopping list suggests the list's packs, and one that's opened under Supplies starts blank.
-- One count or purchase can be of up to 1,000,000 units in all, however large the reserve, and a show can use up to 100,000.
+Entering a count or a purchase:
+- Where a pack holds more than 1, either takes full packs and loose units, and saves their total. One box may be blank, but not both, and neither may be negative. The loose units may come to more than a pack.
+- Either can be of up to 1,000,000 units in all, however large the reserve.
+- An open screen keeps the pack size and the unit that it first opened with, even through a reload, and is refused if the unit has changed. "Count again" opens it afresh.
+- It stays open with what was typed, and can be saved, when its stop is left or removed, the tour is finished or the route is cleared. Closing it then leaves a screen with a way back to the tour.
+- A purchase that's opened from the shopping list suggests the list's packs, and any other starts blank. It can be recorded in any town, even one that isn't listed as selling the supply.
+- A count asks about every unmarked show that has begun, at any stop ahead, in route order and with its town. It asks again if the show that its answer names is moved to another time, or the first town in its question changes. It's refused after a show that hasn't begun, is marked or has been removed.
+
+What an open screen is told:
+- A count that's out of date names the latest purchase since it opened that hasn't been taken back, or else the latest line. It looks no further back than 500 lines.
 - A purchase's screen warns if the supply's latest count is someone else's, and was saved in the 24 hours before the screen opened, by that device's clock. It says who counted, how many and when, and to cancel if these goods were in that count.
 - That warning also names each purchase since the screen opened that hasn't been taken back, and the latest count if it's since then, whoever recorded them. They go oldest first, and with none of those there's no warning. A screen that had fallen behind is also told of those that it missed.
-- A count that's out of date names the latest purchase since it opened that hasn't been taken back, or else the latest line.
-- A purchase can be recorded in any town, even one that isn't listed as selling the supply.
-- A purchase can be taken back while it's the supply's latest line. After that, a count puts it right.
-- A supply's screen shows its latest 500 lines. Its unit can't change once it has any, and removing it erases them. A count or a purchase is refused if the unit changed after its screen opened.
 
-A count after a reload:
-- A count that was open is open again, on the same screen of the same tab, with its text as it was typed. It says "Picked up where you left off." A purchase doesn't come back.
-- It's still the screen that opened before the reload. So it keeps its pack size and its unit, and is refused after any line of history since it first opened.
-- It has its answer to "When did you count?" if that's still on offer, and otherwise asks again.
-- It doesn't come back once it's been saved, canceled or closed, as it is by leaving its screen, or after a sign-out. Nor does it if the supply has been removed, or is no longer theirs to record.
-- If the page reloads during a save, the count comes back unless the server says that it was saved. It can't be saved twice.
+Reloading the page:
+- A count that comes back says "Picked up where you left off.", and has its text as it was typed, and its answer to "When did you count?" if that's still on offer. It comes back even if its stop has gone. A purchase doesn't come back.
 - Another tab starts with no count open. So does a duplicate of the count's tab, except over plain http, where it's taken for a reload. Closing the count in either then stops it coming back in both.
 - If the browser won't keep a count, it can still be saved, and a reload loses it.
 
+History:
+- A purchase can be taken back while it's the supply's latest line. After that, a count puts it right.
+- A supply's screen shows its latest 500 lines. Its unit can't change once it has any, and removing it erases them.
+
 The route:
 - The troupe is at the first stop, and dates never move it on. A show whose date has passed still counts until it's marked as played or removed.
-- Marking a show takes its share of every supply, down to nothing. Undoing that leaves as much aboard as if the show had never been marked, unless the supply has been counted since. So what the show took goes first to any later one that went short. A count that had allowed for the undone show stands, and still allows for the others.
-- Moving an unmarked show to any later date or time puts it off. Moving it earlier, or renaming it, changes no amount.
+- Marking a show takes its share of every supply, down to nothing. Undoing that leaves as much aboard as if the show had never been marked, unless the supply has been counted since. So what the show took goes first to any later one that went short.
 - A played show can't be removed, and keeps its stop first until the troupe drives on. Its date and time can be corrected, which changes no amount. The stops behind can't be edited, so to correct a show there, a manager has to turn back first.
 - The troupe drives on only when all the stop's shows are marked. It can turn back while none is marked at the next stop, unless there are already 100 stops ahead.
 - Clearing the route removes the stops ahead and behind, and keeps the supplies.
 
 People and limits:
 - Someone who is disabled no longer looks after anything, even if they're enabled again.
-- There can be 60 supplies, no two with the same name, and 100 stops ahead, each with up to 40 shows.
+- There can be 60 supplies, no two with the same name, and 100 stops ahead, each with up to 40 shows. A show can use up to 100,000 units of a supply.
 - The sample tour loads only while there are no supplies and no stops ahead.
