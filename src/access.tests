@@ -3,18 +3,19 @@ import test_tabs
 import server/access_test { Customer }
 import server/scenarios { Reply, TestClient, anonymous, checkpoint, wait }
 import server/two_worlds
-import ./account { joined, mailed_code, signed_in }
+import ./helpers/accounts { invited, mailed_code, signed_in }
 import ./main { play }
-import ./people { invited }
 import ./progress
 import ./records
 import ./reset
 import ./route { ShowKey, StopDetails }
+import ./sample
 import ./stops
 import ./supplies
 import ./supply { SupplyDetails }
 import ./troupe { on_tour, show }
-import ./sample
+import ./people
+import ./account
 
 // This finds each export by itself. It fails if a visitor or someone who has left can use one, or
 // if crew can use one that's for managers. The troupe shares all of its data.
@@ -42,7 +43,7 @@ const only_for_managers = """
 // This is called for each of two users, on one server.
 fn set_up_users(name: Str) -> Customer {
   ((user, user_id), signed_out, manager) =
-    (invited(name), joined("old-{name}"), signed_in("manager"))
+    (invited(name), invited("old-{name}").0, signed_in("manager"))
   expect signed_out.post("/_calls/sign_out", "").status() == 204
   (leaver, leaver_id) = invited("left-{name}", :manager)
   (_, helper_id) = invited("helper-{name}")

@@ -2,9 +2,9 @@
 import test_tabs { css }
 import server/scenarios
 import ../share/units { PackName, Unit }
+import ./helpers/screens { figures, total }
 import ./main { play }
-import ./packs { Tour, total, touring }
-import ./shopping { figures }
+import ./packs { Tour, touring }
 import ./stops
 import ./supplies
 import ./supply { SupplyDetails }

@@ -3,8 +3,8 @@
 import calls { Edit, ExportCall, Seen }
 import random
 import server/scenarios { TestClient, kill, start, wait }
-import ./account { signed_in }
 import ./chart { Cell }
+import ./helpers/accounts { signed_in }
 import ./main { play }
 import ./model { PlainShow, PlainStop, PlainSupply, PlainTour }
 import ./progress

@@ -2,13 +2,13 @@
 import calls { Edit, Seen }
 import test_tabs { css }
 import server/scenarios { wait }
+import ./helpers/screens { boxes, figures, fill_in, is_open }
 import ./main { play }
-import ./packs { Tour, fill_in, touring }
+import ./packs { Tour, touring }
 import ./progress
 import ./records
-import ./reload { boxes, counting, is_open }
+import ./reload { counting }
 import ./route { StopDetails }
-import ./shopping { figures }
 import ./stops
 import ./supplies
 import ./supply { SupplyDetails }

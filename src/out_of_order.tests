@@ -4,7 +4,7 @@ import calls { Edit }
 import test_tabs { css }
 import time
 import server/scenarios { TestClient, kill, start, wait }
-import ./account { signed_in }
+import ./helpers/accounts { signed_in }
 import ./main { play }
 import ./progress
 import ./records

@@ -4,9 +4,9 @@
 import calls { Edit }
 import test_tabs { BrowserTab, css }
 import server/scenarios { TestClient, kill, start, wait }
-import ./account { signed_in }
+import ./helpers/accounts { invited, signed_in }
+import ./helpers/screens { fill_in, total }
 import ./main { play }
-import ./people { invited }
 import ./progress
 import ./records
 import ./route { ShowKey, StopDetails }
@@ -264,13 +264,6 @@ test "nothing is bought for the reserve alone, until a show that's put off needs
 }
 
 // ## Counts and purchases
-
-pub fn fill_in(tab: BrowserTab, packs: Str, loose: Str) {
-  tab.type("Full packs of 24", packs)
-  tab.type("Loose pieces", loose)
-}
-
-pub fn total(tab: BrowserTab) -> Text { tab.texts(css("dialog output"))[0] }
 
 test "a purchase suggests the list's packs, and it and a count save the total that they show" {
   play(() => {

@@ -1,13 +1,14 @@
 import calls { Edit, Seen }
 import test_tabs { css }
 import server/scenarios { move_clock, wait }
+import ./helpers/screens { figures }
 import ./main { play }
 import ./records
 import ./route { StopDetails }
-import ./shopping { figures }
 import ./stops
 import ./supplies
 import ./troupe { on_tour, show, Troupe }
+import ./shopping
 
 with scenarios
 

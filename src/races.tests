@@ -3,9 +3,8 @@
 import calls { Edit }
 import tasks
 import server/scenarios { Reply, TestClient }
-import ./account { signed_in }
+import ./helpers/accounts { invited, signed_in }
 import ./main { play }
-import ./people { invited }
 import ./progress
 import ./records
 import ./route { ShowKey, StopDetails }

@@ -2,11 +2,11 @@
 import calls { Edit, Seen }
 import test_tabs { BrowserTab, css }
 import server/scenarios { move_clock, wait }
+import ./helpers/screens { boxes, figures, fill_in, is_open, total }
 import ./main { play }
-import ./packs { Tour, fill_in, total, touring }
+import ./packs { Tour, touring }
 import ./progress
 import ./records
-import ./shopping { figures }
 import ./stops
 import ./supplies
 import ./supply { SupplyDetails }
@@ -24,12 +24,6 @@ pub fn counting(tour: Tour, full: Str, loose: Str, address: Str = "/") -> Browse
   fill_in(tab, full, loose)
   tab
 }
-
-pub fn boxes(tab: BrowserTab) -> (Text, Text) {
-  (tab.value("Full packs of 24"), tab.value("Loose pieces"))
-}
-
-pub fn is_open(tab: BrowserTab) -> Bool { tab.count(css("dialog.recording")) > 0 }
 
 fn kept_keys(tab: BrowserTab) -> List<Text> {
   (tab.stored_keys(:session) + tab.stored_keys(:local)).filter(it => it.starts_with("open-count"))

@@ -2,8 +2,8 @@
 import test_tabs { css }
 import server/scenarios
 import ./main { play }
-import ./troupe { on_tour }
 import ./progress
+import ./troupe { on_tour }
 
 with scenarios, test_tabs
 

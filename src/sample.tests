@@ -1,15 +1,15 @@
 import test_tabs { css }
 import server/scenarios
-import ./account { joined, signed_in }
+import ./helpers/accounts { invited, signed_in }
+import ./helpers/screens { figures }
 import ./main { play }
-import ./shopping { figures }
 import ./supplies
 
 with scenarios
 
 test "a manager loads the sample into an empty tour, and crew can't" with test_tabs {
   play(() => {
-    expect joined("ann").send(Server.sample.load()) fails e and e.kind is :forbidden
+    expect invited("ann").0.send(Server.sample.load()) fails e and e.kind is :forbidden
     manager = signed_in("manager")
     tab = manager.open_tab("/")
     tab.click("Load a sample tour")

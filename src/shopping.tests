@@ -1,7 +1,8 @@
 // The figures here are worked out by hand from the tour in troupe.tests.
 import test_tabs { BrowserTab, css }
 import server/scenarios { becomes_true }
-import ./account { joined, signed_in }
+import ./helpers/accounts { invited, signed_in }
+import ./helpers/screens { figures }
 import ./main { play }
 import ./records
 import ./supplies
@@ -9,13 +10,6 @@ import ./supply { SupplyDetails }
 import ./troupe { on_tour }
 
 with scenarios, test_tabs
-
-// The supplies under one heading, as in "Tape: 7 rolls".
-pub fn figures(tab: BrowserTab, verdict: Str) -> List<Text> {
-  (names, amounts) =
-    (tab.texts(css(".lines-{verdict} h3")), tab.texts(css(".lines-{verdict} .figure")))
-  List.filled_by(names.size, i => "{names[i]}: {amounts[i]}")
-}
 
 test "the first screen says what to buy, and names the show where each supply would run out" {
   play(() => {
@@ -94,7 +88,7 @@ test "the list of supplies says where what's aboard runs out" {
 test "with no route, each person is told what comes next" {
   play(() => {
     expect signed_in("manager").open_tab("/").is_visible("Add a stop")
-    tab = joined("ann").open_tab("/")
+    tab = invited("ann").0.open_tab("/")
     expect tab.is_visible("There are no stops ahead") and not tab.is_visible("Add a stop")
   })
 }

@@ -3,11 +3,11 @@
 import calls { Edit }
 import test_tabs { css }
 import server/scenarios { becomes_true, move_clock, wait }
+import ./helpers/screens { figures }
 import ./main { play }
 import ./model { PlainShow, PlainStop, PlainSupply, PlainTour }
 import ./records
 import ./route { Show, StopDetails }
-import ./shopping { figures }
 import ./stops
 import ./supplies
 import ./supply { SupplyDetails }

@@ -1,10 +1,10 @@
 import server/scenarios { anonymous, wait }
 import ./main { play }
+import ./progress
 import ./records
 import ./shopping
-import ./troupe { on_tour, show, Troupe }
 import ./supplies
-import ./progress
+import ./troupe { on_tour, show, Troupe }
 
 with scenarios
 

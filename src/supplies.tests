@@ -1,13 +1,13 @@
 import test_tabs { css, role }
 import server/scenarios { anonymous, stored_rows, wait }
-import ./account { joined, signed_in }
+import ./helpers/accounts { invited, signed_in }
 import ./main { play }
-import ./people { invited }
 import ./troupe { on_tour }
 
 test "a manager adds supplies, and the crew see them" with scenarios, test_tabs {
   play(() => {
-    (tab, crew) = (signed_in("manager").open_tab("/supplies"), joined("ann").open_tab("/supplies"))
+    (tab, crew) =
+      (signed_in("manager").open_tab("/supplies"), invited("ann").0.open_tab("/supplies"))
     expect crew.is_visible("There are no supplies yet.") and not crew.is_visible("Add a supply")
     tab.click("Add a supply")
     tab.type("Name", "Gaffer tape")
@@ -34,7 +34,7 @@ test "two supplies can't share a name, however it's written" with scenarios {
 
 test "crew can't add a supply, and a visitor can't see any" with scenarios {
   play(() => {
-    expect joined("ann")
+    expect invited("ann").0
         .send(Server.supplies.add(SupplyDetails { name: "Tape", per_show: 2 })) fails e
       and e.message == "Only a tour manager can change the list of supplies."
     expect anonymous().send(Server.supplies.list()) fails e and e.kind is :signed_out
@@ -43,7 +43,7 @@ test "crew can't add a supply, and a visitor can't see any" with scenarios {
 
 test "a manager says who looks after a supply, and later removes it" with scenarios, test_tabs {
   play(() => {
-    (manager, _, _) = (signed_in("manager"), joined("ann"), joined("bo"))
+    (manager, _, _) = (signed_in("manager"), invited("ann"), invited("bo"))
     id = manager.send(Server.supplies.add(SupplyDetails { name: "Tape", per_show: 2 }))
     tab = manager.open_tab("/supplies/{id}/edit")
     tab.type("Looked after by", "b")

@@ -11,8 +11,7 @@
 // rolls of tape and 4 tubs of makeup.
 import time
 import server/scenarios { TestClient }
-import ./account { signed_in }
-import ./people { invited }
+import ./helpers/accounts { invited, signed_in }
 import ./progress
 import ./records
 import ./route { Show, ShowKey, StopDetails }

@@ -1,9 +1,9 @@
 // Two managers edit Alpha at once, on the tour in packs.tests.
 import test_tabs { BrowserTab, css }
 import server/scenarios { kill, move_clock, start, wait }
+import ./helpers/accounts { invited }
 import ./main { play }
 import ./packs { Tour, touring }
-import ./people { invited }
 import ./records
 import ./stops
 

@@ -1,8 +1,9 @@
 // What a purchase's screen warns of, on the tour in packs.tests.
 import test_tabs { BrowserTab, css }
 import server/scenarios { TestClient, move_clock, wait }
+import ./helpers/screens { fill_in }
 import ./main { play }
-import ./packs { Tour, fill_in, touring }
+import ./packs { Tour, touring }
 import ./progress
 import ./records
 import ./route { ShowKey }
