@@ -3,8 +3,12 @@ import test_tabs
 import server/access_test { Customer }
 import server/scenarios { Reply, TestClient, anonymous, checkpoint, wait }
 import server/two_worlds
+import ./account
 import ./helpers/accounts { invited, mailed_code, signed_in }
+import ./helpers/tour { show }
+import ./helpers/tours { longreach_tour }
 import ./main { play }
+import ./people
 import ./progress
 import ./records
 import ./reset
@@ -13,9 +17,6 @@ import ./sample
 import ./stops
 import ./supplies
 import ./supply { SupplyDetails }
-import ./troupe { on_tour, show }
-import ./people
-import ./account
 
 // This finds each export by itself. It fails if a visitor or someone who has left can use one, or
 // if crew can use one that's for managers. The troupe shares all of its data.
@@ -84,11 +85,11 @@ fn set_up_users(name: Str) -> Customer {
 test "a page that's still open hears nothing more once its owner has left"
     with scenarios, test_tabs {
   play(() => {
-    (tour, (cy, cy_id)) = (on_tour(), invited("Cy"))
+    (tour, (cy, cy_id)) = (longreach_tour(), invited("Cy"))
     (staying, leaving) = (tour.ann.open_tab("/supplies"), cy.open_tab("/supplies"))
     expect leaving.received_text().contains("Batteries")
     tour.manager.send(Server.people.set_disabled(cy_id, true))
-    _ = tour.manager.send(Server.supplies.add(SupplyDetails { name: "Fog fluid", per_show: 1 }))
+    _ = tour.add_supply(SupplyDetails { name: "Fog fluid", per_show: 1 })
     wait(90s)
     expect staying.received_text().contains("Fog fluid")
     expect not leaving.received_text().contains("Fog fluid")

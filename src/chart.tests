@@ -1,8 +1,8 @@
 import test_tabs { BrowserTab, css }
 import server/scenarios
+import ./helpers/tours { longreach_tour }
 import ./main { play }
 import ./stops
-import ./troupe { on_tour }
 
 with scenarios, test_tabs
 
@@ -14,9 +14,9 @@ const dry = "Not sold here"
 
 test "the chart has each stop's amount, and each shortfall where it happens" {
   play(() => {
-    tour = on_tour()
+    tour = longreach_tour()
     tour.count("Makeup", 2)
-    tour.play_show("Opening night")
+    tour.mark("Opening night")
     tab = tour.bo.open_tab("/ahead")
     expect tab.texts(css("th.town small")) == ["1 show", "1 show", "3 shows", "1 show", "2 shows"]
     expect road(tab, 0) == ["Buy 28", dry, dry, "Buy 24", dry]
@@ -24,14 +24,14 @@ test "the chart has each stop's amount, and each shortfall where it happens" {
     expect road(tab, 2) == [dry, "1 short", "3 short", "Buy 3", dry]
 
     expect not tab.is_visible("Edit who sells what")
-    selling = Server.stops.set_sold(tour.stop("Windorah").id, tour.tape, true)
+    selling = Server.stops.set_sold(tour.stop("Windorah").id, tour.supply("Tape").id, true)
     expect tour.bo.send(selling) fails e and e.kind is :forbidden
   })
 }
 
 test "a manager changes who sells what, and the amounts follow" {
   play(() => {
-    tab = on_tour().manager.open_tab("/ahead")
+    tab = longreach_tour().manager.open_tab("/ahead")
     tab.click("Edit who sells what")
     tab.click("Windorah sells Makeup")
     tab.click("Boulia sells Batteries")

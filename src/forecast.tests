@@ -1,10 +1,10 @@
 // The claims say that the code follows their spec functions. This checks both against a troupe that
 // plays one show at a time.
+import ./helpers/tour { show }
 import ./model { PlainShow, PlainStop, PlainSupply }
 import ./route { StopDetails }
 import ./stock { Stock }
 import ./supply { SupplyDetails }
-import ./troupe { show }
 
 // `is_played` only counts at the first stop. A count may have followed a show at any, since a stop
 // can be moved after that.

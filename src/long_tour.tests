@@ -5,6 +5,7 @@ import random
 import server/scenarios { TestClient, kill, start, wait }
 import ./chart { Cell }
 import ./helpers/accounts { signed_in }
+import ./helpers/tour { show }
 import ./main { play }
 import ./model { PlainShow, PlainStop, PlainSupply, PlainTour }
 import ./progress
@@ -14,7 +15,6 @@ import ./shopping
 import ./stops
 import ./supplies
 import ./supply { SupplyDetails }
-import ./troupe { show }
 
 table Step    | weight: Int {
   buy         | 4
@@ -162,7 +162,7 @@ fn Trial.new_name(edit self, noun: Str) -> Text {
 // It has begun, so a count may follow it. With so few to choose from, ids and times often repeat.
 fn Trial.draw_show(edit self) -> Show {
   title = @new_name("Show")
-  Show { ..show(title, 1 + @rng.below(2), 10 + @rng.below(3)), id: @rng.below(3) }
+  show(title, 1 + @rng.below(2), 10 + @rng.below(3), id: @rng.below(3))
 }
 
 fn Trial.add_supply(edit self) {

@@ -6,6 +6,7 @@ import test_tabs { BrowserTab, css }
 import server/scenarios { TestClient, kill, start, wait }
 import ./helpers/accounts { invited, signed_in }
 import ./helpers/screens { fill_in, total }
+import ./helpers/tour { show }
 import ./main { play }
 import ./progress
 import ./records
@@ -13,7 +14,6 @@ import ./route { ShowKey, StopDetails }
 import ./stops
 import ./supplies
 import ./supply { SupplyDetails }
-import ./troupe { show }
 
 with scenarios, test_tabs
 

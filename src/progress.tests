@@ -2,35 +2,36 @@ import calls { Edit, Seen }
 import test_tabs { css }
 import server/scenarios { move_clock, wait }
 import ./helpers/screens { figures }
+import ./helpers/tour { Tour, show }
+import ./helpers/tours { longreach_tour }
 import ./main { play }
 import ./records
 import ./route { StopDetails }
+import ./shopping
 import ./stops
 import ./supplies
-import ./troupe { on_tour, show, Troupe }
-import ./shopping
 
 with scenarios
 
 test "a show takes its share of every supply, but never more than there is" {
   play(() => {
-    tour = on_tour()
+    tour = longreach_tour()
     tour.count("Batteries", 5)
-    tour.play_show("Opening night")
+    tour.mark("Opening night")
     expect tour.aboard() == [0, 5, 3]
 
     // The three that were missing aren't owed by a later purchase, or given back by an undo.
-    tour.ann.send(Server.records.buy(tour.batteries, 10, :piece))
+    tour.buy("Batteries", 10, by: tour.ann)
     expect tour.aboard() == [10, 5, 3]
-    tour.manager.send(Server.progress.mark_unplayed(tour.show_key("Opening night")))
+    tour.undo("Opening night")
     expect tour.aboard() == [15, 7, 4]
   })
 }
 
 test "undoing a show leaves a later count alone" {
   play(() => {
-    tour = on_tour()
-    tour.play_show("Opening night")
+    tour = longreach_tour()
+    tour.mark("Opening night")
     tour.count("Tape", 7)
     undoing = Server.progress.mark_unplayed(tour.show_key("Opening night"))
     tour.manager.send(undoing)
@@ -41,11 +42,11 @@ test "undoing a show leaves a later count alone" {
 
 test "undoing one show puts back just what that one took, each time" {
   play(() => {
-    tour = on_tour()
+    tour = longreach_tour()
     tour.count("Batteries", 11)
-    for title in ["Opening night", "School show"] { tour.play_show(title) }
+    for title in ["Opening night", "School show"] { tour.mark(title) }
     for title in ["School show", "Opening night"] {
-      tour.manager.send(Server.progress.mark_unplayed(tour.show_key(title)))
+      tour.undo(title)
       expect tour.aboard() == if title == "School show" { [3, 5, 3] } else { [11, 7, 4] }
     }
   })
@@ -53,45 +54,45 @@ test "undoing one show puts back just what that one took, each time" {
 
 test "undoing a show that was marked by mistake leaves the right one its whole share" {
   play(() => {
-    tour = on_tour()
+    tour = longreach_tour()
     tour.count("Batteries", 11)
-    for title in ["School show", "Opening night"] { tour.play_show(title) }
-    tour.manager.send(Server.progress.mark_unplayed(tour.show_key("School show")))
+    for title in ["School show", "Opening night"] { tour.mark(title) }
+    tour.undo("School show")
     expect tour.aboard() == [3, 5, 3]
     expect tour.ann.send(Server.shopping.here())?.lines[0].outlook.to_buy == 37
-    tour.manager.send(Server.progress.mark_unplayed(tour.show_key("Opening night")))
+    tour.undo("Opening night")
     expect tour.aboard() == [11, 7, 4]
   })
 }
 
 test "a count from before a show was marked is refused" {
   play(() => {
-    tour = on_tour()
-    opened = tour.supply("Tape").version
-    tour.play_show("Opening night")
-    expect tour.bo.send(Server.records.count(tour.tape, opened, 7, :roll)) fails e
+    tour = longreach_tour()
+    opened = tour.supply("Tape")
+    tour.mark("Opening night")
+    expect tour.bo.send(Server.records.count(opened.id, opened.version, 7, :roll)) fails e
       and e.message.contains("Opening night was marked as played after you opened this screen.")
   })
 }
 
 test "the troupe leaves once its shows are played, and a second press doesn't skip a town" {
   play(() => {
-    tour = on_tour()
+    tour = longreach_tour()
     (longreach, windorah) = (tour.stop("Longreach").id, tour.stop("Windorah").id)
     leaving = Server.progress.drive_on(longreach, windorah)
-    tour.play_show("Opening night")
+    tour.mark("Opening night")
     expect tour.manager.send(leaving) fails e
       and e.message.starts_with("School show hasn't been marked")
-    tour.play_show("School show")
+    tour.mark("School show")
     expect tour.manager.send(Server.progress.drive_on(longreach, none)) fails e
       and e.message.starts_with("The next stop has changed.")
     tour.manager.send(leaving)
     expect tour.manager.send(leaving) fails e and e.message == "The troupe isn't at that stop."
     expect tour.towns() == ["Windorah", "Birdsville", "Boulia", "Winton"]
 
-    tour.play_show("Hall show")
+    tour.mark("Hall show")
     expect tour.manager.send(Server.progress.go_back(longreach)) fails e and e.kind is :invalid
-    tour.manager.send(Server.progress.mark_unplayed(tour.show_key("Hall show")))
+    tour.undo("Hall show")
     tour.manager.send(Server.progress.go_back(longreach))
     expect tour.towns()[0] == "Longreach" and tour.aboard() == [4, 3, 2]
   })
@@ -99,10 +100,9 @@ test "the troupe leaves once its shows are played, and a second press doesn't sk
 
 test "a town that the troupe turns back to doesn't sell a supply that was removed meanwhile" {
   play(() => {
-    tour = on_tour()
+    tour = longreach_tour()
     longreach = leave_longreach(tour)
-    seen = tour.manager.send(Server.supplies.to_edit(tour.tape))
-    tour.manager.send(Server.supplies.remove(tour.tape, Seen.of(seen)))
+    tour.remove_supply("Tape")
     tour.manager.send(Server.progress.go_back(longreach))
     expect tour.stop("Longreach").details.sells == [tour.batteries]
   })
@@ -110,11 +110,9 @@ test "a town that the troupe turns back to doesn't sell a supply that was remove
 
 test "turning back doesn't take the route over 100 stops" {
   play(() => {
-    tour = on_tour()
+    tour = longreach_tour()
     longreach = leave_longreach(tour)
-    for number in 5..=100 {
-      _ = tour.manager.send(Server.stops.add(StopDetails { town: "Stop {number}" }))
-    }
+    for number in 5..=100 { tour.add_stop("Stop {number}") }
 
     expect tour.manager.send(Server.progress.go_back(longreach)) fails e
       and e.message == "The route is full at 100 stops. Remove one first."
@@ -126,17 +124,17 @@ test "turning back doesn't take the route over 100 stops" {
 }
 
 // Returns that stop's id.
-fn leave_longreach(tour: Troupe) -> Text {
-  for title in ["Opening night", "School show"] { tour.play_show(title) }
+fn leave_longreach(tour: Tour) -> Text {
+  for title in ["Opening night", "School show"] { tour.mark(title) }
   longreach = tour.stop("Longreach").id
-  tour.manager.send(Server.progress.drive_on(longreach, tour.stop("Windorah").id))
+  tour.drive_on()
   longreach
 }
 
 test "a show that has been played holds its stop in place" {
   play(() => {
-    tour = on_tour()
-    tour.play_show("Opening night")
+    tour = longreach_tour()
+    tour.mark("Opening night")
     (here, winton) = (tour.stop("Longreach"), tour.stop("Winton").id)
     without_it = StopDetails { ..here.details, shows: [show("School show", 2, 11)] }
     manager = tour.manager
@@ -153,7 +151,7 @@ test "a show that has been played holds its stop in place" {
 
 test "crew can't move the tour on" {
   play(() => {
-    tour = on_tour()
+    tour = longreach_tour()
     key = tour.show_key("Opening night")
     for call in [
       Server.progress.mark_played(key),
@@ -169,7 +167,7 @@ test "crew can't move the tour on" {
 
 test "a troupe that buys what each list says finishes the tour with nothing over" {
   play(() => {
-    tour = on_tour()
+    tour = longreach_tour()
     tour.count("Makeup", 6)
     var bought = List<Int>()
     while tour.ann.send(Server.shopping.here()) is some(list) {
@@ -180,7 +178,7 @@ test "a troupe that buys what each list says finishes the tour with nothing over
 
       for each_show in list.details.shows {
         expect tour.ann.send(Server.supplies.list()).all(it => it.aboard >= it.per_show)
-        tour.play_show(each_show.title)
+        tour.mark(each_show.title)
       }
 
       tour.manager.send(Server.progress.drive_on(list.stop_id, list.waypoints.get(1)?.id))
@@ -196,7 +194,7 @@ test "a troupe that buys what each list says finishes the tour with nothing over
 
 test "a manager plays the shows, is warned before leaving short, and can turn back" with test_tabs {
   play(() => {
-    tour = on_tour()
+    tour = longreach_tour()
     tab = tour.manager.open_tab("/")
     tab.click("Mark played: Opening night, Mon Mar 1, 7:00 PM")
     expect tab.is_visible("40 pieces for 5 shows before Boulia, with 12 aboard.")
@@ -224,16 +222,16 @@ test "a manager plays the shows, is warned before leaving short, and can turn ba
 test "the show where a supply runs out is named from among those still to be played"
     with test_tabs {
   play(() => {
-    tour = on_tour()
+    tour = longreach_tour()
     tour.count("Makeup", 1)
-    tour.play_show("Opening night")
+    tour.mark("Opening night")
     expect tour.ann.open_tab("/").is_visible("School show in Longreach, Tue Mar 2, 11:00 AM")
   })
 }
 
 test "a show whose date has passed is pointed out, and still counts" with test_tabs {
   play(() => {
-    tour = on_tour()
+    tour = longreach_tour()
     wait(24h)
     tab = tour.ann.open_tab("/")
     expect tab.count(css(".playbill .warning")) == 1 and tab.count(css(".playbill button")) == 0
@@ -243,7 +241,7 @@ test "a show whose date has passed is pointed out, and still counts" with test_t
 
 test "a double click doesn't undo the show that it has just marked" with test_tabs {
   play(() => {
-    tour = on_tour()
+    tour = longreach_tour()
     tour.manager.open_tab("/").double_click("Mark played: Opening night, Mon Mar 1, 7:00 PM")
     expect tour.aboard() == [12, 5, 3]
   })
@@ -251,7 +249,7 @@ test "a double click doesn't undo the show that it has just marked" with test_ta
 
 test "a show is pointed out once its date passes, on a screen that was left open" with test_tabs {
   play(() => {
-    tab = on_tour().ann.open_tab("/")
+    tab = longreach_tour().ann.open_tab("/")
     expect not tab.is_visible("Past, and not marked")
     move_clock(24h)
     wait(1s)

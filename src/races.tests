@@ -4,6 +4,7 @@ import calls { Edit }
 import tasks
 import server/scenarios { Reply, TestClient }
 import ./helpers/accounts { invited, signed_in }
+import ./helpers/tour { show }
 import ./main { play }
 import ./progress
 import ./records
@@ -11,7 +12,6 @@ import ./route { ShowKey, StopDetails }
 import ./stops
 import ./supplies
 import ./supply { SupplyDetails }
-import ./troupe { show }
 
 with scenarios
 

@@ -1,16 +1,14 @@
 import calls { Edit }
 import server/scenarios { anonymous, kill, start, wait }
+import ./helpers/tours { longreach_tour }
 import ./main { play }
-import ./supplies
-import ./supply { SupplyDetails }
-import ./troupe { on_tour }
 
 with scenarios
 
 test "a count replaces what's aboard, and a purchase adds to it" {
   play(() => {
-    tour = on_tour()
-    tour.ann.send(Server.records.buy(tour.batteries, 12, :piece))
+    tour = longreach_tour()
+    tour.buy("Batteries", 12, by: tour.ann)
     expect tour.supply("Batteries").aboard == 32
     tour.count("Batteries", 0)
     history = tour.bo.send(Server.records.history(tour.batteries))
@@ -23,9 +21,9 @@ test "a count replaces what's aboard, and a purchase adds to it" {
 
 test "a count is refused if a purchase was saved after its screen opened, even across a restart" {
   play(() => {
-    tour = on_tour()
+    tour = longreach_tour()
     opened = tour.supply("Batteries").version
-    tour.manager.send(Server.records.buy(tour.batteries, 12, :piece))
+    tour.buy("Batteries", 12)
     if each(false, true) {
       kill()
       start([])
@@ -35,25 +33,23 @@ test "a count is refused if a purchase was saved after its screen opened, even a
       and e.message
         == "Your count wasn't saved. Tour manager bought 12 pieces after you opened this screen. Please count again."
     expect tour.supply("Batteries").aboard == 32
-    tour.ann.send(
-      Server.records.count(tour.batteries, tour.supply("Batteries").version, 31, :piece)
-    )
+    tour.count("Batteries", 31, by: tour.ann)
     expect tour.supply("Batteries").aboard == 31
   })
 }
 
 test "a count isn't spoiled by a purchase of something else" {
   play(() => {
-    tour = on_tour()
+    tour = longreach_tour()
     opened = tour.supply("Batteries").version
-    tour.bo.send(Server.records.buy(tour.tape, 3, :roll))
+    tour.buy("Tape", 3, by: tour.bo)
     tour.ann.send(Server.records.count(tour.batteries, opened, 19, :piece))
   })
 }
 
 test "a made-up version doesn't get a count through" {
   play(() => {
-    tour = on_tour()
+    tour = longreach_tour()
     version = each(Int.min_value(), -1, 0, 2, Int.max_value())
     expect tour.ann.send(Server.records.count(tour.batteries, version, 19, :piece)) fails e
       and e.code == "stale_count"
@@ -63,7 +59,7 @@ test "a made-up version doesn't get a count through" {
 test "a purchase is saved once, even if the server crashes or its disk fails" {
   set_time_limit(2m)
   play(() => {
-    tour = on_tour()
+    tour = longreach_tour()
     same_call = tour.ann.with_header("idempotency-key", "first-purchase")
     _ = simulate(() => same_call.post_call(Server.records.buy(tour.batteries, 12, :piece)))
     same_call.send(Server.records.buy(tour.batteries, 12, :piece))
@@ -73,16 +69,15 @@ test "a purchase is saved once, even if the server crashes or its disk fails" {
 
 test "crew record only the supplies that they look after" {
   play(() => {
-    tour = on_tour()
-    tour.ann.send(Server.records.buy(tour.batteries, 12, :piece))
+    tour = longreach_tour()
+    tour.buy("Batteries", 12, by: tour.ann)
     refusal = "Only a tour manager, or someone who looks after Batteries, can record that."
-    expect tour.bo.send(Server.records.buy(tour.batteries, 1, :piece)) fails e
-      and e.message == refusal
+    expect tour.buy("Batteries", 1, by: tour.bo) fails e and e.message == refusal
     expect tour.bo.send(Server.records.count(tour.batteries, 2, 1, :piece)) fails e
       and e.message == refusal
     expect tour.bo.send(Server.records.take_back(tour.batteries, 2)) fails e
       and e.message == refusal
-    expect tour.bo.send(Server.records.buy(tour.makeup, 1, :tub)) fails e and e.kind is :forbidden
+    expect tour.buy("Makeup", 1, by: tour.bo) fails e and e.kind is :forbidden
     expect anonymous().send(Server.records.history(tour.batteries)) fails e
       and e.kind is :signed_out
   })
@@ -90,10 +85,8 @@ test "crew record only the supplies that they look after" {
 
 test "a purchase can be taken back once, and only while it's the latest entry" {
   play(() => {
-    tour = on_tour()
-    for amount in [12, 240] {
-      tour.ann.send(Server.records.buy(tour.batteries, amount, :piece))
-    }
+    tour = longreach_tour()
+    for amount in [12, 240] { tour.buy("Batteries", amount, by: tour.ann) }
 
     expect tour.ann.send(Server.records.take_back(tour.batteries, 2)) fails e and e.kind is :invalid
     tour.ann.send(Server.records.take_back(tour.batteries, 3))
@@ -105,35 +98,32 @@ test "a purchase can be taken back once, and only while it's the latest entry" {
 
 test "a supply's unit can't change under its history" {
   play(() => {
-    tour = on_tour()
-    seen = tour.manager.send(Server.supplies.to_edit(tour.tape))
-    in_meters = Edit.of(seen, SupplyDetails { ..seen, unit: :meter })
-    expect tour.manager.send(Server.supplies.update(tour.tape, in_meters)) fails e
+    tour = longreach_tour()
+    expect tour.edit_supply("Tape", it => it.unit = :meter) fails e
       and e.message.starts_with("Its history is in rolls")
   })
 }
 
 test "a count can only follow a show that has begun, and then follows the earlier ones too" {
   play(() => {
-    tour = on_tour()
-    (school, hall) = (tour.show_key("School show"), tour.show_key("Hall show"))
-    expect tour.bo.send(Server.records.count(tour.tape, 1, 3, :roll, school)) fails e
+    tour = longreach_tour()
+    expect tour.count("Tape", 3, after: "School show", by: tour.bo) fails e
       and e.message == "School show hasn't begun yet."
     wait(27h)
-    expect tour.bo.send(Server.records.count(tour.tape, 1, 3, :roll, hall)) fails e
+    expect tour.count("Tape", 3, after: "Hall show", by: tour.bo) fails e
       and e.message == "Hall show hasn't begun yet."
-    tour.bo.send(Server.records.count(tour.tape, 1, 3, :roll, school))
-    tour.play_show("Opening night")
-    tour.play_show("School show")
+    tour.count("Tape", 3, after: "School show", by: tour.bo)
+    tour.mark("Opening night")
+    tour.mark("School show")
     expect tour.aboard() == [4, 3, 2]
   })
 }
 
 test "a count after a show moves where the supply runs out, until another count corrects it" {
   play(() => {
-    tour = on_tour()
+    tour = longreach_tour()
     wait(13h)
-    tour.bo.send(Server.records.count(tour.tape, 1, 1, :roll, tour.show_key("Opening night")))
+    tour.count("Tape", 1, after: "Opening night", by: tour.bo)
     expect tour.supply("Tape").runs_out?.show.title == "School show"
     tour.count("Tape", 1)
     expect tour.supply("Tape").runs_out?.show.title == "Opening night"
@@ -142,9 +132,9 @@ test "a count after a show moves where the supply runs out, until another count 
 
 test "the history says where a purchase was made, and only offers a keeper to take it back" {
   play(() => {
-    tour = on_tour()
-    tour.bo.send(Server.records.buy(tour.tape, 2, :roll))
-    reading = Server.records.history(tour.tape)
+    tour = longreach_tour()
+    tour.buy("Tape", 2, by: tour.bo)
+    reading = Server.records.history(tour.supply("Tape").id)
     expect tour.bo.send(reading).map(line => line.may_take_back) == [true, false]
     expect tour.ann.send(reading).all(line => not line.may_take_back and line.town == "Longreach")
   })
@@ -152,9 +142,9 @@ test "the history says where a purchase was made, and only offers a keeper to ta
 
 test "a supply's screen shows its latest 500 lines" {
   play(() => {
-    tour = on_tour()
-    for _ in 0..501 { tour.bo.send(Server.records.buy(tour.tape, 1, :roll)) }
-    lines = tour.bo.send(Server.records.history(tour.tape))
+    tour = longreach_tour()
+    for _ in 0..501 { tour.buy("Tape", 1, by: tour.bo) }
+    lines = tour.bo.send(Server.records.history(tour.supply("Tape").id))
     expect (lines.size, lines[0].aboard, lines[499].aboard) == (500, 508, 9)
   })
 }

@@ -3,6 +3,7 @@ import calls { Edit, Seen }
 import test_tabs { BrowserTab, css }
 import server/scenarios { move_clock, wait }
 import ./helpers/screens { boxes, figures, fill_in, is_open, total }
+import ./helpers/tour { show }
 import ./main { play }
 import ./packs { Tour, touring }
 import ./progress
@@ -10,7 +11,6 @@ import ./records
 import ./stops
 import ./supplies
 import ./supply { SupplyDetails }
-import ./troupe { show }
 
 with scenarios, test_tabs
 

@@ -1,15 +1,14 @@
 // Scenes on the route's screens. stops.tests calls the server directly.
 import test_tabs { css }
 import server/scenarios
+import ./helpers/tours { longreach_tour }
 import ./main { play }
-import ./progress
-import ./troupe { on_tour }
 
 with scenarios, test_tabs
 
 test "crew read the route, but get no way to change it" {
   play(() => {
-    tour = on_tour()
+    tour = longreach_tour()
     tab = tour.ann.open_tab("/route")
     expect tab.texts(css(".stop h2")) == ["Longreach", "Windorah", "Birdsville", "Boulia", "Winton"]
     expect tab.texts(css(".stop-name p"))[..2] == ["2 shows, Mar 1 to Mar 2", "1 show, Mar 4"]
@@ -25,7 +24,7 @@ test "crew read the route, but get no way to change it" {
 
 test "a manager adds a stop, whose shows follow on from the last one" {
   play(() => {
-    tour = on_tour()
+    tour = longreach_tour()
     tab = tour.manager.open_tab("/route")
     tab.click("Add a stop")
     tab.type("Town", "Hughenden")
@@ -43,7 +42,7 @@ test "a manager adds a stop, whose shows follow on from the last one" {
 
 test "a manager cancels a show, and then the whole stop" {
   play(() => {
-    tour = on_tour()
+    tour = longreach_tour()
     tab = tour.manager.open_tab("/route")
     tab.click("Edit Birdsville")
     tab.click("Remove show 2")
@@ -59,7 +58,7 @@ test "a manager cancels a show, and then the whole stop" {
 
 test "a manager moves a stop, and is warned that the dates are out of order" {
   play(() => {
-    tour = on_tour()
+    tour = longreach_tour()
     tab = tour.manager.open_tab("/route")
     expect tab.count(css(".stop .warning")) == 0
     tab.press_in("Move Windorah", "space")
@@ -72,9 +71,9 @@ test "a manager moves a stop, and is warned that the dates are out of order" {
 
 test "clearing the route removes the stops ahead and behind, and keeps what's aboard" {
   play(() => {
-    tour = on_tour()
-    for title in ["Opening night", "School show"] { tour.play_show(title) }
-    tour.manager.send(Server.progress.drive_on(tour.stop("Longreach").id, tour.stop("Windorah").id))
+    tour = longreach_tour()
+    for title in ["Opening night", "School show"] { tour.mark(title) }
+    tour.drive_on()
     tab = tour.manager.open_tab("/route")
     expect tab.texts(css(".behind small")) == ["2 shows, Mar 1 to Mar 2"]
     tab.click("Clear the route for a new tour")

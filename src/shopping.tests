@@ -1,19 +1,17 @@
-// The figures here are worked out by hand from the tour in troupe.tests.
+// The figures here are worked out by hand from `longreach_tour`.
 import test_tabs { BrowserTab, css }
 import server/scenarios { becomes_true }
 import ./helpers/accounts { invited, signed_in }
 import ./helpers/screens { figures }
+import ./helpers/tours { longreach_tour }
 import ./main { play }
-import ./records
-import ./supplies
 import ./supply { SupplyDetails }
-import ./troupe { on_tour }
 
 with scenarios, test_tabs
 
 test "the first screen says what to buy, and names the show where each supply would run out" {
   play(() => {
-    tab = on_tour().ann.open_tab("/")
+    tab = longreach_tour().ann.open_tab("/")
     expect figures(tab, "buy") == ["Batteries: 28 pieces"]
     expect figures(tab, "short") == ["Makeup: 2 short"]
     expect figures(tab, "enough") == ["Tape: 1 spare"]
@@ -37,7 +35,7 @@ test "the first screen says what to buy, and names the show where each supply wo
 
 test "a later stop's list assumes that the earlier ones are bought" {
   play(() => {
-    tour = on_tour()
+    tour = longreach_tour()
     tab = tour.ann.open_tab("/")
     tab.click(css(".strip b", text: "Windorah"))
     expect tab.is_visible("Windorah sells none of the troupe's supplies.")
@@ -56,7 +54,7 @@ test "a later stop's list assumes that the earlier ones are bought" {
 
 test "a purchase comes off everyone's list, and buying too much never makes it negative" {
   play(() => {
-    tour = on_tour()
+    tour = longreach_tour()
     (ann, bo) = (tour.ann.open_tab("/"), tour.bo.open_tab("/"))
     ann.click("Bought Batteries")
     expect ann.value("How many did you buy?") == "28"
@@ -65,7 +63,7 @@ test "a purchase comes off everyone's list, and buying too much never makes it n
     expect becomes_true(15s, () => figures(bo, "buy") == ["Batteries: 4 pieces"])
     expect bo.is_visible("Races show in Birdsville, Sun Mar 7, 6:00 PM")
 
-    tour.ann.send(Server.records.buy(tour.batteries, 24, :piece))
+    tour.buy("Batteries", 24, by: tour.ann)
     expect becomes_true(15s, () => bo.is_visible("There's nothing to buy here."))
     expect figures(bo, "enough") == ["Tape: 1 spare", "Batteries: 20 spare"]
     bo.click(css(".strip b", text: "Boulia"))
@@ -75,7 +73,7 @@ test "a purchase comes off everyone's list, and buying too much never makes it n
 
 test "the list of supplies says where what's aboard runs out" {
   play(() => {
-    tour = on_tour()
+    tour = longreach_tour()
     tour.count("Makeup", 9)
     expect tour.bo.open_tab("/supplies").texts(css("td:nth-child(4)")) == [
       "Hall show in Windorah, Thu Mar 4, 7:00 PM",
@@ -95,8 +93,8 @@ test "with no route, each person is told what comes next" {
 
 test "a new supply that no town sells is short for the whole tour, and asks to be counted" {
   play(() => {
-    tour = on_tour()
-    _ = tour.manager.send(Server.supplies.add(SupplyDetails { name: "Gels", per_show: 3 }))
+    tour = longreach_tour()
+    _ = tour.add_supply(SupplyDetails { name: "Gels", per_show: 3 })
     tab = tour.ann.open_tab("/")
     expect figures(tab, "short") == ["Makeup: 2 short", "Gels: 27 short"]
     expect tab.texts(css(".lines li:has(.badge.warning) h3")) == ["Gels"]

@@ -1,9 +1,9 @@
 // These tests break each rule in `State.rules` on purpose. The mutations never do, so nothing else
 // would notice if a rule were weakened or removed. Each names the rule that has to refuse it, so
 // that another can't cover for it.
+import ./helpers/tour { show }
 import ./route { Show, StopDetails }
 import ./stock { Count, ShowUse }
-import ./troupe { show }
 
 const played = ShowKey { stop_id: "boulia", show_id: 114 }
 const unplayed = ShowKey { stop_id: "boulia", show_id: 119 }
@@ -102,7 +102,7 @@ test "with no line of history, a count only stops allowing for a show that's put
   count = Count { amount: 3, seen_version: 3, after_shows: [unplayed] }
   force_entry(edit before, "ann", :count(count))
   (hour, aboard) = (each(18, 19, 20), each(3, 4))
-  shows = [show("Matinee", 1, 14), Show { ..show("Evening", 1, hour), id: unplayed.show_id }]
+  shows = [show("Matinee", 1, 14), show("Evening", 1, hour, id: unplayed.show_id)]
   found = refusal_from(before, "max", db => {
     db.route.update("boulia", StopDetails { town: "Boulia", shows })
     _ = db.supplies.update("tape", it => {
@@ -228,7 +228,7 @@ test "a count never covers a show that's added or put off after it" {
     before.route.update("boulia", StopDetails { town: "Boulia", shows: [copy matinee] })
   }
 
-  shows = [matinee, Show { ..show("Evening", day, hour), id: unplayed.show_id }]
+  shows = [matinee, show("Evening", day, hour, id: unplayed.show_id)]
   found = refusal_from(before, "max", db => db.route.update("boulia", StopDetails {
     town: "Boulia",
     shows,

@@ -4,14 +4,13 @@ import calls { Edit }
 import test_tabs { css }
 import server/scenarios { becomes_true, move_clock, wait }
 import ./helpers/screens { figures }
+import ./helpers/tour { Tour, show }
+import ./helpers/tours { longreach_tour }
 import ./main { play }
 import ./model { PlainShow, PlainStop, PlainSupply, PlainTour }
-import ./records
 import ./route { Show, StopDetails }
 import ./stops
-import ./supplies
 import ./supply { SupplyDetails }
-import ./troupe { on_tour, show }
 
 with scenarios, test_tabs
 
@@ -51,7 +50,7 @@ test "what's aboard is as if the shows that were undone had never been marked" (
 
 test "a keeper counts and buys their own supply, and the history adds up" {
   play(() => {
-    tour = on_tour()
+    tour = longreach_tour()
     tab = tour.bo.open_tab("/")
     expect not tab.is_visible("Count Batteries") and not tab.is_visible("Bought Makeup")
     tab.click("Count Tape")
@@ -78,11 +77,11 @@ test "a keeper counts and buys their own supply, and the history adds up" {
 
 test "an open count hears of a purchase, and has to start again" {
   play(() => {
-    tour = on_tour()
+    tour = longreach_tour()
     tab = tour.ann.open_tab("/")
     tab.click("Count Batteries")
     tab.type("How many are aboard?", "19")
-    tour.manager.send(Server.records.buy(tour.batteries, 12, :piece))
+    tour.buy("Batteries", 12)
     expect becomes_true(15s, () => tab.is_visible("Count again"))
     expect tab.has_text(
       css("dialog"),
@@ -104,13 +103,13 @@ test "an open count hears of a purchase, and has to start again" {
 
 test "a count that's overtaken by a purchase on its way to the server is refused" {
   play(() => {
-    tour = on_tour()
+    tour = longreach_tour()
     tab = tour.ann.open_tab("/")
     tab.click("Count Batteries")
     tab.type("How many are aboard?", "19")
     tab.set_network(:late_request(2s))
     tab.click("Save the count")
-    tour.manager.send(Server.records.buy(tour.batteries, 12, :piece))
+    tour.buy("Batteries", 12)
     expect becomes_true(15s, () => tab.has_text(css("dialog"), "Your count wasn't saved."))
     expect tour.supply("Batteries").aboard == 32
   })
@@ -119,7 +118,7 @@ test "a count that's overtaken by a purchase on its way to the server is refused
 test "a count and a purchase are each saved once, whatever the network does" {
   set_time_limit(2m)
   play(() => {
-    tour = on_tour()
+    tour = longreach_tour()
     (tab, fault) = (tour.ann.open_tab("/"), each(0..3))
     for (opening, field, saving) in [
       ("Count Batteries", "How many are aboard?", "Save the count"),
@@ -144,7 +143,7 @@ test "a count and a purchase are each saved once, whatever the network does" {
 
 test "a count taken after a show, before it's marked, doesn't lose that show twice" {
   play(() => {
-    tour = on_tour()
+    tour = longreach_tour()
     wait(13h)
     tab = tour.ann.open_tab("/")
     tab.click("Count Batteries")
@@ -165,7 +164,7 @@ test "a count taken after a show, before it's marked, doesn't lose that show twi
     expect figures(tab, "buy") == [to_buy]
     expect tab.is_visible("Hall show in Windorah, Thu Mar 4, 7:00 PM") == is_after
 
-    tour.play_show("Opening night")
+    tour.mark("Opening night")
     tab.reload()
     expect tour.aboard() == [if is_after { 11 } else { 3 }, 5, 3]
       and figures(tab, "buy") == [to_buy]
@@ -174,7 +173,7 @@ test "a count taken after a show, before it's marked, doesn't lose that show twi
 
 test "a count asks about a show that began while its screen was open" {
   play(() => {
-    tour = on_tour()
+    tour = longreach_tour()
     wait(9h)
     tab = tour.ann.open_tab("/")
     tab.click("Count Batteries")
@@ -187,14 +186,14 @@ test "a count asks about a show that began while its screen was open" {
     tab.click("After Opening night in Longreach, Mon Mar 1, 7:00 PM")
     wait(5s)
     tab.click("Save the count")
-    tour.play_show("Opening night")
+    tour.mark("Opening night")
     expect tour.supply("Batteries").aboard == 12
   })
 }
 
 test "a count that opened with no signal isn't saved before it has asked about a show" {
   play(() => {
-    tour = on_tour()
+    tour = longreach_tour()
     wait(13h)
     tab = tour.ann.open_tab("/")
     tab.set_network(:offline)
@@ -209,8 +208,8 @@ test "a count that opened with no signal isn't saved before it has asked about a
 
 test "an amount in bottles isn't saved as milliliters, if the unit changes under its screen" {
   play(() => {
-    (tour, glue) = (on_tour(), SupplyDetails { name: "Glue", unit: :bottle, per_show: 1 })
-    id = tour.manager.send(Server.supplies.add(glue))
+    tour = longreach_tour()
+    _ = tour.add_supply(SupplyDetails { name: "Glue", unit: :bottle, per_show: 1 })
     (opening, field, saving) = each(
       ("Count Glue", "How many are aboard?", "Save the count"),
       ("Bought Glue", "How many did you buy?", "Save the purchase"),
@@ -219,8 +218,7 @@ test "an amount in bottles isn't saved as milliliters, if the unit changes under
     tab = tour.manager.open_tab("/")
     tab.click(opening)
     tab.type(field, "3")
-    change = Edit.of(glue, SupplyDetails { ..glue, unit: :milliliter })
-    _ = tour.manager.send(Server.supplies.update(id, change))
+    tour.edit_supply("Glue", it => it.unit = :milliliter)
     wait(15s)
     tab.click(saving)
     expect tour.supply("Glue").aboard == 0
@@ -237,9 +235,10 @@ test "an amount in bottles isn't saved as milliliters, if the unit changes under
 // A show's id only tells it from the others at its stop.
 test "a count after one town's show isn't put down to another's, if the stops are moved" {
   play(() => {
-    tour = on_tour()
-    shows = [Show { ..show("Pub night", 1, 20), id: tour.show_key("Opening night").show_id }]
-    ilfracombe = tour.manager.send(Server.stops.add(StopDetails { town: "Ilfracombe", shows }))
+    tour = longreach_tour()
+    same_id = tour.show_key("Opening night").show_id
+    tour.add_stop("Ilfracombe", [], [show("Pub night", 1, 20, id: same_id)])
+    (ilfracombe, longreach) = (tour.stop("Ilfracombe").id, tour.stop("Longreach").id)
     wait(13h)
     tab = tour.ann.open_tab("/")
     tab.click("Count Batteries")
@@ -251,14 +250,14 @@ test "a count after one town's show isn't put down to another's, if the stops ar
       tab.click("Save the count")
     }
 
-    tour.manager.send(Server.stops.move(ilfracombe, tour.stop("Longreach").id))
+    tour.manager.send(Server.stops.move(ilfracombe, longreach))
     wait(15s)
 
     // A form that's still open asks again.
     if not is_on_its_way { tab.click("Save the count") }
     aboard = if is_on_its_way { 12 } else { 20 }
     expect tour.supply("Batteries").aboard == aboard
-    tour.play_show("Pub night")
+    tour.mark("Pub night")
     expect tour.supply("Batteries").aboard == aboard - 8
   })
 }

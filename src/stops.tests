@@ -1,16 +1,14 @@
 import server/scenarios { anonymous, wait }
+import ./helpers/tour { Tour, show }
+import ./helpers/tours { longreach_tour }
 import ./main { play }
-import ./progress
-import ./records
 import ./shopping
-import ./supplies
-import ./troupe { on_tour, show, Troupe }
 
 with scenarios
 
 test "a stop moves to just before another, or to the end" {
   play(() => {
-    tour = on_tour()
+    tour = longreach_tour()
     (windorah, boulia) = (tour.stop("Windorah").id, tour.stop("Boulia").id)
     tour.manager.send(Server.stops.move(windorah, boulia))
     expect tour.towns() == ["Longreach", "Birdsville", "Windorah", "Boulia", "Winton"]
@@ -24,9 +22,9 @@ test "a stop moves to just before another, or to the end" {
 
 test "a stop's shows are kept in the order that they're played" {
   play(() => {
-    tour = on_tour()
+    tour = longreach_tour()
     shows = [show("Third", 21, 11), show("Second", 20, 19), show("First", 20, 14)]
-    _ = tour.manager.send(Server.stops.add(StopDetails { town: "Quilpie", shows }))
+    tour.add_stop("Quilpie", [], shows)
     expect tour.stop("Quilpie").details.shows.map(it => it.title) == ["First", "Second", "Third"]
 
     repeated = StopDetails { town: "Eromanga", shows: [show("One", 20, 14), show("Two", 20, 14)] }
@@ -37,7 +35,7 @@ test "a stop's shows are kept in the order that they're played" {
 
 test "crew and visitors can't change the route" {
   play(() => {
-    tour = on_tour()
+    tour = longreach_tour()
     stop = tour.stop("Windorah")
     (id, seen, renamed) = (stop.id, stop.details, StopDetails { town: "Bondi" })
     refusal = "Only a tour manager can change the route."
@@ -56,7 +54,7 @@ test "crew and visitors can't change the route" {
 
 test "a stop that has changed isn't removed unseen, and one that has gone can't be moved" {
   play(() => {
-    tour = on_tour()
+    tour = longreach_tour()
     (stop, winton) = (tour.stop("Windorah"), tour.stop("Winton").id)
     noted = StopDetails { ..stop.details, note: "Sold out" }
     _ = tour.manager.send(Server.stops.update(stop.id, Edit.of(stop.details, noted)))
@@ -71,10 +69,10 @@ test "a stop that has changed isn't removed unseen, and one that has gone can't 
 
 test "no town sells a supply that has been removed" {
   play(() => {
-    tour = on_tour()
-    seen = tour.manager.send(Server.supplies.to_edit(tour.tape))
-    tour.manager.send(Server.supplies.remove(tour.tape, Seen.of(seen)))
-    _ = tour.manager.send(Server.stops.add(StopDetails { town: "Quilpie", sells: [tour.tape] }))
+    tour = longreach_tour()
+    tape = copy tour.supply("Tape").id
+    tour.remove_supply("Tape")
+    _ = tour.manager.send(Server.stops.add(StopDetails { town: "Quilpie", sells: [tape] }))
     expect tour.stop("Longreach").details.sells == [tour.batteries]
     expect tour.stop("Quilpie").details.sells.is_empty()
   })
@@ -83,62 +81,53 @@ test "no town sells a supply that has been removed" {
 // Bo's count after the school show also allows for opening night, which was in fact rained out.
 test "a show that's put off to a later day needs its share, though a count had allowed for it" {
   play(() => {
-    tour = on_tour()
+    tour = longreach_tour()
     wait(27h)
-    tour.bo.send(Server.records.count(tour.tape, 1, 5, :roll, tour.show_key("School show")))
-    (is_put_off, opening) = (each(true, false), show("Opening night", 1, 19))
-    moved = if is_put_off { show("Opening night", 3, 19) } else { show("Opening night", 1, 18) }
-    set_first_shows(tour, [Show { ..moved, id: opening.id }, show("School show", 2, 11)])
+    tour.count("Tape", 5, after: "School show", by: tour.bo)
+    (is_put_off, day, hour) = each((true, 3, 19), (false, 1, 18))
+    tour.move_show("Opening night", day, hour)
     expect tape_needed(tour) == if is_put_off { 4 } else { 2 }
-    for title in ["School show", "Opening night"] { tour.play_show(title) }
+    for title in ["School show", "Opening night"] { tour.mark(title) }
     expect tour.supply("Tape").aboard == if is_put_off { 3 } else { 5 }
   })
 }
 
 test "a show that's put off needs its share, even if it had been marked by mistake" {
   play(() => {
-    tour = on_tour()
+    tour = longreach_tour()
     wait(27h)
-    tour.bo.send(Server.records.count(tour.tape, 1, 5, :roll, tour.show_key("School show")))
-    tour.play_show("Opening night")
-    opening = tour.show_key("Opening night")
-    moved = Show { ..show("Opening night", 3, 19), id: opening.show_id }
-    set_first_shows(tour, [moved, show("School show", 2, 11)])
+    tour.count("Tape", 5, after: "School show", by: tour.bo)
+    tour.mark("Opening night")
+    tour.move_show("Opening night", 3, 19)
     expect tape_needed(tour) == 2
-    tour.manager.send(Server.progress.mark_unplayed(opening))
+    tour.undo("Opening night")
     expect tape_needed(tour) == 4
   })
 }
 
 test "a played show's date can be corrected, if no count has allowed for it" {
   play(() => {
-    tour = on_tour()
-    tour.play_show("Opening night")
-    opening = Show { ..show("Opening night", 3, 19), id: tour.show_key("Opening night").show_id }
-    set_first_shows(tour, [copy opening])
+    tour = longreach_tour()
+    tour.mark("Opening night")
+    opening = show("Opening night", 3, 19, id: tour.show_key("Opening night").show_id)
+    tour.edit_stop("Longreach", it => it.shows = [copy opening])
     expect tour.stop("Longreach").details.shows == [opening] and tape_needed(tour) == 2
   })
 }
 
 test "a new show needs its share, even with the id of a canceled one that a count had allowed for" {
   play(() => {
-    tour = on_tour()
-    tour.bo.send(Server.records.count(tour.tape, 1, 5, :roll, tour.show_key("Opening night")))
-    set_first_shows(tour, [])
-    set_first_shows(tour, [show("Encore", 1, 19)])
+    tour = longreach_tour()
+    tour.count("Tape", 5, after: "Opening night", by: tour.bo)
+    tour.edit_stop("Longreach", it => it.shows = [])
+    tour.edit_stop("Longreach", it => it.shows = [show("Encore", 1, 19)])
     expect tape_needed(tour) == 4
-    tour.play_show("Encore")
+    tour.mark("Encore")
     expect tour.supply("Tape").aboard == 3
   })
 }
 
-fn set_first_shows(tour: Troupe, shows: List<Show>) {
-  here = tour.stop("Longreach")
-  change = Edit.of(here.details, StopDetails { ..here.details, shows })
-  _ = tour.manager.send(Server.stops.update(here.id, change))
-}
-
 // For Longreach's shows and Windorah's one. Bo's own supply is the first on his list.
-fn tape_needed(tour: Troupe) -> Int? {
+fn tape_needed(tour: Tour) -> Int? {
   tour.bo.send(Server.shopping.here())?.lines[0].outlook.needed
 }

@@ -1,8 +1,8 @@
 import test_tabs { css, role }
 import server/scenarios { anonymous, stored_rows, wait }
 import ./helpers/accounts { invited, signed_in }
+import ./helpers/tours { longreach_tour }
 import ./main { play }
-import ./troupe { on_tour }
 
 test "a manager adds supplies, and the crew see them" with scenarios, test_tabs {
   play(() => {
@@ -144,10 +144,9 @@ test "a supply can't be renamed to another's name, or given to someone who has l
 
 test "removing a supply erases its history, and no other's" with scenarios {
   play(() => {
-    tour = on_tour()
+    tour = longreach_tour()
     expect stored_rows("history").size == 3
-    seen = Seen.of(tour.manager.send(Server.supplies.to_edit(tour.tape)))
-    tour.manager.send(Server.supplies.remove(tour.tape, seen))
+    tour.remove_supply("Tape")
     expect stored_rows("history").size == 2 and tour.aboard() == [20, 4]
   })
 }

@@ -1,0 +1,40 @@
+// The tours that scenes start from. On each, batteries are used at 8 a show, and Ann looks after
+// them.
+import ../supply { SupplyDetails }
+import ./accounts { id_of }
+import ./tour { Tour, show, tour_with_no_stops }
+
+//                  shows   batteries (8 a show)   tape (2)   makeup (1)
+//     Longreach      2            sold              sold
+//     Windorah       1
+//     Birdsville     3                              sold
+//     Boulia         1            sold                          sold
+//     Winton         2                              sold
+//
+// Bo looks after the tape, and nobody the makeup. The manager has counted 20 batteries, 7 rolls of
+// tape and 4 tubs of makeup.
+pub fn longreach_tour() -> Tour {
+  tour = tour_with_no_stops()
+  keeper_ids = [id_of(tour.manager, "Bo")]
+  _ = tour.add_supply(SupplyDetails { name: "Tape", unit: :roll, per_show: 2, keeper_ids })
+  _ = tour.add_supply(SupplyDetails { name: "Makeup", unit: :tub, per_show: 1 })
+
+  tour.add_stop(
+    "Longreach",
+    ["Batteries", "Tape"],
+    [show("Opening night", 1, 19), show("School show", 2, 11)],
+  )
+  tour.add_stop("Windorah", [], [show("Hall show", 4, 19)])
+  tour.add_stop(
+    "Birdsville",
+    ["Tape"],
+    [show("Matinee", 6, 14), show("Pub show", 6, 20), show("Races show", 7, 18)],
+  )
+  tour.add_stop("Boulia", ["Batteries", "Makeup"], [show("Camel show", 9, 19)])
+  tour.add_stop("Winton", ["Tape"], [show("Open air", 11, 19), show("Last night", 12, 19)])
+
+  tour.count("Batteries", 20)
+  tour.count("Tape", 7)
+  tour.count("Makeup", 4)
+  tour
+}
