@@ -1,22 +1,21 @@
-// Supplies whose pack has the same name as their unit, on the tour in packs.tests.
+// Supplies whose pack has the same name as their unit, on `alpha_tour`.
 import test_tabs { css }
 import server/scenarios
 import ../share/units { PackName, Unit }
 import ./helpers/screens { figures, total }
+import ./helpers/tour { Tour }
+import ./helpers/tours { alpha_tour }
 import ./main { play }
-import ./packs { Tour, touring }
 import ./stops
-import ./supplies
 import ./supply { SupplyDetails }
 
 with scenarios, test_tabs
 
 // They're used at 3 a show, and sold in Alpha and Camooweal. None are aboard.
 fn add_wipes(tour: Tour, unit: Unit, pack_name: PackName, pack_size: Int = 6) -> Text {
-  details = SupplyDetails { name: "Wipes", unit, per_show: 3, pack_size, pack_name }
-  id = tour.manager.send(Server.supplies.add(details))
+  id = tour.add_supply(SupplyDetails { name: "Wipes", unit, per_show: 3, pack_size, pack_name })
   for town in ["Alpha", "Camooweal"] {
-    tour.manager.send(Server.stops.set_sold(tour.stop_ids[town], id, true))
+    tour.manager.send(Server.stops.set_sold(tour.stop(town).id, id, true))
   }
 
   id
@@ -24,7 +23,7 @@ fn add_wipes(tour: Tour, unit: Unit, pack_name: PackName, pack_size: Int = 6) ->
 
 test "a pack of six packs is a bundle, on every screen but the supply's form" {
   play(() => {
-    tour = touring(10)
+    tour = alpha_tour(10)
     wipes = add_wipes(tour, :pack, :pack)
     tab = tour.manager.open_tab("/")
     expect figures(tab, "buy") == ["Batteries: 2 packs (48 pieces)", "Wipes: 2 bundles (12 packs)"]
@@ -39,7 +38,7 @@ test "a pack of six packs is a bundle, on every screen but the supply's form" {
     tab.reload()
     expect tab.value("Full bundles of 6") == "1" and total(tab) == "Total: 8 packs"
     tab.click("Save the count")
-    expect tour.ann.send(Server.supplies.one(wipes)).aboard == 8
+    expect tour.supply("Wipes").aboard == 8
 
     tab.click("Edit")
     expect tab.value("Pack's name") == "pack" and not tab.screen().contains("bundle")
@@ -52,7 +51,7 @@ test "a pack of six packs is a bundle, on every screen but the supply's form" {
 
 test "a pack that has another name, or holds just one, isn't a bundle" {
   play(() => {
-    tour = touring(10)
+    tour = alpha_tour(10)
     (pack_name, pack_size, figure) =
       each((PackName.box, 6, "2 boxes (12 packs)"), (PackName.pack, 1, "12 packs"))
     wipes = add_wipes(tour, :pack, pack_name, pack_size: pack_size)

@@ -1,57 +1,43 @@
-// Counts and purchases that are open as the route changes, on the tour in packs.tests.
+// Counts and purchases that are open as the route changes, on `alpha_tour`.
 import calls { Edit, Seen }
 import test_tabs { css }
 import server/scenarios { wait }
-import ./helpers/screens { boxes, figures, fill_in, is_open }
+import ./helpers/screens { boxes, counting, figures, fill_in, is_open }
+import ./helpers/tour { Tour }
+import ./helpers/tours { alpha_tour }
 import ./main { play }
-import ./packs { Tour, touring }
 import ./progress
-import ./records
-import ./reload { counting }
-import ./route { StopDetails }
 import ./stops
-import ./supplies
-import ./supply { SupplyDetails }
 
 with scenarios, test_tabs
 
-fn play_alpha(tour: Tour) {
-  for key in tour.show_keys()[..2] { tour.manager.send(Server.progress.mark_played(key)) }
-}
-
-fn clear_route(tour: Tour) {
-  tour.manager.send(Server.stops.clear(Seen.of(tour.manager.send(Server.stops.list()))))
-  wait(2s)
-}
-
 test "a count stays open as the manager drives on, and is still refused after a purchase" {
   play(() => {
-    tour = touring(10)
-    play_alpha(tour)
+    tour = alpha_tour(10)
+    for title in ["Show 1", "Show 2"] { tour.mark(title) }
     tab = tour.ann.open_tab("/route")
     tab.click("Alpha")
     tab.click("Count Batteries")
     fill_in(tab, "1", "5")
-    tour.manager.send(Server.progress.drive_on(tour.stop_ids["Alpha"], tour.stop_ids["Boulia"]))
+    tour.drive_on()
     wait(2s)
     expect is_open(tab) and boxes(tab) == ("1", "5")
 
     has_purchase = each(false, true)
     tab.reload()
-    if has_purchase {
-      tour.manager.send(Server.records.buy(tour.batteries, 24, :piece))
-    }
+    if has_purchase { tour.buy("Batteries", 24) }
 
     tab.reload()
     expect is_open(tab) and boxes(tab) == ("1", "5")
     if has_purchase {
       expect tab.texts(css("dialog button")) == ["Count again", "Cancel"]
-      expect tour.listed().aboard == 24
+      expect tour.supply("Batteries").aboard == 24
       return
     }
 
     tab.click("Save the count")
-    expect tour.listed().aboard == 29 and tab.is_visible("That stop is no longer on the route.")
+    expect tour.supply("Batteries").aboard == 29
+      and tab.is_visible("That stop is no longer on the route.")
     tab.click("Back to the tour")
     expect tab.texts(css("h1")) == ["Boulia"] and figures(tab, "enough") == ["Batteries: 13 spare"]
   })
@@ -59,13 +45,14 @@ test "a count stays open as the manager drives on, and is still refused after a 
 
 test "a count on To buy stays open as the route is cleared, and comes back until it's saved" {
   play(() => {
-    tour = touring(10)
-    tab = counting(tour, "1", "5")
-    clear_route(tour)
+    tour = alpha_tour(10)
+    tab = counting(tour.ann, "1", "5")
+    tour.clear_route()
+    wait(2s)
     expect is_open(tab) and boxes(tab) == ("1", "5")
     tab.reload()
     tab.click("Save the count")
-    expect tour.listed().aboard == 29
+    expect tour.supply("Batteries").aboard == 29
     tab.reload()
     expect not is_open(tab) and tab.is_visible("There are no stops ahead")
   })
@@ -73,28 +60,26 @@ test "a count on To buy stays open as the route is cleared, and comes back until
 
 test "a purchase on To buy stays open as the route is cleared" {
   play(() => {
-    tour = touring(10)
+    tour = alpha_tour(10)
     tab = tour.ann.open_tab("/")
     tab.click("Bought Batteries")
     fill_in(tab, "1", "")
-    clear_route(tour)
+    tour.clear_route()
+    wait(2s)
     expect is_open(tab)
     tab.click("Save the purchase")
-    expect tour.listed().aboard == 34
+    expect tour.supply("Batteries").aboard == 34
   })
 }
 
 test "a count whose stop has gone comes back once there's a signal, if it's still theirs" {
   play(() => {
-    tour = touring(10)
-    tab = counting(tour, "1", "5", address_of(tour, each(:to_buy, :alpha)))
-    clear_route(tour)
+    tour = alpha_tour(10)
+    tab = counting(tour.ann, "1", "5", address_of(tour, each(:to_buy, :alpha)))
+    tour.clear_route()
+    wait(2s)
     is_hers = each(true, false)
-    if not is_hers {
-      seen = tour.manager.send(Server.supplies.to_edit(tour.batteries))
-      unkept = Edit.of(seen, SupplyDetails { ..seen, keeper_ids: [] })
-      _ = tour.manager.send(Server.supplies.update(tour.batteries, unkept))
-    }
+    if not is_hers { tour.edit_supply("Batteries", it => it.keeper_ids = []) }
 
     tab.set_network(:lost_request(1000), only: "supplies/list")
     tab.reload()
@@ -116,7 +101,7 @@ type Steps = List<Step> where it.size <= 5
 fn address_of(tour: Tour, screen: Screen) -> Text {
   match screen {
     :to_buy => "/"
-    :alpha => "/stops/{tour.stop_ids["Alpha"]}"
+    :alpha => "/stops/{tour.stop("Alpha").id}"
     :supplies => "/supplies"
     :batteries => "/supplies/{tour.batteries}"
   }
@@ -127,9 +112,8 @@ fn change_route(tour: Tour, change: RouteChange) {
   (manager, ahead) = (tour.manager, tour.manager.send(Server.stops.list()))
   match (change, ahead.first()) {
     (:drive_on, some(here)) => {
-      canceling = Edit.of(here.details, StopDetails { ..here.details, shows: [] })
-      _ = manager.send(Server.stops.update(here.id, canceling))
-      manager.send(Server.progress.drive_on(here.id, ahead.get(1)?.id))
+      tour.edit_stop(here.details.town, it => it.shows = [])
+      tour.drive_on()
     }
     (:finish, _) => for _ in ahead { change_route(tour, :drive_on) }
     (:turn_back, _) => if manager.send(Server.progress.behind()).first() is some(left) {
@@ -137,17 +121,15 @@ fn change_route(tour: Tour, change: RouteChange) {
     }
     (:remove_first, some(here)) => manager.send(Server.stops.remove(here.id, Seen.of(here.details)))
     (:move_first, some(here)) => manager.send(Server.stops.move(here.id, none))
-    (:add_stop, _) => {
-      _ = manager.send(Server.stops.add(StopDetails { town: "Eromanga" }))
-    }
-    (:clear, _) => clear_route(tour)
+    (:add_stop, _) => tour.add_stop("Eromanga")
+    (:clear, _) => tour.clear_route()
     (:drive_on | :remove_first | :move_first, none) => {}
   }
 }
 
 // It opens a count or a purchase of 29, takes the steps, and then saves or cancels that.
 fn check_outlasts(screen: Screen, is_count: Bool, steps: [Step], is_saved: Bool) {
-  tour = touring(10)
+  tour = alpha_tour(10)
   tab = tour.ann.open_tab(address_of(tour, screen))
   tab.click(if is_count { "Count Batteries" } else { "Bought Batteries" })
   fill_in(tab, "1", "5")
@@ -157,7 +139,7 @@ fn check_outlasts(screen: Screen, is_count: Bool, steps: [Step], is_saved: Bool)
       :route(change) => change_route(tour, change)
       :reload => tab.reload()
       :buy => {
-        tour.manager.send(Server.records.buy(tour.batteries, 24, :piece))
+        tour.buy("Batteries", 24)
         aboard += 24
       }
     }
@@ -180,7 +162,7 @@ fn check_outlasts(screen: Screen, is_count: Bool, steps: [Step], is_saved: Bool)
     tab.click("Cancel")
   }
 
-  expect not is_open(tab) and tour.listed().aboard == aboard
+  expect not is_open(tab) and tour.supply("Batteries").aboard == aboard
   wait(1s)
   tab.click("To buy")
   expect tab.address() == "/" and not is_open(tab)

@@ -1,67 +1,19 @@
-// Batteries are used at 8 a show, with a reserve of 8, in packs of 24. Ann looks after them. The
-// stops are Alpha (2 shows), Boulia (2), Camooweal (1) and Dajarra (1), and only Alpha and
-// Camooweal sell batteries. Each show is on a day of its own, from Monday, March 1, 2027.
+// Reserves and packs, on `alpha_tour`.
 import calls { Edit }
 import test_tabs { BrowserTab, css }
 import server/scenarios { TestClient, kill, start, wait }
-import ./helpers/accounts { invited, signed_in }
-import ./helpers/screens { fill_in, total }
-import ./helpers/tour { show }
+import ./helpers/accounts { signed_in }
+import ./helpers/screens { fill_in, line_at, total }
+import ./helpers/tour { Tour, show }
+import ./helpers/tours { alpha_tour }
 import ./main { play }
-import ./progress
 import ./records
 import ./route { ShowKey, StopDetails }
-import ./stops
-import ./supplies
 import ./supply { SupplyDetails }
 
 with scenarios, test_tabs
 
-pub data Tour { manager: TestClient, ann: TestClient, batteries: Text, stop_ids: Map<Text, Text> }
-
-pub fn touring(aboard: Int, sources: [Str] = ["Alpha", "Camooweal"]) -> Tour {
-  (manager, (ann, ann_id)) = (signed_in("manager"), invited("Ann"))
-  batteries = manager.send(Server.supplies.add(SupplyDetails {
-    name: "Batteries",
-    per_show: 8,
-    keeper_ids: [ann_id],
-    reserve: 8,
-    pack_size: 24,
-  }))
-
-  var stop_ids = Map<Text, Text>(), day = 1
-  for (town, count) in [("Alpha", 2), ("Boulia", 2), ("Camooweal", 1), ("Dajarra", 1)] {
-    shows = List.filled_by(count, i => show("Show {i + 1}", day + i, 19))
-    sells: List<Text> = if sources.has(town) { [copy batteries] } else { [] }
-    stop_ids[town] = manager.send(Server.stops.add(StopDetails { town, sells, shows }))
-    day += count
-  }
-
-  ann.send(Server.records.count(batteries, 0, aboard, :piece))
-  Tour { manager, ann, batteries, stop_ids }
-}
-
-pub fn Tour.listed(self) -> supplies.ListedSupply { @ann.send(Server.supplies.one(@batteries)) }
-
-// The manager's screen has just opened, whoever sends the change.
-pub fn Tour.set_pack(self, by: TestClient, reserve: Int, pack_size: Int) {
-  seen = @manager.send(Server.supplies.to_edit(@batteries))
-  change = Edit.of(seen, SupplyDetails { ..seen, reserve, pack_size })
-  _ = by.send(Server.supplies.update(@batteries, change))
-}
-
-pub fn Tour.show_keys(self) -> List<ShowKey> {
-  @ann.send(Server.records.unmarked_shows())
-    .map(it => ShowKey { stop_id: it.stop_id, show_id: it.show.id })
-}
-
-// The batteries' line at a stop: its heading, its figure, its working and any warning.
-pub fn Tour.line(self, town: Str) -> List<Text> {
-  tab = @ann.open_tab("/stops/{@stop_ids[town]}")
-  tab.texts(css(".lists > div:has(.lines) h2, .lines p"))
-}
-
-fn Tour.chart(self) -> List<Text> { @ann.open_tab("/ahead").texts(css(".road")) }
+fn chart(tour: Tour) -> List<Text> { tour.ann.open_tab("/ahead").texts(css(".road")) }
 
 const dry = "Not sold here"
 
@@ -69,8 +21,8 @@ const dry = "Not sold here"
 
 test "a manager sets a reserve and a pack, which last through a restart and leave the history alone" {
   play(() => {
-    tour = touring(10)
-    history = tour.ann.send(Server.records.history(tour.batteries))
+    tour = alpha_tour(10)
+    history = tour.history("Batteries")
     tab = tour.manager.open_tab("/supplies/{tour.batteries}/edit")
     expect tab.texts(css("option"))[13..] == ["pack", "roll", "box", "tub", "tube", "bottle", "can"]
     tab.type("Reserve", "1000000")
@@ -81,7 +33,7 @@ test "a manager sets a reserve and a pack, which last through a restart and leav
     start([])
     expect tour.ann.open_tab("/supplies/{tour.batteries}").texts(css(".stats dd"))[..5]
       == ["10 pieces", "8 pieces", "1 show", "1,000,000 pieces", "boxes of 100,000"]
-    expect tour.ann.send(Server.records.history(tour.batteries)) == history
+    expect tour.history("Batteries") == history
   })
 }
 
@@ -98,16 +50,17 @@ test "a new supply starts with no reserve, and is bought singly" {
 
 test "a keeper can't change the reserve or the pack" {
   play(() => {
-    tour = touring(10)
+    tour = alpha_tour(10)
     (reserve, pack_size) = each((0, 24), (8, 12))
-    expect tour.set_pack(tour.ann, reserve, pack_size) fails e and e.kind is :forbidden
-    expect (tour.listed().reserve, tour.listed().pack_size) == (8, 24)
+    expect tour.set_pack(reserve, pack_size, by: tour.ann) fails e and e.kind is :forbidden
+    batteries = tour.supply("Batteries")
+    expect (batteries.reserve, batteries.pack_size) == (8, 24)
   })
 }
 
 test "a reserve or a size that's out of range is refused, by the form and by the server" {
   play(() => {
-    tour = touring(10)
+    tour = alpha_tour(10)
     (label, field, typed, reason) = each(
       ("Reserve", "reserve", "-1", "Enter a whole number from 0 to 1,000,000."),
       ("Reserve", "reserve", "1000001", "Enter a whole number from 0 to 1,000,000."),
@@ -120,7 +73,8 @@ test "a reserve or a size that's out of range is refused, by the form and by the
     tab.type(label, typed)
     tab.click("Save")
     expect tab.texts(css(".field-error")) == [reason]
-    expect (tour.listed().reserve, tour.listed().pack_size) == (8, 24)
+    batteries = tour.supply("Batteries")
+    expect (batteries.reserve, batteries.pack_size) == (8, 24)
 
     adding = `{"details": {"name": "Gels", "per_show": 1, "FIELD": VALUE}}`.replace("FIELD", field)
     expect tour.manager.post("/_calls/supplies/add", adding.replace("VALUE", typed)).status() == 400
@@ -132,7 +86,7 @@ test "a reserve or a size that's out of range is refused, by the form and by the
 
 test "where it's sold, a supply that would only dip isn't said to run out" {
   play(() => {
-    expect touring(39).line("Alpha") == [
+    expect line_at(alpha_tour(39), "Alpha") == [
       "Buy in Alpha",
       "1 pack (24 pieces)",
       "32 pieces for 4 shows before Camooweal, plus a reserve of 8, with 39 aboard.",
@@ -143,70 +97,65 @@ test "where it's sold, a supply that would only dip isn't said to run out" {
 
 test "exactly the reserve is enough, and counts as spare" {
   play(() => {
-    tour = touring(40, sources: each(["Alpha", "Camooweal"][..], ["Camooweal"][..]))
-    expect tour.line("Alpha") == [
+    tour = alpha_tour(40, sources: each(["Alpha", "Camooweal"][..], ["Camooweal"][..]))
+    expect line_at(tour, "Alpha") == [
       "Enough to reach town",
       "8 spare",
       "32 pieces for 4 shows before Camooweal, with 40 aboard. The reserve is 8.",
     ]
-    expect tour.chart()[1] == dry
+    expect chart(tour)[1] == dry
   })
 }
 
 test "where it isn't sold, a dip has its own heading, and the chart marks where it happens" {
   play(() => {
-    tour = touring(34, sources: ["Camooweal"])
-    expect tour.line("Alpha") == [
+    tour = alpha_tour(34, sources: ["Camooweal"])
+    expect line_at(tour, "Alpha") == [
       "Dips into the reserve",
       "6 under",
       "32 pieces for 4 shows before Camooweal, plus a reserve of 8, with 34 aboard.",
       "Dips into the reserve at Show 2 in Boulia, Thu Mar 4, 7:00 PM",
     ]
-    expect tour.chart() == [dry, "6 under", "Buy 1 pack", dry]
+    expect chart(tour) == [dry, "6 under", "Buy 1 pack", dry]
     expect tour.ann.open_tab("/").texts(css(".strip small")) == ["1 to buy"]
   })
 }
 
 test "dips are listed below what runs out, and begin at once if the reserve is already broken" {
   play(() => {
-    tour = touring(34, sources: ["Camooweal"])
-    tour.set_pack(tour.manager, 40, 24)
-    _ = tour.manager.send(Server.supplies.add(SupplyDetails { name: "Gels", per_show: 1 }))
+    tour = alpha_tour(34, sources: ["Camooweal"])
+    tour.set_pack(40, 24)
+    _ = tour.add_supply(SupplyDetails { name: "Gels", per_show: 1 })
     tab = tour.ann.open_tab("/")
     expect tab.texts(css(".lists h2"))
       == ["Buy in Alpha", "Runs out, and isn't sold here", "Dips into the reserve"]
     expect tab.texts(css(".lines-dips .figure, .dips-at b")) == ["38 under", "Show 1 in Alpha"]
-    expect tour.chart()[..2] == ["22 under", "38 under"]
+    expect chart(tour)[..2] == ["22 under", "38 under"]
   })
 }
 
 test "what runs out isn't listed as dipping, and the reserve counts as aboard" {
   play(() => {
-    tour = touring(31, sources: ["Camooweal"])
-    expect tour.line("Alpha") == [
+    tour = alpha_tour(31, sources: ["Camooweal"])
+    expect line_at(tour, "Alpha") == [
       "Runs out, and isn't sold here",
       "1 short",
       "32 pieces for 4 shows before Camooweal, with 31 aboard. The reserve is 8.",
       "Runs out at Show 2 in Boulia, Thu Mar 4, 7:00 PM",
     ]
-    expect tour.chart() == [dry, "1 short", "Buy 1 pack", dry]
-    expect tour.line("Camooweal")[1] == "1 pack (24 pieces)"
+    expect chart(tour) == [dry, "1 short", "Buy 1 pack", dry]
+    expect line_at(tour, "Camooweal")[1] == "1 pack (24 pieces)"
   })
 }
 
 test "shows take from the reserve" {
   play(() => {
-    tour = touring(32, sources: ["Camooweal"])
-    expect tour.line("Alpha")[..2] == ["Dips into the reserve", "8 under"]
-    for at, key in tour.show_keys()[..4] {
-      if at == 2 {
-        tour.manager.send(Server.progress.drive_on(tour.stop_ids["Alpha"], key.stop_id))
-      }
-
-      tour.manager.send(Server.progress.mark_played(key))
-    }
-
-    expect tour.listed().aboard == 0
+    tour = alpha_tour(32, sources: ["Camooweal"])
+    expect line_at(tour, "Alpha")[..2] == ["Dips into the reserve", "8 under"]
+    for title in ["Show 1", "Show 2"] { tour.mark(title) }
+    tour.drive_on()
+    for title in ["Show 1", "Show 2"] { tour.mark(title) }
+    expect tour.supply("Batteries").aboard == 0
   })
 }
 
@@ -214,21 +163,21 @@ test "shows take from the reserve" {
 
 test "a list gives whole packs and their units, and later lists allow for what's left over" {
   play(() => {
-    tour = touring(10)
-    expect tour.line("Alpha") == [
+    tour = alpha_tour(10)
+    expect line_at(tour, "Alpha") == [
       "Buy in Alpha",
       "2 packs (48 pieces)",
       "32 pieces for 4 shows before Camooweal, plus a reserve of 8, with 10 aboard.",
       "Without it, runs out at Show 2 in Alpha, Tue Mar 2, 7:00 PM",
     ]
-    expect tour.line("Boulia")[2]
+    expect line_at(tour, "Boulia")[2]
       == "16 pieces for 2 shows before Camooweal, with 42 on arrival. The reserve is 8."
-    expect tour.line("Camooweal") == [
+    expect line_at(tour, "Camooweal") == [
       "Enough to reach town",
       "10 spare",
       "16 pieces for 2 shows before the tour ends, with 26 on arrival. The reserve is 8.",
     ]
-    expect tour.chart() == ["Buy 2 packs", dry, "Sold here", dry]
+    expect chart(tour) == ["Buy 2 packs", dry, "Sold here", dry]
   })
 }
 
@@ -241,25 +190,23 @@ test "one piece can be the difference of a whole pack" {
       (40, "Sold here", "Buy 1 pack"),
     )
 
-    expect touring(aboard).chart() == [alpha, dry, camooweal, dry]
+    expect chart(alpha_tour(aboard)) == [alpha, dry, camooweal, dry]
   })
 }
 
 test "nothing is bought for the reserve alone, until a show that's put off needs the supply" {
   play(() => {
-    tour = touring(10)
+    tour = alpha_tour(10)
     wait(24h * 4)
-    last = tour.show_keys()[3]
+    boulia = tour.stop("Boulia")
+    last = ShowKey { stop_id: boulia.id, show_id: boulia.details.shows[1].id }
     tour.ann.send(Server.records.count(tour.batteries, 1, 0, :piece, last))
-    expect tour.line("Alpha")
+    expect line_at(tour, "Alpha")
       == ["Enough to reach town", "0 spare", "No shows before Camooweal, with 0 aboard."]
-    expect tour.chart() == ["Sold here", dry, "Buy 1 pack", dry]
+    expect chart(tour) == ["Sold here", dry, "Buy 1 pack", dry]
 
-    seen = tour.manager.send(Server.stops.to_edit(last.stop_id))
-    var put_off = copy seen
-    put_off.shows[1].date = show("Tomorrow", 6, 19).date
-    _ = tour.manager.send(Server.stops.update(last.stop_id, Edit.of(seen, put_off)))
-    for town in ["Alpha", "Camooweal"] { expect tour.line(town)[1] == "1 pack (24 pieces)" }
+    tour.edit_stop("Boulia", it => it.shows[1].date = show("Tomorrow", 6, 19).date)
+    for town in ["Alpha", "Camooweal"] { expect line_at(tour, town)[1] == "1 pack (24 pieces)" }
   })
 }
 
@@ -267,7 +214,7 @@ test "nothing is bought for the reserve alone, until a show that's put off needs
 
 test "a purchase suggests the list's packs, and it and a count save the total that they show" {
   play(() => {
-    tour = touring(10)
+    tour = alpha_tour(10)
     tab = tour.ann.open_tab("/")
     tab.click("Bought Batteries")
     expect (tab.value("Full packs of 24"), tab.value("Loose pieces")) == ("2", "")
@@ -275,48 +222,49 @@ test "a purchase suggests the list's packs, and it and a count save the total th
     fill_in(tab, "1", "6")
     expect total(tab) == "Total: 30 pieces"
     tab.click("Save the purchase")
-    expect tour.listed().aboard == 40 and tab.is_visible("There's nothing to buy here.")
+    expect tour.supply("Batteries").aboard == 40 and tab.is_visible("There's nothing to buy here.")
 
     tab.click("Batteries")
     expect tab.is_visible("+30")
     tab.click("Take back")
     tab.click("Take it back")
-    expect tour.listed().aboard == 10
+    expect tour.supply("Batteries").aboard == 10
 
     tab.click("Count Batteries")
     fill_in(tab, "1", "5")
     expect total(tab) == "Total: 29 pieces"
     tab.click("Save the count")
-    expect tour.listed().aboard == 29 and tour.line("Alpha")[1] == "1 pack (24 pieces)"
+    expect tour.supply("Batteries").aboard == 29
+      and line_at(tour, "Alpha")[1] == "1 pack (24 pieces)"
   })
 }
 
 test "a suggested purchase can be saved as it stands" {
   play(() => {
-    tour = touring(10)
+    tour = alpha_tour(10)
     tab = tour.ann.open_tab("/")
     tab.click("Bought Batteries")
     tab.click("Save the purchase")
-    expect tour.listed().aboard == 58
+    expect tour.supply("Batteries").aboard == 58
   })
 }
 
 test "either box may be blank, and the total may be at either limit" {
   play(() => {
-    tour = touring(10)
+    tour = alpha_tour(10)
     (packs, loose, aboard) =
       each(("2", "", 48), ("", "30", 30), (" ", "0", 0), ("41,666", "16", 1_000_000))
     tab = tour.ann.open_tab("/")
     tab.click("Count Batteries")
     fill_in(tab, packs, loose)
     tab.click("Save the count")
-    expect tour.listed().aboard == aboard
+    expect tour.supply("Batteries").aboard == aboard
   })
 }
 
 test "blank, negative, partial and excessive amounts are refused, and can then be corrected" {
   play(() => {
-    tour = touring(10)
+    tour = alpha_tour(10)
     (opening, saving, least) =
       each(("Count Batteries", "Save the count", 0), ("Bought Batteries", "Save the purchase", 1))
     out_of_range = "The total has to be from {least} to 1,000,000."
@@ -337,55 +285,57 @@ test "blank, negative, partial and excessive amounts are refused, and can then b
     for (packs, loose, reason) in refused {
       fill_in(tab, packs, loose)
       tab.click(saving)
-      expect tab.texts(css(".field-error")) == [reason] and tour.listed().version == 1
+      expect tab.texts(css(".field-error")) == [reason] and tour.supply("Batteries").version == 1
     }
 
     fill_in(tab, "1", "")
     expect tab.count(css(".field-error")) == 0
     tab.click(saving)
-    expect tour.listed().version == 2
+    expect tour.supply("Batteries").version == 2
   })
 }
 
 test "an open count keeps its pack size, and new settings don't make it stale" {
   play(() => {
-    tour = touring(10)
+    tour = alpha_tour(10)
     tab = tour.ann.open_tab(each("/", "/supplies", "/supplies/{tour.batteries}"))
     tab.click("Count Batteries")
     fill_in(tab, "1", "5")
-    tour.set_pack(tour.manager, 0, 10)
+    tour.set_pack(0, 10)
     wait(15s)
     expect tab.value("Full packs of 24") == "1" and total(tab) == "Total: 29 pieces"
     tab.click("Save the count")
-    expect tour.listed().aboard == 29 and tour.line("Alpha")[1] == "1 pack (10 pieces)"
+    expect tour.supply("Batteries").aboard == 29
+      and line_at(tour, "Alpha")[1] == "1 pack (10 pieces)"
   })
 }
 
 test "an open purchase keeps its pack size too" {
   play(() => {
-    tour = touring(10)
+    tour = alpha_tour(10)
     tab = tour.ann.open_tab("/")
     tab.click("Bought Batteries")
-    tour.set_pack(tour.manager, 0, each(1, 10))
+    tour.set_pack(0, each(1, 10))
     wait(15s)
     tab.click("Save the purchase")
-    expect tour.listed().aboard == 58
+    expect tour.supply("Batteries").aboard == 58
   })
 }
 
 test "a purchase still spoils a count in packs, which starts again blank and with the new size" {
   play(() => {
-    tour = touring(10)
+    tour = alpha_tour(10)
     tab = tour.ann.open_tab("/")
     tab.click("Count Batteries")
     fill_in(tab, "1", "5")
-    tour.set_pack(tour.manager, 0, 10)
+    tour.set_pack(0, 10)
     tab.set_network(:late_request(2s))
     tab.click("Save the count")
-    tour.manager.send(Server.records.buy(tour.batteries, 10, :piece))
+    tour.buy("Batteries", 10)
     wait(15s)
     tab.set_network(:ok)
-    expect tab.has_text(css("dialog"), "Your count wasn't saved.") and tour.listed().aboard == 20
+    expect tab.has_text(css("dialog"), "Your count wasn't saved.")
+      and tour.supply("Batteries").aboard == 20
     tab.click("Count again")
     expect (tab.value("Full packs of 10"), tab.value("Loose pieces")) == ("", "")
   })

@@ -1,15 +1,13 @@
-// Counts that are open when the page reloads, on the tour in packs.tests.
+// Counts that are open when the page reloads, on `alpha_tour`.
 import calls { Edit, Seen }
 import test_tabs { BrowserTab, css }
 import server/scenarios { move_clock, wait }
-import ./helpers/screens { boxes, figures, fill_in, is_open, total }
-import ./helpers/tour { show }
+import ./helpers/accounts { id_of }
+import ./helpers/screens { boxes, counting, figures, fill_in, is_open, line_at, total }
+import ./helpers/tour { Tour }
+import ./helpers/tours { alpha_tour }
 import ./main { play }
-import ./packs { Tour, touring }
-import ./progress
-import ./records
 import ./stops
-import ./supplies
 import ./supply { SupplyDetails }
 
 with scenarios, test_tabs
@@ -17,40 +15,36 @@ with scenarios, test_tabs
 const picked_up = "Picked up where you left off."
 const amount_box = "How many are aboard?"
 
-// Ann opens a count of the batteries, and types in it.
-pub fn counting(tour: Tour, full: Str, loose: Str, address: Str = "/") -> BrowserTab {
-  tab = tour.ann.open_tab(address)
-  tab.click("Count Batteries")
-  fill_in(tab, full, loose)
-  tab
-}
-
 fn kept_keys(tab: BrowserTab) -> List<Text> {
   (tab.stored_keys(:session) + tab.stored_keys(:local)).filter(it => it.starts_with("open-count"))
 }
 
-fn details(tour: Tour, id: Str) -> SupplyDetails { tour.manager.send(Server.supplies.to_edit(id)) }
+// What's aboard of the batteries, and how many lines their history has.
+fn aboard_and_lines(tour: Tour) -> (Int, Int) {
+  batteries = tour.supply("Batteries")
+  (batteries.aboard, batteries.version)
+}
 
 // It's bought singly, and Ann looks after it too.
-fn add_makeup(tour: Tour) -> Text {
-  keeper_ids = details(tour, tour.batteries).keeper_ids
-  tour.manager.send(Server.supplies.add(SupplyDetails { name: "Makeup", per_show: 1, keeper_ids }))
+fn add_makeup(tour: Tour) {
+  keeper_ids = [id_of(tour.manager, "Ann")]
+  _ = tour.add_supply(SupplyDetails { name: "Makeup", per_show: 1, keeper_ids })
 }
 
 // ## What comes back
 
 test "a count comes back with its packs and loose units, and is only saved when they say" {
   play(() => {
-    tour = touring(10)
-    tab = counting(tour, "1", "5", each("/", "/stops/{tour.stop_ids["Alpha"]}"))
+    tour = alpha_tour(10)
+    tab = counting(tour.ann, "1", "5", each("/", "/stops/{tour.stop("Alpha").id}"))
     expect not tab.is_visible(picked_up)
     tab.reload()
     expect boxes(tab) == ("1", "5") and total(tab) == "Total: 29 pieces"
     expect tab.is_visible(picked_up)
-    expect (tour.listed().aboard, tour.listed().version) == (10, 1)
+    expect aboard_and_lines(tour) == (10, 1)
 
     tab.click("Save the count")
-    expect tour.ann.send(Server.records.history(tour.batteries)).map(it => it.aboard) == [29, 10]
+    expect tour.history("Batteries").map(it => it.aboard) == [29, 10]
     expect figures(tab, "buy") == ["Batteries: 1 pack (24 pieces)"]
     tab.reload()
     expect not is_open(tab)
@@ -59,19 +53,20 @@ test "a count comes back with its packs and loose units, and is only saved when 
 
 test "a count goes on through any number of reloads" {
   play(() => {
-    tour = touring(10)
-    tab = counting(tour, "1", "", "/supplies/{tour.batteries}")
+    tour = alpha_tour(10)
+    tab = counting(tour.ann, "1", "", "/supplies/{tour.batteries}")
     tab.reload()
     tab.type("Loose pieces", "16")
     for _ in 0..3 { tab.reload() }
     tab.click("Save the count")
-    expect tour.listed().aboard == 40 and tour.line("Alpha")[0] == "Enough to reach town"
+    expect tour.supply("Batteries").aboard == 40
+      and line_at(tour, "Alpha")[0] == "Enough to reach town"
   })
 }
 
 test "a count comes back in a tab that the phone had put away for days" {
   play(() => {
-    tab = counting(touring(10), "1", "5")
+    tab = counting(alpha_tour(10).ann, "1", "5")
     tab.visit("/healthz")
     move_clock(72h)
     tab.visit("/")
@@ -81,25 +76,25 @@ test "a count comes back in a tab that the phone had put away for days" {
 
 test "text that isn't an amount comes back as typed, and is still refused" {
   play(() => {
-    tour = touring(10)
-    makeup = add_makeup(tour)
+    tour = alpha_tour(10)
+    add_makeup(tour)
     tab = tour.ann.open_tab("/supplies")
     tab.click("Count Makeup")
     tab.type(amount_box, "3x")
     tab.reload()
     tab.click("Save the count")
     expect tab.value(amount_box) == "3x" and tab.count(css(".field-error")) == 1
-    expect tour.ann.send(Server.records.history(makeup)).is_empty()
+    expect tour.history("Makeup").is_empty()
     tab.type(amount_box, "3")
     tab.click("Save the count")
-    expect tour.ann.send(Server.supplies.one(makeup)).aboard == 3
+    expect tour.supply("Makeup").aboard == 3
   })
 }
 
 test "whatever is in the two boxes has the same total, or the same refusal, after a reload" {
   play(() => {
-    tour = touring(10)
-    tab = counting(tour, "", "")
+    tour = alpha_tour(10)
+    tab = counting(tour.ann, "", "")
     for (full, loose, units) in [
       ("41,666", "16", "1,000,000"), (" 02 ", "", "48"), (" ", "0", "0"),
     ] {
@@ -121,43 +116,44 @@ test "whatever is in the two boxes has the same total, or the same refusal, afte
       expect boxes(tab) == (full, loose) and tab.texts(css(".field-error")) == [reason]
     }
 
-    expect tour.listed().version == 1
+    expect tour.supply("Batteries").version == 1
   })
 }
 
 test "a count that comes back keeps the pack size that it opened with" {
   play(() => {
-    tour = touring(10)
-    tab = counting(tour, "1", "5")
-    tour.set_pack(tour.manager, 0, each(1, 10))
+    tour = alpha_tour(10)
+    tab = counting(tour.ann, "1", "5")
+    tour.set_pack(0, each(1, 10))
     for _ in 0..2 { tab.reload() }
     expect boxes(tab) == ("1", "5") and total(tab) == "Total: 29 pieces"
     tab.click("Save the count")
-    expect tour.listed().aboard == 29
+    expect tour.supply("Batteries").aboard == 29
   })
 }
 
 test "a reload doesn't get a count past a purchase that was saved after it first opened" {
   play(() => {
-    tour = touring(10)
-    tour.set_pack(tour.manager, 8, 1)
+    tour = alpha_tour(10)
+    tour.set_pack(8, 1)
     tab = tour.ann.open_tab("/")
     tab.click("Count Batteries")
     tab.type(amount_box, "9")
-    tour.manager.send(Server.records.buy(tour.batteries, 48, :piece))
+    tour.buy("Batteries", 48)
     for _ in 0..2 { tab.reload() }
 
     // With just one box, Enter sends the form even though its button has gone.
     tab.press_in(amount_box, "enter")
-    expect tab.has_text(css("dialog"), "Your count wasn't saved.") and tour.listed().aboard == 58
+    expect tab.has_text(css("dialog"), "Your count wasn't saved.")
+      and tour.supply("Batteries").aboard == 58
   })
 }
 
 test "a count that comes back out of date says so, and starts again blank" {
   play(() => {
-    tour = touring(10)
-    tab = counting(tour, "1", "5")
-    tour.manager.send(Server.records.buy(tour.batteries, 48, :piece))
+    tour = alpha_tour(10)
+    tab = counting(tour.ann, "1", "5")
+    tour.buy("Batteries", 48)
     for _ in 0..2 { tab.reload() }
     expect boxes(tab) == ("1", "5")
     expect tab.has_text(
@@ -172,20 +168,18 @@ test "a count that comes back out of date says so, and starts again blank" {
     expect boxes(tab) == ("", "")
     fill_in(tab, "3", "5")
     tab.click("Save the count")
-    expect tour.listed().aboard == 77
+    expect tour.supply("Batteries").aboard == 77
   })
 }
 
 test "a reload doesn't get a count past a change of unit" {
   play(() => {
-    tour = touring(10)
-    makeup = add_makeup(tour)
+    tour = alpha_tour(10)
+    add_makeup(tour)
     tab = tour.ann.open_tab("/")
     tab.click("Count Makeup")
     tab.type(amount_box, "3")
-    seen = details(tour, makeup)
-    in_grams = Edit.of(seen, SupplyDetails { ..seen, unit: :gram })
-    _ = tour.manager.send(Server.supplies.update(makeup, in_grams))
+    tour.edit_supply("Makeup", it => it.unit = :gram)
     tab.reload()
     tab.click("Save the count")
     expect tab.has_text(css("dialog"), "Makeup is now counted in grams.")
@@ -202,27 +196,27 @@ fn chosen(tab: BrowserTab) -> List<Text> { tab.texts(css("dialog label:has(:chec
 
 test "a count that came after a show still does, and that show isn't taken off again" {
   play(() => {
-    tour = touring(10)
+    tour = alpha_tour(10)
     wait(11h)
-    tab = counting(tour, "1", "8")
+    tab = counting(tour.ann, "1", "8")
     tab.click(after_first)
     tab.reload()
     expect chosen(tab) == [after_first]
     tab.click("Save the count")
-    expect tour.listed().aboard == 32 and tab.is_visible("There's nothing to buy here.")
-    tour.manager.send(Server.progress.mark_played(tour.show_keys()[0]))
-    expect tour.listed().aboard == 32
+    expect tour.supply("Batteries").aboard == 32 and tab.is_visible("There's nothing to buy here.")
+    tour.mark("Show 1")
+    expect tour.supply("Batteries").aboard == 32
   })
 }
 
 test "the latest answer comes back, or none, even if another show has begun since" {
   play(() => {
-    tour = touring(10)
+    tour = alpha_tour(10)
     wait(11h)
-    tab = counting(tour, "1", "8")
+    tab = counting(tour.ann, "1", "8")
     tab.reload()
     tab.click("Save the count")
-    expect chosen(tab).is_empty() and tour.listed().aboard == 10
+    expect chosen(tab).is_empty() and tour.supply("Batteries").aboard == 10
     for answer in [after_first, before_first] {
       tab.click(answer)
       move_clock(24h)
@@ -231,38 +225,39 @@ test "the latest answer comes back, or none, even if another show has begun sinc
     }
 
     tab.click("Save the count")
-    tour.manager.send(Server.progress.mark_played(tour.show_keys()[0]))
-    expect tour.listed().aboard == 24
+    tour.mark("Show 1")
+    expect tour.supply("Batteries").aboard == 24
   })
 }
 
 test "a count asks again if the show that its answer names has been moved to another time" {
   play(() => {
-    tour = touring(10)
+    tour = alpha_tour(10)
     wait(13h)
-    tab = counting(tour, "1", "8")
+    tab = counting(tour.ann, "1", "8")
     tab.click(each(before_first, after_first))
-    seen = tour.manager.send(Server.stops.to_edit(tour.stop_ids["Alpha"]))
-    var moved = copy seen
-    moved.shows[0].starts = show("Show 1", 1, each(18, 21)).starts
-    _ = tour.manager.send(Server.stops.update(tour.stop_ids["Alpha"], Edit.of(seen, moved)))
+    tour.move_show("Show 1", 1, each(18, 21))
     tab.reload()
     tab.click("Save the count")
-    expect boxes(tab) == ("1", "8") and chosen(tab).is_empty() and tour.listed().aboard == 10
+    expect boxes(tab) == ("1", "8")
+      and chosen(tab).is_empty()
+      and tour.supply("Batteries").aboard == 10
   })
 }
 
 test "a count asks again if the first town in its question has changed" {
   play(() => {
-    tour = touring(10)
+    tour = alpha_tour(10)
     wait(59h)
-    tab = counting(tour, "1", "8")
+    tab = counting(tour.ann, "1", "8")
     tab.click(each(before_first, after_boulia))
-    tour.manager.send(Server.stops.move(tour.stop_ids["Boulia"], tour.stop_ids["Alpha"]))
+    tour.manager.send(Server.stops.move(tour.stop("Boulia").id, tour.stop("Alpha").id))
     wait(15s)
     tab.reload()
     tab.click("Save the count")
-    expect boxes(tab) == ("1", "8") and chosen(tab).is_empty() and tour.listed().aboard == 10
+    expect boxes(tab) == ("1", "8")
+      and chosen(tab).is_empty()
+      and tour.supply("Batteries").aboard == 10
   })
 }
 
@@ -270,7 +265,7 @@ test "a count asks again if the first town in its question has changed" {
 
 test "a count that was canceled or closed doesn't come back" {
   play(() => {
-    tab = counting(touring(10), "2", "")
+    tab = counting(alpha_tour(10).ann, "2", "")
     if each(false, true) { tab.reload() }
     expect kept_keys(tab).size == 2
     if each(true, false) { tab.click("Cancel") } else { tab.press("escape") }
@@ -284,7 +279,7 @@ test "a count that was canceled or closed doesn't come back" {
 
 test "leaving a count's screen closes it" {
   play(() => {
-    (tour, elsewhere) = (touring(10), each("/route", "/supplies"))
+    (tour, elsewhere) = (alpha_tour(10), each("/route", "/supplies"))
     tab = tour.ann.open_tab(elsewhere)
     tab.click("To buy")
     tab.click("Count Batteries")
@@ -300,8 +295,8 @@ test "leaving a count's screen closes it" {
 
 test "another tab starts with no count open, and each keeps its own" {
   play(() => {
-    tour = touring(10)
-    (first, second) = (counting(tour, "2", ""), tour.ann.open_tab("/"))
+    tour = alpha_tour(10)
+    (first, second) = (counting(tour.ann, "2", ""), tour.ann.open_tab("/"))
     expect not is_open(second)
     second.click("Count Batteries")
     fill_in(second, "", "7")
@@ -322,8 +317,8 @@ fn duplicate(tour: Tour, first: BrowserTab) -> BrowserTab {
 
 test "a duplicated tab starts with no count open, and leaves the first tab its own" {
   play(() => {
-    tour = touring(10)
-    first = counting(tour, "2", "")
+    tour = alpha_tour(10)
+    first = counting(tour.ann, "2", "")
     second = duplicate(tour, first)
     second.reload()
     expect not is_open(second)
@@ -335,8 +330,8 @@ test "a duplicated tab starts with no count open, and leaves the first tab its o
 
 test "a count that was saved or canceled doesn't come back in a duplicate of its tab" {
   play(() => {
-    tour = touring(10)
-    first = counting(tour, "2", "")
+    tour = alpha_tour(10)
+    first = counting(tour.ann, "2", "")
     second = duplicate(tour, first)
     first.click(each("Cancel", "Save the count"))
     second.reload()
@@ -346,8 +341,8 @@ test "a count that was saved or canceled doesn't come back in a duplicate of its
 
 test "a count doesn't come back after a sign-out in another tab, whoever signs in" {
   play(() => {
-    tour = touring(10)
-    (first, second) = (counting(tour, "2", ""), tour.ann.open_tab("/"))
+    tour = alpha_tour(10)
+    (first, second) = (counting(tour.ann, "2", ""), tour.ann.open_tab("/"))
 
     // A tab that the phone has put away has no page running, and so hears nothing.
     is_put_away = each(false, true)
@@ -363,12 +358,10 @@ test "a count doesn't come back after a sign-out in another tab, whoever signs i
 
 test "a count doesn't come back if its supply has been removed" {
   play(() => {
-    tour = touring(10)
-    _ = add_makeup(tour)
-    tab = counting(tour, "2", "")
-    tour.manager.send(
-      Server.supplies.remove(tour.batteries, Seen.of(details(tour, tour.batteries)))
-    )
+    tour = alpha_tour(10)
+    add_makeup(tour)
+    tab = counting(tour.ann, "2", "")
+    tour.remove_supply("Batteries")
     tab.reload()
     expect not is_open(tab) and tab.screen() == tour.ann.open_tab("/").screen()
   })
@@ -376,12 +369,11 @@ test "a count doesn't come back if its supply has been removed" {
 
 test "a count doesn't come back for someone who was taken off its supply, even once they're back on" {
   play(() => {
-    tour = touring(10)
-    tab = counting(tour, "2", "")
-    hers = details(tour, tour.batteries)
-    unkept = SupplyDetails { ..hers, keeper_ids: [] }
-    for change in [Edit.of(hers, unkept), Edit.of(unkept, hers)] {
-      _ = tour.manager.send(Server.supplies.update(tour.batteries, change))
+    tour = alpha_tour(10)
+    tab = counting(tour.ann, "2", "")
+    ann_id = id_of(tour.manager, "Ann")
+    for is_hers in [false, true] {
+      tour.edit_supply("Batteries", it => it.keeper_ids = if is_hers { [copy ann_id] } else { [] })
       tab.reload()
       expect not is_open(tab) and tab.screen() == tour.ann.open_tab("/").screen()
     }
@@ -390,7 +382,7 @@ test "a count doesn't come back for someone who was taken off its supply, even o
 
 test "if the browser won't keep a count, it can still be saved, and no older copy comes back" {
   play(() => {
-    tour = touring(10)
+    tour = alpha_tour(10)
     tab = tour.ann.open_tab("/")
     tab.set_storage_full(each(true, false))
     tab.click("Count Batteries")
@@ -401,13 +393,13 @@ test "if the browser won't keep a count, it can still be saved, and no older cop
     is_saved = each(true, false)
     if is_saved { tab.click("Save the count") }
     tab.reload()
-    expect not is_open(tab) and tour.listed().aboard == if is_saved { 29 } else { 10 }
+    expect not is_open(tab) and tour.supply("Batteries").aboard == if is_saved { 29 } else { 10 }
   })
 }
 
 test "a count that's canceled while the browser's storage is full doesn't come back" {
   play(() => {
-    tab = counting(touring(10), "2", "")
+    tab = counting(alpha_tour(10).ann, "2", "")
     tab.set_storage_full(true)
     tab.click("Cancel")
     tab.reload()
@@ -417,7 +409,7 @@ test "a count that's canceled while the browser's storage is full doesn't come b
 
 test "a purchase doesn't come back" {
   play(() => {
-    tab = touring(10).ann.open_tab("/")
+    tab = alpha_tour(10).ann.open_tab("/")
     tab.click("Bought Batteries")
     fill_in(tab, "1", "5")
     tab.reload()
@@ -431,43 +423,43 @@ test "a purchase doesn't come back" {
 
 test "a count that was saved doesn't come back, even if the page never heard" {
   play(() => {
-    tour = touring(10)
-    tab = counting(tour, "1", "5")
+    tour = alpha_tour(10)
+    tab = counting(tour.ann, "1", "5")
     tab.set_network(:lost_reply(1))
     tab.click("Save the count")
-    expect is_open(tab) and tour.listed().aboard == 29
-    tour.manager.send(Server.records.buy(tour.batteries, 24, :piece))
+    expect is_open(tab) and tour.supply("Batteries").aboard == 29
+    tour.buy("Batteries", 24)
     tab.reload()
     expect not is_open(tab)
     wait(45s)
-    expect not is_open(tab) and (tour.listed().aboard, tour.listed().version) == (53, 3)
+    expect not is_open(tab) and aboard_and_lines(tour) == (53, 3)
   })
 }
 
 test "a count that never arrived comes back, and the reload doesn't send it" {
   play(() => {
-    tour = touring(10)
-    tab = counting(tour, "1", "5")
+    tour = alpha_tour(10)
+    tab = counting(tour.ann, "1", "5")
     tab.set_network(:lost_request(1))
     tab.click("Save the count")
     tab.reload()
     wait(45s)
-    expect boxes(tab) == ("1", "5") and tour.listed().aboard == 10
+    expect boxes(tab) == ("1", "5") and tour.supply("Batteries").aboard == 10
     tab.click("Save the count")
-    expect (tour.listed().aboard, tour.listed().version) == (29, 2)
+    expect aboard_and_lines(tour) == (29, 2)
   })
 }
 
 test "a count that never arrived isn't mistaken for another line of history" {
   play(() => {
-    tour = touring(10)
-    tab = counting(tour, "1", "5")
+    tour = alpha_tour(10)
+    tab = counting(tour.ann, "1", "5")
     tab.set_network(:lost_request(1))
     tab.click("Save the count")
     match each(0..3) {
-      0 => tour.manager.send(Server.records.count(tour.batteries, 1, 29, :piece))
-      1 => tour.ann.send(Server.records.count(tour.batteries, 1, 30, :piece))
-      else => tour.ann.send(Server.records.buy(tour.batteries, 19, :piece))
+      0 => tour.count("Batteries", 29)
+      1 => tour.count("Batteries", 30, by: tour.ann)
+      else => tour.buy("Batteries", 19, by: tour.ann)
     }
 
     tab.reload()
@@ -477,21 +469,21 @@ test "a count that never arrived isn't mistaken for another line of history" {
 
 test "if the server can't say whether a count was saved, it comes back and can't be saved twice" {
   play(() => {
-    tour = touring(10)
-    tab = counting(tour, "1", "5")
+    tour = alpha_tour(10)
+    tab = counting(tour.ann, "1", "5")
     tab.set_network(:lost_reply(1))
     tab.click("Save the count")
     tab.set_network(:lost_request(100), only: "was_counted")
     tab.reload()
     wait(45s)
     expect tab.has_text(css("dialog"), "Ann counted 29 pieces after you opened this screen.")
-    expect not tab.is_visible("Save the count") and tour.listed().version == 2
+    expect not tab.is_visible("Save the count") and tour.supply("Batteries").version == 2
   })
 }
 
 test "a count that's slow to come back doesn't replace one that they've begun meanwhile" {
   play(() => {
-    tab = counting(touring(10), "1", "5")
+    tab = counting(alpha_tour(10).ann, "1", "5")
     tab.set_network(:lost_request(1))
     tab.click("Save the count")
     tab.set_network(:late_reply(1s), only: "was_counted")

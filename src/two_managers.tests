@@ -1,30 +1,30 @@
-// Two managers edit Alpha at once, on the tour in packs.tests.
+// Two managers edit Alpha at once, on `alpha_tour`.
 import test_tabs { BrowserTab, css }
 import server/scenarios { kill, move_clock, start, wait }
 import ./helpers/accounts { invited }
+import ./helpers/screens { line_at }
+import ./helpers/tour { Tour }
+import ./helpers/tours { alpha_tour }
 import ./main { play }
-import ./packs { Tour, touring }
 import ./records
-import ./stops
 
 with scenarios, test_tabs
 
 // Show 1 has begun, and Ann has counted 32.
 fn counted(is_after_show: Bool) -> Tour {
-  tour = touring(10)
+  tour = alpha_tour(10)
   move_clock(11h)
-  after_show = if is_after_show { tour.show_keys().first() } else { none }
-  tour.ann.send(Server.records.count(tour.batteries, 1, 32, :piece, after_show))
+  tour.count("Batteries", 32, after: if is_after_show { "Show 1" } else { none }, by: tour.ann)
   tour
 }
 
 fn two_forms(tour: Tour) -> (BrowserTab, BrowserTab) {
-  address = "/route/{tour.stop_ids["Alpha"]}"
+  address = "/route/{tour.stop("Alpha").id}"
   (tour.manager.open_tab(address), invited("Max", :manager).0.open_tab(address))
 }
 
 fn alpha_shows(tour: Tour) -> List<Text> {
-  tour.ann.send(Server.stops.list())[0].details.shows.map(it => "{it.title} {it.starts}")
+  tour.stop("Alpha").details.shows.map(it => "{it.title} {it.starts}")
 }
 
 test "a counted show that one manager renames as another puts it off is still one show" {
@@ -40,7 +40,7 @@ test "a counted show that one manager renames as another puts it off is still on
     wait(1s)
     first.click("Save")
     expect alpha_shows(tour) == ["Gala 19:30:00", "Show 2 19:00:00"]
-    expect tour.line("Alpha")[1..3] == [
+    expect line_at(tour, "Alpha")[1..3] == [
       "1 pack (24 pieces)",
       "32 pieces for 4 shows before Camooweal, plus a reserve of 8, with 32 aboard.",
     ]
@@ -61,7 +61,7 @@ test "a manager who removes a counted show as another puts it off is asked about
     wait(1s)
     first.click("Save")
     expect alpha_shows(tour) == ["Show 2 19:00:00"]
-    expect tour.line("Alpha") == [
+    expect line_at(tour, "Alpha") == [
       "Enough to reach town",
       "8 spare",
       "24 pieces for 3 shows before Camooweal, with 32 aboard. The reserve is 8.",
@@ -72,14 +72,14 @@ test "a manager who removes a counted show as another puts it off is asked about
 test "putting off a counted show writes no history, spoils no count, and lasts through a restart" {
   play(() => {
     tour = counted(is_after_show: true)
-    history = tour.ann.send(Server.records.history(tour.batteries))
+    history = tour.history("Batteries")
     tab = two_forms(tour).0
     tab.type("Time of show 1", "19:30")
     tab.click("Save")
     kill()
     start([])
-    expect tour.line("Alpha")[1] == "1 pack (24 pieces)"
-    expect tour.ann.send(Server.records.history(tour.batteries)) == history
+    expect line_at(tour, "Alpha")[1] == "1 pack (24 pieces)"
+    expect tour.history("Batteries") == history
     tour.ann.send(Server.records.count(tour.batteries, 2, 31, :piece))
   })
 }

@@ -1,28 +1,17 @@
-// What a purchase's screen warns of, on the tour in packs.tests.
+// What a purchase's screen warns of, on `alpha_tour`.
 import test_tabs { BrowserTab, css }
 import server/scenarios { TestClient, move_clock, wait }
-import ./helpers/screens { fill_in }
+import ./helpers/screens { buying, fill_in, line_at }
+import ./helpers/tour { Tour }
+import ./helpers/tours { alpha_tour }
 import ./main { play }
-import ./packs { Tour, touring }
-import ./progress
 import ./records
-import ./route { ShowKey }
 
 with scenarios, test_tabs
 
 const manager_counted_34 = "Tour manager counted 34 pieces on Mar 1, 2027, 9:00 AM."
 const check_if_bought = "Check that yours isn't already included."
 const cancel_if_counted = "Cancel if these goods were in that count."
-
-fn count(tour: Tour, by: TestClient, amount: Int) {
-  by.send(Server.records.count(tour.batteries, tour.listed().version, amount, :piece))
-}
-
-fn buying(by: TestClient, address: Str = "/") -> BrowserTab {
-  tab = by.open_tab(address)
-  tab.click("Bought Batteries")
-  tab
-}
 
 // Each paragraph of it.
 fn warning(tab: BrowserTab) -> List<Text> { tab.texts(css("dialog p")) }
@@ -36,37 +25,38 @@ fn save_a_pack(tab: BrowserTab) {
 
 test "a purchase warns of someone else's count an hour ago, and saving still adds it all" {
   play(() => {
-    tour = touring(10)
-    count(tour, tour.manager, 34)
+    tour = alpha_tour(10)
+    tour.count("Batteries", 34)
     move_clock(1h)
     tab = buying(tour.ann, each("/", "/supplies", "/supplies/{tour.batteries}"))
     expect warning(tab) == [manager_counted_34, cancel_if_counted]
     if each(true, false) {
       tab.click("Cancel")
-      expect tour.listed().aboard == 34 and tour.line("Alpha")[1] == "1 pack (24 pieces)"
+      expect tour.supply("Batteries").aboard == 34
+        and line_at(tour, "Alpha")[1] == "1 pack (24 pieces)"
     } else {
       save_a_pack(tab)
-      expect tour.listed().aboard == 58
+      expect tour.supply("Batteries").aboard == 58
     }
   })
 }
 
 test "there's no warning of a count that's over a day old, isn't the latest, or is their own" {
   play(() => {
-    tour = touring(10)
-    count(tour, tour.manager, 34)
+    tour = alpha_tour(10)
+    tour.count("Batteries", 34)
     (hours, counts_again, by) =
       each((25, false, copy tour.ann), (1, true, copy tour.ann), (1, false, copy tour.manager))
     move_clock(1h * hours)
-    if counts_again { count(tour, tour.ann, 34) }
+    if counts_again { tour.count("Batteries", 34, by: tour.ann) }
     expect warning(buying(by)).is_empty()
   })
 }
 
 test "the 24 hours end when the purchase's screen opens, however long it or its list is open" {
   play(() => {
-    tour = touring(10)
-    count(tour, tour.manager, 34)
+    tour = alpha_tour(10)
+    tour.count("Batteries", 34)
     tab = tour.ann.open_tab("/")
     move_clock(24h - 1m)
     wait(2s)
@@ -83,8 +73,8 @@ test "the 24 hours end when the purchase's screen opens, however long it or its 
 // The amount is already filled in, so a warning that waited for the server could come too late.
 test "a purchase that opens with no signal still warns of a count that its list had" {
   play(() => {
-    tour = touring(10)
-    count(tour, tour.manager, 34)
+    tour = alpha_tour(10)
+    tour.count("Batteries", 34)
     tab = tour.ann.open_tab("/")
     tab.set_network(:offline)
     tab.click("Bought Batteries")
@@ -94,20 +84,12 @@ test "a purchase that opens with no signal still warns of a count that its list 
 
 // ## What's recorded while the screen is open
 
-fn buy(tour: Tour, amount: Int) {
-  tour.manager.send(Server.records.buy(tour.batteries, amount, :piece))
-}
-
-fn take_back(tour: Tour) {
-  tour.manager.send(Server.records.take_back(tour.batteries, tour.listed().version))
-}
-
 test "an open purchase names each purchase since, and the count, in order" {
   play(() => {
-    tour = touring(10)
+    tour = alpha_tour(10)
     tab = buying(tour.ann)
-    for amount in [3, 5] { buy(tour, amount) }
-    count(tour, tour.manager, 42)
+    for amount in [3, 5] { tour.buy("Batteries", amount) }
+    tour.count("Batteries", 42)
     wait(2s)
     expect warning(tab) == [
       "Tour manager bought 3 pieces after you opened this screen.",
@@ -116,40 +98,40 @@ test "an open purchase names each purchase since, and the count, in order" {
       "{check_if_bought} {cancel_if_counted}",
     ]
     tab.click("Cancel")
-    expect tour.listed().aboard == 42
+    expect tour.supply("Batteries").aboard == 42
   })
 }
 
 test "neither screen reports a purchase that was taken back, though the count is still refused" {
   play(() => {
-    tour = touring(10)
-    (purchase, counting) = (buying(tour.ann), tour.ann.open_tab("/"))
-    counting.click("Count Batteries")
-    buy(tour, 48)
-    take_back(tour)
+    tour = alpha_tour(10)
+    (purchase, count) = (buying(tour.ann), tour.ann.open_tab("/"))
+    count.click("Count Batteries")
+    tour.buy("Batteries", 48)
+    tour.take_back("Batteries")
     wait(2s)
     expect warning(purchase).is_empty()
 
     news = "Tour manager took back a purchase after you opened this screen."
-    expect warning(counting) == ["{news} Your count may be out of date."]
-    expect counting.texts(css("dialog button")) == ["Count again", "Cancel"]
+    expect warning(count) == ["{news} Your count may be out of date."]
+    expect count.texts(css("dialog button")) == ["Count again", "Cancel"]
     expect tour.ann.send(Server.records.count(tour.batteries, 1, 10, :piece)) fails e
       and e.message == "Your count wasn't saved. {news} Please count again."
 
     save_a_pack(purchase)
-    expect tour.listed().aboard == 34
+    expect tour.supply("Batteries").aboard == 34
   })
 }
 
 test "an open purchase names every purchase since, though a history shows only 500 lines" {
   play(() => {
-    tour = touring(10)
+    tour = alpha_tour(10)
     tab = buying(tour.ann)
     tab.hide()
-    buy(tour, 3)
+    tour.buy("Batteries", 3)
     for _ in 0..250 {
-      buy(tour, 48)
-      take_back(tour)
+      tour.buy("Batteries", 48)
+      tour.take_back("Batteries")
     }
 
     tab.show()
@@ -161,13 +143,14 @@ test "an open purchase names every purchase since, though a history shows only 5
 
 test "a warning stays while a purchase is being saved, and doesn't name that purchase" {
   play(() => {
-    tour = touring(10)
-    count(tour, tour.manager, 34)
+    tour = alpha_tour(10)
+    tour.count("Batteries", 34)
     tab = buying(tour.ann)
     tab.set_network(:lost_reply(5))
     save_a_pack(tab)
     wait(1s)
-    expect warning(tab) == [manager_counted_34, cancel_if_counted] and tour.listed().aboard == 58
+    expect warning(tab) == [manager_counted_34, cancel_if_counted]
+      and tour.supply("Batteries").aboard == 58
   })
 }
 
@@ -186,7 +169,13 @@ type Steps = List<Step> where it.size <= 6
 data Deed { is_count: Bool, by: Person, amount: Int, hour: Int, is_since_opening: Bool }
 
 // What has happened, kept by the test alone.
-data Diary { tour: Tour, hour: Int = 9, is_open: Bool = false, deeds: List<Deed> = [] }
+data Diary {
+  tour: Tour,
+  hour: Int = 9,
+  is_open: Bool = false,
+  is_marked: Bool = false,
+  deeds: List<Deed> = [],
+}
 
 fn Diary.client(self, person: Person) -> TestClient {
   if person is :ann { @tour.ann } else { @tour.manager }
@@ -199,24 +188,20 @@ fn Diary.note(edit self, by: Person, amount: Int, is_count: Bool) {
 fn Diary.take_step(edit self, step: Step) {
   match step {
     :count(by, amount) => {
-      count(@tour, @client(by), amount * 10)
+      @tour.count("Batteries", amount * 10, by: @client(by))
       @note(by, amount * 10, is_count: true)
     }
     :buy(by, amount) => {
-      @client(by).send(Server.records.buy(@tour.batteries, amount + 1, :piece))
+      @tour.buy("Batteries", amount + 1, by: @client(by))
       @note(by, amount + 1, is_count: false)
     }
     :take_back => {
-      taking_back = Server.records.take_back(@tour.batteries, @tour.listed().version)
+      taking_back = Server.records.take_back(@tour.batteries, @tour.supply("Batteries").version)
       if @tour.manager.post_call(taking_back).status() == 200 { _ = @deeds.pop() }
     }
     :mark_or_undo => {
-      show = ShowKey { stop_id: @tour.stop_ids["Alpha"], show_id: 119 }
-      if @tour.show_keys().has(show) {
-        @tour.manager.send(Server.progress.mark_played(show))
-      } else {
-        @tour.manager.send(Server.progress.mark_unplayed(show))
-      }
+      if @is_marked { @tour.undo("Show 1") } else { @tour.mark("Show 1") }
+      @is_marked = not @is_marked
     }
     :pass(spells) => {
       move_clock(5h * spells)
@@ -258,12 +243,12 @@ test "after any history, a purchase warns of just what the rules say, and is add
 ) {
   set_time_limit(3m)
   play(() => {
-    var diary = Diary { tour: touring(10) }
+    var diary = Diary { tour: alpha_tour(10) }
     diary.take_step(:count(:ann, 1))
     for step in before { diary.take_step(step) }
-    (purchase, counting) = (buying(diary.client(buyer)), diary.client(buyer).open_tab("/"))
-    counting.click("Count Batteries")
-    (opened_hour, opened) = (diary.hour, diary.tour.listed())
+    (purchase, count) = (buying(diary.client(buyer)), diary.client(buyer).open_tab("/"))
+    count.click("Count Batteries")
+    (opened_hour, opened) = (diary.hour, diary.tour.supply("Batteries"))
     expect warning(purchase) == diary.warning_for(buyer, opened_hour)
 
     diary.is_open = true
@@ -273,16 +258,17 @@ test "after any history, a purchase warns of just what the rules say, and is add
       expect warning(purchase) == diary.warning_for(buyer, opened_hour)
 
       // Any line spoils a count, which only says "bought" of the latest purchase that stands.
-      expect counting.is_visible("Count again") == (diary.tour.listed().version > opened.version)
+      expect count.is_visible("Count again")
+        == (diary.tour.supply("Batteries").version > opened.version)
       if diary.deeds.last_where(it => it.is_since_opening and not it.is_count) is some(bought) {
-        expect counting.has_text(css("dialog"), bought.sentence())
+        expect count.has_text(css("dialog"), bought.sentence())
       } else {
-        expect not counting.has_text(css("dialog"), "bought")
+        expect not count.has_text(css("dialog"), "bought")
       }
     }
 
-    aboard = diary.tour.listed().aboard
+    aboard = diary.tour.supply("Batteries").aboard
     save_a_pack(purchase)
-    expect diary.tour.listed().aboard == aboard + 24
+    expect diary.tour.supply("Batteries").aboard == aboard + 24
   })
 }

@@ -64,6 +64,10 @@ pub fn Tour.edit_supply(self, name: Str, change: fn(edit SupplyDetails), by: Tes
   _ = (by else @manager).send(Server.supplies.update(id, Edit.of(seen, typed)))
 }
 
+pub fn Tour.set_pack(self, reserve: Int, pack_size: Int, by: TestClient? = none) {
+  @edit_supply("Batteries", it => { it = SupplyDetails { ..it, reserve, pack_size } }, by: by)
+}
+
 pub fn Tour.remove_supply(self, name: Str) {
   id = copy @supply(name).id
   @manager.send(Server.supplies.remove(id, Seen.of(@manager.send(Server.supplies.to_edit(id)))))
@@ -82,6 +86,12 @@ pub fn Tour.count(self, name: Str, amount: Int, after: Str? = none, by: TestClie
 pub fn Tour.buy(self, name: Str, amount: Int, by: TestClient? = none) {
   opened = @supply(name)
   (by else @manager).send(Server.records.buy(opened.id, amount, opened.unit))
+}
+
+// Takes back the supply's latest line, which has to be a purchase.
+pub fn Tour.take_back(self, name: Str) {
+  opened = @supply(name)
+  @manager.send(Server.records.take_back(opened.id, opened.version))
 }
 
 // The newest line comes first.
@@ -116,6 +126,10 @@ pub fn Tour.edit_stop(self, town: Str, change: fn(edit StopDetails)) {
 pub fn Tour.drive_on(self) {
   ahead = @ann.send(Server.stops.list())
   @manager.send(Server.progress.drive_on(ahead[0].id, ahead.get(1)?.id))
+}
+
+pub fn Tour.clear_route(self) {
+  @manager.send(Server.stops.clear(Seen.of(@manager.send(Server.stops.list()))))
 }
 
 // ## Shows

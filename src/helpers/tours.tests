@@ -38,3 +38,19 @@ pub fn longreach_tour() -> Tour {
   tour.count("Makeup", 4)
   tour
 }
+
+// The stops are Alpha (2 shows), Boulia (2), Camooweal (1) and Dajarra (1), and only the `sources`
+// sell batteries. Those have a reserve of 8, come in packs of 24, and have been counted by Ann.
+// Each stop's shows are "Show 1" and so on, and each is at 19:00 on a day of its own, from day 1.
+pub fn alpha_tour(aboard: Int, sources: [Str] = ["Alpha", "Camooweal"]) -> Tour {
+  tour = tour_with_no_stops(reserve: 8, pack_size: 24)
+  var day = 1
+  for (town, count) in [("Alpha", 2), ("Boulia", 2), ("Camooweal", 1), ("Dajarra", 1)] {
+    shows = List.filled_by(count, i => show("Show {i + 1}", day + i, 19))
+    tour.add_stop(town, if sources.has(town) { ["Batteries"] } else { [] }, shows)
+    day += count
+  }
+
+  tour.count("Batteries", aboard, by: tour.ann)
+  tour
+}
