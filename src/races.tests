@@ -3,8 +3,7 @@
 import calls { Edit }
 import tasks
 import server/scenarios { Reply, TestClient }
-import ./helpers/accounts { invited, signed_in }
-import ./helpers/tour { show }
+import ./helpers/tour { Tour, show, tour_with_no_stops }
 import ./main { play }
 import ./progress
 import ./records
@@ -26,35 +25,28 @@ fn at_once(lags: Lags, send: concurrent fn(Int) -> Reply) -> List<Int> {
   }))
 }
 
-// Ann looks after the batteries. 20 are aboard, at version 1, and the one show takes 8.
-data Town { manager: TestClient, ann: TestClient, batteries: Text, matinee: ShowKey }
-
-fn in_town() -> Town {
-  (manager, (ann, ann_id)) = (signed_in("manager"), invited("Ann"))
-  details = SupplyDetails { name: "Batteries", per_show: 8, keeper_ids: [ann_id] }
-  batteries = manager.send(Server.supplies.add(details))
-  ann.send(Server.records.buy(batteries, 20, :piece))
-  matinee = show("Matinee", 1, 14)
-  stop_id = manager.send(Server.stops.add(StopDetails { town: "Boulia", shows: [copy matinee] }))
-  Town { manager, ann, batteries, matinee: ShowKey { stop_id, show_id: matinee.id } }
+// 20 batteries are aboard, at version 1, and the one show takes 8.
+fn one_show() -> Tour {
+  tour = tour_with_no_stops()
+  tour.buy("Batteries", 20, by: tour.ann)
+  tour.add_stop("Boulia", [], [show("Matinee", 1, 14)])
+  tour
 }
-
-fn Town.aboard(self) -> Int { @ann.send(Server.supplies.one(@batteries)).aboard }
 
 test "when a count races two purchases, neither purchase is lost" (lags: Lags) {
   set_time_limit(3m)
   play(() => {
-    town = in_town()
+    tour = one_show()
     statuses = at_once(lags, i => match i {
-      0 => town.ann.post_call(Server.records.buy(town.batteries, 1, :piece))
-      1 => town.ann.post_call(Server.records.count(town.batteries, 1, 100, :piece))
-      else => town.manager.post_call(Server.records.buy(town.batteries, 2, :piece))
+      0 => tour.ann.post_call(Server.records.buy(tour.batteries, 1, :piece))
+      1 => tour.ann.post_call(Server.records.count(tour.batteries, 1, 100, :piece))
+      else => tour.manager.post_call(Server.records.buy(tour.batteries, 2, :piece))
     })
 
     if statuses[1] == 200 {
-      expect statuses == [200, 200, 200] and town.aboard() == 103
+      expect statuses == [200, 200, 200] and tour.aboard() == [103]
     } else {
-      expect statuses == [200, 400, 200] and town.aboard() == 23
+      expect statuses == [200, 400, 200] and tour.aboard() == [23]
     }
   })
 }
@@ -62,43 +54,44 @@ test "when a count races two purchases, neither purchase is lost" (lags: Lags) {
 test "a show that's marked from three screens at once is taken off once" (lags: Lags) {
   set_time_limit(3m)
   play(() => {
-    town = in_town()
-    marking = Server.progress.mark_played(town.matinee)
-    expect at_once(lags, _ => town.manager.post_call(marking)).sorted() == [200, 400, 400]
-    expect town.aboard() == 12
+    tour = one_show()
+    marking = Server.progress.mark_played(tour.show_key("Matinee"))
+    expect at_once(lags, _ => tour.manager.post_call(marking)).sorted() == [200, 400, 400]
+    expect tour.aboard() == [12]
   })
 }
 
 test "of three edits made at once from the same screen, one is saved" (lags: Lags) {
   set_time_limit(3m)
   play(() => {
-    town = in_town()
-    id = town.matinee.stop_id
-    seen = town.manager.send(Server.stops.to_edit(id))
+    tour = one_show()
+    id = copy tour.stop("Boulia").id
+    seen = tour.manager.send(Server.stops.to_edit(id))
     statuses = at_once(lags, i => {
       change = Edit.of(seen, StopDetails { ..seen, note: "Note {i}" })
-      town.manager.post_call(Server.stops.update(id, change))
+      tour.manager.post_call(Server.stops.update(id, change))
     })
 
     expect statuses.sorted() == [200, 400, 400]
-    expect town.manager.send(Server.stops.to_edit(id)).note == "Note {statuses.find(200) else -1}"
+    expect tour.manager.send(Server.stops.to_edit(id)).note == "Note {statuses.find(200) else -1}"
   })
 }
 
 test "a count after a show races its marking, and the show is taken off once" (lags: Lags) {
   set_time_limit(3m)
   play(() => {
-    town = in_town()
+    tour = one_show()
+    matinee = tour.show_key("Matinee")
     statuses = at_once(lags, i => match i {
-      0 => town.ann.post_call(Server.records.count(town.batteries, 1, 11, :piece, town.matinee))
-      1 => town.manager.post_call(Server.progress.mark_played(town.matinee))
-      else => town.ann.post_call(Server.records.buy(town.batteries, 100, :piece))
+      0 => tour.ann.post_call(Server.records.count(tour.batteries, 1, 11, :piece, matinee))
+      1 => tour.manager.post_call(Server.progress.mark_played(matinee))
+      else => tour.ann.post_call(Server.records.buy(tour.batteries, 100, :piece))
     })
 
     if statuses[0] == 200 {
-      expect statuses == [200, 200, 200] and town.aboard() == 111
+      expect statuses == [200, 200, 200] and tour.aboard() == [111]
     } else {
-      expect statuses == [400, 200, 200] and town.aboard() == 112
+      expect statuses == [400, 200, 200] and tour.aboard() == [112]
     }
   })
 }
@@ -106,17 +99,17 @@ test "a count after a show races its marking, and the show is taken off once" (l
 test "a purchase is taken back at most once, and never in another's place" (lags: Lags) {
   set_time_limit(3m)
   play(() => {
-    town = in_town()
+    tour = one_show()
     statuses = at_once(lags, i => match i {
-      0 => town.ann.post_call(Server.records.take_back(town.batteries, 1))
-      1 => town.manager.post_call(Server.records.take_back(town.batteries, 1))
-      else => town.manager.post_call(Server.records.buy(town.batteries, 3, :piece))
+      0 => tour.ann.post_call(Server.records.take_back(tour.batteries, 1))
+      1 => tour.manager.post_call(Server.records.take_back(tour.batteries, 1))
+      else => tour.manager.post_call(Server.records.buy(tour.batteries, 3, :piece))
     })
 
     if statuses[..2].has(200) {
-      expect statuses.sorted() == [200, 200, 400] and town.aboard() == 3
+      expect statuses.sorted() == [200, 200, 400] and tour.aboard() == [3]
     } else {
-      expect statuses == [400, 400, 200] and town.aboard() == 23
+      expect statuses == [400, 400, 200] and tour.aboard() == [23]
     }
   })
 }
@@ -124,22 +117,22 @@ test "a purchase is taken back at most once, and never in another's place" (lags
 test "a new reserve and pack race a count and a purchase, and nothing is lost" (lags: Lags) {
   set_time_limit(3m)
   play(() => {
-    town = in_town()
-    seen = town.manager.send(Server.supplies.to_edit(town.batteries))
+    tour = one_show()
+    seen = tour.manager.send(Server.supplies.to_edit(tour.batteries))
     change = Edit.of(seen, SupplyDetails { ..seen, reserve: 8, pack_size: 24 })
     statuses = at_once(lags, i => match i {
-      0 => town.ann.post_call(Server.records.count(town.batteries, 1, 11, :piece))
-      1 => town.manager.post_call(Server.supplies.update(town.batteries, change))
-      else => town.ann.post_call(Server.records.buy(town.batteries, 100, :piece))
+      0 => tour.ann.post_call(Server.records.count(tour.batteries, 1, 11, :piece))
+      1 => tour.manager.post_call(Server.supplies.update(tour.batteries, change))
+      else => tour.ann.post_call(Server.records.buy(tour.batteries, 100, :piece))
     })
 
     if statuses[0] == 200 {
-      expect statuses == [200, 200, 200] and town.aboard() == 111
+      expect statuses == [200, 200, 200] and tour.aboard() == [111]
     } else {
-      expect statuses == [400, 200, 200] and town.aboard() == 120
+      expect statuses == [400, 200, 200] and tour.aboard() == [120]
     }
 
-    listed = town.ann.send(Server.supplies.one(town.batteries))
+    listed = tour.supply("Batteries")
     expect (listed.reserve, listed.pack_size) == (8, 24)
   })
 }

@@ -7,6 +7,7 @@ import server/scenarios { TestClient }
 import ../progress
 import ../records { HistoryLine }
 import ../route { Show, ShowKey, StopDetails }
+import ../shopping { ShoppingList }
 import ../stops { ListedStop }
 import ../supplies { ListedSupply }
 import ../supply { SupplyDetails }
@@ -97,6 +98,18 @@ pub fn Tour.take_back(self, name: Str) {
 // The newest line comes first.
 pub fn Tour.history(self, name: Str) -> List<HistoryLine> {
   @ann.send(Server.records.history(@supply(name).id))
+}
+
+// ## The list where the troupe is
+
+pub fn Tour.here(self) -> ShoppingList {
+  @manager.send(Server.shopping.here()) else panic("there's a stop ahead")
+}
+
+// Of the batteries.
+pub fn Tour.aboard_and_to_buy(self) -> (Int, Int) {
+  outlook = @here().lines[0].outlook
+  (outlook.aboard, outlook.to_buy)
 }
 
 // ## The route

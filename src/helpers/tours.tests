@@ -54,3 +54,25 @@ pub fn alpha_tour(aboard: Int, sources: [Str] = ["Alpha", "Camooweal"]) -> Tour 
   tour.count("Batteries", aboard, by: tour.ann)
   tour
 }
+
+// ## Tours whose manager is behind
+// Crew count as they pack up, and the manager marks the shows days later. Only Alpha sells
+// batteries, and they've never been counted.
+
+// Both of Alpha's shows were yesterday.
+pub fn two_towns() -> Tour {
+  tour = tour_with_no_stops()
+  shows = [show("Morning", 0, 11, id: 1), show("Matinee", 0, 14, id: 2)]
+  tour.add_stop("Alpha", ["Batteries"], shows)
+  tour.add_stop("Boulia", [], [show("Camel show", 6, 19, minute: 30, id: 1)])
+  tour
+}
+
+// Every stop's show has the same id, and only Camooweal's is still to come.
+pub fn three_towns(alpha_day: Int = -2, boulia_day: Int = 0) -> Tour {
+  tour = tour_with_no_stops()
+  tour.add_stop("Alpha", ["Batteries"], [show("Hall show", alpha_day, 19, minute: 30, id: 1)])
+  tour.add_stop("Boulia", [], [show("Camel show", boulia_day, 19, minute: 30, id: 1)])
+  tour.add_stop("Camooweal", [], [show("Pub show", 6, 19, minute: 30, id: 1)])
+  tour
+}
