@@ -7,7 +7,7 @@ import ./chart { Cell }
 import ./helpers/accounts { signed_in }
 import ./helpers/tour { show }
 import ./main { play }
-import ./model { PlainShow, PlainStop, PlainSupply, PlainTour }
+import ./model { PlainStop, PlainSupply, PlainTour }
 import ./progress
 import ./records
 import ./route { Show, ShowKey, StopDetails }

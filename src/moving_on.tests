@@ -1,5 +1,5 @@
 // Counts and purchases that are open as the route changes, on `alpha_tour`.
-import calls { Edit, Seen }
+import calls { Seen }
 import test_tabs { css }
 import server/scenarios { wait }
 import ./helpers/screens { boxes, counting, figures, fill_in, is_open }

@@ -1,14 +1,13 @@
 // Reserves and packs, on `alpha_tour`.
-import calls { Edit }
-import test_tabs { BrowserTab, css }
-import server/scenarios { TestClient, kill, start, wait }
+import test_tabs { css }
+import server/scenarios { kill, start, wait }
 import ./helpers/accounts { signed_in }
 import ./helpers/screens { fill_in, line_at, total }
 import ./helpers/tour { Tour, show }
 import ./helpers/tours { alpha_tour }
 import ./main { play }
 import ./records
-import ./route { ShowKey, StopDetails }
+import ./route { ShowKey }
 import ./supply { SupplyDetails }
 
 with scenarios, test_tabs

@@ -3,7 +3,7 @@ import test_tabs { css }
 import server/scenarios { move_clock, wait }
 import ./helpers/screens { figures }
 import ./helpers/tour { Tour, show }
-import ./helpers/tours { longreach_tour }
+import ./helpers/tours { longreach_tour, two_towns }
 import ./main { play }
 import ./records
 import ./route { StopDetails }
@@ -62,6 +62,45 @@ test "undoing a show that was marked by mistake leaves the right one its whole s
     expect tour.ann.send(Server.shopping.here())?.lines[0].outlook.to_buy == 37
     tour.undo("Opening night")
     expect tour.aboard() == [11, 7, 4]
+  })
+}
+
+test "an undone show is back on the list and takes its share, though a count had allowed for it" {
+  play(() => {
+    tour = two_towns()
+    tour.count("Batteries", 4, after: "Matinee")
+    for title in ["Morning", "Matinee"] { tour.mark(title) }
+    expect tour.aboard_and_to_buy() == (4, 4)
+    tour.undo("Morning")
+    expect tour.aboard_and_to_buy() == (4, 12)
+      and tour.supply("Batteries").runs_out?.show.title == "Morning"
+    tour.buy("Batteries", 12)
+    tour.mark("Morning")
+    expect tour.aboard_and_to_buy() == (8, 0)
+  })
+}
+
+test "undoing one show leaves a count allowing for the others" {
+  play(() => {
+    tour = two_towns()
+    tour.count("Batteries", 4, after: "Matinee")
+    tour.mark("Morning")
+    tour.undo("Morning")
+    expect tour.aboard_and_to_buy() == (4, 12)
+    tour.mark("Matinee")
+    expect tour.aboard_and_to_buy() == (4, 12)
+  })
+}
+
+test "a show that's marked, counted, undone and marked again takes a second share" {
+  play(() => {
+    tour = two_towns()
+    tour.count("Batteries", 40)
+    tour.mark("Morning")
+    tour.count("Batteries", 32)
+    tour.undo("Morning")
+    tour.mark("Morning")
+    expect tour.supply("Batteries").aboard == 24
   })
 }
 

@@ -2,12 +2,12 @@
 // each test draws when its calls are sent, and every draw is run in another order.
 import calls { Edit }
 import tasks
-import server/scenarios { Reply, TestClient }
+import server/scenarios { Reply }
 import ./helpers/tour { Tour, show, tour_with_no_stops }
 import ./main { play }
 import ./progress
 import ./records
-import ./route { ShowKey, StopDetails }
+import ./route { StopDetails }
 import ./stops
 import ./supplies
 import ./supply { SupplyDetails }

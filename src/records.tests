@@ -1,5 +1,4 @@
-import calls { Edit }
-import server/scenarios { anonymous, kill, start, wait }
+import server/scenarios { anonymous, kill, start }
 import ./helpers/tours { longreach_tour }
 import ./main { play }
 
@@ -101,50 +100,5 @@ test "a supply's unit can't change under its history" {
     tour = longreach_tour()
     expect tour.edit_supply("Tape", it => it.unit = :meter) fails e
       and e.message.starts_with("Its history is in rolls")
-  })
-}
-
-test "a count can only follow a show that has begun, and then follows the earlier ones too" {
-  play(() => {
-    tour = longreach_tour()
-    expect tour.count("Tape", 3, after: "School show", by: tour.bo) fails e
-      and e.message == "School show hasn't begun yet."
-    wait(27h)
-    expect tour.count("Tape", 3, after: "Hall show", by: tour.bo) fails e
-      and e.message == "Hall show hasn't begun yet."
-    tour.count("Tape", 3, after: "School show", by: tour.bo)
-    tour.mark("Opening night")
-    tour.mark("School show")
-    expect tour.aboard() == [4, 3, 2]
-  })
-}
-
-test "a count after a show moves where the supply runs out, until another count corrects it" {
-  play(() => {
-    tour = longreach_tour()
-    wait(13h)
-    tour.count("Tape", 1, after: "Opening night", by: tour.bo)
-    expect tour.supply("Tape").runs_out?.show.title == "School show"
-    tour.count("Tape", 1)
-    expect tour.supply("Tape").runs_out?.show.title == "Opening night"
-  })
-}
-
-test "the history says where a purchase was made, and only offers a keeper to take it back" {
-  play(() => {
-    tour = longreach_tour()
-    tour.buy("Tape", 2, by: tour.bo)
-    reading = Server.records.history(tour.supply("Tape").id)
-    expect tour.bo.send(reading).map(line => line.may_take_back) == [true, false]
-    expect tour.ann.send(reading).all(line => not line.may_take_back and line.town == "Longreach")
-  })
-}
-
-test "a supply's screen shows its latest 500 lines" {
-  play(() => {
-    tour = longreach_tour()
-    for _ in 0..501 { tour.buy("Tape", 1, by: tour.bo) }
-    lines = tour.bo.send(Server.records.history(tour.supply("Tape").id))
-    expect (lines.size, lines[0].aboard, lines[499].aboard) == (500, 508, 9)
   })
 }

@@ -1,5 +1,4 @@
 // Counts that are open when the page reloads, on `alpha_tour`.
-import calls { Edit, Seen }
 import test_tabs { BrowserTab, css }
 import server/scenarios { move_clock, wait }
 import ./helpers/accounts { id_of }

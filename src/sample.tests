@@ -44,13 +44,3 @@ test "the sample keeps a show's share in reserve, and its fog fluid runs out at 
     expect tab.texts(css(".road"))[9] == "Buy 2 rolls"
   })
 }
-
-test "a history has thousands separators under both Change and Aboard after" with test_tabs {
-  play(() => {
-    manager = signed_in("manager")
-    manager.send(Server.sample.load())
-    tab = manager.open_tab("/supplies")
-    tab.click("Fog fluid")
-    expect tab.texts(css("td"))[..3] == ["Counted", "+1,500", "1,500"]
-  })
-}

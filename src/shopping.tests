@@ -1,5 +1,5 @@
 // The figures here are worked out by hand from `longreach_tour`.
-import test_tabs { BrowserTab, css }
+import test_tabs { css }
 import server/scenarios { becomes_true }
 import ./helpers/accounts { invited, signed_in }
 import ./helpers/screens { figures }

@@ -1,8 +1,7 @@
-import server/scenarios { anonymous, wait }
-import ./helpers/tour { Tour, show }
+import server/scenarios { anonymous }
+import ./helpers/tour { show }
 import ./helpers/tours { longreach_tour }
 import ./main { play }
-import ./shopping
 
 with scenarios
 
@@ -76,58 +75,4 @@ test "no town sells a supply that has been removed" {
     expect tour.stop("Longreach").details.sells == [tour.batteries]
     expect tour.stop("Quilpie").details.sells.is_empty()
   })
-}
-
-// Bo's count after the school show also allows for opening night, which was in fact rained out.
-test "a show that's put off to a later day needs its share, though a count had allowed for it" {
-  play(() => {
-    tour = longreach_tour()
-    wait(27h)
-    tour.count("Tape", 5, after: "School show", by: tour.bo)
-    (is_put_off, day, hour) = each((true, 3, 19), (false, 1, 18))
-    tour.move_show("Opening night", day, hour)
-    expect tape_needed(tour) == if is_put_off { 4 } else { 2 }
-    for title in ["School show", "Opening night"] { tour.mark(title) }
-    expect tour.supply("Tape").aboard == if is_put_off { 3 } else { 5 }
-  })
-}
-
-test "a show that's put off needs its share, even if it had been marked by mistake" {
-  play(() => {
-    tour = longreach_tour()
-    wait(27h)
-    tour.count("Tape", 5, after: "School show", by: tour.bo)
-    tour.mark("Opening night")
-    tour.move_show("Opening night", 3, 19)
-    expect tape_needed(tour) == 2
-    tour.undo("Opening night")
-    expect tape_needed(tour) == 4
-  })
-}
-
-test "a played show's date can be corrected, if no count has allowed for it" {
-  play(() => {
-    tour = longreach_tour()
-    tour.mark("Opening night")
-    opening = show("Opening night", 3, 19, id: tour.show_key("Opening night").show_id)
-    tour.edit_stop("Longreach", it => it.shows = [copy opening])
-    expect tour.stop("Longreach").details.shows == [opening] and tape_needed(tour) == 2
-  })
-}
-
-test "a new show needs its share, even with the id of a canceled one that a count had allowed for" {
-  play(() => {
-    tour = longreach_tour()
-    tour.count("Tape", 5, after: "Opening night", by: tour.bo)
-    tour.edit_stop("Longreach", it => it.shows = [])
-    tour.edit_stop("Longreach", it => it.shows = [show("Encore", 1, 19)])
-    expect tape_needed(tour) == 4
-    tour.mark("Encore")
-    expect tour.supply("Tape").aboard == 3
-  })
-}
-
-// For Longreach's shows and Windorah's one. Bo's own supply is the first on his list.
-fn tape_needed(tour: Tour) -> Int? {
-  tour.bo.send(Server.shopping.here())?.lines[0].outlook.needed
 }

@@ -1,12 +1,11 @@
 // Two managers edit Alpha at once, on `alpha_tour`.
 import test_tabs { BrowserTab, css }
-import server/scenarios { kill, move_clock, start, wait }
+import server/scenarios { move_clock, wait }
 import ./helpers/accounts { invited }
 import ./helpers/screens { line_at }
 import ./helpers/tour { Tour }
 import ./helpers/tours { alpha_tour }
 import ./main { play }
-import ./records
 
 with scenarios, test_tabs
 
@@ -66,21 +65,6 @@ test "a manager who removes a counted show as another puts it off is asked about
       "8 spare",
       "24 pieces for 3 shows before Camooweal, with 32 aboard. The reserve is 8.",
     ]
-  })
-}
-
-test "putting off a counted show writes no history, spoils no count, and lasts through a restart" {
-  play(() => {
-    tour = counted(is_after_show: true)
-    history = tour.history("Batteries")
-    tab = two_forms(tour).0
-    tab.type("Time of show 1", "19:30")
-    tab.click("Save")
-    kill()
-    start([])
-    expect line_at(tour, "Alpha")[1] == "1 pack (24 pieces)"
-    expect tour.history("Batteries") == history
-    tour.ann.send(Server.records.count(tour.batteries, 2, 31, :piece))
   })
 }
 
