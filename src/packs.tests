@@ -2,7 +2,7 @@
 import test_tabs { css }
 import server/scenarios { kill, start, wait }
 import ./helpers/accounts { signed_in }
-import ./helpers/screens { fill_in, line_at, total }
+import ./helpers/screens { boxes, buying, fill_in, line_at, total }
 import ./helpers/tour { Tour, show }
 import ./helpers/tours { alpha_tour }
 import ./main { play }
@@ -245,6 +245,16 @@ test "a suggested purchase can be saved as it stands" {
     tab.click("Bought Batteries")
     tab.click("Save the purchase")
     expect tour.supply("Batteries").aboard == 58
+  })
+}
+
+test "a purchase that isn't opened from a shopping list starts blank" {
+  play(() => {
+    tour = alpha_tour(10)
+    tab = buying(tour.ann, each("/supplies", "/supplies/{tour.batteries}"))
+    expect boxes(tab) == ("", "") and total(tab) == "Total: –"
+    tab.click("Save the purchase")
+    expect tab.texts(css(".field-error")) == ["Fill in at least one box."] and tour.aboard() == [10]
   })
 }
 

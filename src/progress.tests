@@ -3,7 +3,7 @@ import test_tabs { css }
 import server/scenarios { move_clock, wait }
 import ./helpers/screens { figures }
 import ./helpers/tour { Tour, show }
-import ./helpers/tours { longreach_tour, two_towns }
+import ./helpers/tours { alpha_tour, longreach_tour, two_towns }
 import ./main { play }
 import ./records
 import ./route { StopDetails }
@@ -255,6 +255,24 @@ test "a manager plays the shows, is warned before leaving short, and can turn ba
     tab.click("To buy")
     tab.click("Undo School show, Tue Mar 2, 11:00 AM")
     expect tour.aboard() == [12, 5, 3]
+  })
+}
+
+test "a tour can end at a stop with no shows, and turn back to it" with test_tabs {
+  play(() => {
+    tour = alpha_tour(10)
+    tour.clear_route()
+    tour.add_stop("Eromanga", ["Batteries"])
+    (tab, line) = (tour.manager.open_tab("/"), css(".lines p"))
+    expect tab.is_visible("The troupe is only passing through.")
+    expect tab.texts(line) == ["10 spare", "No shows before the tour ends, with 10 aboard."]
+    tab.click("Finish the tour")
+    expect tab.texts(css("h1")) == ["There are no stops ahead"] and tab.count(css("dialog")) == 0
+
+    tab.click("Route")
+    tab.click("We're still in Eromanga")
+    tab.click("To buy")
+    expect tab.texts(css("h1")) == ["Eromanga"] and tab.texts(line)[0] == "10 spare"
   })
 }
 

@@ -60,6 +60,22 @@ test "a show that's renamed, or moved to a later hour of an earlier day, isn't p
   })
 }
 
+test "moving a show back to its old time doesn't bring back a count's allowance, and can end it" {
+  play(() => {
+    tour = alpha_tour(10)
+    move_clock(11h)
+    tour.count("Batteries", 32, after: "Show 1", by: tour.ann)
+    expect line_at(tour, "Alpha")[1] == "8 spare"
+    (hour, minute, figure) = each((19, 30, "1 pack (24 pieces)"), (18, 0, "8 spare"))
+    tour.move_show("Show 1", 1, hour, minute: minute)
+    expect line_at(tour, "Alpha")[1] == figure
+    tour.move_show("Show 1", 1, 19)
+    expect line_at(tour, "Alpha")[1] == "1 pack (24 pieces)"
+    tour.mark("Show 1")
+    expect tour.aboard() == [24]
+  })
+}
+
 test "putting off a counted show writes no history, spoils no count, and lasts through a restart" {
   play(() => {
     tour = alpha_tour(10)

@@ -229,6 +229,32 @@ test "the latest answer comes back, or none, even if another show has begun sinc
   })
 }
 
+// This is spelled out, since a tab can be left open across a release.
+test "a count that an earlier release kept comes back, with its answer" {
+  play(() => {
+    tour = alpha_tour(10)
+    wait(11h)
+    alpha = copy tour.stop("Alpha").id
+    (answer, label, aboard) = each(
+      ("before 119 ALPHA 2027-03-01 19:00:00", before_first, 24),
+      ("after 119 ALPHA 2027-03-01 19:00:00, asked from ALPHA", after_first, 32),
+    )
+
+    kept = `{"id":"old","screen":[],"opened":{"id":"BATTERIES","version":1,"aboard":10,`
+      + `"unit":"piece","pack_size":24,"pack_name":"pack"},"typed":{"amount":"",`
+      + `"packs":{"text":"1","number":1},"loose":{"text":"8","number":8}},"answer":"ANSWER"}`
+    filled = kept.replace("BATTERIES", tour.batteries).replace("ANSWER", answer)
+    tab = tour.ann.open_tab("/")
+    tab.store(:session, "open-count", filled.replace("ALPHA", alpha))
+    tab.store(:local, "open-count/old", "open")
+    tab.reload()
+    expect boxes(tab) == ("1", "8") and chosen(tab) == [label]
+    tab.click("Save the count")
+    tour.mark("Show 1")
+    expect tour.aboard() == [aboard]
+  })
+}
+
 test "a count asks again if the show that its answer names has been moved to another time" {
   play(() => {
     tour = alpha_tour(10)

@@ -1,7 +1,7 @@
 import test_tabs { css, role }
-import server/scenarios { anonymous, stored_rows, wait }
+import server/scenarios { anonymous, move_clock, stored_rows, wait }
 import ./helpers/accounts { invited, signed_in }
-import ./helpers/tours { longreach_tour }
+import ./helpers/tours { alpha_tour, longreach_tour }
 import ./main { play }
 
 test "a manager adds supplies, and the crew see them" with scenarios, test_tabs {
@@ -20,6 +20,26 @@ test "a manager adds supplies, and the crew see them" with scenarios, test_tabs 
     crew.reload()
     expect crew.texts(css("tbody td"))
       == ["Gaffer tape", "0 rolls", "2 rolls", "Lasts the tour", "Nobody yet", "Never", ""]
+  })
+}
+
+test "supplies sort by when they were last counted, and one that never was goes last"
+    with scenarios, test_tabs {
+  play(() => {
+    tour = alpha_tour(10)
+    uncounted: List<Text> = if each(false, true) { ["Glue"] } else { [] }
+    for name in uncounted + ["Gels"] { _ = tour.add_supply(SupplyDetails { name, per_show: 1 }) }
+    move_clock(1h)
+    tour.count("Gels", 50)
+    move_clock(1h)
+    tour.count("Batteries", 10, by: tour.ann)
+
+    (tab, names) = (tour.ann.open_tab("/supplies"), css("td:nth-child(1)"))
+    expect tab.texts(names) == ["Batteries"] + uncounted + ["Gels"]
+    tab.click("Last counted")
+    expect tab.texts(names) == ["Gels", "Batteries"] + uncounted
+    tab.click("Last counted")
+    expect tab.texts(names) == ["Batteries", "Gels"] + uncounted
   })
 }
 
@@ -148,5 +168,17 @@ test "removing a supply erases its history, and no other's" with scenarios {
     expect stored_rows("history").size == 3
     tour.remove_supply("Tape")
     expect stored_rows("history").size == 2 and tour.aboard() == [20, 4]
+  })
+}
+
+test "once the only supply is removed, its screen and the shopping list say so"
+    with scenarios, test_tabs {
+  play(() => {
+    tour = alpha_tour(10)
+    tour.remove_supply("Batteries")
+    tab = tour.ann.open_tab("/supplies/{tour.batteries}")
+    expect tab.is_visible("That supply is no longer on the list.")
+    tab.click("Back to the tour")
+    expect tab.is_visible("There are no supplies yet, so there's nothing to buy.")
   })
 }

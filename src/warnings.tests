@@ -1,7 +1,7 @@
 // What a purchase's screen warns of, on `alpha_tour`.
 import test_tabs { BrowserTab, css }
 import server/scenarios { TestClient, move_clock, wait }
-import ./helpers/screens { buying, fill_in, line_at }
+import ./helpers/screens { buying, counting, fill_in, line_at }
 import ./helpers/tour { Tour }
 import ./helpers/tours { alpha_tour }
 import ./main { play }
@@ -120,6 +120,48 @@ test "neither screen reports a purchase that was taken back, though the count is
 
     save_a_pack(purchase)
     expect tour.supply("Batteries").aboard == 34
+  })
+}
+
+test "a show spoils a count and doesn't warn a purchase, and both name a purchase before a show" {
+  play(() => {
+    tour = alpha_tour(10)
+    (count, purchase) = (counting(tour.ann, "", ""), buying(tour.ann))
+    tour.mark("Show 1")
+    tour.undo("Show 1")
+    wait(2s)
+    expect warning(count)
+      == ["Show 1 was unmarked after you opened this screen. Your count may be out of date."]
+    expect warning(purchase).is_empty()
+
+    tour.buy("Batteries", 3)
+    tour.mark("Show 1")
+    wait(2s)
+    bought = "Tour manager bought 3 pieces after you opened this screen."
+    expect warning(count) == ["{bought} Your count may be out of date."]
+    expect warning(purchase) == [bought, check_if_bought]
+  })
+}
+
+test "a count that's out of date looks for a purchase in just the latest 500 lines" {
+  play(() => {
+    tour = alpha_tour(10)
+    count = counting(tour.ann, "", "")
+    tour.buy("Batteries", 3)
+    for (times, news) in [(249, "bought 3 pieces"), (1, "took back a purchase")] {
+      count.hide()
+      for _ in 0..times {
+        tour.buy("Batteries", 48)
+        tour.take_back("Batteries")
+      }
+
+      count.show()
+      wait(2s)
+      reason = "Tour manager {news} after you opened this screen."
+      expect warning(count) == ["{reason} Your count may be out of date."]
+      expect tour.ann.send(Server.records.count(tour.batteries, 1, 10, :piece)) fails e
+        and e.message == "Your count wasn't saved. {reason} Please count again."
+    }
   })
 }
 

@@ -90,9 +90,9 @@ pub fn Tour.buy(self, name: Str, amount: Int, by: TestClient? = none) {
 }
 
 // Takes back the supply's latest line, which has to be a purchase.
-pub fn Tour.take_back(self, name: Str) {
+pub fn Tour.take_back(self, name: Str, by: TestClient? = none) {
   opened = @supply(name)
-  @manager.send(Server.records.take_back(opened.id, opened.version))
+  (by else @manager).send(Server.records.take_back(opened.id, opened.version))
 }
 
 // The newest line comes first.
