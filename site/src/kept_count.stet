@@ -5,15 +5,10 @@ import router
 import ../../share/units { PackName, Unit }
 import ../../src/stock { Counted }
 import ../../src/supplies { ListedSupply }
+import ./amount_field { Typed }
 import ./tab_locks
 
 const storage_key = "open-count"
-
-// A box's text, and the number that it was read as, which depends on the reader's language.
-pub data TypedBox { text: Text = "", number: Int? = none }
-
-// A supply has the one box for its amount, or else the other two.
-pub data Typed { amount: Text = "", packs: TypedBox = TypedBox {}, loose: TypedBox = TypedBox {} }
 
 pub data KeptCount {
   id: Text,

@@ -1,7 +1,7 @@
 // The two boxes for counting or buying a supply that comes in packs.
 import editing { Draft }
 import ../../src/supplies { ListedSupply }
-import ./kept_count { Typed, TypedBox }
+import ./amount_field { Typed, TypedBox }
 
 // A box that's blank is none.
 data Boxes { packs: Int?, loose: Int? }
