@@ -6,7 +6,7 @@ import ../../src/supplies { ListedSupply }
 import ./amount_field { AmountField }
 import ./kept_count { KeptCount }
 import ./tab_locks
-import ./when_counted { WhenCounted, show_in }
+import ./when_counted { WhenCounted }
 
 // This keeps its own typing, along with the version that it was typed for. Left to itself, Stet
 // would put an old count on a new screen.
@@ -18,6 +18,9 @@ pub view CountForm(
 ) {
   live news = Server.records.news_since(supply.id, supply.version)
   live is_stale = (@news else "") != "" and Server.records.count.pending.is_empty()
+
+  // Stet won't send the form until this has loaded, so no count is saved without being asked.
+  live question = when_counted.question()
   var kept = picked_up else kept_count.blank(supply)
 
   // The copy goes when the form does, however that's closed. A reload runs no `on_exit`.
@@ -31,8 +34,8 @@ pub view CountForm(
 
   task warn_duplicates { await tab_locks.hold(@kept.id) }
 
-  fn save(amount: Counted, answer: Text?) {
-    after_show = answer.map(it => show_in(it) else panic("every answer names a show"))
+  fn save(amount: Counted, answer_id: Text?) {
+    after_show = @question.after_show(answer_id)
     @kept.sent = amount
     await Server.records.count(supply.id, supply.version, amount, supply.unit, after_show)
     toasts.show("{supply.name}: counted {supply.unit.amount(amount)}.", kind: :success)
@@ -46,7 +49,7 @@ pub view CountForm(
       <p class="alert" role="status">"Picked up where you left off."</p>
     }
     <AmountField label="How many are aboard?" supply={supply} typed={edit @kept.typed} least={0}/>
-    <WhenCounted chosen={edit @kept.answer}/>
+    <WhenCounted answers={@question.answers} chosen={edit @kept.answer}/>
     if @is_stale {
       <p class="alert warning" role="alert">"{@news else ""} Your count may be out of date."</p>
     }

@@ -15,7 +15,7 @@ pub data KeptCount {
   screen: List<Text>,  // The segments of its path.
   opened: Opened,
   typed: Typed = Typed {},
-  answer: Text? = none,   // Names the choice under "When did you count?"
+  answer: Text? = none,   // The id of the one that's ticked in when_counted.stet.
   sent: Counted? = none,  // The amount that they last tried to save.
 }
 

@@ -5,56 +5,75 @@ import ../../src/route { ShowKey }
 import ./wall_clock
 import ./words { when_text }
 
-// This only asks if a show has begun that isn't marked as played.
-pub view WhenCounted(edit chosen: Text?) {
+// `first_stop_id` is the first stop that the question names. If that changes, the route has been
+// reordered or has moved on, so the same show may no longer have the same ones before it.
+pub type Answer = before(first: UnmarkedShow) | after(over: UnmarkedShow, first_stop_id: Text)
+
+// The answers on offer. There are none until a show has begun that isn't marked as played.
+pub helper question() {
   live unmarked = Server.records.unmarked_shows()
+
   live begun = (@unmarked else []).filter(
     it => locale.moment_at(it.show.date, it.show.starts) is some(starts)
       and starts <= wall_clock.now
   )
 
-  if @begun.first() is some(first) {
-    before = "before {timed_key(first)}"
-    <fieldset name="answer" key={first.stop_id}>
-      <legend>"When did you count?"</legend>
-      <label>
-        <input
-          type="radio"
-          name="answer"
-          value=""
-          required
-          checked={@chosen == before}
-          on.change={@chosen = before}
-        />
-        "Before {first.show.title} in {first.town}"
-      </label>
-      for it in @begun key timed_key(it) {
-        after = "after {timed_key(it)}, asked from {first.stop_id}"
-        <label>
-          <input
-            type="radio"
-            name="answer"
-            value={answer_for(it)}
-            required
-            checked={@chosen == after}
-            on.change={@chosen = after}
-          />
-          "After {it.show.title} in {it.town}, {when_text(it.show)}"
-        </label>
-      }
-    </fieldset>
+  pub live answers = answers_for(@begun)
+
+  // The show that this answer says the count came after.
+  pub fn after_show(answer_id: Str?) -> ShowKey? {
+    id = try answer_id
+    answer = @answers.first_where(it => it.id() == id) else panic("the form drew that answer")
+    :after(over, _) = answer else return none
+    ShowKey { stop_id: over.stop_id, show_id: over.show.id }
   }
 }
 
-// A radio button has one value, and a show's id only tells it from the others at its stop.
-fn answer_for(unmarked: UnmarkedShow) -> Text { "{unmarked.show.id} {unmarked.stop_id}" }
-
-// This has the show's time, so that an answer is dropped if its show is moved.
-fn timed_key(unmarked: UnmarkedShow) -> Text {
-  "{answer_for(unmarked)} {unmarked.show.date} {unmarked.show.starts}"
+fn answers_for(begun: [UnmarkedShow]) -> List<Answer> {
+  first = begun.first() else return []
+  [Answer.before(first)] + begun.map(it => Answer.after(it, first.stop_id))
 }
 
-pub fn show_in(answer: Str) -> ShowKey? {
-  (show_id, stop_id) = answer.cut(' ')
-  ShowKey { stop_id: try stop_id, show_id: try show_id.to_int() }
+// `chosen` is the id of the answer that's ticked, which its form also reads as "answer_id".
+pub view WhenCounted(answers: [Answer], edit chosen: Text?) {
+  some(:before(first)) = answers.first() else return
+
+  <fieldset name="answer_id" key={first.stop_id}>
+    <legend>"When did you count?"</legend>
+    for answer in answers key answer.id() {
+      id = answer.id()
+      <label>
+        <input
+          type="radio"
+          name="answer_id"
+          value={id}
+          required
+          checked={@chosen == id}
+          on.change={@chosen = id}
+        />
+        {answer.label()}
+      </label>
+    }
+  </fieldset>
+}
+
+fn Answer.label(self) -> Text {
+  match self {
+    :before(first) => "Before {first.show.title} in {first.town}"
+    :after(over, _) => "After {over.show.title} in {over.town}, {when_text(over.show)}"
+  }
+}
+
+// An id has all that its answer depends on, so the question is asked again if any of that changes.
+// It's only ever compared. Its wording has to stay, since a tab can keep one across a release.
+fn Answer.id(self) -> Text {
+  match self {
+    :before(first) => "before {show_and_time(first)}"
+    :after(over, first_stop_id) => "after {show_and_time(over)}, asked from {first_stop_id}"
+  }
+}
+
+// A show's id only tells it from the others at its stop.
+fn show_and_time(it: UnmarkedShow) -> Text {
+  "{it.show.id} {it.stop_id} {it.show.date} {it.show.starts}"
 }
