@@ -35,7 +35,7 @@ Lists:
 - Amounts follow the order of the stops, not their dates. The route warns if the two disagree.
 - Every show uses the same amount of a supply, in whole units.
 - A stop's own shows count toward what's bought there. After the last source, the amount covers the rest of the tour, and still leaves the reserve.
-- A later stop's list assumes that the earlier lists are bought, and allows for what's left of their packs. A show that goes short isn't made up for later.
+- A later stop's list assumes that the earlier lists are bought, and uses what's left of their packs. A show that goes short isn't made up for later.
 - A supply that has never been counted has nothing aboard, and its line says so.
 - The strip of stops warns, under each town, of just the supplies that a show there goes without.
 

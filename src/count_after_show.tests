@@ -13,7 +13,7 @@ with scenarios, test_tabs
 
 // ## Which shows it allows for
 
-test "a count can only follow a show that has begun, and then follows the earlier ones too" {
+test "a count only allows for a show that has begun, and then for the earlier ones too" {
   play(() => {
     tour = longreach_tour()
     expect tour.count("Tape", 3, after: "School show", by: tour.bo) fails e

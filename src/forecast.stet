@@ -119,7 +119,7 @@ fn first_short(
   position = try plan.run_out(legs, from, supply.details.per_show, aboard)
   proof shows_add_up(legs, route.stops, id, supply, from, position.stop)
   stop = route.stops[position.stop]
-  TownShow { town: stop.details.town, show: shows_to_supply(stop, supply)[position.show] }
+  TownShow { town: stop.details.town, show: due_shows(stop, supply)[position.show] }
 }
 
 table verdict_for(is_sold: Bool, has_enough: Bool, dips: Bool) -> Verdict {
@@ -129,24 +129,26 @@ table verdict_for(is_sold: Bool, has_enough: Bool, dips: Bool) -> Verdict {
   false | true  | true  => :dips
 }
 
-// A show that a count has already allowed for needs nothing more, though it isn't marked as played.
-fn shows_to_supply(stop: Stop, supply: Supply) -> List<Show> {
+// A show is due if it still needs its share of the supply. So it isn't marked, and the latest count
+// doesn't allow for it. This is the code, and `due_at` is its spec.
+fn due_shows(stop: Stop, supply: Supply) -> List<Show> {
   claim result == due_at(stop, supply)
 
   // A count can allow for every show of the tour, which is too many to search for each one.
-  counted = supply.stock.counted_after.filter(key => key.stop_id == stop.id).map(key => key.show_id)
+  allowed_for =
+    supply.stock.counted_after.filter(key => key.stop_id == stop.id).map(key => key.show_id)
   prove every id: Int {
-    counted.has(id) == supply.stock.counted_after.has(ShowKey { stop_id: stop.id, show_id: id })
+    allowed_for.has(id) == supply.stock.counted_after.has(ShowKey { stop_id: stop.id, show_id: id })
   }
 
-  stop.unplayed().filter(show => not counted.has(show.id))
+  stop.unplayed().filter(show => not allowed_for.has(show.id))
 }
 
 fn legs_of(route: Route, id: Str, supply: Supply) -> List<Leg> {
   claim are_legs_of(result, route.stops, id, supply)
 
   route.stops.map(stop => Leg {
-    shows: shows_to_supply(stop, supply).size,
+    shows: due_shows(stop, supply).size,
     sells: stop.details.sells.has(id),
   })
 }
@@ -194,7 +196,7 @@ spec fn left_after(outlook: Outlook, stop: Stop, supply: Supply) -> Int {
   outlook.aboard + outlook.to_buy - due_at(stop, supply).size * supply.details.per_show
 }
 
-// The shows at a stop that still need the supply.
+// The shows that are due at a stop.
 spec fn due_at(stop: Stop, supply: Supply) -> [Show] {
   stop.details.shows
     .filter(show => not stop.played.has(show.id))

@@ -6,9 +6,9 @@ import ./route { StopDetails }
 import ./stock { Stock }
 import ./supply { SupplyDetails }
 
-// `is_played` only counts at the first stop. A count may have followed a show at any, since a stop
+// `is_played` only counts at the first stop. A count may allow for a show at any, since a stop
 // can be moved after that.
-data DrawnShow { is_played: Bool, was_before_count: Bool }
+data DrawnShow { is_played: Bool, is_allowed_for: Bool }
 type DrawnShows = List<DrawnShow> where it.size <= 4
 data DrawnStop { sells_tape: Bool, sells_glue: Bool, shows: DrawnShows }
 type DrawnTour = List<DrawnStop> where it.size <= 8
@@ -39,9 +39,9 @@ test "any tour's outlooks agree with playing it one show at a time" (
       key = ShowKey { stop_id: stop.id, show_id: each_show.id }
       is_played = at == 0 and drawn.shows[i].is_played
       if is_played { _ = route.mark_played(key) }
-      if drawn.shows[i].was_before_count {
+      if drawn.shows[i].is_allowed_for {
         stock.counted_after.push(key)
-        plain.counted_after.push(each_show.title)
+        plain.allows_for.push(each_show.title)
       }
 
       stop.shows.push(PlainShow { show: each_show, is_played })

@@ -159,7 +159,8 @@ fn Trial.new_name(edit self, noun: Str) -> Text {
   "{noun} {@names}"
 }
 
-// It has begun, so a count may follow it. With so few to choose from, ids and times often repeat.
+// It has begun, so a count may allow for it. With so few to choose from, ids and times often
+// repeat.
 fn Trial.draw_show(edit self) -> Show {
   title = @new_name("Show")
   show(title, 1 + @rng.below(2), 10 + @rng.below(3), id: @rng.below(3))

@@ -14,7 +14,7 @@ pub data PlainSupply {
   reserve: Int = 0,
   pack_size: Int = 1,
   aboard: Int = 0,
-  counted_after: List<Text> = [],
+  allows_for: List<Text> = [],
   counted: Int = 0,
   since_count: List<PlainEvent> = [],
   lines: List<PlainLine> = [],
@@ -98,7 +98,7 @@ fn PlainSupply.look_ahead(self, stops: [PlainStop], aboard: Int) -> Outlook {
 
 fn PlainSupply.due_at(self, stop: PlainStop) -> List<Show> {
   stop.shows
-    .filter(it => not it.is_played and not @counted_after.has(it.show.title))
+    .filter(it => not it.is_played and not @allows_for.has(it.show.title))
     .map(it => it.show)
 }
 
@@ -154,7 +154,7 @@ pub fn PlainTour.count(edit self, at: Int, lines_seen: Int, amount: Int, after: 
 
   edit supply = @supplies[at]
   supply.counted = amount
-  supply.counted_after = over
+  supply.allows_for = over
   supply.since_count.clear()
   supply.add_line()
   true
@@ -167,9 +167,9 @@ pub fn PlainTour.set_played(edit self, at: Int, show_id: Int, is_played: Bool) -
   @ahead[0].shows[number].is_played = is_played
   title = copy @ahead[0].shows[number].show.title
   for edit supply in @supplies {
-    if not is_played { supply.counted_after.retain(other => other != title) }
+    if not is_played { supply.allows_for.retain(other => other != title) }
     if is_played {
-      share = if supply.counted_after.has(title) { 0 } else { supply.per_show }
+      share = if supply.allows_for.has(title) { 0 } else { supply.per_show }
       supply.since_count.push(PlainEvent { title, amount: -share })
       supply.add_line()
     } else if supply.since_count.find_where(event => event.title == title) is some(marking) {
@@ -230,9 +230,7 @@ pub fn PlainTour.move_show(edit self, at: Int, number: Int, to: Show) -> Bool {
   was = copy @ahead[at].shows[number]
   is_later = to.date.at(to.starts) > was.show.date.at(was.show.starts)
   if is_later and not was.is_played {
-    for edit supply in @supplies {
-      supply.counted_after.retain(title => title != was.show.title)
-    }
+    for edit supply in @supplies { supply.allows_for.retain(title => title != was.show.title) }
   }
 
   @ahead[at].shows[number].show = Show { ..was.show, date: to.date, starts: to.starts }

@@ -160,7 +160,7 @@ test "shows take from the reserve" {
 
 // ## Whole packs
 
-test "a list gives whole packs and their units, and later lists allow for what's left over" {
+test "a list gives whole packs and their units, and later lists use what's left over" {
   play(() => {
     tour = alpha_tour(10)
     expect line_at(tour, "Alpha") == [

@@ -1,14 +1,14 @@
 // The arithmetic of the tour, for one supply at a time. A stop is known here by its position.
 import ./supply { PerShow, SupplyDetails }
 
-// A stop, as it concerns one supply. `shows` is how many are still to be played there.
+// A stop, as it concerns one supply. `shows` is how many are due there, and so need their share.
 pub data Leg { shows: Size, sells: Bool }
 
 // `aboard` is what the troupe arrives with, if it has bought what it was told to at earlier stops.
 // `to_buy` is how many units are in its `packs`.
 pub data Visit { aboard: Size, packs: Size, to_buy: Size }
 
-// `show` counts from 0 among those that are still to be played at the stop.
+// `show` counts from 0 among those that are due at the stop.
 pub data ShowPosition { stop: Size, show: Size }
 
 // The first stop from `from` on that sells the supply, or `legs.size` if none does.

@@ -34,7 +34,7 @@ export mutation mark_played(user: User, edit db: State, edit tx: Tx, show: ShowK
 }
 
 // Puts back what the show took of each supply that hasn't been counted since. The show is then
-// still to be played, even for a supply whose count had allowed for it.
+// due again, even for a supply whose count had allowed for it.
 export mutation mark_unplayed(user: User, edit db: State, edit tx: Tx, show: ShowKey) {
   claim succeeds == (are_manager(user, tx) and (old db).current_route(user).has_played(show))
   claim if succeeds { db.current_route(user).has_unplayed(show) }

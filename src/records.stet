@@ -123,8 +123,8 @@ export query unmarked_shows(user: User, db: State) -> List<UnmarkedShow> {
   })
 }
 
-// Crew often count as they pack up, before a manager has marked the show. `after_show` then keeps
-// it from being taken off twice.
+// Crew often count as they pack up, before a manager has marked the show. The count then allows for
+// `after_show`, so that its share isn't taken off twice.
 export mutation count(
   user: User,
   edit db: State,
@@ -146,7 +146,8 @@ export mutation count(
 
   // It allows for just the shows that it came after, and never marks one or moves the troupe.
   claim if succeeds and after_show is some(show) {
-    db.saved_supply(id)?.stock.counted_after == db.current_route(user).shows_through(show, tx.now)
+    db.saved_supply(id)?.stock.counted_after
+      == db.current_route(user).shows_to_allow_for(show, tx.now)
   }
 
   claim db.current_route(user) == (old db).current_route(user)
@@ -170,7 +171,7 @@ export mutation count(
   }
 
   if after_show is some(show) {
-    taken.after_shows = db.current_route(user).shows_through(show, tx.now)
+    taken.after_shows = db.current_route(user).shows_to_allow_for(show, tx.now)
   }
 
   db.record(tx, id, :count(taken))

@@ -193,8 +193,9 @@ pub fn Route.mark_unplayed(edit self, key: ShowKey) {
   @stops[0].played.retain(id => id != key.show_id)
 }
 
-// The show that someone says is over, and the unmarked ones that must then be over too.
-pub fn Route.shows_through(self, over: ShowKey, now: Moment) -> List<ShowKey> {
+// What a count allows for if it came after the show `over`: that one, and the unmarked ones that
+// must then be over too.
+pub fn Route.shows_to_allow_for(self, over: ShowKey, now: Moment) -> List<ShowKey> {
   claim if succeeds {
     result.last() == over and every key in result { @is_unmarked(key) }
   }
@@ -204,7 +205,7 @@ pub fn Route.shows_through(self, over: ShowKey, now: Moment) -> List<ShowKey> {
     every number, show in stop.details.shows {
       if over == (ShowKey { stop_id: stop.id, show_id: show.id }) {
         succeeds == (not stop.played.has(show.id) and show.date.at(show.starts) <= now + 14h)
-          and if succeeds { are_those_through(result, @stops, at, number) }
+          and if succeeds { are_shows_to_allow_for(result, @stops, at, number) }
       }
     }
   }
@@ -235,7 +236,7 @@ pub fn Route.shows_through(self, over: ShowKey, now: Moment) -> List<ShowKey> {
 
   keys.append(@stops[position].keys_by(last, index))
   keys.push(over)
-  prove are_those_through(keys, @stops, position, index)
+  prove are_shows_to_allow_for(keys, @stops, position, index)
   keys
 }
 
@@ -264,7 +265,12 @@ fn Stop.is_unplayed_by(self, show: Show, last: Show) -> Bool {
 
 // Whether `keys` has just the unmarked shows that come no later than the given one, both on the
 // route and by the clock.
-spec fn are_those_through(keys: [ShowKey], stops: [Stop], last_stop: Int, last_show: Int) -> Bool {
+spec fn are_shows_to_allow_for(
+  keys: [ShowKey],
+  stops: [Stop],
+  last_stop: Int,
+  last_show: Int,
+) -> Bool {
   last = stops[last_stop].details.shows[last_show]
   every at, stop in stops {
     every number, show in stop.details.shows {

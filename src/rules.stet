@@ -72,8 +72,9 @@ fn stock_matches_history(before: State, after: State, id: Str, stock: Stock) -> 
 
   // With no new line, a count can only stop allowing for the shows that are new or put off.
   if stock.version == earlier.version {
-    counted_after =
-      earlier.counted_after.filter(key => not is_new_or_put_off(before.route, after.route, key))
+    counted_after = earlier.counted_after.filter(
+      key => not rule_says_new_or_put_off(before.route, after.route, key)
+    )
     return stock == Stock { ..earlier, counted_after }
   }
 
@@ -111,7 +112,7 @@ fn check_counts_and_purchases(before: State, after: State, edit tx: Tx) {
   })
 
   kept_allowances =
-    tx.keeps_rule("a count only follows unmarked shows on the route", allows_only_for_unmarked)
+    tx.keeps_rule("a count only allows for unmarked shows on the route", allows_only_for_unmarked)
   proved require kept_allowances
 }
 
@@ -182,11 +183,13 @@ fn check_allowances_end(before: State, after: State, edit tx: Tx) {
 
   // The prover finds no proof of this for `stops.update`, which has a claim of its own instead.
   ends_if_new_or_put_off = after.supplies.all().values().all(supply => {
-    not supply.stock.counted_after.any(key => is_new_or_put_off(before.route, after.route, key))
+    not supply.stock.counted_after.any(
+      key => rule_says_new_or_put_off(before.route, after.route, key)
+    )
   })
 
   tx.guard_rule(
-    "a count never covers a show that's added or put off after it",
+    "a count never allows for a show that's added or put off after it",
     ends_if_new_or_put_off,
   )
 
@@ -198,11 +201,12 @@ fn check_allowances_end(before: State, after: State, edit tx: Tx) {
     })
   })
 
-  tx.guard_rule("a count never covers a show that's undone after it", ends_if_undone)
+  tx.guard_rule("a count never allows for a show that's undone after it", ends_if_undone)
 }
 
-// Correcting a marked show's date doesn't put it off.
-pub fn is_new_or_put_off(before: Route, after: Route, key: ShowKey) -> Bool {
+// This is the saved rule's own version. The code and the spec are in stops.stet, and have to stay
+// separate from it. Correcting a marked show's date doesn't put it off.
+pub fn rule_says_new_or_put_off(before: Route, after: Route, key: ShowKey) -> Bool {
   if before.has_played(key) { return false }
   was = before.stops.first_where(stop => stop.id == key.stop_id) else return false
   now = after.stops.first_where(stop => stop.id == key.stop_id) else return false

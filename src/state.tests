@@ -158,7 +158,7 @@ test "only the latest purchase is taken back, and in full" {
     == if amount == 5 { "" } else { rule }
 }
 
-test "a count only follows unmarked shows on the route" {
+test "a count only allows for unmarked shows on the route" {
   var before = sample_state()
   before.route.add("winton", StopDetails { town: "Winton", shows: [show("Matinee", 1, 14)] })
   (key, is_unmarked) = each(
@@ -171,7 +171,7 @@ test "a count only follows unmarked shows on the route" {
   )
   count = Change.count(Count { amount: 3, seen_version: 3, after_shows: [key] })
   expect refusal_from(before, "ann", db => force_entry(edit db, "ann", count))
-    == if is_unmarked { "" } else { "a count only follows unmarked shows on the route" }
+    == if is_unmarked { "" } else { "a count only allows for unmarked shows on the route" }
 }
 
 test "a show takes one share, and only as it's marked" {
@@ -212,7 +212,7 @@ test "a stop is only left once its shows are marked" {
   })
 }
 
-test "a count never covers a show that's added or put off after it" {
+test "a count never allows for a show that's added or put off after it" {
   (was_listed, is_marked) = each((false, false), (true, false), (true, true))
   (day, hour) = (each(1, 2), each(18, 19, 20))
   var before = sample_state()
@@ -238,11 +238,11 @@ test "a count never covers a show that's added or put off after it" {
     == if is_marked or (was_listed and day == 1 and hour <= 19) {
       ""
     } else {
-      "a count never covers a show that's added or put off after it"
+      "a count never allows for a show that's added or put off after it"
     }
 }
 
-test "a count never covers a show that's undone after it" {
+test "a count never allows for a show that's undone after it" {
   var before = sample_state()
   force_entry(edit before, "ann", :count(Count {
     amount: 3,
@@ -259,5 +259,5 @@ test "a count never covers a show that's undone after it" {
   // With no note of the marking, an undo writes no line, and the other rules are all kept.
   _ = before.supplies.update("tape", it => it.stock.used.clear())
   expect refusal_from(before, "max", db => db.route.mark_unplayed(unplayed))
-    == "a count never covers a show that's undone after it"
+    == "a count never allows for a show that's undone after it"
 }

@@ -7,7 +7,7 @@ pub type Bought = Int where 1 <= it <= 1_000_000, "Enter a whole number from 1 t
 pub data Count {
   amount: Counted,
   seen_version: Int,                // The stock's version when the count's screen opened.
-  after_shows: List<ShowKey> = [],  // Those that were over, but weren't yet marked as played.
+  after_shows: List<ShowKey> = [],  // The shows that it allows for: over, but not yet marked.
 }
 
 // `short` is how much more a marked show would have taken, if there had been enough.
@@ -29,7 +29,7 @@ pub data Stock {
   aboard: Size = 0,
   version: Size = 0,  // How many changes there have been, and so the number of the latest entry.
   counted_at: Moment? = none,
-  counted_after: List<ShowKey> = [],  // Shows that the count has already allowed for.
+  counted_after: List<ShowKey> = [],  // The shows that this count still allows for.
   used: List<ShowUse> = [],  // What each show has taken since that count, in case it's undone.
 }
 
@@ -40,7 +40,7 @@ pub fn Stock.accepts(self, change: Change) -> Bool {
   change is not :count(count) or count.seen_version == @version
 }
 
-// A show takes all that it wants, or all that there is, unless a count has already allowed for it.
+// A show takes all that it wants, or all that there is, unless the count allows for it.
 pub spec fn Stock.share_for(self, wanted: ShowUse) -> Int {
   if @counted_after.has(wanted.show) { 0 } else { min(wanted.amount, @aboard) }
 }
@@ -207,8 +207,7 @@ pub proof fn taking_back_a_purchase_leaves_no_trace(stock: Stock, bought: Bought
   }
 }
 
-// Whatever was counted before, an undone show is still to be supplied, and no other show becomes
-// so.
+// Whatever was counted before, an undone show is due again, and no other show becomes so.
 pub proof fn an_undone_show_needs_its_share(
   stock: Stock,
   taken: ShowUse,
@@ -224,7 +223,7 @@ pub proof fn an_undone_show_needs_its_share(
   }
 }
 
-// What someone saw in the truck stands: a show that it came after isn't taken off again, and no
+// What someone saw in the truck stands: a show that it allows for isn't taken off again, and no
 // earlier show can be put back on top of it.
 pub proof fn a_count_stands(stock: Stock, count: Count, wanted: ShowUse, at: Moment) {
   claim if stock.after(:count(count), at) returns counted {

@@ -47,14 +47,14 @@ export mutation update(
     is_permutation(db.current_route(user).stop(id).details.shows, sent.shows)
   }
 
-  // No count covers a show that's new or put off, and every other keeps the counts that it had.
+  // No count allows for a show that's new or put off, and no other allowance changes.
   claim if succeeds {
     spec (was, now) = ((old db).current_route(user).stop(id), db.current_route(user).stop(id))
     every supply_id: Text {
       every key: ShowKey {
         db.allows_for(supply_id, key)
           == ((old db).allows_for(supply_id, key)
-            and not names_one_to_supply(key, was, now.details.shows))
+            and not spec_says_new_or_put_off(key, was, now.details.shows))
       }
     }
   }
@@ -63,7 +63,7 @@ export mutation update(
   stop = route.stop(id)
   route.update(id, with_known_supplies(user, db, change.over(stop.details)))
   details = route.stop(id).details
-  proof rules_agree(db.current_route(user), route, route.position(id))
+  proof rule_agrees_with_spec(db.current_route(user), route, route.position(id))
   db.set_route(tx, route)
   db.stop_allowing_for(tx, new_or_put_off(stop, details.shows))
   details
@@ -111,11 +111,21 @@ pub fn with_known_supplies(user: User, db: State, details: StopDetails) -> StopD
   StopDetails { ..details, sells: db.all_supplies(user).keys().filter(id => details.sells.has(id)) }
 }
 
-// A count that came after a show allows for it by its id. A show that's then put off to a later
-// date or time, or a new one with that id, is still to be supplied. A marked show has been played,
-// so a new date only corrects it.
+// ## Shows that are new or put off
+// A count allows for a show by its id. It has to stop if that show is put off to a later date or
+// time, or if a new one has that id. A marked show has been played, so a new date only corrects it.
+//
+// These shows are found in three ways, which share no helper, so that one slip can't change them
+// all:
+// - The code is `new_or_put_off`, which `update` acts on.
+// - The saved rule is `rule_says_new_or_put_off` in rules.stet, which checks each save.
+// - The spec is `spec_says_new_or_put_off`, which never runs. The other two are proved to match it.
+
+// The code.
 fn new_or_put_off(stop: Stop, edited: [Show]) -> List<ShowKey> {
-  claim every key: ShowKey { result.has(key) == names_one_to_supply(key, stop, edited) }
+  claim every key: ShowKey {
+    result.has(key) == spec_says_new_or_put_off(key, stop, edited)
+  }
 
   edited
     .filter(
@@ -126,23 +136,24 @@ fn new_or_put_off(stop: Stop, edited: [Show]) -> List<ShowKey> {
     .map(show => ShowKey { stop_id: stop.id, show_id: show.id })
 }
 
-// `State.rules` finds the same shows by comparing the two routes.
-proof fn rules_agree(before: Route, after: Route, at: Size) {
+// The saved rule finds the same shows as the spec, though it compares two whole routes.
+proof fn rule_agrees_with_spec(before: Route, after: Route, at: Size) {
   require at < before.stops.size == after.stops.size
   require after.stops[at].id == before.stops[at].id
   require every other, stop in before.stops { other == at or after.stops[other] == stop }
   claim every key: ShowKey {
-    state.is_new_or_put_off(before, after, key)
-      == names_one_to_supply(key, before.stops[at], after.stops[at].details.shows)
+    state.rule_says_new_or_put_off(before, after, key)
+      == spec_says_new_or_put_off(key, before.stops[at], after.stops[at].details.shows)
   }
 }
 
-spec fn names_one_to_supply(key: ShowKey, stop: Stop, edited: [Show]) -> Bool {
+// The spec.
+spec fn spec_says_new_or_put_off(key: ShowKey, stop: Stop, edited: [Show]) -> Bool {
   key.stop_id == stop.id
-    and any show in edited { show.id == key.show_id and is_still_to_supply(stop, show) }
+    and any show in edited { show.id == key.show_id and is_new_or_put_off(stop, show) }
 }
 
-spec fn is_still_to_supply(stop: Stop, edited: Show) -> Bool {
+spec fn is_new_or_put_off(stop: Stop, edited: Show) -> Bool {
   not stop.played.has(edited.id) and every was in stop.details.shows {
     was.id != edited.id
       or was.date < edited.date
