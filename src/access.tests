@@ -35,9 +35,10 @@ const only_for_managers = """
   {only_for_the_troupe}
   /_calls/account/my_name /_calls/account/rename /_calls/account/is_manager
   /_calls/account/change_password /_calls/chart/road_ahead /_calls/progress/behind
-  /_calls/records/history /_calls/records/news_since /_calls/records/unmarked_shows
+  /_calls/news/for_count /_calls/news/for_purchase
+  /_calls/records/history /_calls/records/unmarked_shows
   /_calls/records/count /_calls/records/buy /_calls/records/take_back /_calls/records/was_counted
-  /_calls/records/recorded_since /_calls/shopping/here /_calls/shopping/at_stop /_calls/stops/list
+  /_calls/shopping/here /_calls/shopping/at_stop /_calls/stops/list
   /_calls/supplies/list /_calls/supplies/one
   """
 

@@ -1,13 +1,14 @@
-// Counts and purchases, and the history that they make.
+// Counts and purchases, and the history that they make. news.stet has what their open screens are
+// told of it.
 import calls
 import fields
 import server/backend { Tx, User }
 import ../share/units { Unit }
-import ./recorded { Recorded }
+import ./news
 import ./roles { Role }
 import ./route { Show, ShowKey }
 import ./state { State }
-import ./stock { Bought, Change, Count, Counted, Entry }
+import ./stock { Bought, Change, Count, Counted }
 import ./supply { Supply }
 
 const history_shown = 500
@@ -51,50 +52,6 @@ fn heading(change: Change) -> Text {
     :purchase_undone(_) => "Purchase taken back"
     :show(played) => "Played {played.title}"
     :show_undone(undone) => "{undone.title} wasn't played after all"
-  }
-}
-
-// A supply's history after a version, oldest first, less the purchases that have been taken back.
-// A take-back is always the next line after its purchase.
-fn standing_after(user: User, db: State, id: Str, version: Int) -> List<Entry> {
-  var standing = List<Entry>()
-  for entry in take db.entries_after(user, id, version).values() {
-    if entry.change is :purchase_undone(_) { _ = standing.pop() }
-    standing.push(entry)
-  }
-
-  standing
-}
-
-// For an open purchase, each other one that stands and the latest count, since its screen opened.
-export query recorded_since(user: User, db: State, id: Text, seen_version: Int) -> List<Recorded> {
-  unit = db.supply(user, id).details.unit
-  entries = standing_after(user, db, id, seen_version)
-  latest_count = entries.find_last_where(it => it.change is :count(_))
-  var found = List<Recorded>()
-  for at, entry in entries {
-    if entry.change is :count(_) and at != latest_count { continue }
-    if recorded.describe(user, db, entry, unit) is some(it) { found.push(it) }
-  }
-
-  found
-}
-
-// Says why a count is out of date, or is empty if nothing has happened since its screen opened.
-export query news_since(user: User, db: State, id: Text, seen_version: Int) -> Text {
-  saved = db.supply(user, id)
-  entries = standing_after(user, db, id, max(seen_version, saved.stock.version - history_shown))
-  if entries.is_empty() { return "" }
-
-  // A purchase is the news that a counter most needs, since it may not be in the truck yet.
-  entry = entries[entries.find_last_where(it => it.change is :purchase(_)) else entries.size - 1]
-  (name, unit) = (db.name_of(user, entry.by_id), saved.details.unit)
-  match entry.change {
-    :count(count) => "{name} counted {unit.amount(count.amount)} after you opened this screen."
-    :purchase(amount) => "{name} bought {unit.amount(amount)} after you opened this screen."
-    :purchase_undone(_) => "{name} took back a purchase after you opened this screen."
-    :show(played) => "{played.title} was marked as played after you opened this screen."
-    :show_undone(undone) => "{undone.title} was unmarked after you opened this screen."
   }
 }
 
@@ -165,8 +122,8 @@ export mutation count(
   check_unit(current, unit)
   var taken = Count { amount, seen_version }
   if not current.stock.accepts(:count(taken)) {
-    news = news_since(user, db, id, seen_version)
-    fail calls.invalid("Your count wasn't saved. {news} Please count again.")
+    reason = news.for_count(user, db, id, seen_version)
+    fail calls.invalid("Your count wasn't saved. {reason} Please count again.")
       .with_code("stale_count")
   }
 

@@ -4,6 +4,7 @@ import server/http
 import ./account
 import ./account_mail
 import ./chart
+import ./news
 import ./people
 import ./progress
 import ./records
@@ -25,6 +26,7 @@ pub fn config() -> http.Config {
 pub fn add(edit router: backend.Router) {
   account.add_routes(edit router)
   chart.add_routes(edit router)
+  news.add_routes(edit router)
   people.add_routes(edit router)
   progress.add_routes(edit router)
   records.add_routes(edit router)

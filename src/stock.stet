@@ -22,6 +22,9 @@ pub type Change =
 
 pub fn Change.is_about_a_show(self) -> Bool { self is :show(_) | :show_undone(_) }
 
+// The two changes that someone types an amount for.
+pub type RecordKind = count | purchase
+
 // One line of a supply's history. `town` is where the troupe was, if it had a route.
 pub data Entry { change: Change, was: Size, now: Size, by_id: Text, at: Moment, town: Text? }
 

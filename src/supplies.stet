@@ -5,8 +5,8 @@ import unicode
 import server/backend { Tx, User }
 import ../share/units { PackName, Unit }
 import ./forecast { TownShow }
+import ./news { NewsItem }
 import ./people
-import ./recorded { Recorded }
 import ./route { Route }
 import ./state { State }
 import ./supply { Supply, SupplyDetails }
@@ -25,8 +25,7 @@ pub data ListedSupply {
   keepers: List<Text>,
   aboard: Int,
   version: Int,
-  counted_at: Moment?,
-  latest_count: Recorded?,
+  latest_count: NewsItem?,
   runs_out: TownShow?,  // if nothing more is bought
   is_mine: Bool,
   may_record: Bool,
@@ -52,8 +51,7 @@ pub fn listed(user: User, db: State, route: Route, id: Str, saved: Supply) -> Li
     keepers: saved.details.keeper_ids.map(keeper_id => db.name_of(user, keeper_id)),
     aboard: saved.stock.aboard,
     version: saved.stock.version,
-    counted_at: saved.stock.counted_at,
-    latest_count: recorded.latest_count(user, db, id, saved.details.unit),
+    latest_count: news.latest_count(user, db, id, saved.details.unit),
     runs_out: forecast.runs_out(route, id, saved),
     is_mine: saved.details.keeper_ids.has(user.id),
     may_record: state.may_record(user.id, user.role, saved),

@@ -1,5 +1,6 @@
 // The form for a count.
 import widgets/toasts
+import ../../src/news
 import ../../src/records
 import ../../src/stock { Counted }
 import ../../src/supplies { ListedSupply }
@@ -16,8 +17,8 @@ pub view CountForm(
   on.restart: ListedSupply,
   on.close,
 ) {
-  live news = Server.records.news_since(supply.id, supply.version)
-  live is_stale = (@news else "") != "" and Server.records.count.pending.is_empty()
+  live reason = Server.news.for_count(supply.id, supply.version)
+  live is_stale = (@reason else "") != "" and Server.records.count.pending.is_empty()
 
   // Stet won't send the form until this has loaded, so no count is saved without being asked.
   live question = when_counted.question()
@@ -51,7 +52,7 @@ pub view CountForm(
     <AmountField label="How many are aboard?" supply={supply} typed={edit @kept.typed} least={0}/>
     <WhenCounted answers={@question.answers} chosen={edit @kept.answer}/>
     if @is_stale {
-      <p class="alert warning" role="alert">"{@news else ""} Your count may be out of date."</p>
+      <p class="alert warning" role="alert">"{@reason else ""} Your count may be out of date."</p>
     }
     <footer>
       if @is_stale {

@@ -1,7 +1,8 @@
 // Warns a buyer that their goods may already be on the list. The app can't know, so it never stops
 // them.
 import locale
-import ../../src/recorded { Recorded }
+import ../../share/news_words
+import ../../src/news { NewsItem }
 import ../../src/records
 import ../../src/supplies { ListedSupply }
 import ./wall_clock
@@ -9,7 +10,7 @@ import ./wall_clock
 // `supply` is as it was when the purchase opened, so its count needs no signal.
 pub view PurchaseWarning(supply: ListedSupply) {
   var opened_at = wall_clock.now
-  live since = Server.records.recorded_since(supply.id, supply.version)
+  live since = Server.news.for_purchase(supply.id, supply.version)
 
   // They would otherwise be warned of the purchase that they're saving.
   live is_saving = not Server.records.buy.pending.is_empty()
@@ -27,7 +28,7 @@ pub view PurchaseWarning(supply: ListedSupply) {
 
 // Someone else may have counted the goods between the shop and this screen. Only the latest count
 // matters, since each replaces the last.
-fn with_recent_count(since: [Recorded], supply: ListedSupply, opened_at: Moment) -> List<Recorded> {
+fn with_recent_count(since: [NewsItem], supply: ListedSupply, opened_at: Moment) -> List<NewsItem> {
   count = supply.latest_count else return since
   is_latest = not since.any(it => it.kind is :count)
   if is_latest and not count.is_own and opened_at - count.at <= 24h {
@@ -37,15 +38,15 @@ fn with_recent_count(since: [Recorded], supply: ListedSupply, opened_at: Moment)
   }
 }
 
-fn sentence(recorded: Recorded) -> Text {
-  Recorded { by, amount, at, .. } = recorded
-  match recorded.kind {
+fn sentence(item: NewsItem) -> Text {
+  NewsItem { by, amount, at, .. } = item
+  match item.kind {
     :count => "{by} counted {amount} on {locale.date_time(at)}."
-    :purchase => "{by} bought {amount} after you opened this screen."
+    :purchase => news_words.bought(by, amount)
   }
 }
 
-fn advice(named: [Recorded]) -> Text {
+fn advice(named: [NewsItem]) -> Text {
   var sentences = List<Str>()
   if named.any(it => it.kind is :purchase) {
     sentences.push("Check that yours isn't already included.")

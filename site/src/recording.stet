@@ -2,7 +2,7 @@
 // row, so that it stays open if someone else's change moves the row.
 import icons { Icon }
 import widgets/dialog
-import ../../src/recorded { RecordKind }
+import ../../src/stock { RecordKind }
 import ../../src/supplies { ListedSupply }
 import ./count_form { CountForm }
 import ./count_recovery { PickUpCount }

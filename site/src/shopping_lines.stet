@@ -58,7 +58,7 @@ view LineRow(line: Line, is_here: Bool, edit recording: Recording?) {
         } else if not @supply.keepers.is_empty() {
           <span class="badge">{keepers_text(@supply.keepers)}</span>
         }
-        if @supply.counted_at is none { <span class="badge warning">"Never counted"</span> }
+        if @supply.latest_count is none { <span class="badge warning">"Never counted"</span> }
       </div>
       <p class="working">{working(line, is_here)}</p>
       if @outlook.dips_at is some(show) {

@@ -17,7 +17,7 @@ view SuppliesScreen() at "/supplies" in Shell {
     data_table.column("per_show", "Each show"),
     data_table.column("lasts", "Runs out at", cell_class: "wrap", has_data: false),
     data_table.column("keepers", "Looked after by", has_data: false),
-    data_table.column("counted_at", "Last counted"),
+    data_table.column("latest_count.at", "Last counted"),
     data_table.column("record", "Record", has_data: false),
   ]
 
@@ -53,7 +53,7 @@ view SuppliesScreen() at "/supplies" in Shell {
           }
         }
         "keepers" => "{keepers_text(supply.keepers)}"
-        "counted_at" => <supply_screen.LastCounted supply={supply}/>
+        "latest_count.at" => <supply_screen.LastCounted supply={supply}/>
         else => <RecordButtons supply={supply} recording={edit @recording}/>
       }
     }

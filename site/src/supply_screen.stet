@@ -55,8 +55,8 @@ fn packs_text(supply: ListedSupply) -> Text {
 }
 
 pub view LastCounted(supply: ListedSupply) {
-  if supply.counted_at is some(at) {
-    <RelativeTime at={at} is_past={true}/>
+  if supply.latest_count is some(count) {
+    <RelativeTime at={count.at} is_past={true}/>
   } else {
     <span class="warning">"Never"</span>
   }

@@ -1,4 +1,4 @@
-// What a purchase's screen warns of, on `alpha_tour`.
+// What an open count or purchase is told, on `alpha_tour`.
 import test_tabs { BrowserTab, css }
 import server/scenarios { TestClient, move_clock, wait }
 import ./helpers/screens { buying, counting, fill_in, line_at }
@@ -112,11 +112,11 @@ test "neither screen reports a purchase that was taken back, though the count is
     wait(2s)
     expect warning(purchase).is_empty()
 
-    news = "Tour manager took back a purchase after you opened this screen."
-    expect warning(count) == ["{news} Your count may be out of date."]
+    reason = "Tour manager took back a purchase after you opened this screen."
+    expect warning(count) == ["{reason} Your count may be out of date."]
     expect count.texts(css("dialog button")) == ["Count again", "Cancel"]
     expect tour.ann.send(Server.records.count(tour.batteries, 1, 10, :piece)) fails e
-      and e.message == "Your count wasn't saved. {news} Please count again."
+      and e.message == "Your count wasn't saved. {reason} Please count again."
 
     save_a_pack(purchase)
     expect tour.supply("Batteries").aboard == 34
@@ -148,7 +148,7 @@ test "a count that's out of date looks for a purchase in just the latest 500 lin
     tour = alpha_tour(10)
     count = counting(tour.ann, "", "")
     tour.buy("Batteries", 3)
-    for (times, news) in [(249, "bought 3 pieces"), (1, "took back a purchase")] {
+    for (times, what) in [(249, "bought 3 pieces"), (1, "took back a purchase")] {
       count.hide()
       for _ in 0..times {
         tour.buy("Batteries", 48)
@@ -157,7 +157,7 @@ test "a count that's out of date looks for a purchase in just the latest 500 lin
 
       count.show()
       wait(2s)
-      reason = "Tour manager {news} after you opened this screen."
+      reason = "Tour manager {what} after you opened this screen."
       expect warning(count) == ["{reason} Your count may be out of date."]
       expect tour.ann.send(Server.records.count(tour.batteries, 1, 10, :piece)) fails e
         and e.message == "Your count wasn't saved. {reason} Please count again."
