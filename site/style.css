@@ -30,7 +30,6 @@
 .sign-in-again[open] { display: grid; gap: 1rem }
 .sign-in-again > .row { order: -1 }
 .sign-in-again::backdrop { background: var(--background) }
-fieldset[name=code] { display: contents }
 
 h1, .line-text { overflow-wrap: anywhere }
 .badge { height: auto; white-space: normal }

@@ -1,8 +1,6 @@
-// Joining, signing in, and a user's own account.
+// Signing in, and a user's own account.
 import calls { Edit }
 import server/backend { Password, Session, User }
-import ../share/joining { anyone_may_join }
-import ./account_mail
 import ./roles
 import ./state { database, State }
 
@@ -18,24 +16,12 @@ export mutation rename(user: User, edit db: State, name: Edit<UserName>) -> User
 
 export query is_manager(user: User) -> Bool { roles.is_manager(user.role) }
 
-// The page calls this twice: the first call mails a code, and the second brings it. Without that, a
-// stranger could take someone's address, and be given their records by staff who go by it. The
-// function that's passed last runs in the transaction that adds the user. It can refuse them or
-// save rows.
-export mutation join(
-  edit session: Session,
-  name: UserName,
-  email: Text,
-  password: Password,
-  code: Text?,
-) by anyone {
-  safe to repeat
-
-  if not anyone_may_join { fail calls.forbidden("You need an invitation to join.") }
-  account_mail.check_can_send()
-  backend.sign_up_with_code(edit session, email, password, code, database, (draft, user) => {
-    draft.state.set_name(user.id, name)
-  })
+// Everyone who has an account sees the whole tour, so people only get in by `people.invite`. The
+// page never calls this, which is here to tell a stranger so.
+export mutation join(name: UserName, email: Text, password: Password, code: Text?) by anyone {
+  // Without these parameters, the request would be refused for its fields instead.
+  _ = (name, email, password, code)
+  fail calls.forbidden("You need an invitation to join.")
 }
 
 export mutation sign_in(edit session: Session, email: Text, password: Password) by anyone {
