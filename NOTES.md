@@ -32,10 +32,9 @@ Counts:
 
 ## Other rules
 Lists:
-- Amounts follow the order of the stops, not their dates. The route warns if the two disagree.
 - Every show uses the same amount of a supply, in whole units.
 - A stop's own shows count toward what's bought there. After the last source, the amount covers the rest of the tour, and still leaves the reserve.
-- A later stop's list assumes that the earlier lists are bought, and uses what's left of their packs. A show that goes short isn't made up for later.
+- A later stop's list assumes that the earlier lists are bought. A show that goes short isn't made up for later.
 - A supply that has never been counted has nothing aboard, and its line says so.
 - The strip of stops warns, under each town, of just the supplies that a show there goes without.
 
@@ -44,7 +43,7 @@ Reserves and packs:
 - Where the size is over 1, a line gives both the packs and the units to buy, and the chart gives the packs. Otherwise both give just the units.
 - A pack that holds more than 1 and has its unit's name is called a bundle, on every screen but the supply's form.
 - Shows take from the reserve, and it counts as aboard in what's short or spare.
-- A supply dips if there's enough for the shows before the next source, but one of them leaves less than the reserve. Its line names the first such show, and doesn't say that it runs out. Where it isn't sold, it goes under "Dips into the reserve", with how far under it ends that stretch.
+- The line of a supply that only dips into the reserve doesn't say that it runs out. Where it isn't sold, it goes under "Dips into the reserve", with how far under it ends that stretch.
 - The chart marks each stop where, buying as listed, a show leaves less than the reserve and none goes without. It says how far under that stop's last show leaves it.
 
 Entering a count or a purchase:
@@ -53,11 +52,11 @@ Entering a count or a purchase:
 - An open screen keeps the pack size and the unit that it first opened with, even through a reload, and is refused if the unit has changed. "Count again" opens it afresh.
 - It stays open with what was typed, and can be saved, when its stop is left or removed, the tour is finished or the route is cleared. Closing it then leaves a screen with a way back to the tour.
 - A purchase that's opened from the shopping list suggests the list's packs, and any other starts blank. It can be recorded in any town, even one that isn't listed as selling the supply.
-- A count asks about every unmarked show that has begun, at any stop ahead, in route order and with its town. It asks again if the show that its answer names is moved to another time, or the first town in its question changes. It's refused after a show that hasn't begun, is marked or has been removed.
+- A count asks about every unmarked show that has begun, at any stop ahead, in route order and with its town. It asks again if the show that its answer names is moved to another time, or the first town in its question changes.
 
 What an open screen is told:
 - A count that's out of date names the latest purchase since it opened that hasn't been taken back, or else the latest line. It looks no further back than 500 lines.
-- A purchase's screen warns if the supply's latest count is someone else's, and was saved in the 24 hours before the screen opened, by that device's clock. It says who counted, how many and when, and to cancel if these goods were in that count.
+- A purchase's warning of a recent count says who counted, how many and when, and to cancel if these goods were in that count.
 - That warning also names each purchase since the screen opened that hasn't been taken back, and the latest count if it's since then, whoever recorded them. They go oldest first, and with none of those there's no warning. A screen that had fallen behind is also told of those that it missed.
 
 Reloading the page:
@@ -66,17 +65,16 @@ Reloading the page:
 - If the browser won't keep a count, it can still be saved, and a reload loses it.
 
 History:
-- A purchase can be taken back while it's the supply's latest line. After that, a count puts it right.
+- A purchase can be taken back by anyone who may record its supply. Once something else has been recorded, a count puts it right.
 - A supply's screen shows its latest 500 lines. Its unit can't change once it has any, and removing it erases them.
 
 The route:
 - The troupe is at the first stop, and dates never move it on. A show whose date has passed still counts until it's marked as played or removed.
-- Marking a show takes its share of every supply, down to nothing. Undoing that leaves as much aboard as if the show had never been marked, unless the supply has been counted since. So what the show took goes first to any later one that went short.
 - A played show can't be removed, and keeps its stop first until the troupe drives on. Its date and time can be corrected, which changes no amount. The stops behind can't be edited, so to correct a show there, a manager has to turn back first.
-- The troupe drives on only when all the stop's shows are marked. It can turn back while none is marked at the next stop, unless there are already 100 stops ahead.
+- The troupe can turn back while no show is marked at the next stop, unless there are already 100 stops ahead.
 - Clearing the route removes the stops ahead and behind, and keeps the supplies.
 
 People and limits:
 - Someone who is disabled no longer looks after anything, even if they're enabled again.
-- There can be 60 supplies, no two with the same name, and 100 stops ahead, each with up to 40 shows. A show can use up to 100,000 units of a supply.
+- There can be 60 supplies, no two with the same name, and a stop can have up to 40 shows. A show can use up to 100,000 units of a supply.
 - The sample tour loads only while there are no supplies and no stops ahead.

@@ -24,6 +24,30 @@ test "a manager loads the sample into an empty tour, and crew can't" with test_t
   })
 }
 
+test "the first purchase in README.md goes as it says" with test_tabs {
+  play(() => {
+    tab = signed_in("manager").open_tab("/")
+    tab.click("Load a sample tour")
+    expect tab.is_visible("Buy in Charleville")
+    expect tab.texts(css(".lines-buy p"))[..2] == [
+      "2 packs (48 pieces)",
+      "32 pieces for 2 shows before Quilpie, plus a reserve of 16, with 20 aboard.",
+    ]
+
+    tab.click("Bought AA batteries")
+    tab.click("Save the purchase")
+    expect tab.texts(css(".lines-enough :is(h2, h3, p)"))[..4] == [
+      "Enough to reach town",
+      "36 spare",
+      "AA batteries",
+      "32 pieces for 2 shows before Quilpie, with 68 aboard. The reserve is 16.",
+    ]
+
+    tab.click("Mark played: Opening night, Tue Mar 2, 7:30 PM")
+    expect tab.has_text(css(".lines-enough"), "with 52 aboard")
+  })
+}
+
 test "the sample keeps a show's share in reserve, and its fog fluid runs out at Birdsville"
     with test_tabs {
   play(() => {
